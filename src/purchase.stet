@@ -1,0 +1,102 @@
+// A sale as the till rang it up, and the purchased units that it becomes.
+import json { Json }
+import time { Date }
+import ./policy { Name, Reason, Remedy }
+
+pub type Money = Decimal(2)
+
+// These two ranges keep totals from overflowing, and a mistyped quantity from filling memory.
+pub type Price = Money where 0 <= it <= 1_000_000_000
+pub type Quantity = Int where 1 <= it <= 10_000
+
+pub data Sale {
+  receipt: Name,
+  date: Date,
+  items: List<SoldItem> = [],
+  sets: List<SoldSet> = [],
+  gifts: List<Gift> = [],
+}
+
+pub Sale is Json
+
+// A price is what was paid for one, after discounts and with tax.
+pub data SoldItem { product: Name, price: Price, quantity: Quantity = 1 }
+pub data SoldSet { price: Price, pieces: Pieces, quantity: Quantity = 1 }
+pub type Pieces = List<Piece> where it.size > 0, "can't be empty"
+
+// A set's price is shared among its pieces in proportion to their worth.
+pub data Piece { product: Name, worth: Worth = 1 }
+pub type Worth = Money where 0 < it <= 1_000_000_000
+
+pub data Gift { product: Name, minimum_spend: Price }
+
+// The pieces of one set share a number, which no other set in the purchase has.
+pub type Role = single | piece(set: Size) | gift(minimum_spend: Price)
+
+// How a unit came back. A gift is given back, for nothing, so that other items can be refunded.
+pub table Outcome | remedy: Remedy {
+  refunded        | :refund
+  exchanged       | :exchange
+  given_back      | :nothing
+}
+
+pub data Return { slip: Name, date: Date, reason: Reason, outcome: Outcome }
+
+// One physical thing that left the store.
+pub data Unit { product: Name, paid: Price, role: Role, returned: Return? = none }
+
+pub data Purchase { date: Date, units: List<Unit> }
+
+pub fn Sale.purchase(self) -> Purchase {
+  var units = List<Unit>()
+  for item in @items {
+    units.grow_by(item.quantity, Unit { product: item.product, paid: item.price, role: :single })
+  }
+
+  var set_number: Size = 0
+  for set in @sets {
+    shares = set.shares()
+    for _ in 0..set.quantity {
+      set_number += 1
+      for at, piece in set.pieces {
+        units.push(Unit { product: piece.product, paid: shares[at], role: :piece(set_number) })
+      }
+    }
+  }
+
+  for gift in @gifts {
+    units.push(Unit { product: gift.product, paid: 0, role: :gift(gift.minimum_spend) })
+  }
+
+  Purchase { date: @date, units }
+}
+
+fn SoldSet.shares(self) -> List<Money> {
+  // Returning a set piece by piece can't gain or lose a cent.
+  claim result.size == @pieces.size and result.sum(share => share.units) == @price.units
+
+  price: Money = @price
+  price.split_by_weights(@pieces.map(piece => piece.worth.units))
+    else panic("every piece is worth something")
+}
+
+// Refunding a faulty item never costs the customer a gift, and an exchange leaves the money spent.
+pub fn lowers_spend(outcome: Outcome, reason: Reason) -> Bool {
+  outcome is :refunded and reason is :unwanted
+}
+
+// The spending that still counts toward this purchase's gifts.
+pub fn Purchase.spend(self) -> Money {
+  var spend: Money = 0
+  for unit in @units {
+    if unit.returned is some(past) and lowers_spend(past.outcome, past.reason) { continue }
+    spend += unit.paid
+  }
+
+  spend
+}
+
+// The spending that this unit needs, if it's a gift that the customer still has.
+pub fn Unit.minimum_spend(self) -> Price? {
+  if @role is :gift(minimum) and @returned is none { minimum } else { none }
+}

@@ -1,0 +1,32 @@
+// Short ways to write the sales and items that the tests use.
+import time { Date }
+import ./policy { Item }
+import ./purchase { Gift, Piece, Price, Quantity, Sale, SoldItem, SoldSet }
+
+pub const today = Date { year: 2027, month: 1, day: 8 }
+
+pub fn sale(
+  receipt: Str,
+  days_ago: Int,
+  items: [SoldItem] = [],
+  sets: [SoldSet] = [],
+  gifts: [Gift] = [],
+) -> Sale {
+  date = today.plus_days(-days_ago) else panic("the date is in range")
+  Sale { receipt, date, items, sets, gifts }
+}
+
+pub fn one(product: Str, price: Price, quantity: Quantity = 1) -> SoldItem {
+  SoldItem { product, price, quantity }
+}
+
+pub fn set_of(products: [Str], price: Price, quantity: Quantity = 1) -> SoldSet {
+  SoldSet { price, pieces: products.map(product => Piece { product }), quantity }
+}
+
+pub fn gift(product: Str, minimum_spend: Price) -> Gift { Gift { product, minimum_spend } }
+
+pub fn sealed(product: Str) -> Item { Item { product, condition: :sealed, reason: :unwanted } }
+pub fn opened(product: Str) -> Item { Item { product, condition: :opened, reason: :unwanted } }
+pub fn used(product: Str) -> Item { Item { product, condition: :used, reason: :unwanted } }
+pub fn faulty(product: Str) -> Item { Item { product, condition: :opened, reason: :faulty } }
