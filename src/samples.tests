@@ -1,5 +1,6 @@
 // Short ways to write the sales and items that the tests use.
 import time { Date }
+import ./history { History }
 import ./policy { Item }
 import ./purchase { Gift, Piece, Price, Quantity, Sale, SoldItem, SoldSet }
 
@@ -14,6 +15,12 @@ pub fn sale(
 ) -> Sale {
   date = today.plus_days(-days_ago) else panic("the date is in range")
   Sale { receipt, date, items, sets, gifts }
+}
+
+pub fn history_of(sales: [Sale]) -> History {
+  var past = History.new()
+  for sold in sales { past.add_sale(sold) }
+  past
 }
 
 pub fn one(product: Str, price: Price, quantity: Quantity = 1) -> SoldItem {

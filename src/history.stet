@@ -1,0 +1,114 @@
+// One customer's purchases, and what has come back from them.
+import json { Json }
+import time { Date }
+import ./policy { Name, Reason }
+import ./purchase { Outcome, Purchase, Return, Sale, Unit }
+
+pub data UnitId { receipt: Text, index: Size }
+
+pub type History { pub readonly purchases: Map<Text, Purchase> }
+  // A unit that has come back stays that way, with the same record.
+  claim every method {
+    every id: UnitId {
+      if (old self).has_returned(id) { @unit(id) == (old self).unit(id) }
+    }
+  }
+
+pub type Problem =
+  | receipt_repeated(Text)
+  | gift_not_earned(receipt: Text, product: Text)
+  | slip_repeated(Text)
+  | unit_not_held
+
+pub Problem is Shown {
+  fn text(self) -> Text {
+    match self {
+      :receipt_repeated(receipt) => "receipt {receipt} is already recorded"
+      :gift_not_earned(receipt, product) => "receipt {receipt} is too small for the gift {product}"
+      :slip_repeated(slip) => "slip {slip} is already recorded"
+      :unit_not_held => "a unit was never bought, or would be returned twice"
+    }
+  }
+}
+
+pub fn History.new() -> History { History { purchases: Map() } }
+
+pub fn History.unit(self, id: UnitId) -> read Unit? {
+  (try @purchases.get(id.receipt)).units.get(id.index)
+}
+
+// Whether the customer bought this unit and hasn't returned it.
+pub fn History.holds(self, id: UnitId) -> Bool { @unit(id) is some(unit) and unit.returned is none }
+
+pub fn History.has_returned(self, id: UnitId) -> Bool {
+  @unit(id) is some(unit) and unit.returned is not none
+}
+
+pub fn History.add_sale(edit self, sale: Sale) { @add(sale.receipt, sale.purchase()) }
+
+fn History.add(edit self, receipt: Str, take bought: Purchase) {
+  if @purchases.has(receipt) { fail Problem.receipt_repeated(receipt) }
+  spend = bought.spend()
+  for unit in bought.units {
+    if unit.minimum_spend() is some(minimum) and spend < minimum {
+      fail Problem.gift_not_earned(receipt, unit.product)
+    }
+  }
+
+  @purchases[receipt] = bought
+}
+
+pub data Entry { unit: UnitId, reason: Reason, outcome: Outcome }
+
+// Marks units as returned. It doesn't apply the policy, so callers use `counter.accept`.
+pub fn History.record(edit self, slip: Name, date: Date, entries: [Entry]) {
+  // Each unit was held, is named once, and is now returned. Nothing else changes.
+  claim if succeeds {
+    every entry in entries { (old self).holds(entry.unit) and @has_returned(entry.unit) }
+  }
+
+  claim if succeeds {
+    every i in 0..entries.size {
+      every j in 0..i { entries[i].unit != entries[j].unit }
+    }
+  }
+
+  claim every id: UnitId {
+    if entries.all(entry => entry.unit != id) { @unit(id) == (old self).unit(id) }
+  }
+
+  claim if fails { identical(self, old self) }
+
+  if @has_slip(slip) { fail Problem.slip_repeated(slip) }
+  for at, entry in entries {
+    is_repeated = entries[..at].any(earlier => earlier.unit == entry.unit)
+    if is_repeated or not @holds(entry.unit) { fail Problem.unit_not_held }
+  }
+
+  for entry in entries {
+    edit bought = @purchases.get(entry.unit.receipt) else panic("the unit is held")
+    bought.units[entry.unit.index].returned = Return {
+      slip,
+      date,
+      reason: entry.reason,
+      outcome: entry.outcome,
+    }
+  }
+}
+
+fn History.has_slip(self, slip: Str) -> Bool {
+  @purchases.any((_, bought) => bought.units.any(unit => unit.returned?.slip == slip))
+}
+
+data Saved { purchases: Map<Text, Purchase> }
+Saved is Json { is_saved = true }
+
+pub fn History.to_json(self) -> Text {
+  json.pretty(json.encode(Saved { purchases: @purchases })) + "\n"
+}
+
+pub fn History.from_json(source: [u8]) -> History {
+  var history = History.new()
+  for receipt, bought in json.decode_saved<Saved>(source).purchases { history.add(receipt, bought) }
+  history
+}

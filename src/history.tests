@@ -1,0 +1,36 @@
+import ./samples { gift, history_of, one, sale, set_of, today }
+
+fn refund_of(index: Size, receipt: Str = "A") -> Entry {
+  Entry { unit: UnitId { receipt, index }, reason: :unwanted, outcome: :refunded }
+}
+
+test "a unit is returned once, and a refused record changes nothing" {
+  var past = history_of([sale("A", 0, [one("cream", 40, 2)])])
+  past.record("S1", today, [refund_of(0)])
+  expect not past.holds(refund_of(0).unit)
+
+  bad = each(refund_of(0), refund_of(1), refund_of(2), refund_of(0, "B"))
+  expect past.record("S2", today, [refund_of(1), bad]) fails :unit_not_held
+  expect past.record("S1", today, [refund_of(1)]) fails :slip_repeated("S1")
+  past.record("S2", today, [refund_of(1)])
+}
+
+test "a receipt can't be recorded again" {
+  var past = history_of([sale("A", 0, [one("cream", 40)])])
+  expect past.add_sale(sale("A", 0, [one("cream", 40)])) fails :receipt_repeated("A")
+}
+
+test "a gift has to be earned" {
+  var past = history_of([sale("A", 0, [one("cream", 40)], gifts: [gift("tote", 40)])])
+  expect past.add_sale(sale("B", 0, [one("cream", 39.99)], gifts: [
+    gift("tote", 40),
+  ])) fails :gift_not_earned("B", "tote")
+}
+
+test "a saved history reads back the same" {
+  var past = history_of([
+    sale("A", 3, [one("cream", 40)], [set_of(["soap", "toner"], 25)], [gift("tote", 20)]),
+  ])
+  past.record("S1", today, [refund_of(0)])
+  expect History.from_json(past.to_json()) == past
+}
