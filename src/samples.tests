@@ -1,7 +1,8 @@
 // Short ways to write the sales and items that the tests use.
 import time { Date }
 import ./history { History }
-import ./policy { Item }
+import ./plan { Visit }
+import ./policy { Item, Name }
 import ./purchase { Gift, Piece, Price, Quantity, Sale, SoldItem, SoldSet }
 
 pub const today = Date { year: 2027, month: 1, day: 8 }
@@ -32,6 +33,10 @@ pub fn set_of(products: [Str], price: Price, quantity: Quantity = 1) -> SoldSet 
 }
 
 pub fn gift(product: Str, minimum_spend: Price) -> Gift { Gift { product, minimum_spend } }
+
+pub fn visit_with(items: [Item], receipts: [Name] = []) -> Visit {
+  Visit { date: today, receipts, items }
+}
 
 pub fn sealed(product: Str) -> Item { Item { product, condition: :sealed, reason: :unwanted } }
 pub fn opened(product: Str) -> Item { Item { product, condition: :opened, reason: :unwanted } }

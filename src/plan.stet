@@ -1,0 +1,116 @@
+// A plan says which purchased unit each item is taken to be, and what happens to it. This module
+// judges plans, and knows nothing about how they're found.
+import json { Json }
+import time { Date }
+import ./history { History, UnitId }
+import ./policy { Facts, Item, Name, Policy, Remedy }
+import ./purchase { Money, Outcome, Purchase, Unit }
+
+pub data Visit { date: Date, receipts: List<Name> = [], items: List<Item> }
+pub Visit is Json
+
+// All that a decision depends on.
+pub data Case { policy: Policy, history: read History, visit: read Visit }
+
+pub data Match { unit: UnitId, outcome: Outcome }
+
+// `matches` has an entry for each of the visit's items, which is none if the item isn't taken.
+pub data Plan { matches: List<Match?> }
+
+pub fn Plan.remedy(self, item: Size) -> Remedy { @matches[item]?.outcome.remedy else :nothing }
+
+// The position of the item that's taken to be this unit.
+pub fn Plan.item_for(self, id: UnitId) -> Size? {
+  @matches.find_where(entry => entry is some(matched) and matched.unit == id)
+}
+
+pub fn Plan.outcome_for(self, id: UnitId) -> Outcome? { @matches[try @item_for(id)]?.outcome }
+
+pub fn Case.purchase(self, receipt: Str) -> read Purchase {
+  @history.purchases.get(receipt) else panic("the receipt came from this history")
+}
+
+pub fn Case.unit(self, id: UnitId) -> read Unit {
+  @history.unit(id) else panic("the id came from this history")
+}
+
+pub fn Case.allows(self, plan: Plan) -> Bool {
+  plan.matches.size == @visit.items.size
+    and every item in 0..plan.matches.size { @allows_match(plan, item) }
+}
+
+fn Case.allows_match(self, plan: Plan, at: Size) -> Bool {
+  matched = plan.matches[at] else return true
+  item = @visit.items[at]
+  if plan.item_for(matched.unit) != at or not @could_be(item, matched.unit) { return false }
+
+  facts = @facts(plan, matched.unit)
+  match matched.outcome {
+    :refunded | :exchanged => @policy.allows(matched.outcome.remedy, item, facts)
+    :given_back => facts.is_gift and @policy.takes_gift_back(item)
+  }
+}
+
+fn Case.could_be(self, item: Item, id: UnitId) -> Bool {
+  @history.holds(id)
+    and @unit(id).product == item.product
+    and @purchase(id.receipt).date <= @visit.date
+}
+
+// The facts about a unit if no set or gift stood in its way.
+pub fn Case.facts_alone(self, id: UnitId) -> Facts {
+  Facts {
+    age: time.days_between(@purchase(id.receipt).date, @visit.date),
+    has_receipt: @visit.receipts.any(shown => shown == id.receipt),
+    is_gift: @unit(id).role is :gift(_),
+  }
+}
+
+// The facts about a unit, given what the plan does with all the others.
+pub fn Case.facts(self, plan: Plan, id: UnitId) -> Facts {
+  Facts {
+    ..@facts_alone(id),
+    rest_of_set: @rest_of_set(plan, id),
+    gift_needs_it: @gift_needs(plan, id),
+  }
+}
+
+fn Case.rest_of_set(self, plan: Plan, id: UnitId) -> Remedy? {
+  :piece(set) = @unit(id).role else return none
+  var worst = Remedy.refund
+  for index, piece in @purchase(id.receipt).units {
+    if index == id.index or piece.role != :piece(set) { continue }
+    outcome = piece.returned?.outcome else plan.outcome_for(UnitId { ..id, index })
+    worst = policy.worse(worst, outcome?.remedy else :nothing)
+  }
+
+  worst
+}
+
+fn Case.gift_needs(self, plan: Plan, id: UnitId) -> Bool {
+  var spend = @spend_after(plan, id.receipt)
+  is_deducted = plan.item_for(id) is some(item) and @lowers_spend(plan, item)
+  if not is_deducted { spend -= @unit(id).paid }
+  for index, unit in @purchase(id.receipt).units {
+    minimum = unit.minimum_spend() else continue
+    if spend < minimum and plan.outcome_for(UnitId { ..id, index }) != :given_back { return true }
+  }
+
+  false
+}
+
+// The spending that would still count toward a purchase's gifts once the plan was carried out.
+pub fn Case.spend_after(self, plan: Plan, receipt: Str) -> Money {
+  var spend = @purchase(receipt).spend()
+  for at, entry in plan.matches {
+    id = entry?.unit else continue
+    if id.receipt == receipt and @lowers_spend(plan, at) { spend -= @unit(id).paid }
+  }
+
+  spend
+}
+
+fn Case.lowers_spend(self, plan: Plan, item: Size) -> Bool {
+  plan.matches[item] is some(matched)
+    and purchase.lowers_spend(matched.outcome, @visit.items[item].reason)
+}
