@@ -42,19 +42,22 @@ pub fn Case.allows(self, plan: Plan) -> Bool {
 fn Case.allows_match(self, plan: Plan, at: Size) -> Bool {
   matched = plan.matches[at] else return true
   item = @visit.items[at]
-  if plan.item_for(matched.unit) != at or not @could_be(item, matched.unit) { return false }
-
-  facts = @facts(plan, matched.unit)
-  match matched.outcome {
-    :refunded | :exchanged => @policy.allows(matched.outcome.remedy, item, facts)
-    :given_back => facts.is_gift and @policy.takes_gift_back(item)
-  }
+  plan.item_for(matched.unit) == at
+    and @is_returnable(matched.unit)
+    and @unit(matched.unit).product == item.product
+    and @permits(matched.outcome, item, @facts(plan, matched.unit))
 }
 
-fn Case.could_be(self, item: Item, id: UnitId) -> Bool {
-  @history.holds(id)
-    and @unit(id).product == item.product
-    and @purchase(id.receipt).date <= @visit.date
+// Whether the unit was bought by the day of the visit, and hasn't come back.
+pub fn Case.is_returnable(self, id: UnitId) -> Bool {
+  @history.holds(id) and @purchase(id.receipt).date <= @visit.date
+}
+
+pub fn Case.permits(self, outcome: Outcome, item: Item, facts: Facts) -> Bool {
+  match outcome {
+    :refunded | :exchanged => @policy.allows(outcome.remedy, item, facts)
+    :given_back => facts.is_gift and @policy.takes_gift_back(item)
+  }
 }
 
 // The facts about a unit if no set or gift stood in its way.

@@ -1,0 +1,94 @@
+// Sorts a visit's items into a pile for each product, and finds the units that could explain them.
+import ./history { UnitId }
+import ./plan { Case }
+import ./policy { Item, Reason }
+import ./purchase { Outcome, Unit }
+import ./score { Score }
+
+pub data Pile { kinds: List<Kind> = [], candidates: List<Candidate> = [] }
+
+// Identical items, by their positions in the visit. It only matters how many of them are taken.
+pub data Kind { item: Item, positions: List<Size> }
+
+// A purchased unit, and each way in which it could be returned.
+pub data Candidate { id: UnitId, unit: Unit, choices: List<Choice> }
+pub data Choice { kind: Size, reason: Reason, outcome: Outcome, gain: Score }
+
+// The piles by product, with no candidates yet.
+pub fn sort_items(items: [Item]) -> Map<Text, Pile> {
+  var piles = Map<Text, Pile>()
+  for position, item in items {
+    edit kinds = piles.get_or_insert(item.product, Pile {}).kinds
+    if kinds.find_where(kind => kind.item == item) is some(at) {
+      kinds[at].positions.push(position)
+    } else {
+      kinds.push(Kind { item, positions: [position] })
+    }
+  }
+
+  piles
+}
+
+// The candidates in one purchase, with the choices they'd have if no set or gift stood in the way.
+pub fn candidates_in(case: Case, receipt: Str, piles: Map<Text, Pile>) -> List<Candidate> {
+  var candidates = List<Candidate>()
+  for index, unit in case.purchase(receipt).units {
+    pile = piles.get(unit.product) else continue
+    id = UnitId { receipt, index }
+    if not case.is_returnable(id) { continue }
+
+    facts = case.facts_alone(id)
+    var choices = List<Choice>()
+    for at, kind in pile.kinds {
+      reason = kind.item.reason
+      for outcome in Outcome.all {
+        if not case.permits(outcome, kind.item, facts) { continue }
+        gain = Score.of(outcome, reason, unit.paid, facts.age)
+        choices.push(Choice { kind: at, reason, outcome, gain })
+      }
+    }
+
+    if not choices.is_empty() { candidates.push(Candidate { id, unit, choices }) }
+  }
+
+  candidates
+}
+
+// How many items of each kind have been taken from a pile, as one number with a digit for each
+// kind. A kind with n items has a digit in base n + 1, so 0 means that none are taken.
+pub type Taken = Size
+
+// Returns none if that kind has run out.
+pub fn Pile.take_one(self, taken: Taken, kind: Size) -> Taken? {
+  place = @place_value(kind)
+  count = @kinds[kind].positions.size
+  if taken / place % (count + 1) < count { taken + place } else { none }
+}
+
+fn Pile.place_value(self, kind: Size) -> Size {
+  var place: Size = 1
+  for lower in @kinds[..kind] { place *= lower.positions.size + 1 }
+  place
+}
+
+// The result at [at][taken] is the most that the candidates from `at` on can gain with the items
+// that are left. Sets and gifts can only lower that.
+pub fn Pile.ceilings(self) -> List<List<Score>> {
+  var rows: List<List<Score>> = [List.filled(@place_value(@kinds.size), Score {})]
+  for candidate in reverse @candidates {
+    later = rows[rows.size - 1]
+    var row = copy later
+    for taken in 0..row.size {
+      for choice in candidate.choices {
+        next = @take_one(taken, choice.kind) else continue
+        total = choice.gain.plus(later[next])
+        if total > row[taken] { row[taken] = total }
+      }
+    }
+
+    rows.push(row)
+  }
+
+  rows.reverse()
+  rows
+}

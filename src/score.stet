@@ -1,0 +1,35 @@
+// How favorable a plan is to the customer.
+import ./policy { Days, Reason }
+import ./purchase { Money, Outcome }
+
+// Higher is better, and each field only settles ties in those above it.
+pub data Score {
+  refunded: Money = 0,
+  exchanged: Money = 0,
+  gifts: Int = 0,     // Each gift that's given back counts as -1.
+  remedies: Int = 0,  // This gets an item that cost nothing its remedy too.
+  faults: Int = 0,    // Faulty items are taken before unwanted ones.
+  age: Int = 0,       // Using old purchases leaves the newer ones, which stay returnable longer.
+}
+
+pub Score is Ordered
+
+pub fn Score.of(outcome: Outcome, reason: Reason, paid: Money, age: Days) -> Score {
+  faults = if reason is :faulty { 1 } else { 0 }
+  match outcome {
+    :refunded => Score { refunded: paid, remedies: 2, faults, age }
+    :exchanged => Score { exchanged: paid, remedies: 1, faults, age }
+    :given_back => Score { gifts: -1 }
+  }
+}
+
+pub fn Score.plus(self, other: Score) -> Score {
+  Score {
+    refunded: @refunded + other.refunded,
+    exchanged: @exchanged + other.exchanged,
+    gifts: @gifts + other.gifts,
+    remedies: @remedies + other.remedies,
+    faults: @faults + other.faults,
+    age: @age + other.age,
+  }
+}
