@@ -89,6 +89,7 @@ pub fn Policy.allows(self, remedy: Remedy, item: Item, facts: Facts) -> Bool {
 
 // A gift counts as given back only in a condition that a paid item could be refunded in.
 pub fn Policy.takes_gift_back(self, item: Item) -> Bool {
+  if item.prefers_exchange { return false }
   item.reason is :faulty or match item.condition {
     :sealed => true
     :opened => @opened is :refund

@@ -42,6 +42,7 @@ test "a gift is taken back in a condition that could be refunded" {
   expect Policy {}.takes_gift_back(cream())
   expect not Policy {}.takes_gift_back(cream(each(:opened, :used)))
   expect Policy {}.takes_gift_back(cream(:opened, :faulty))
+  expect not Policy {}.takes_gift_back(Item { ..cream(:opened, :faulty), prefers_exchange: true })
   expect Policy { opened: :refund }.takes_gift_back(cream(:opened))
 }
 

@@ -1,0 +1,118 @@
+// A slow, plain reading of the policy, which tries every plan. It shares only types with the code.
+import time
+import ./history { History, UnitId }
+import ./plan { Match, Visit }
+import ./policy { Item, Policy, Remedy }
+import ./purchase { Money, Outcome, Purchase, Return, Unit }
+
+// The money refunded, the value exchanged, and minus the number of gifts given back.
+pub type Value = (Money, Money, Int)
+
+pub fn best_value(terms: Policy, past: History, visit: Visit, chosen: [Match?] = []) -> Value {
+  if chosen.size == visit.items.size {
+    return if is_fair(terms, past, visit, chosen) { value_of(past, chosen) } else { (0, 0, 0) }
+  }
+
+  var options: List<Match?> = [none]
+  for receipt, bought in past.purchases {
+    for index, unit in bought.units {
+      id = UnitId { receipt, index }
+      if unit.product != visit.items[chosen.size].product { continue }
+      if chosen.any(earlier => earlier?.unit == id) { continue }
+      options.push(Match { unit: id, outcome: :exchanged })
+      options.push(Match {
+        unit: id,
+        outcome: if unit.role is :gift(_) { :given_back } else { :refunded },
+      })
+    }
+  }
+
+  options.map(option => best_value(terms, past, visit, chosen + [option])).max()
+    else panic("none is an option")
+}
+
+pub fn value_of(past: History, matches: [Match?]) -> Value {
+  var value: Value = (0, 0, 0)
+  for entry in matches {
+    matched = entry else continue
+    paid = past.purchases[matched.unit.receipt].units[matched.unit.index].paid
+    match matched.outcome {
+      :refunded => value.0 += paid
+      :exchanged => value.1 += paid
+      :given_back => value.2 -= 1
+    }
+  }
+
+  value
+}
+
+// Carries the plan out on a copy, and then looks at where that leaves each purchase.
+pub fn is_fair(terms: Policy, past: History, visit: Visit, matches: [Match?]) -> Bool {
+  var after = copy past.purchases
+  for at, item in visit.items {
+    matched = matches[at] else continue
+    edit unit = after[matched.unit.receipt].units[matched.unit.index]
+    if unit.returned is not none or unit.product != item.product { return false }
+    unit.returned = Return {
+      slip: "now",
+      date: visit.date,
+      reason: item.reason,
+      outcome: matched.outcome,
+    }
+  }
+
+  for at, item in visit.items {
+    matched = matches[at] else continue
+    if not is_fair_match(terms, visit, after[matched.unit.receipt], item, matched) { return false }
+  }
+
+  true
+}
+
+fn is_fair_match(terms: Policy, visit: Visit, after: Purchase, item: Item, matched: Match) -> Bool {
+  role = after.units[matched.unit.index].role
+  age = time.days_between(after.date, visit.date)
+  is_refund = matched.outcome is :refunded
+  enough: List<Remedy> = if matched.outcome is :exchanged {
+    [:exchange, :refund]
+  } else {
+    [:refund]
+  }
+
+  is_in_condition = match item.condition {
+    :sealed => true
+    :opened => enough.has(terms.opened)
+    :used => enough.has(terms.used)
+  }
+
+  if age < 0 { return false }
+  if item.prefers_exchange and matched.outcome is not :exchanged { return false }
+  if role is :gift(_) {
+    if matched.outcome is :given_back { return is_in_condition or item.reason is :faulty }
+    return not is_refund and item.reason is :faulty and age <= terms.faulty_days
+  }
+
+  if matched.outcome is :given_back { return false }
+  if item.reason is :faulty { return age <= terms.faulty_days }
+
+  is_whole = role is :single or after.units.all(unit => {
+    unit.role != role or ended(unit, :refunded) or ended(unit, matched.outcome)
+  })
+
+  is_in_condition
+    and age <= (if is_refund { terms.refund_days } else { terms.exchange_days })
+    and (visit.receipts.any(shown => shown == matched.unit.receipt) or enough.has(terms.no_receipt))
+    and (is_whole or enough.has(terms.broken_set))
+    and (not is_refund or gifts_are_earned(after))
+}
+
+fn ended(unit: Unit, outcome: Outcome) -> Bool { unit.returned?.outcome == outcome }
+
+pub fn gifts_are_earned(after: Purchase) -> Bool {
+  kept = after.units.filter(unit => not ended(unit, :refunded) or unit.returned?.reason == :faulty)
+  after.units.all(unit => {
+    :gift(minimum) = unit.role else return true
+    is_replaced_now = ended(unit, :exchanged) and unit.returned?.slip == "now"
+    (unit.returned is not none and not is_replaced_now) or kept.sum(other => other.paid) >= minimum
+  })
+}

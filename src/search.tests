@@ -1,0 +1,69 @@
+import random
+import ./model
+import ./policy { Item, Policy }
+import ./purchase { Sale }
+import ./samples { faulty, gift, history_of, one, opened, sale, sealed, set_of, visit_with }
+import ./worlds
+
+// Each item's outcome and receipt, when the customer has every receipt.
+fn outcomes(sales: [Sale], items: [Item]) -> Text {
+  past = history_of(sales)
+  visit = visit_with(items, sales.map(sold => sold.receipt))
+  best_plan(Case { policy: Policy {}, history: past, visit }).matches
+    .map(entry => if entry is some(found) {
+      "{found.outcome.name} {found.unit.receipt}"
+    } else {
+      "-"
+    })
+    .join(", ")
+}
+
+test "a refund beats a dearer exchange, then the price decides, and then the older purchase is used" {
+  sales = [
+    sale("A", 45, [one("cream", 90)]),
+    sale("B", 20, [one("cream", 30)]),
+    sale("C", 1, [one("cream", 40)]),
+    sale("D", 9, [one("cream", 40)]),
+  ]
+  expect outcomes(sales, [sealed("cream")]) == "refunded D"
+  expect outcomes(sales, [opened("cream")]) == "exchanged A"
+  expect outcomes(sales, List.filled(5, sealed("cream")))
+    == "refunded D, refunded C, refunded B, exchanged A, -"
+}
+
+test "a faulty item leaves the recent purchase for the item that needs it" {
+  sales = [sale("A", 200, [one("cream", 30)]), sale("B", 5, [one("cream", 50)])]
+  expect outcomes(sales, [faulty("cream"), sealed("cream")]) == "refunded A, refunded B"
+  expect outcomes(sales[1..], [sealed("cream"), faulty("cream")]) == "-, refunded B"
+}
+
+test "an item completes a set if that beats its own dearer purchase" {
+  sales = [sale("A", 5, [one("soap", 25)]), sale("B", 5, sets: [set_of(["soap", "toner"], 30)])]
+  expect outcomes(sales, [sealed("soap"), sealed("toner")]) == "refunded B, refunded B"
+  expect outcomes(sales, [sealed("soap"), opened("toner")]) == "refunded A, exchanged B"
+}
+
+test "the refunds that fit beside a gift are the largest total, and not the dearest item" {
+  sales = [
+    sale("A", 5, [one("cream", 30), one("soap", 20), one("toner", 20)], gifts: [gift("tote", 30)]),
+  ]
+  expect outcomes(sales, [sealed("cream"), sealed("soap"), sealed("toner")])
+    == "exchanged A, refunded A, refunded A"
+}
+
+test "a gift is given back only if a refund needs it" {
+  sales = [sale("A", 5, [one("cream", 40), one("soap", 10)], gifts: [gift("tote", 40)])]
+  expect outcomes(sales, [sealed("soap"), sealed("tote")]) == "refunded A, -"
+  expect outcomes(sales, [sealed("cream"), sealed("tote")]) == "refunded A, given_back A"
+}
+
+test "no fair plan is more favorable than the one that's found" {
+  set_time_limit(120s)
+  var rng = random.new(each(0..3000))
+  terms = worlds.any_policy(edit rng)
+  past = worlds.any_history(edit rng)
+  visit = worlds.any_visit(edit rng, past, 5)
+  found = best_plan(Case { policy: terms, history: past, visit })
+  expect model.is_fair(terms, past, visit, found.matches)
+  expect model.value_of(past, found.matches) == model.best_value(terms, past, visit)
+}

@@ -1,0 +1,70 @@
+// Small random stores and customers. With so few products, purchases often explain the same item.
+import random { Rng }
+import ./history { History }
+import ./plan { Visit }
+import ./policy { Condition, Item, Name, Policy, Remedy }
+import ./purchase { Money, Price, Sale }
+import ./samples { gift, history_of, one, sale, set_of, visit_with }
+
+const products: List<Name> = ["cream", "soap", "toner", "tote"]
+const prices: List<Price> = [0, 10, 10, 20, 25.01, 45]
+const ages = [-1, 0, 0, 5, 5, 20, 30, 30, 31, 60, 61, 365, 366]
+const conditions: List<Condition> = [:sealed, :sealed, :sealed, :sealed, :sealed, :opened, :used]
+
+fn pick<T: Copy + Owned>(edit rng: Rng, options: [T]) -> T { options[rng.below(options.size)] }
+
+pub fn any_policy(edit rng: Rng) -> Policy {
+  if rng.below(2) == 0 { return Policy {} }
+  Policy {
+    opened: pick(edit rng, Remedy.all),
+    used: pick(edit rng, Remedy.all),
+    no_receipt: pick(edit rng, Remedy.all),
+    broken_set: pick(edit rng, Remedy.all),
+  }
+}
+
+pub fn any_history(edit rng: Rng) -> History {
+  count = 1 + rng.below(3)
+  history_of(List.filled_by(count, number => any_sale(edit rng, "R{number}")))
+}
+
+fn any_sale(edit rng: Rng, receipt: Str) -> Sale {
+  var sold = sale(receipt, pick(edit rng, ages)), total: Money = 0
+  for _ in 0..=rng.below(2) {
+    price = pick(edit rng, prices)
+    quantity = pick(edit rng, [1, 1, 2])
+    total += price * quantity
+    size = pick(edit rng, [1, 1, 1, 2, 2, 3])
+    names = List.filled_by(size, _ => pick(edit rng, products))
+    if names is [name] {
+      sold.items.push(one(name, price, quantity))
+    } else {
+      sold.sets.push(set_of(names.map(name => name[..]), price, quantity))
+    }
+  }
+
+  for _ in 0..rng.below(3) {
+    sold.gifts.push(gift(pick(edit rng, products[2..]), max(total - pick(edit rng, prices), 0)))
+  }
+
+  sold
+}
+
+// Mostly things that the customer bought, though perhaps more of them than were bought.
+pub fn any_visit(edit rng: Rng, past: History, max_items: Int) -> Visit {
+  bought = past.purchases.values().flat_map(each => each.units.map(unit => unit.product))
+  count = 1 + rng.below(max_items)
+  items = List.filled_by(count, _ => Item {
+    product: pick(edit rng, bought + [products[0]]),
+    condition: pick(edit rng, conditions),
+    reason: if rng.below(5) == 0 { :faulty } else { :unwanted },
+    prefers_exchange: rng.below(10) == 0,
+  })
+
+  var receipts = List<Name>()
+  for receipt, _ in past.purchases {
+    if rng.below(4) > 0 { receipts.push(receipt) }
+  }
+
+  visit_with(items, receipts)
+}
