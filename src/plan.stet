@@ -34,6 +34,19 @@ pub fn Case.unit(self, id: UnitId) -> read Unit {
   @history.unit(id) else panic("the id came from this history")
 }
 
+// Every unit of a product that was bought by the day of the visit, even if it has come back.
+pub fn Case.units_of(self, product: Str) -> List<UnitId> {
+  var ids = List<UnitId>()
+  for receipt, bought in @history.purchases {
+    if bought.date > @visit.date { continue }
+    for index, unit in bought.units {
+      if unit.product == product { ids.push(UnitId { receipt, index }) }
+    }
+  }
+
+  ids
+}
+
 pub fn Case.allows(self, plan: Plan) -> Bool {
   plan.matches.size == @visit.items.size
     and every item in 0..plan.matches.size { @allows_match(plan, item) }

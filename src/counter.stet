@@ -1,0 +1,182 @@
+// The library's entry point: `quote` decides a visit, and `accept` also records it.
+import ./explain { Explanation }
+import ./history { Entry, History, UnitId }
+import ./plan { Case, Match, Plan, Visit }
+import ./policy { Item, Name, Policy, Remedy }
+import ./purchase { Money, Price }
+import ./search
+
+// There's a verdict for each item, in order, and a check for each gift of the purchases involved.
+pub data Decision { verdicts: List<Verdict>, gifts: List<GiftCheck> }
+
+pub data Verdict {
+  matched: Match?,  // This is none if the customer keeps the item.
+  value: Price,     // What it's refunded or exchanged for.
+  explanation: Explanation,
+}
+
+// `spend` is what counts toward the gift after this return.
+pub data GiftCheck { unit: UnitId, product: Name, minimum_spend: Price, spend: Money }
+
+pub fn GiftCheck.still_qualifies(self) -> Bool { @spend >= @minimum_spend }
+
+pub fn Verdict.best(self) -> Remedy { @matched?.outcome.remedy else :nothing }
+
+// The remedies that are allowed, best first. `accept` gives the first.
+pub fn Verdict.remedies(self) -> List<Remedy> {
+  match @best() {
+    :refund => [:refund, :exchange]
+    :exchange => [:exchange]
+    :nothing => []
+  }
+}
+
+pub fn Decision.total(self, remedy: Remedy) -> Money {
+  var total: Money = 0
+  for verdict in @verdicts {
+    if verdict.best() == remedy { total += verdict.value }
+  }
+
+  total
+}
+
+// Ignoring a mistyped receipt would quietly cost the customer a refund.
+pub data UnknownReceipt { receipt: Text }
+
+pub UnknownReceipt is Shown {
+  fn text(self) -> Text { "receipt {@receipt} isn't in this customer's history" }
+}
+
+pub fn quote(terms: Policy, past: History, visit: Visit) -> Decision {
+  decide(terms, past, Visit { ..visit, items: visit.items.map(as_judged) })
+}
+
+// Nothing past this point can see whether a faulty item was opened.
+fn as_judged(item: Item) -> Item {
+  if item.reason is :faulty { Item { ..item, condition: :sealed } } else { item }
+}
+
+pub proof fn opening_a_faulty_item_changes_nothing(
+  terms: Policy,
+  past: History,
+  a: Visit,
+  b: Visit,
+) {
+  require a.date == b.date, a.receipts == b.receipts, a.items.size == b.items.size
+  require every at, item in a.items {
+    b.items[at] == item
+      or (item.reason is :faulty
+        and b.items[at] == Item { ..item, condition: b.items[at].condition })
+  }
+
+  claim if quote(terms, past, a) returns first {
+    if quote(terms, past, b) returns second { first == second }
+  }
+
+  prove every at in 0..a.items.size { as_judged(a.items[at]) == as_judged(b.items[at]) }
+  prove a.items.map(as_judged) == b.items.map(as_judged)
+}
+
+// Each item that's taken is a unit of its product that the customer held, and is valued at what was
+// paid for it. No two are the same unit.
+spec fn is_accounted_for(past: History, items: [Item], verdicts: [Verdict]) -> Bool {
+  verdicts.size == items.size and every at, verdict in verdicts {
+    if verdict.matched is some(matched) {
+      past.unit(matched.unit) is some(unit)
+        and unit.returned is none
+        and unit.product == items[at].product
+        and verdict.value == unit.paid
+        and every earlier in 0..at { verdicts[earlier].matched?.unit != matched.unit }
+    } else {
+      verdict.value == 0
+    }
+  }
+}
+
+fn decide(terms: Policy, past: History, visit: Visit) -> Decision {
+  claim fails == visit.receipts.any(receipt => not past.purchases.has(receipt))
+  claim if succeeds { is_accounted_for(past, visit.items, result.verdicts) }
+
+  if visit.receipts.first_where(shown => not past.purchases.has(shown)) is some(receipt) {
+    fail UnknownReceipt { receipt }
+  }
+
+  case = Case { policy: terms, history: past, visit }
+  best = search.best_plan(case)
+  if not case.allows(best) { panic("the search only proposes plans that are allowed") }
+
+  Decision {
+    verdicts: List.filled_by(visit.items.size, at => verdict_on(case, best, at)),
+    gifts: check_gifts(case, best),
+  }
+}
+
+fn verdict_on(case: Case, best: Plan, at: Size) -> Verdict {
+  matched = best.matches[at]
+  Verdict {
+    matched,
+    value: if matched is some(found) { case.unit(found.unit).paid } else { 0 },
+    explanation: explain.explain(case, best, at),
+  }
+}
+
+fn check_gifts(case: Case, best: Plan) -> List<GiftCheck> {
+  var checks = List<GiftCheck>()
+  for receipt in Set.of(best.matches.filter_map(entry => entry?.unit.receipt)) {
+    spend = case.spend_after(best, receipt)
+    for index, unit in case.purchase(receipt).units {
+      minimum_spend = unit.minimum_spend() else continue
+      checks.push(GiftCheck {
+        unit: UnitId { receipt, index },
+        product: unit.product,
+        minimum_spend,
+        spend,
+      })
+    }
+  }
+
+  checks
+}
+
+// Gives each item its best remedy, and records that. `slip` names this return, so that entering it
+// again can't use up more units.
+pub fn accept(terms: Policy, edit past: History, visit: Visit, slip: Name) -> Decision {
+  claim if succeeds { is_accounted_for(old past, visit.items, result.verdicts) }
+  claim if succeeds {
+    every verdict in result.verdicts {
+      if verdict.matched is some(matched) { past.has_returned(matched.unit) }
+    }
+  }
+
+  claim every id: UnitId {
+    if (old past).has_returned(id) { past.has_returned(id) }
+  }
+
+  claim if fails { identical(past, old past) }
+
+  decision = quote(terms, past, visit)
+  past.record(slip, visit.date, entries_for(visit.items, decision.verdicts))
+  decision
+}
+
+spec fn is_entered(verdict: Verdict, entries: [Entry]) -> Bool {
+  if verdict.matched is some(matched) {
+    entries.any(entry => entry.unit == matched.unit)
+  } else {
+    true
+  }
+}
+
+fn entries_for(items: [Item], verdicts: [Verdict]) -> List<Entry> {
+  claim every verdict in verdicts { is_entered(verdict, result) }
+
+  var entries = List<Entry>()
+  for at, verdict in verdicts {
+    invariant every earlier in 0..at { is_entered(verdicts[earlier], entries) }
+
+    matched = verdict.matched else continue
+    entries.push(Entry { unit: matched.unit, reason: items[at].reason, outcome: matched.outcome })
+  }
+
+  entries
+}

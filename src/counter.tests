@@ -1,0 +1,101 @@
+import random
+import ./model
+import ./purchase { Sale }
+import ./samples { faulty, gift, history_of, one, opened, sale, sealed, set_of, used, visit_with }
+import ./worlds
+
+fn explanations(
+  sales: [Sale],
+  items: [Item],
+  receipts: [Name] = ["A"],
+  terms: Policy = Policy {},
+) -> List<Explanation> {
+  quote(terms, history_of(sales), visit_with(items, receipts)).verdicts
+    .map(verdict => verdict.explanation)
+}
+
+test "an opened cream and half a gift set, with no receipt" {
+  past = history_of([
+    sale("A", 9, [one("cream", 48)], [set_of(["soap", "toner"], 30)], [gift("tote", 75)]),
+  ])
+  decision = quote(Policy {}, past, visit_with([opened("cream"), sealed("soap")]))
+  expect decision.verdicts.all(verdict => verdict.remedies() == [:exchange])
+  expect decision.total(:exchange) == 63 and decision.total(:refund) == 0
+  expect decision.verdicts[0].explanation == :bought("A", [:opened, :no_receipt, :gift_kept])
+  expect decision.verdicts[1].explanation == :bought("A", [:no_receipt, :broken_set, :gift_kept])
+  expect decision.gifts is [tote] and tote.spend == 78 and tote.still_qualifies()
+}
+
+test "each refusal says why" {
+  sales = [
+    sale("A", 9, [one("cream", 48), one("soap", 9)]),
+    sale("B", 90, [one("cream", 48), one("toner", 9)]),
+  ]
+  expect explanations(sales, [
+    used("cream"),
+    sealed("toner"),
+    faulty("soap"),
+    sealed("soap"),
+    sealed("kohl"),
+  ])
+    == [
+      :bought("A", [:used]),
+      :bought("B", [:too_late]),
+      :bought("A", []),
+      :all_returned,
+      :never_bought,
+    ]
+}
+
+test "a whole set isn't called broken" {
+  sales = [sale("A", 9, sets: [set_of(["soap", "toner"], 30)], gifts: [gift("tote", 10)])]
+  whole = [sealed("soap"), sealed("toner")]
+  strict = Policy { no_receipt: :nothing, broken_set: :nothing }
+  expect explanations(sales, whole)[0] == :bought("A", [:gift_kept])
+  expect explanations(sales, whole, [])[0] == :bought("A", [:no_receipt, :gift_kept])
+  expect explanations(sales, whole, [], strict)[0] == :bought("A", [:no_receipt])
+  expect explanations(sales, whole[..1], ["A"], strict)[0] == :bought("A", [:broken_set])
+}
+
+test "a mistyped receipt is refused" {
+  expect explanations([], [sealed("soap")]) fails UnknownReceipt { receipt: "A" }
+}
+
+test "the rest of a set is refunded after its faulty piece was" {
+  var past = history_of([sale("A", 9, sets: [set_of(["soap", "toner"], 30)])])
+  expect accept(Policy {}, edit past, visit_with([faulty("soap")]), "S1").total(:refund) == 15
+  expect accept(Policy {}, edit past, visit_with([sealed("toner")], ["A"]), "S2").total(:refund)
+    == 15
+}
+
+test "a gift can't be kept by spreading the refunds over several visits" {
+  var past = history_of([sale("A", 9, [one("cream", 40, 2)], gifts: [gift("tote", 40)])])
+  visit = visit_with([sealed("cream")], ["A"])
+  expect accept(Policy {}, edit past, visit, "S1").verdicts[0].remedies() == [:refund, :exchange]
+  expect accept(Policy {}, edit past, visit, "S2").verdicts[0].remedies() == [:exchange]
+  expect accept(Policy {}, edit past, visit, "S3").verdicts[0].explanation == :all_returned
+}
+
+test "over several visits, each decision is the model's best, and is explained" {
+  set_time_limit(120s)
+  var rng = random.new(each(0..1000))
+  terms = worlds.any_policy(edit rng)
+  var past = worlds.any_history(edit rng), seen = Set<UnitId>()
+  for number in 0..4 {
+    visit = worlds.any_visit(edit rng, past, 3)
+    before = copy past
+    decision = accept(terms, edit past, visit, "S{number}")
+    (refunded, exchanged, gifts) = model.best_value(terms, before, visit)
+    expect model.is_fair(terms, before, visit, decision.verdicts.map(verdict => verdict.matched))
+    expect decision.total(:refund) == refunded and decision.total(:exchange) == exchanged
+    expect decision.gifts.count(checked => not checked.still_qualifies()) == -gifts
+    expect past.purchases.all((_, bought) => model.gifts_are_earned(bought))
+
+    for verdict in decision.verdicts {
+      expect (verdict.explanation is :bought(_, [])) == (verdict.best() is :refund)
+      matched = verdict.matched else continue
+      expect not seen.has(matched.unit)
+      seen.add(matched.unit)
+    }
+  }
+}
