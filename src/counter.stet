@@ -1,4 +1,5 @@
 // The library's entry point: `quote` decides a visit, and `accept` also records it.
+import ./advice { Suggestion }
 import ./explain { Explanation }
 import ./history { Entry, History, UnitId }
 import ./plan { Case, Match, Plan, Visit }
@@ -13,6 +14,7 @@ pub data Verdict {
   matched: Match?,  // This is none if the customer keeps the item.
   value: Price,     // What it's refunded or exchanged for.
   explanation: Explanation,
+  suggestions: List<Suggestion>,
 }
 
 // `spend` is what counts toward the gift after this return.
@@ -105,18 +107,20 @@ fn decide(terms: Policy, past: History, visit: Visit) -> Decision {
   best = search.best_plan(case)
   if not case.allows(best) { panic("the search only proposes plans that are allowed") }
 
+  suggestions = advice.advise(case, best)
   Decision {
-    verdicts: List.filled_by(visit.items.size, at => verdict_on(case, best, at)),
+    verdicts: List.filled_by(visit.items.size, at => verdict_on(case, best, at, suggestions[at])),
     gifts: check_gifts(case, best),
   }
 }
 
-fn verdict_on(case: Case, best: Plan, at: Size) -> Verdict {
+fn verdict_on(case: Case, best: Plan, at: Size, suggestions: [Suggestion]) -> Verdict {
   matched = best.matches[at]
   Verdict {
     matched,
     value: if matched is some(found) { case.unit(found.unit).paid } else { 0 },
     explanation: explain.explain(case, best, at),
+    suggestions,
   }
 }
 

@@ -57,6 +57,13 @@ test "a whole set isn't called broken" {
   expect explanations(sales, whole[..1], ["A"], strict)[0] == :bought("A", [:broken_set])
 }
 
+test "where broken sets are refunded, each piece is explained by itself" {
+  sales = [sale("A", 9, sets: [set_of(["soap", "toner"], 30)], gifts: [gift("tote", 10)])]
+  found =
+    explanations(sales, [sealed("soap"), sealed("toner")], ["A"], Policy { broken_set: :refund })
+  expect found.has(:bought("A", [])) and found.has(:bought("A", [:gift_kept]))
+}
+
 test "a mistyped receipt is refused" {
   expect explanations([], [sealed("soap")]) fails UnknownReceipt { receipt: "A" }
 }

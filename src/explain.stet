@@ -21,7 +21,7 @@ pub fn explain(case: Case, plan: Plan, at: Size) -> Explanation {
 // that's held back by its receipt or a gift would be called broken.
 fn with_set_refunded(case: Case, take plan: Plan, id: UnitId) -> Plan {
   role = case.unit(id).role
-  if role is not :piece(_) { return plan }
+  if role is not :piece(_) or case.policy.broken_set is :refund { return plan }
   for at, item in case.visit.items {
     edit matched = plan.matches[at] else continue
     is_in_set = matched.unit.receipt == id.receipt and case.unit(matched.unit).role == role

@@ -6,7 +6,7 @@ import ./purchase { Outcome, Purchase, Return, Sale, Unit }
 
 pub data UnitId { receipt: Text, index: Size }
 
-pub type History { pub readonly purchases: Map<Text, Purchase> }
+pub type History { pub readonly purchases: Map<Name, Purchase> }
   // A unit that has come back stays that way, with the same record.
   claim every method {
     every id: UnitId {
@@ -46,7 +46,7 @@ pub fn History.has_returned(self, id: UnitId) -> Bool {
 
 pub fn History.add_sale(edit self, sale: Sale) { @add(sale.receipt, sale.purchase()) }
 
-fn History.add(edit self, receipt: Str, take bought: Purchase) {
+fn History.add(edit self, receipt: Name, take bought: Purchase) {
   if @purchases.has(receipt) { fail Problem.receipt_repeated(receipt) }
   spend = bought.spend()
   for unit in bought.units {
@@ -100,7 +100,7 @@ fn History.has_slip(self, slip: Str) -> Bool {
   @purchases.any((_, bought) => bought.units.any(unit => unit.returned?.slip == slip))
 }
 
-data Saved { purchases: Map<Text, Purchase> }
+data Saved { purchases: Map<Name, Purchase> }
 Saved is Json { is_saved = true }
 
 pub fn History.to_json(self) -> Text {

@@ -1,0 +1,148 @@
+// Finds what else a customer could bring for a better remedy. Each suggestion is tried by deciding
+// the visit again with those things on the counter.
+import ./history { UnitId }
+import ./plan { Case, Plan }
+import ./policy { Facts, Item, Name, Remedy }
+import ./search
+import ./purchase { Unit }
+
+// A product has to come back sealed.
+pub type Extra = receipt(Name) | piece(Name) | gift(Name) | spare(Name)
+
+// Bringing all of these earns the remedy.
+pub data Suggestion { bring: List<Extra>, remedy: Remedy }
+
+// Items from one purchase ask the same questions, so the plans that were tried are kept.
+type Adviser { case: Case, plan: read Plan, tried: Map<List<Extra>, Plan> }
+
+// The suggestions for each item, any one of which is enough.
+pub fn advise(case: Case, plan: Plan) -> List<List<Suggestion>> {
+  var adviser = Adviser { case, plan, tried: Map() }
+  List.filled_by(case.visit.items.size, at => adviser.suggestions(at))
+}
+
+fn Adviser.suggestions(edit self, at: Size) -> List<Suggestion> {
+  item = @case.visit.items[at]
+  var found = List<Suggestion>()
+  for remedy in Remedy.all.reversed() {
+    if not remedy.beats(@plan.remedy(at)) { break }
+    for id in @units_open_to(at) {
+      facts = Facts { ..@case.facts_alone(id), has_receipt: true }
+      if not @case.policy.allows(remedy, item, facts) { continue }
+      bring = @extras_for(id, at, remedy) else continue
+      if found.all(earlier => earlier.bring != bring) { found.push(Suggestion { bring, remedy }) }
+    }
+  }
+
+  found
+}
+
+// A unit that explains an identical item is left to that item.
+fn Adviser.units_open_to(self, at: Size) -> List<UnitId> {
+  items = @case.visit.items
+  @case.units_of(items[at].product).filter(id => {
+    is_spoken_for = @plan.item_for(id) is some(other) and other != at and items[other] == items[at]
+    @case.history.holds(id) and not is_spoken_for
+  })
+}
+
+// The extras that earn the remedy by way of one unit, if any do. They're added in stages, since
+// bringing more can make some other use of the item more favorable.
+fn Adviser.extras_for(edit self, id: UnitId, at: Size, remedy: Remedy) -> List<Extra>? {
+  var extras = List<Extra>()
+  for stage in Stage.all {
+    for extra in stage.extras(@case, id) {
+      if can_bring(@case, extra, extras) { extras.push(extra) }
+    }
+
+    if @earns(extras, at, remedy) { return @trim(extras, at, remedy) }
+  }
+
+  none
+}
+
+// Spares are more of the same products. An item that's brought may be matched to a dearer purchase
+// of its own, and then this purchase needs a second one.
+type Stage = receipt | rest_of_set | gifts | their_spares | own_spares
+
+fn Stage.extras(self, case: Case, id: UnitId) -> List<Extra> {
+  own = case.unit(id)
+  units = case.purchase(id.receipt).units
+  others = (units[..id.index] + units[id.index + 1..]).filter(unit => unit.returned is none)
+  pieces = others.filter(unit => unit.role is :piece(_) and unit.role == own.role)
+  gifts = others.filter(unit => unit.role is :gift(_))
+  match self {
+    :receipt => [:receipt(id.receipt)]
+    :rest_of_set => pieces.map(unit => Extra.piece(unit.product))
+    :gifts => gifts.map(unit => Extra.gift(unit.product))
+    :their_spares => (pieces + gifts).flat_map(unit => spares(case, unit.product))
+    :own_spares => spares(case, own.product)
+  }
+}
+
+fn spares(case: Case, product: Name) -> List<Extra> {
+  List.filled(count_at_home(case, product), Extra.spare(product))
+}
+
+// Whether the customer may have this at home, on top of the extras that are listed already.
+fn can_bring(case: Case, extra: Extra, listed: [Extra]) -> Bool {
+  match extra {
+    :receipt(receipt) => not case.visit.receipts.has(receipt)
+    :piece(product) | :gift(product) | :spare(product) => {
+      listed.count(other => other.is_product(product)) < count_at_home(case, product)
+    }
+  }
+}
+
+fn Extra.is_product(self, product: Str) -> Bool {
+  self is :piece(name) | :gift(name) | :spare(name) and name == product
+}
+
+fn count_at_home(case: Case, product: Str) -> Size {
+  held = case.units_of(product).count(id => case.history.holds(id))
+  max(held - case.visit.items.count(item => item.product == product), 0)
+}
+
+// Leaves out extras until the remedy needs each one that's left.
+fn Adviser.trim(edit self, take extras: List<Extra>, at: Size, remedy: Remedy) -> List<Extra> {
+  loop {
+    count = extras.size
+    for index in reverse 0..count {
+      fewer = extras[..index] + extras[index + 1..]
+      if @earns(fewer, at, remedy) { extras = fewer }
+    }
+
+    if extras.size == count { return extras }
+  }
+}
+
+// Identical items can trade places, so this asks whether one more of them reaches the remedy.
+fn Adviser.earns(edit self, extras: [Extra], at: Size, remedy: Remedy) -> Bool {
+  if extras.is_empty() { return false }
+  if not @tried.has(extras) { @tried[extras] = plan_with(@case, extras) }
+  @count_reaching(@tried[extras], at, remedy) > @count_reaching(@plan, at, remedy)
+}
+
+fn Adviser.count_reaching(self, plan: Plan, at: Size, remedy: Remedy) -> Size {
+  items = @case.visit.items
+  var count: Size = 0
+  for other, item in items {
+    if item == items[at] and not remedy.beats(plan.remedy(other)) { count += 1 }
+  }
+
+  count
+}
+
+fn plan_with(case: Case, extras: [Extra]) -> Plan {
+  var visit = copy case.visit
+  for extra in extras {
+    match extra {
+      :receipt(receipt) => visit.receipts.push(receipt)
+      :piece(product) | :gift(product) | :spare(product) => {
+        visit.items.push(Item { product, condition: :sealed, reason: :unwanted })
+      }
+    }
+  }
+
+  search.best_plan(Case { ..case, visit })
+}

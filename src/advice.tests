@@ -1,0 +1,138 @@
+import random
+import ./counter
+import ./history { History }
+import ./plan { Visit }
+import ./policy { Policy }
+import ./purchase { Sale }
+import ./samples { gift, history_of, one, opened, sale, sealed, set_of, visit_with }
+import ./worlds
+
+fn advice_on(
+  sales: [Sale],
+  items: [Item],
+  receipts: [Name] = [],
+  terms: Policy = Policy {},
+) -> List<List<Suggestion>> {
+  decision = counter.quote(terms, history_of(sales), visit_with(items, receipts))
+  decision.verdicts.map(verdict => verdict.suggestions)
+}
+
+fn refund_for(bring: [Extra]) -> Suggestion { Suggestion { bring, remedy: :refund } }
+
+test "half a set needs its receipt, its other half, and only the gift that would stop qualifying" {
+  sales = [
+    sale(
+      "A",
+      9,
+      [one("cream", 48)],
+      [set_of(["soap", "toner"], 30)],
+      [gift("tote", 75), gift("comb", 40)],
+    ),
+  ]
+  expect advice_on(sales, [opened("cream"), sealed("soap")])
+    == [[], [refund_for([:receipt("A"), :piece("toner"), :gift("tote")])]]
+}
+
+test "each receipt that would do is an alternative" {
+  sales = [
+    sale("A", 9, [one("soap", 9)]),
+    sale("B", 40, [one("soap", 9)]),
+    sale("C", 1, [one("soap", 8)]),
+  ]
+  expect advice_on(sales, [sealed("soap")])
+    == [[refund_for([:receipt("A")]), refund_for([:receipt("C")])]]
+  expect advice_on(sales[..1], [sealed("soap"), sealed("soap")])
+    == [[refund_for([:receipt("A")])], []]
+}
+
+test "what's on the counter isn't asked for, unless another is needed and was bought" {
+  one_set = [sale("A", 9, sets: [set_of(["soap", "toner"], 30)])]
+  two_sets = [sale("A", 9, sets: [set_of(["soap", "toner"], 30, 2)])]
+  expect advice_on(one_set, [sealed("soap"), opened("toner")], ["A"]) == [[], []]
+  expect advice_on(two_sets, [sealed("soap"), sealed("toner")])[0] == [refund_for([:receipt("A")])]
+  expect advice_on(two_sets, [sealed("soap"), sealed("toner"), sealed("soap")], ["A"])
+    == [[], [], [refund_for([:piece("toner")])]]
+}
+
+test "an exchange is suggested too if it takes less than a refund" {
+  sales = [sale("A", 9, [one("cream", 48)], [set_of(["soap", "toner"], 30)])]
+  advice = advice_on(sales, [sealed("cream"), sealed("soap")], [], Policy { no_receipt: :nothing })
+  expect advice[0] == [refund_for([:receipt("A")])]
+  expect advice[1] == [
+    refund_for([:receipt("A"), :piece("toner")]),
+    Suggestion { bring: [:receipt("A")], remedy: :exchange },
+  ]
+}
+
+test "a second piece is asked for if the first would be refunded as a dearer purchase" {
+  sales = [sale("A", 9, [one("toner", 45)], [set_of(["soap", "toner"], 30)])]
+  expect advice_on(sales, [sealed("soap")], ["A"])
+    == [[refund_for([:piece("toner"), :spare("toner")])]]
+}
+
+// How many items like this one are allowed the remedy, when the customer comes back with the
+// extras.
+fn count_allowed(
+  terms: Policy,
+  past: History,
+  take visit: Visit,
+  item: Item,
+  advice: Suggestion,
+) -> Int {
+  count = visit.items.size
+  for extra in advice.bring {
+    match extra {
+      :receipt(receipt) => visit.receipts.push(receipt)
+      :piece(product) | :gift(product) | :spare(product) => visit.items.push(sealed(product))
+    }
+  }
+
+  verdicts = counter.quote(terms, past, visit).verdicts
+  List
+    .filled_by(count, at => at)
+    .count(at => visit.items[at] == item and verdicts[at].remedies().has(advice.remedy))
+}
+
+test "following a suggestion earns its remedy, and leaving any part out doesn't" {
+  set_time_limit(120s)
+  var rng = random.new(each(0..3000))
+  terms = worlds.any_policy(edit rng)
+  var past = worlds.any_history(edit rng)
+  _ = counter.accept(terms, edit past, worlds.any_visit(edit rng, past, 1), "S1")
+  visit = worlds.any_visit(edit rng, past, 5)
+  for at, verdict in counter.quote(terms, past, visit).verdicts {
+    item = visit.items[at]
+    for advice in verdict.suggestions {
+      now = count_allowed(terms, past, visit, item, Suggestion { ..advice, bring: [] })
+      expect count_allowed(terms, past, visit, item, advice) > now
+      for index in 0..advice.bring.size {
+        bring = advice.bring[..index] + advice.bring[index + 1..]
+        expect count_allowed(terms, past, visit, item, Suggestion { ..advice, bring }) <= now
+      }
+    }
+  }
+}
+
+test "a lone item gets a suggestion if bringing everything else would improve it" {
+  set_time_limit(120s)
+  var rng = random.new(each(List.filled_by(2000, seed => seed) + [24667]))  // That one once failed.
+  terms = worlds.any_policy(edit rng)
+  past = worlds.any_history(edit rng)
+  visit = worlds.any_visit(edit rng, past, 1)
+  item = visit.items[0]
+  var everything = List<Extra>()
+  for receipt, bought in past.purchases {
+    everything.push(:receipt(receipt))
+    for unit in bought.units { everything.push(:piece(unit.product)) }
+  }
+
+  if everything.find(:piece(item.product)) is some(itself) { _ = everything.remove(itself) }
+  verdict = counter.quote(terms, past, visit).verdicts[0]
+  for remedy in Remedy.all.filter(remedy => remedy.beats(verdict.best())) {
+    if count_allowed(terms, past, visit, item, Suggestion { bring: everything, remedy }) == 0 {
+      continue
+    }
+
+    expect verdict.suggestions.any(advice => not remedy.beats(advice.remedy))
+  }
+}
