@@ -1,0 +1,10 @@
+{
+  "date": "2027-01-09",
+  "receipts": ["R-100"],
+  "items": [
+    { "product": "night cream", "condition": "opened", "reason": "unwanted" },
+    { "product": "cleanser", "condition": "sealed", "reason": "unwanted" },
+    { "product": "serum", "condition": "sealed", "reason": "unwanted" },
+    { "product": "tote", "condition": "sealed", "reason": "unwanted" }
+  ]
+}

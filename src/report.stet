@@ -1,0 +1,104 @@
+// Words a decision or a history for the clerk.
+import printf
+import unicode
+import ./advice { Extra, Suggestion }
+import ./counter { Decision, GiftCheck, Verdict }
+import ./history { History }
+import ./policy { Item, Remedy }
+import ./purchase { Role, Unit }
+
+pub fn of_decision(items: [Item], decision: Decision) -> Text {
+  var lines = List<Text>()
+  for at, verdict in decision.verdicts {
+    item = items[at]
+    lines.push("{at + 1}. {item.product} ({item.condition}, {item.reason}): {offer(verdict)}")
+    lines.push("   {why(verdict)}")
+    for suggestion in verdict.suggestions { lines.push("   {advice_line(suggestion)}") }
+  }
+
+  for gift in decision.gifts { lines.push(gift_line(gift)) }
+  lines.push("Refund {decision.total(:refund)}, exchange {decision.total(:exchange)}")
+  lines.map(line => printf.replace_control_chars(line) + "\n").join("")
+}
+
+fn offer(verdict: Verdict) -> Text {
+  matched = verdict.matched else return "nothing"
+  if matched.outcome is :given_back { return "to be given back" }
+  if verdict.best() is :exchange and verdict.value == 0 { return "exchange, like for like" }
+  "{verdict.remedies().map(remedy => remedy.name).join(" or ")}, {verdict.value}"
+}
+
+fn why(verdict: Verdict) -> Text {
+  match verdict.explanation {
+    :never_bought => "No purchase of it was found."
+    :all_returned => "Every one that was bought has been returned, or is part of this return."
+    :bought(receipt, []) => "From receipt {receipt}."
+    :bought(receipt, obstacles) => {
+      denial = if verdict.matched is none { "Refused" } else { "No refund" }
+      "From receipt {receipt}. {denial}, as {listed(obstacles.map(obstacle => "{obstacle.message}"))}."
+    }
+  }
+}
+
+fn advice_line(suggestion: Suggestion) -> Text {
+  "For {with_article(suggestion.remedy)}, bring {listed(suggestion.bring.map(extra_phrase))}."
+}
+
+table with_article(remedy: Remedy) -> Str {
+  :refund   => "a refund"
+  :exchange => "an exchange"
+  :nothing  => "nothing"
+}
+
+fn extra_phrase(extra: Extra) -> Text {
+  match extra {
+    :receipt(receipt) => "receipt {receipt}"
+    :piece(product) => "the set's {product} (sealed)"
+    :gift(product) => "the free {product} (sealed)"
+    :spare(product) => "another {product} (sealed)"
+  }
+}
+
+fn gift_line(gift: GiftCheck) -> Text {
+  status = if gift.still_qualifies() { "still qualifies" } else { "no longer qualifies" }
+  "The free {gift.product} from receipt {gift.unit.receipt} {status}: "
+    + "it needs {gift.minimum_spend}, and {gift.spend} counts."
+}
+
+// As in "a, b and c".
+fn listed(phrases: [Text]) -> Text {
+  if phrases.size < 2 { return phrases.join("") }
+  last = phrases.size - 1
+  "{phrases[..last].join(", ")} and {phrases[last]}"
+}
+
+pub fn of_history(past: History) -> Text {
+  var rows: List<List<Text>> = [["Receipt", "Date", "Product", "Paid", "Sold as", "Status"]]
+  for receipt, bought in past.purchases {
+    for unit in bought.units {
+      rows.push([
+        receipt,
+        "{bought.date}",
+        unit.product,
+        "{unit.paid}",
+        sold_as(unit.role),
+        status(unit),
+      ])
+    }
+  }
+
+  unicode.format_table(rows, [:left, :left, :left, :right])
+}
+
+fn sold_as(role: Role) -> Text {
+  match role {
+    :single => "single"
+    :piece(set) => "set {set}"
+    :gift(minimum) => "gift at {minimum}"
+  }
+}
+
+fn status(unit: Unit) -> Text {
+  past = unit.returned else return "kept"
+  "{past.outcome.name.replace("_", " ")} on {past.date}, slip {past.slip}"
+}
