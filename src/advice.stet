@@ -37,13 +37,21 @@ fn Adviser.suggestions(edit self, at: Size) -> List<Suggestion> {
   found
 }
 
-// A unit that explains an identical item is left to that item.
+// A unit that explains an identical item is left to that item. Units with the same receipt and role
+// call for the same extras, so one stands for them all.
 fn Adviser.units_open_to(self, at: Size) -> List<UnitId> {
   items = @case.visit.items
-  @case.units_of(items[at].product).filter(id => {
-    is_spoken_for = @plan.item_for(id) is some(other) and other != at and items[other] == items[at]
-    @case.history.holds(id) and not is_spoken_for
-  })
+  var spoken_for = Set<UnitId>()
+  for other, entry in @plan.matches {
+    if other != at and items[other] == items[at] and entry is some(matched) {
+      spoken_for.add(matched.unit)
+    }
+  }
+
+  var ids = @case.units_of(items[at].product)
+  ids.retain(id => @case.history.holds(id) and not spoken_for.has(id))
+  ids.dedup_by(id => (id.receipt, @case.unit(id).role))
+  ids
 }
 
 // The extras that earn the remedy by way of one unit, if any do. They're added in stages, since

@@ -7,7 +7,7 @@ pub type Money = Decimal(2)
 
 // These two ranges keep totals from overflowing, and a mistyped quantity from filling memory.
 pub type Price = Money where 0 <= it <= 1_000_000_000
-pub type Quantity = Int where 1 <= it <= 10_000
+pub type Quantity = Int where 1 <= it <= 1_000
 
 pub data Sale {
   receipt: Name,
