@@ -48,6 +48,18 @@ pub fn Case.units_of(self, product: Str) -> List<UnitId> {
 }
 
 pub fn Case.allows(self, plan: Plan) -> Bool {
+  // Each item that's taken has a unit to itself, of its own product, that the customer holds.
+  claim if result {
+    plan.matches.size == @visit.items.size and every at, entry in plan.matches {
+      if entry is some(matched) {
+        @history.unit(matched.unit) is some(unit)
+          and unit.returned is none
+          and unit.product == @visit.items[at].product
+          and every earlier in 0..at { plan.matches[earlier]?.unit != matched.unit }
+      }
+    }
+  }
+
   plan.matches.size == @visit.items.size
     and every item in 0..plan.matches.size { @allows_match(plan, item) }
 }
