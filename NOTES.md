@@ -14,3 +14,13 @@
 4. Nobody gets a remedy that the policy forbids, or more money back than they paid.
 5. Nobody keeps a free gift after changing their mind about the spending that earned it.
 6. If I'm told that bringing something else would earn a better remedy, then it does.
+
+## Other rules
+- An item that no purchase in the history explains gets nothing, even if it's faulty. A purchase that's dated after the visit explains nothing.
+- Products, receipts and slips are compared exactly as they're written.
+- Between plans of equal value, the customer keeps the most gifts, faulty items are taken before unwanted ones, and the oldest purchases are used. Among identical items, the first that was entered does best.
+- A piece that came back on an earlier visit counts toward its set with the remedy that it got then.
+- A gift's minimum is measured against its whole purchase, less the refunds of unwanted items on any visit. Several gifts can be earned by the same spending.
+- A gift is taken back only if a refund needs that, and only if it's faulty or in a condition that the policy would refund. A faulty gift that still qualifies is exchanged, and an unwanted one gets nothing.
+- Suggestions are for a better kind of remedy, and not for a larger amount of the same kind. Each is about one item, so two items may each need their own copy of a missing piece.
+- A slip's name can be used once for each customer, so entering a return again can't pay twice. A return that takes nothing isn't recorded.
