@@ -74,9 +74,6 @@ pub proof fn opening_a_faulty_item_changes_nothing(
   claim if quote(terms, past, a) returns first {
     if quote(terms, past, b) returns second { first == second }
   }
-
-  prove every at in 0..a.items.size { as_judged(a.items[at]) == as_judged(b.items[at]) }
-  prove a.items.map(as_judged) == b.items.map(as_judged)
 }
 
 // Each item that's taken is a unit of its product that the customer held, and is valued at what was
@@ -176,8 +173,6 @@ fn entries_for(items: [Item], verdicts: [Verdict]) -> List<Entry> {
 
   var entries = List<Entry>()
   for at, verdict in verdicts {
-    invariant every earlier in 0..at { is_entered(verdicts[earlier], entries) }
-
     matched = verdict.matched else continue
     entries.push(Entry { unit: matched.unit, reason: items[at].reason, outcome: matched.outcome })
   }
