@@ -18,7 +18,7 @@
 ## Other rules
 - An item that no purchase in the history explains gets nothing, even if it's faulty. A purchase that's dated after the visit explains nothing.
 - Products, receipts and slips are compared exactly as they're written.
-- Between plans of equal value, the customer keeps the most gifts, faulty items are taken before unwanted ones, and the oldest purchases are used. Among identical items, the first that was entered does best.
+- Between plans of equal value, the customer keeps the most gifts, then the most faulty items get a remedy, then the most remedies are allowed (a refund allows an exchange too, so it counts as two), and then the oldest purchases are used. So an item that cost nothing still gets its remedy. Among identical items, the first that was entered does best.
 - A piece that came back on an earlier visit counts toward its set with the remedy that it got then.
 - A gift's minimum is measured against its whole purchase, less the refunds of unwanted items on any visit. Several gifts can be earned by the same spending.
 - A gift is taken back only if a refund needs that, and only if it's faulty or in a condition that the policy would refund. A faulty gift that still qualifies is exchanged, and an unwanted one gets nothing.

@@ -92,10 +92,13 @@ test "over several visits, each decision is the model's best, and is explained" 
     visit = worlds.any_visit(edit rng, past, 3)
     before = copy past
     decision = accept(terms, edit past, visit, "S{number}")
-    (refunded, exchanged, gifts) = model.best_value(terms, before, visit)
-    expect model.is_fair(terms, before, visit, decision.verdicts.map(verdict => verdict.matched))
-    expect decision.total(:refund) == refunded and decision.total(:exchange) == exchanged
-    expect decision.gifts.count(checked => not checked.still_qualifies()) == -gifts
+    best = model.best_value(terms, before, visit)
+    matches = decision.verdicts.map(verdict => verdict.matched)
+    expect model.is_fair(terms, before, visit, matches)
+    expect model.value_of(before, visit, matches) == best
+    expect model.is_first_come_first_served(before, visit, matches)
+    expect decision.total(:refund) == best.refunded and decision.total(:exchange) == best.exchanged
+    expect decision.gifts.count(checked => not checked.still_qualifies()) == -best.gifts_kept
     expect past.purchases.all((_, bought) => model.gifts_are_earned(bought))
 
     for verdict in decision.verdicts {

@@ -5,19 +5,36 @@ import ./plan { Match, Visit }
 import ./policy { Item, Policy, Remedy }
 import ./purchase { Money, Outcome, Purchase, Return, Unit }
 
-// The money refunded, the value exchanged, and minus the number of gifts given back.
-pub type Value = (Money, Money, Int)
+// How favorable a plan is, in the order that NOTES.md gives. Higher is better.
+pub data Value {
+  refunded: Money = 0,
+  exchanged: Money = 0,
+  gifts_kept: Int = 0,  // This is minus the number that are given back.
+  faults_remedied: Int = 0,
+  remedies_allowed: Int = 0,
+  days_old: Int = 0,
+}
 
-pub fn best_value(terms: Policy, past: History, visit: Visit, chosen: [Match?] = []) -> Value {
+pub Value is Ordered
+
+// The value of the best fair plan that begins with `chosen`, or `best` if that's higher.
+pub fn best_value(
+  terms: Policy,
+  past: History,
+  visit: Visit,
+  chosen: [Match?] = [],
+  take best: Value = Value {},
+) -> Value {
   if chosen.size == visit.items.size {
-    return if is_fair(terms, past, visit, chosen) { value_of(past, chosen) } else { (0, 0, 0) }
+    value = value_of(past, visit, chosen)
+    return if value > best and is_fair(terms, past, visit, chosen) { value } else { best }
   }
 
   var options: List<Match?> = [none]
   for receipt, bought in past.purchases {
     for index, unit in bought.units {
-      id = UnitId { receipt, index }
       if unit.product != visit.items[chosen.size].product { continue }
+      id = UnitId { receipt, index }
       if chosen.any(earlier => earlier?.unit == id) { continue }
       options.push(Match { unit: id, outcome: :exchanged })
       options.push(Match {
@@ -27,23 +44,47 @@ pub fn best_value(terms: Policy, past: History, visit: Visit, chosen: [Match?] =
     }
   }
 
-  options.map(option => best_value(terms, past, visit, chosen + [option])).max()
-    else panic("none is an option")
+  for option in options {
+    best = best_value(terms, past, visit, chosen + [option], best)
+  }
+
+  best
 }
 
-pub fn value_of(past: History, matches: [Match?]) -> Value {
-  var value: Value = (0, 0, 0)
-  for entry in matches {
+pub fn value_of(past: History, visit: Visit, matches: [Match?]) -> Value {
+  var value = Value {}
+  for at, entry in matches {
     matched = entry else continue
-    paid = past.purchases[matched.unit.receipt].units[matched.unit.index].paid
+    bought = past.purchases[matched.unit.receipt]
+    paid = bought.units[matched.unit.index].paid
     match matched.outcome {
-      :refunded => value.0 += paid
-      :exchanged => value.1 += paid
-      :given_back => value.2 -= 1
+      :refunded => value.refunded += paid
+      :exchanged => value.exchanged += paid
+      :given_back => {
+        value.gifts_kept -= 1
+        continue
+      }
     }
+
+    // An item that may be refunded may be exchanged too.
+    value.remedies_allowed += if matched.outcome is :refunded { 2 } else { 1 }
+    if visit.items[at].reason is :faulty { value.faults_remedied += 1 }
+    value.days_old += time.days_between(bought.date, visit.date)
   }
 
   value
+}
+
+// Whether no item does better than an identical one that was entered before it.
+pub fn is_first_come_first_served(past: History, visit: Visit, matches: [Match?]) -> Bool {
+  every later, item in visit.items {
+    every earlier in 0..later {
+      visit.items[earlier] != item
+        or matches[later] is none
+        or (matches[earlier] is not none
+          and value_of(past, visit, [matches[earlier]]) >= value_of(past, visit, [matches[later]]))
+    }
+  }
 }
 
 // Carries the plan out on a copy, and then looks at where that leaves each purchase.

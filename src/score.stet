@@ -7,8 +7,8 @@ pub data Score {
   refunded: Money = 0,
   exchanged: Money = 0,
   gifts: Int = 0,     // Each gift that's given back counts as -1.
-  remedies: Int = 0,  // This gets an item that cost nothing its remedy too.
   faults: Int = 0,    // Faulty items are taken before unwanted ones.
+  remedies: Int = 0,  // This gets an item that cost nothing its remedy too.
   age: Int = 0,       // Using old purchases leaves the newer ones, which stay returnable longer.
 }
 
@@ -17,8 +17,8 @@ pub Score is Ordered
 pub fn Score.of(outcome: Outcome, reason: Reason, paid: Money, age: Days) -> Score {
   faults = if reason is :faulty { 1 } else { 0 }
   match outcome {
-    :refunded => Score { refunded: paid, remedies: 2, faults, age }
-    :exchanged => Score { exchanged: paid, remedies: 1, faults, age }
+    :refunded => Score { refunded: paid, faults, remedies: 2, age }
+    :exchanged => Score { exchanged: paid, faults, remedies: 1, age }
     :given_back => Score { gifts: -1 }
   }
 }
@@ -28,8 +28,8 @@ pub fn Score.plus(self, other: Score) -> Score {
     refunded: @refunded + other.refunded,
     exchanged: @exchanged + other.exchanged,
     gifts: @gifts + other.gifts,
-    remedies: @remedies + other.remedies,
     faults: @faults + other.faults,
+    remedies: @remedies + other.remedies,
     age: @age + other.age,
   }
 }

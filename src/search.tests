@@ -37,6 +37,14 @@ test "a faulty item leaves the recent purchase for the item that needs it" {
   expect outcomes(sales[1..], [sealed("cream"), faulty("cream")]) == "-, refunded B"
 }
 
+test "an item that cost nothing gets its remedy, and a faulty one is taken first" {
+  sales = [sale("A", 5, [one("sample", 0)])]
+  to_exchange = Item { ..faulty("sample"), prefers_exchange: true }
+  expect outcomes(sales, [sealed("sample")]) == "refunded A"
+  expect outcomes(sales, [opened("sample"), sealed("sample")]) == "-, refunded A"
+  expect outcomes(sales, [sealed("sample"), to_exchange]) == "-, exchanged A"
+}
+
 test "an item completes a set if that beats its own dearer purchase" {
   sales = [sale("A", 5, [one("soap", 25)]), sale("B", 5, sets: [set_of(["soap", "toner"], 30)])]
   expect outcomes(sales, [sealed("soap"), sealed("toner")]) == "refunded B, refunded B"
@@ -65,5 +73,6 @@ test "no fair plan is more favorable than the one that's found" {
   visit = worlds.any_visit(edit rng, past, 5)
   found = best_plan(Case { policy: terms, history: past, visit })
   expect model.is_fair(terms, past, visit, found.matches)
-  expect model.value_of(past, found.matches) == model.best_value(terms, past, visit)
+  expect model.value_of(past, visit, found.matches) == model.best_value(terms, past, visit)
+  expect model.is_first_come_first_served(past, visit, found.matches)
 }
