@@ -4,7 +4,7 @@ import ./history { History }
 import ./plan { Visit }
 import ./policy { Policy }
 import ./purchase { Sale }
-import ./samples { gift, history_of, one, opened, sale, sealed, set_of, visit_with }
+import ./samples { gift, history_of, one, opened, sale, sealed, set_of, used, visit_with }
 import ./worlds
 
 fn advice_on(
@@ -70,6 +70,23 @@ test "a second piece is asked for if the first would be refunded as a dearer pur
     == [[refund_for([:piece("toner"), :spare("toner")])]]
 }
 
+test "spares are asked for until one of them has to be the set's own piece" {
+  sales = [
+    sale("A", 20, [one("soap", 25.01)], [set_of(["toner", "toner"], 10)], [gift("tote", 10)]),
+    sale(
+      "B",
+      30,
+      [one("cream", 10, 2)],
+      [set_of(["cream", "tote"], 0)],
+      [gift("toner", 20), gift("toner", 10)],
+    ),
+  ]
+  terms = Policy { opened: :nothing, used: :exchange, broken_set: :nothing }
+  bring: List<Extra> = [:piece("cream"), :spare("cream"), :spare("cream")]
+  expect advice_on(sales, [used("tote")], ["A", "B"], terms)
+    == [[Suggestion { bring, remedy: :exchange }]]
+}
+
 // How many items like this one are allowed the remedy, when the customer comes back with the
 // extras.
 fn count_allowed(
@@ -115,7 +132,7 @@ test "following a suggestion earns its remedy, and leaving any part out doesn't"
 
 test "a lone item gets a suggestion if bringing everything else would improve it" {
   set_time_limit(120s)
-  var rng = random.new(each(List.filled_by(2000, seed => seed) + [24667]))  // That one once failed.
+  var rng = random.new(each(0..2000))
   terms = worlds.any_policy(edit rng)
   past = worlds.any_history(edit rng)
   visit = worlds.any_visit(edit rng, past, 1)

@@ -76,3 +76,22 @@ test "no fair plan is more favorable than the one that's found" {
   expect model.value_of(past, visit, found.matches) == model.best_value(terms, past, visit)
   expect model.is_first_come_first_served(past, visit, found.matches)
 }
+
+// These are too large for the model, and often need a wider sweep than its small worlds do.
+test "the order of the sales and the items doesn't change how favorable a large plan is" {
+  set_time_limit(120s)
+  var rng = random.new(each(0..300))
+  terms = worlds.any_policy(edit rng)
+  var sales = worlds.any_sales(edit rng, 10)
+  past = history_of(sales)
+  visit = worlds.any_visit(edit rng, past, 14)
+  found = best_plan(Case { policy: terms, history: past, visit })
+  expect model.is_fair(terms, past, visit, found.matches)
+
+  var shuffled = copy visit
+  rng.shuffle(edit shuffled.items)
+  rng.shuffle(edit sales)
+  reordered = history_of(sales)
+  other = best_plan(Case { policy: terms, history: reordered, visit: shuffled })
+  expect model.value_of(past, shuffled, other.matches) == model.value_of(past, visit, found.matches)
+}

@@ -2,20 +2,28 @@
 import random { Rng }
 import ./history { History }
 import ./plan { Visit }
-import ./policy { Condition, Item, Name, Policy, Remedy }
+import ./policy { Condition, Days, Item, Name, Policy, Remedy }
 import ./purchase { Money, Price, Sale }
-import ./samples { gift, history_of, one, sale, set_of, visit_with }
+import ./samples { gift, history_of, one, sale, set_of, today }
 
 const products: List<Name> = ["cream", "soap", "toner", "tote"]
 const prices: List<Price> = [0, 10, 10, 20, 25.01, 45]
 const ages = [-1, 0, 0, 5, 5, 20, 30, 30, 31, 60, 61, 365, 366]
+const windows: List<Days> = [0, 5, 6, 20, 31, 61, 366]
+
+// A visit is this many days after `today`. Each is drawn afresh, so a later one may be backdated.
+const delays = [-1, 0, 0, 0, 0, 0, 1, 1, 10, 26]
 const conditions: List<Condition> = [:sealed, :sealed, :sealed, :sealed, :sealed, :opened, :used]
 
 fn pick<T: Copy + Owned>(edit rng: Rng, options: [T]) -> T { options[rng.below(options.size)] }
 
 pub fn any_policy(edit rng: Rng) -> Policy {
   if rng.below(2) == 0 { return Policy {} }
+  days = List.filled_by(3, _ => pick(edit rng, windows)).sorted()
   Policy {
+    refund_days: days[0],
+    exchange_days: days[1],
+    faulty_days: days[2],
     opened: pick(edit rng, Remedy.all),
     used: pick(edit rng, Remedy.all),
     no_receipt: pick(edit rng, Remedy.all),
@@ -23,9 +31,11 @@ pub fn any_policy(edit rng: Rng) -> Policy {
   }
 }
 
-pub fn any_history(edit rng: Rng) -> History {
-  count = 1 + rng.below(3)
-  history_of(List.filled_by(count, number => any_sale(edit rng, "R{number}")))
+pub fn any_history(edit rng: Rng) -> History { history_of(any_sales(edit rng, 3)) }
+
+pub fn any_sales(edit rng: Rng, max_sales: Int) -> List<Sale> {
+  count = 1 + rng.below(max_sales)
+  List.filled_by(count, number => any_sale(edit rng, "R{number}"))
 }
 
 fn any_sale(edit rng: Rng, receipt: Str) -> Sale {
@@ -39,7 +49,9 @@ fn any_sale(edit rng: Rng, receipt: Str) -> Sale {
     if names is [name] {
       sold.items.push(one(name, price, quantity))
     } else {
-      sold.sets.push(set_of(names.map(name => name[..]), price, quantity))
+      var set = set_of(names.map(name => name[..]), price, quantity)
+      set.pieces[0].worth = pick(edit rng, [1, 1, 3])
+      sold.sets.push(set)
     }
   }
 
@@ -66,5 +78,6 @@ pub fn any_visit(edit rng: Rng, past: History, max_items: Int) -> Visit {
     if rng.below(4) > 0 { receipts.push(receipt) }
   }
 
-  visit_with(items, receipts)
+  date = today.plus_days(pick(edit rng, delays)) else panic("the date is in range")
+  Visit { date, receipts, items }
 }
