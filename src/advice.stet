@@ -13,28 +13,46 @@ pub type Extra = receipt(Name) | piece(Name) | gift(Name) | spare(Name)
 pub data Suggestion { bring: List<Extra>, remedy: Remedy }
 
 // Items from one purchase ask the same questions, so the plans that were tried are kept.
-type Adviser { case: Case, plan: read Plan, tried: Map<List<Extra>, Plan> }
+type Adviser {
+  case: Case,
+  plan: read Plan,
+  tried: Map<List<Extra>, Plan>,
+  found: List<List<Suggestion>>,
+}
 
 // The suggestions for each item, any one of which is enough.
 pub fn advise(case: Case, plan: Plan) -> List<List<Suggestion>> {
-  var adviser = Adviser { case, plan, tried: Map() }
-  List.filled_by(case.visit.items.size, at => adviser.suggestions(at))
-}
-
-fn Adviser.suggestions(edit self, at: Size) -> List<Suggestion> {
-  item = @case.visit.items[at]
-  var found = List<Suggestion>()
+  var adviser = Adviser { case, plan, tried: Map(), found: List.filled(case.visit.items.size, []) }
   for remedy in Remedy.all.reversed() {
-    if not remedy.beats(@plan.remedy(at)) { break }
-    for id in @units_open_to(at) {
-      facts = Facts { ..@case.facts_alone(id), has_receipt: true }
-      if not @case.policy.allows(remedy, item, facts) { continue }
-      bring = @extras_for(id, at, remedy) else continue
-      if found.all(earlier => earlier.bring != bring) { found.push(Suggestion { bring, remedy }) }
+    // The items take turns, so that one doesn't use up what an identical one needs on alternatives.
+    var untried = List.filled_by(case.visit.items.size, at => adviser.leads(at, remedy).reversed())
+    while untried.any(leads => not leads.is_empty()) {
+      for at in 0..untried.size {
+        while untried[at].pop() is some(id) {
+          if adviser.suggest(id, at, remedy) { break }
+        }
+      }
     }
   }
 
-  found
+  adviser.found
+}
+
+// The units that could earn an item this remedy, if it doesn't have it already.
+fn Adviser.leads(self, at: Size, remedy: Remedy) -> List<UnitId> {
+  if not remedy.beats(@plan.remedy(at)) { return [] }
+  @units_open_to(at).filter(id => {
+    facts = Facts { ..@case.facts_alone(id), has_receipt: true }
+    @case.policy.allows(remedy, @case.visit.items[at], facts)
+  })
+}
+
+// Returns whether this unit gave the item a new suggestion.
+fn Adviser.suggest(edit self, id: UnitId, at: Size, remedy: Remedy) -> Bool {
+  bring = @extras_for(id, at, remedy) else return false
+  if @found[at].any(earlier => earlier.bring == bring) { return false }
+  @found[at].push(Suggestion { bring, remedy })
+  true
 }
 
 // A unit that explains an identical item is left to that item. Units with the same receipt and role
@@ -59,6 +77,8 @@ fn Adviser.units_open_to(self, at: Size) -> List<UnitId> {
 fn Adviser.extras_for(edit self, id: UnitId, at: Size, remedy: Remedy) -> List<Extra>? {
   var extras = List<Extra>()
   for stage in Stage.all {
+    // If the extras work but are promised to other items, trying thousands of spares would be slow.
+    if stage is :their_spares | :own_spares and @gain(extras, at, remedy) > 0 { break }
     for extra in stage.extras(@case, id) {
       if can_bring(@case, extra, extras) { extras.push(extra) }
     }
@@ -124,11 +144,52 @@ fn Adviser.trim(edit self, take extras: List<Extra>, at: Size, remedy: Remedy) -
   }
 }
 
-// Identical items can trade places, so this asks whether one more of them reaches the remedy.
+// Identical items can trade places, so this asks whether one more of them reaches the remedy than
+// were promised it already. Each may need its own copy of a product.
 fn Adviser.earns(edit self, extras: [Extra], at: Size, remedy: Remedy) -> Bool {
-  if extras.is_empty() { return false }
+  gain = @gain(extras, at, remedy)
+  if gain <= 0 { return false }
+
+  rivals = @rivals(at, remedy)
+  promised = rivals.count(other => @found[other].any(theirs => theirs.is_met_by(extras, remedy)))
+  gain > promised or @gain(in_copies(@case, extras, rivals.size + 1), at, remedy) > promised
+}
+
+// The other items that are identical to this one, and don't have the remedy either.
+fn Adviser.rivals(self, at: Size, remedy: Remedy) -> List<Size> {
+  items = @case.visit.items
+  var rivals = List<Size>()
+  for other, item in items {
+    if other != at and item == items[at] and remedy.beats(@plan.remedy(other)) {
+      rivals.push(other)
+    }
+  }
+
+  rivals
+}
+
+// Whether this promises at least the remedy to a customer who brings the extras.
+fn Suggestion.is_met_by(self, extras: [Extra], remedy: Remedy) -> Bool {
+  not remedy.beats(@remedy) and @bring.all(extra => extras.has(extra))
+}
+
+// The extras with each product repeated, as far as the customer has more of it at home.
+fn in_copies(case: Case, extras: [Extra], copies: Size) -> List<Extra> {
+  var repeated = copy extras
+  for extra in extras {
+    :piece(product) | :gift(product) | :spare(product) = extra else continue
+    left = count_at_home(case, product) - repeated.count(other => other.is_product(product))
+    repeated.grow_by(min(copies - 1, left), extra)
+  }
+
+  repeated
+}
+
+// How many more items like this one reach the remedy if the customer brings the extras.
+fn Adviser.gain(edit self, extras: [Extra], at: Size, remedy: Remedy) -> Int {
+  if extras.is_empty() { return 0 }
   if not @tried.has(extras) { @tried[extras] = plan_with(@case, extras) }
-  @count_reaching(@tried[extras], at, remedy) > @count_reaching(@plan, at, remedy)
+  @count_reaching(@tried[extras], at, remedy) - @count_reaching(@plan, at, remedy)
 }
 
 fn Adviser.count_reaching(self, plan: Plan, at: Size, remedy: Remedy) -> Size {

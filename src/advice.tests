@@ -54,6 +54,25 @@ test "what's on the counter isn't asked for, unless another is needed and was bo
     == [[], [], [refund_for([:piece("toner")])]]
 }
 
+test "a receipt that would refund only one of two identical items isn't promised to both" {
+  sales = [sale("A", 9, [one("cream", 40, 2)], gifts: [gift("tote", 40)])]
+  expect advice_on(sales, [sealed("cream"), sealed("cream")])
+    == [[refund_for([:receipt("A")])], [refund_for([:receipt("A"), :gift("tote")])]]
+}
+
+test "identical items that are refused share out the receipts that would explain them" {
+  sales = [sale("A", 9, [one("soap", 9)]), sale("B", 1, [one("soap", 8)])]
+  expect advice_on(sales, List.filled(3, sealed("soap")), [], Policy { no_receipt: :nothing })
+    == [[refund_for([:receipt("A")])], [refund_for([:receipt("B")])], []]
+}
+
+test "identical items are each told of a missing piece, as long as there's one for each" {
+  sales = [sale("A", 9, sets: [set_of(["soap", "toner"], 30, 2)])]
+  toner = refund_for([:piece("toner")])
+  expect advice_on(sales, List.filled(3, sealed("soap")), ["A"], Policy { broken_set: :nothing })
+    == [[toner], [toner], []]
+}
+
 test "an exchange is suggested too if it takes less than a refund" {
   sales = [sale("A", 9, [one("cream", 48)], [set_of(["soap", "toner"], 30)])]
   advice = advice_on(sales, [sealed("cream"), sealed("soap")], [], Policy { no_receipt: :nothing })
@@ -110,21 +129,59 @@ fn count_allowed(
     .count(at => visit.items[at] == item and verdicts[at].remedies().has(advice.remedy))
 }
 
-test "following a suggestion earns its remedy, and leaving any part out doesn't" {
+// The suggestion, with this many copies of each product, or as many as the customer has at home.
+fn repeated(past: History, visit: Visit, advice: Suggestion, copies: Int) -> Suggestion {
+  units =
+    past.purchases.values().filter(each => each.date <= visit.date).flat_map(each => each.units)
+  var bring = List<Extra>(), products = visit.items.map(item => item.product)
+  for _ in 0..copies {
+    for extra in advice.bring {
+      if extra is :piece(product) | :gift(product) | :spare(product) {
+        held = units.count(unit => unit.product == product and unit.returned is none)
+        if products.count(other => other == product) >= held { continue }
+        products.push(product)
+      }
+
+      bring.push(extra)
+    }
+  }
+
+  Suggestion { ..advice, bring }
+}
+
+test "following a suggestion earns its remedy for all who were told, and needs each part" {
   set_time_limit(120s)
   var rng = random.new(each(0..3000))
   terms = worlds.any_policy(edit rng)
   var past = worlds.any_history(edit rng)
   _ = counter.accept(terms, edit past, worlds.any_visit(edit rng, past, 1), "S1")
   visit = worlds.any_visit(edit rng, past, 5)
-  for at, verdict in counter.quote(terms, past, visit).verdicts {
+  verdicts = counter.quote(terms, past, visit).verdicts
+  for at, verdict in verdicts {
     item = visit.items[at]
+    twins = List
+      .filled_by(verdicts.size, other => other)
+      .filter(other => other != at and visit.items[other] == item)
+      .map(other => verdicts[other])
     for advice in verdict.suggestions {
+      expect advice.remedy.beats(verdict.best())
       now = count_allowed(terms, past, visit, item, Suggestion { ..advice, bring: [] })
       expect count_allowed(terms, past, visit, item, advice) > now
+
+      told = 1 + twins.count(twin => twin.suggestions.has(advice))
+      expect any copies in 1..=verdicts.size {
+        count_allowed(terms, past, visit, item, repeated(past, visit, advice, copies)) >= now + told
+      }
+
+      // With a part left out, it earns only what identical items were told that the rest would.
       for index in 0..advice.bring.size {
         bring = advice.bring[..index] + advice.bring[index + 1..]
-        expect count_allowed(terms, past, visit, item, Suggestion { ..advice, bring }) <= now
+        promised = twins.count(twin => {
+          twin.suggestions.any(theirs => theirs.bring.all(extra => bring.has(extra)))
+        })
+
+        expect count_allowed(terms, past, visit, item, Suggestion { ..advice, bring })
+          <= now + promised
       }
     }
   }

@@ -39,8 +39,11 @@ def names(count):
 # Ten thousand purchases, over more than ten years.
 units = [{"product": name, "paid": 10, "role": "single"} for name in names(5)]
 dates = [str(TODAY - datetime.timedelta(number // 2)) for number in range(10_000)]
-save("long", {"purchases": {f"R{n}": {"date": date, "units": units} for n, date in enumerate(dates)}})
-expect_totals("long", names(5) * 2, "Refund 50.00, exchange 50.00")
+long = {"purchases": {f"R{n}": {"date": date, "units": units} for n, date in enumerate(dates)}}
+expect_totals(save("long", long), names(5) * 2, "Refund 50.00, exchange 50.00")
+
+# With no receipts, identical items compete for the same suggestions.
+expect_totals(save("long", long), names(5) * 4, "Refund 0.00, exchange 200.00", receipts=())
 
 # The largest quantity at the highest price.
 buy("bulk", items=[{"product": "cream", "price": 1_000_000_000, "quantity": 1000}])
