@@ -1,10 +1,10 @@
 // The library's entry point: `quote` decides a visit, and `accept` also records it.
 import ./advice { Suggestion }
 import ./explain { Explanation }
-import ./history { Entry, History, UnitId }
+import ./history { Entry, History, UnitId, has_same_sales, is_marked }
 import ./plan { Case, Match, Plan, Visit }
 import ./policy { Item, Name, Policy, Remedy }
-import ./purchase { Money, Price }
+import ./purchase { Money, Price, Return }
 import ./search
 
 // There's a verdict for each item, in order, and a check for each gift of the purchases involved.
@@ -142,10 +142,33 @@ fn check_gifts(case: Case, best: Plan) -> List<GiftCheck> {
 // Gives each item its best remedy, and records that. `slip` names this return, so that entering it
 // again can't use up more units.
 pub fn accept(terms: Policy, edit past: History, visit: Visit, slip: Name) -> Decision {
+  // It gives what was quoted, unless a receipt is unknown or the slip has been used.
+  claim fails
+    == (visit.receipts.any(receipt => not (old past).purchases.has(receipt))
+      or (old past).has_slip(slip))
+  claim if succeeds { result == quote(terms, old past, visit) }
   claim if succeeds { is_accounted_for(old past, visit.items, result.verdicts) }
+
+  // Each unit that's taken is recorded with its item's reason and its verdict's outcome.
   claim if succeeds {
-    every verdict in result.verdicts {
-      if verdict.matched is some(matched) { past.has_returned(matched.unit) }
+    every at, verdict in result.verdicts {
+      if verdict.matched is some(matched) {
+        is_marked(old past, past, matched.unit, Return {
+          slip,
+          date: visit.date,
+          reason: visit.items[at].reason,
+          outcome: matched.outcome,
+        })
+      }
+    }
+  }
+
+  // Nothing else changes.
+  claim if succeeds {
+    every id: UnitId {
+      if result.verdicts.all(verdict => verdict.matched?.unit != id) {
+        past.unit(id) == (old past).unit(id)
+      }
     }
   }
 
@@ -153,6 +176,7 @@ pub fn accept(terms: Policy, edit past: History, visit: Visit, slip: Name) -> De
     if (old past).has_returned(id) { past.has_returned(id) }
   }
 
+  claim has_same_sales(past, old past)
   claim if fails { identical(past, old past) }
 
   decision = quote(terms, past, visit)
@@ -160,16 +184,26 @@ pub fn accept(terms: Policy, edit past: History, visit: Visit, slip: Name) -> De
   decision
 }
 
-spec fn is_entered(verdict: Verdict, entries: [Entry]) -> Bool {
-  if verdict.matched is some(matched) {
-    entries.any(entry => entry.unit == matched.unit)
-  } else {
-    true
-  }
+spec fn is_entry_for(entry: Entry, item: Item, verdict: Verdict) -> Bool {
+  verdict.matched is some(matched)
+    and entry == (Entry { unit: matched.unit, reason: item.reason, outcome: matched.outcome })
 }
 
 fn entries_for(items: [Item], verdicts: [Verdict]) -> List<Entry> {
-  claim every verdict in verdicts { is_entered(verdict, result) }
+  require items.size == verdicts.size
+  claim every at, verdict in verdicts {
+    verdict.matched is none or any entry in result { is_entry_for(entry, items[at], verdict) }
+  }
+
+  claim every entry in result {
+    any verdict in verdicts { verdict.matched?.unit == entry.unit }
+  }
+
+  claim if takes_each_once(verdicts) {
+    every at, entry in result {
+      every earlier in 0..at { result[earlier].unit != entry.unit }
+    }
+  }
 
   var entries = List<Entry>()
   for at, verdict in verdicts {
@@ -178,4 +212,11 @@ fn entries_for(items: [Item], verdicts: [Verdict]) -> List<Entry> {
   }
 
   entries
+}
+
+spec fn takes_each_once(verdicts: [Verdict]) -> Bool {
+  every at, verdict in verdicts {
+    verdict.matched is none
+      or every earlier in 0..at { verdicts[earlier].matched?.unit != verdict.matched?.unit }
+  }
 }

@@ -60,16 +60,39 @@ fn History.add(edit self, receipt: Name, take bought: Purchase) {
 
 pub data Entry { unit: UnitId, reason: Reason, outcome: Outcome }
 
+// Whether both have the same receipts, each with the same date and number of units.
+pub spec fn has_same_sales(a: History, b: History) -> Bool {
+  every receipt: Text {
+    a.purchases.get(receipt)?.date == b.purchases.get(receipt)?.date
+      and a.purchases.get(receipt)?.units.size == b.purchases.get(receipt)?.units.size
+  }
+}
+
+// Whether a unit that was held now has this record, and is otherwise as it was.
+pub spec fn is_marked(before: History, after: History, id: UnitId, record: Return) -> Bool {
+  before.unit(id) is some(unit)
+    and unit.returned is none
+    and after.unit(id) == (Unit { ..unit, returned: record })
+}
+
 // Marks units as returned. It doesn't apply the policy, so callers use `counter.accept`.
 pub fn History.record(edit self, slip: Name, date: Date, entries: [Entry]) {
-  // Each unit was held, is named once, and is now returned. Nothing else changes.
-  claim if succeeds {
-    every entry in entries { (old self).holds(entry.unit) and @has_returned(entry.unit) }
-  }
+  // It needs a new slip, and units that are held and named once.
+  claim succeeds
+    == (not (old self).has_slip(slip) and every at, entry in entries {
+      (old self).holds(entry.unit)
+        and every earlier in 0..at { entries[earlier].unit != entry.unit }
+    })
 
+  // Each unit gets its entry's record. Nothing else changes.
   claim if succeeds {
-    every i in 0..entries.size {
-      every j in 0..i { entries[i].unit != entries[j].unit }
+    every entry in entries {
+      is_marked(old self, self, entry.unit, Return {
+        slip,
+        date,
+        reason: entry.reason,
+        outcome: entry.outcome,
+      })
     }
   }
 
@@ -77,6 +100,7 @@ pub fn History.record(edit self, slip: Name, date: Date, entries: [Entry]) {
     if entries.all(entry => entry.unit != id) { @unit(id) == (old self).unit(id) }
   }
 
+  claim has_same_sales(self, old self)
   claim if fails { identical(self, old self) }
 
   if @has_slip(slip) { fail Problem.slip_repeated(slip) }
@@ -85,7 +109,21 @@ pub fn History.record(edit self, slip: Name, date: Date, entries: [Entry]) {
     if is_repeated or not @holds(entry.unit) { fail Problem.unit_not_held }
   }
 
-  for entry in entries {
+  for at, entry in entries {
+    invariant has_same_sales(self, old self)
+    invariant every done in entries[..at] {
+      is_marked(old self, self, done.unit, Return {
+        slip,
+        date,
+        reason: done.reason,
+        outcome: done.outcome,
+      })
+    }
+
+    invariant every id: UnitId {
+      if entries[..at].all(done => done.unit != id) { @unit(id) == (old self).unit(id) }
+    }
+
     edit bought = @purchases.get(entry.unit.receipt) else panic("the unit is held")
     bought.units[entry.unit.index].returned = Return {
       slip,
@@ -96,7 +134,7 @@ pub fn History.record(edit self, slip: Name, date: Date, entries: [Entry]) {
   }
 }
 
-fn History.has_slip(self, slip: Str) -> Bool {
+pub fn History.has_slip(self, slip: Str) -> Bool {
   @purchases.any((_, bought) => bought.units.any(unit => unit.returned?.slip == slip))
 }
 
