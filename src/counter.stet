@@ -1,6 +1,7 @@
 // The library's entry point: `quote` decides a visit, and `accept` also records it.
 import ./advice { Suggestion }
 import ./explain { Explanation }
+import ./fairness { is_fair }
 import ./history { Entry, History, UnitId, has_same_sales, is_marked }
 import ./plan { Case, Match, Plan, Visit }
 import ./policy { Item, Name, Policy, Remedy }
@@ -50,6 +51,10 @@ pub UnknownReceipt is Shown {
 }
 
 pub fn quote(terms: Policy, past: History, visit: Visit) -> Decision {
+  claim fails == visit.receipts.any(receipt => not past.purchases.has(receipt))
+  claim if succeeds { is_accounted_for(past, visit.items, result.verdicts) }
+  claim if succeeds { is_fair(terms, past, visit, matches_of(result)) }
+
   decide(terms, past, Visit { ..visit, items: visit.items.map(as_judged) })
 }
 
@@ -92,9 +97,14 @@ spec fn is_accounted_for(past: History, items: [Item], verdicts: [Verdict]) -> B
   }
 }
 
+spec fn matches_of(decision: Decision) -> [Match?] {
+  decision.verdicts.map(verdict => verdict.matched)
+}
+
 fn decide(terms: Policy, past: History, visit: Visit) -> Decision {
   claim fails == visit.receipts.any(receipt => not past.purchases.has(receipt))
   claim if succeeds { is_accounted_for(past, visit.items, result.verdicts) }
+  claim if succeeds { is_fair(terms, past, visit, matches_of(result)) }
 
   if visit.receipts.first_where(shown => not past.purchases.has(shown)) is some(receipt) {
     fail UnknownReceipt { receipt }
@@ -148,6 +158,7 @@ pub fn accept(terms: Policy, edit past: History, visit: Visit, slip: Name) -> De
       or (old past).has_slip(slip))
   claim if succeeds { result == quote(terms, old past, visit) }
   claim if succeeds { is_accounted_for(old past, visit.items, result.verdicts) }
+  claim if succeeds { is_fair(terms, old past, visit, matches_of(result)) }
 
   // Each unit that's taken is recorded with its item's reason and its verdict's outcome.
   claim if succeeds {

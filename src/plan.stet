@@ -2,6 +2,9 @@
 // judges plans, and knows nothing about how they're found.
 import json { Json }
 import time { Date }
+import ./fairness {
+  cents_left, cents_withdrawn, gets, is_fair, is_fair_match, is_whole, kept_gifts_qualify,
+}
 import ./history { History, UnitId }
 import ./policy { Facts, Item, Name, Policy, Remedy }
 import ./purchase { Money, Outcome, Purchase, Unit }
@@ -60,11 +63,18 @@ pub fn Case.allows(self, plan: Plan) -> Bool {
     }
   }
 
+  // Each outcome is within the windows and terms, sets and gifts included.
+  claim if result { is_fair(@policy, @history, @visit, plan.matches) }
+
   plan.matches.size == @visit.items.size
     and every item in 0..plan.matches.size { @allows_match(plan, item) }
 }
 
 fn Case.allows_match(self, plan: Plan, at: Size) -> Bool {
+  claim if result and plan.matches[at] is some(matched) {
+    is_fair_match(@policy, @history, @visit, plan.matches, @visit.items[at], matched)
+  }
+
   matched = plan.matches[at] else return true
   item = @visit.items[at]
   plan.item_for(matched.unit) == at
@@ -104,6 +114,15 @@ pub fn Case.facts(self, plan: Plan, id: UnitId) -> Facts {
 }
 
 fn Case.rest_of_set(self, plan: Plan, id: UnitId) -> Remedy? {
+  claim (result is not none) == (@unit(id).role is :piece(_))
+  claim if result == :refund {
+    is_whole(@purchase(id.receipt), plan.matches, id, @unit(id).role, :refunded)
+  }
+
+  claim if result is some(:refund | :exchange) {
+    is_whole(@purchase(id.receipt), plan.matches, id, @unit(id).role, :exchanged)
+  }
+
   :piece(set) = @unit(id).role else return none
   var worst = Remedy.refund
   for index, piece in @purchase(id.receipt).units {
@@ -116,6 +135,8 @@ fn Case.rest_of_set(self, plan: Plan, id: UnitId) -> Remedy? {
 }
 
 fn Case.gift_needs(self, plan: Plan, id: UnitId) -> Bool {
+  claim result or kept_gifts_qualify(@purchase(id.receipt), id.receipt, @visit.items, plan.matches)
+
   var spend = @spend_after(plan, id.receipt)
   is_deducted = plan.item_for(id) is some(item) and @lowers_spend(plan, item)
   if not is_deducted { spend -= @unit(id).paid }
@@ -129,6 +150,8 @@ fn Case.gift_needs(self, plan: Plan, id: UnitId) -> Bool {
 
 // The spending that would still count toward a purchase's gifts once the plan was carried out.
 pub fn Case.spend_after(self, plan: Plan, receipt: Str) -> Money {
+  claim result.units == cents_left(@purchase(receipt), receipt, @visit.items, plan.matches)
+
   var spend = @purchase(receipt).spend()
   for at, entry in plan.matches {
     id = entry?.unit else continue

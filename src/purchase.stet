@@ -85,8 +85,21 @@ pub fn lowers_spend(outcome: Outcome, reason: Reason) -> Bool {
   outcome is :refunded and reason is :unwanted
 }
 
+// What was paid for a purchase, less what has been refunded for a change of mind.
+pub spec fn cents_spent(bought: Purchase) -> Int { bought.units.sum(unit => cents_counted(unit)) }
+
+pub spec fn cents_counted(unit: Unit) -> Int {
+  if unit.returned is some(Return { outcome: :refunded, reason: :unwanted, .. }) {
+    0
+  } else {
+    unit.paid.units
+  }
+}
+
 // The spending that still counts toward this purchase's gifts.
 pub fn Purchase.spend(self) -> Money {
+  claim result.units == cents_spent(self)
+
   var spend: Money = 0
   for unit in @units {
     if unit.returned is some(past) and lowers_spend(past.outcome, past.reason) { continue }
