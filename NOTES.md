@@ -1,10 +1,11 @@
 # Notes
 
 ## Open questions for the owner
+- **Should the replacement for a faulty gift hold refunds back?** Today it does only on the visit when it's exchanged. So a customer can exchange the gift, come back for a full refund, and keep the replacement, which gets around rule 5. But a replacement isn't in the history and can't be given back, so counting it would rule out those refunds for good, for honest customers too.
 - **What is the store's policy?** SPEC.md gives no windows or terms, so they are settings. The defaults in README.md are a guess.
 - **What is "most favorable" when items compete for purchases?** The visit is judged as a whole: the most money refunded, and then the most value exchanged. So a refund of 30.00 beats an exchange worth 50.00.
 - **May a customer pay to keep a gift that no longer qualifies?** Today nothing is ever deducted from a refund. The gift comes back, or else the item is only exchanged. So a gift that's been used up rules out those refunds for good.
-- **Can the replacement from an exchange be returned?** An exchange uses up the purchased unit. The replacement is unknown to the history unless the store records it as a sale. For the same reason, a faulty gift that was exchanged holds back no refund on a later visit.
+- **Can the replacement from an exchange be returned?** An exchange uses up the purchased unit. The replacement is unknown to the history unless the store records it as a sale.
 - **Is an allergic reaction a fault?** The only reasons are `unwanted` and `faulty`, and the clerk chooses.
 
 ## Rules that must always hold

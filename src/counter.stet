@@ -2,6 +2,7 @@
 import ./advice { Suggestion }
 import ./explain { Explanation }
 import ./fairness { is_fair }
+import ./gift_proof
 import ./history { Entry, History, UnitId, has_same_sales, is_marked }
 import ./plan { Case, Match, Plan, Visit }
 import ./policy { Item, Name, Policy, Remedy }
@@ -174,6 +175,9 @@ pub fn accept(terms: Policy, edit past: History, visit: Visit, slip: Name) -> De
     }
   }
 
+  // No return, or series of them, leaves the customer with a gift that doesn't qualify.
+  claim if (old past).gifts_qualify() { past.gifts_qualify() }
+
   // Nothing else changes.
   claim if succeeds {
     every id: UnitId {
@@ -190,8 +194,13 @@ pub fn accept(terms: Policy, edit past: History, visit: Visit, slip: Name) -> De
   claim has_same_sales(past, old past)
   claim if fails { identical(past, old past) }
 
+  spec before = past
   decision = quote(terms, past, visit)
   past.record(slip, visit.date, entries_for(visit.items, decision.verdicts))
+  prove if before.gifts_qualify() { past.gifts_qualify() } by {
+    gift_proof.gifts_still_qualify(terms, before, past, visit, slip, matches_of(decision))
+  }
+
   decision
 }
 

@@ -83,6 +83,15 @@ test "a gift can't be kept by spreading the refunds over several visits" {
   expect accept(Policy {}, edit past, visit, "S3").verdicts[0].explanation == :all_returned
 }
 
+// This is the gap in rule 5 that NOTES.md asks the owner about.
+test "a faulty gift that's exchanged holds a refund back on that visit, but not on a later one" {
+  var past = history_of([sale("A", 9, [one("cream", 40)], gifts: [gift("tote", 40)])])
+  tote = Item { ..faulty("tote"), prefers_exchange: true }
+  expect quote(Policy {}, past, visit_with([tote, sealed("cream")], ["A"])).total(:refund) == 0
+  expect accept(Policy {}, edit past, visit_with([tote]), "S1").verdicts[0].best() == :exchange
+  expect quote(Policy {}, past, visit_with([sealed("cream")], ["A"])).total(:refund) == 40
+}
+
 test "over several visits, each decision is the model's best, and is explained" {
   set_time_limit(120s)
   var rng = random.new(each(0..1000))
@@ -100,6 +109,7 @@ test "over several visits, each decision is the model's best, and is explained" 
     expect decision.total(:refund) == best.refunded and decision.total(:exchange) == best.exchanged
     expect decision.gifts.count(checked => not checked.still_qualifies()) == -best.gifts_kept
     expect past.purchases.all((_, bought) => model.gifts_are_earned(bought))
+    expect History.from_json(past.to_json()) == past
 
     for verdict in decision.verdicts {
       expect (verdict.explanation is :bought(_, [])) == (verdict.best() is :refund)

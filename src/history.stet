@@ -14,6 +14,15 @@ pub type History { pub readonly purchases: Map<Name, Purchase> }
     }
   }
 
+  // Every gift that the customer has still qualifies. `counter.accept` proves it for `record`.
+  claim every method except [record] {
+    if (old self).gifts_qualify() { @gifts_qualify() }
+  }
+
+pub spec fn History.gifts_qualify(self) -> Bool {
+  every _, bought in @purchases { purchase.gifts_qualify(bought) }
+}
+
 pub type Problem =
   | receipt_repeated(Text)
   | gift_not_earned(receipt: Text, product: Text)
@@ -31,7 +40,11 @@ pub Problem is Shown {
   }
 }
 
-pub fn History.new() -> History { History { purchases: Map() } }
+pub fn History.new() -> History {
+  claim result.gifts_qualify()
+
+  History { purchases: Map() }
+}
 
 pub fn History.unit(self, id: UnitId) -> read Unit? {
   (try @purchases.get(id.receipt)).units.get(id.index)
@@ -47,6 +60,14 @@ pub fn History.has_returned(self, id: UnitId) -> Bool {
 pub fn History.add_sale(edit self, sale: Sale) { @add(sale.receipt, sale.purchase()) }
 
 fn History.add(edit self, receipt: Name, take bought: Purchase) {
+  claim succeeds == (not (old @purchases).has(receipt) and purchase.gifts_qualify(old bought))
+  claim if succeeds { @purchases.get(receipt) == old bought }
+  claim every other: Text {
+    other == receipt or @purchases.get(other) == (old @purchases).get(other)
+  }
+
+  claim if fails { identical(self, old self) }
+
   if @purchases.has(receipt) { fail Problem.receipt_repeated(receipt) }
   spend = bought.spend()
   for unit in bought.units {
@@ -146,6 +167,8 @@ pub fn History.to_json(self) -> Text {
 }
 
 pub fn History.from_json(source: [u8]) -> History {
+  claim if succeeds { result.gifts_qualify() }
+
   var history = History.new()
   for receipt, bought in json.decode_saved<Saved>(source).purchases { history.add(receipt, bought) }
   history

@@ -34,3 +34,9 @@ test "a saved history reads back the same" {
   past.record("S1", today, [refund_of(0)])
   expect History.from_json(past.to_json()) == past
 }
+
+test "a saved history with a gift that doesn't qualify is refused" {
+  var past = history_of([sale("A", 3, [one("cream", 40)], gifts: [gift("tote", 20)])])
+  past.record("S1", today, [refund_of(0)])
+  expect History.from_json(past.to_json()) fails Problem(:gift_not_earned("A", "tote"))
+}

@@ -96,6 +96,15 @@ pub spec fn cents_counted(unit: Unit) -> Int {
   }
 }
 
+// Whether each gift that the customer still has is covered by the spending that still counts.
+pub spec fn gifts_qualify(bought: Purchase) -> Bool {
+  every unit in bought.units {
+    if unit.role is :gift(minimum) and unit.returned is none {
+      cents_spent(bought) >= minimum.units
+    }
+  }
+}
+
 // The spending that still counts toward this purchase's gifts.
 pub fn Purchase.spend(self) -> Money {
   claim result.units == cents_spent(self)
