@@ -1,7 +1,8 @@
 // The library's entry point: `quote` decides a visit, and `accept` also records it.
+import time
 import ./advice { Suggestion }
 import ./explain { Explanation }
-import ./fairness { is_fair }
+import ./fairness { honors_faults, is_fair }
 import ./gift_proof
 import ./history { Entry, History, UnitId, has_same_sales, is_marked }
 import ./plan { Case, Match, Plan, Visit }
@@ -55,6 +56,7 @@ pub fn quote(terms: Policy, past: History, visit: Visit) -> Decision {
   claim fails == visit.receipts.any(receipt => not past.purchases.has(receipt))
   claim if succeeds { is_accounted_for(past, visit.items, result.verdicts) }
   claim if succeeds { is_fair(terms, past, visit, matches_of(result)) }
+  claim if succeeds { honors_faults(terms, past, visit, matches_of(result)) }
 
   decide(terms, past, Visit { ..visit, items: visit.items.map(as_judged) })
 }
@@ -82,6 +84,38 @@ pub proof fn opening_a_faulty_item_changes_nothing(
   }
 }
 
+// A customer who brings just a faulty item, which they paid for and report in time, is refunded.
+pub proof fn a_lone_fault_is_refunded(terms: Policy, past: History, visit: Visit, id: UnitId) {
+  require past.gifts_qualify(), visit.items.size == 1
+
+  spec item = visit.items[0]
+
+  require item.reason is :faulty, not item.prefers_exchange
+  require past.unit(id) is some(unit)
+    and unit.product == item.product
+    and unit.returned is none
+    and unit.role is not :gift(_)
+  require past.purchases.get(id.receipt) is some(bought)
+    and bought.date <= visit.date
+    and time.days_between(bought.date, visit.date) <= terms.faulty_days
+
+  claim if quote(terms, past, visit) returns decision {
+    decision.verdicts[0].matched?.outcome == :refunded
+  }
+
+  if quote(terms, past, visit) returns decision {
+    matches = matches_of(decision)
+    prove fairness.honors_fault(terms, past, visit, matches, item, matches[0])
+    if matches[0] is some(matched) {
+      prove fairness.is_fair_match(terms, past, visit, matches, item, matched)
+      own = past.purchases[matched.unit.receipt]
+      prove fairness.cents_left(own, matched.unit.receipt, visit.items, matches)
+        == purchase.cents_spent(own)
+      prove matched.outcome is not :given_back
+    }
+  }
+}
+
 // Each item that's taken is a unit of its product that the customer held, and is valued at what was
 // paid for it. No two are the same unit.
 spec fn is_accounted_for(past: History, items: [Item], verdicts: [Verdict]) -> Bool {
@@ -106,6 +140,7 @@ fn decide(terms: Policy, past: History, visit: Visit) -> Decision {
   claim fails == visit.receipts.any(receipt => not past.purchases.has(receipt))
   claim if succeeds { is_accounted_for(past, visit.items, result.verdicts) }
   claim if succeeds { is_fair(terms, past, visit, matches_of(result)) }
+  claim if succeeds { honors_faults(terms, past, visit, matches_of(result)) }
 
   if visit.receipts.first_where(shown => not past.purchases.has(shown)) is some(receipt) {
     fail UnknownReceipt { receipt }
@@ -114,6 +149,7 @@ fn decide(terms: Policy, past: History, visit: Visit) -> Decision {
   case = Case { policy: terms, history: past, visit }
   best = search.best_plan(case)
   if not case.allows(best) { panic("the search only proposes plans that are allowed") }
+  if not case.honors_faults(best) { panic("the best plan leaves no fault without its remedy") }
 
   suggestions = advice.advise(case, best)
   Decision {
@@ -160,6 +196,7 @@ pub fn accept(terms: Policy, edit past: History, visit: Visit, slip: Name) -> De
   claim if succeeds { result == quote(terms, old past, visit) }
   claim if succeeds { is_accounted_for(old past, visit.items, result.verdicts) }
   claim if succeeds { is_fair(terms, old past, visit, matches_of(result)) }
+  claim if succeeds { honors_faults(terms, old past, visit, matches_of(result)) }
 
   // Each unit that's taken is recorded with its item's reason and its verdict's outcome.
   claim if succeeds {

@@ -4,7 +4,7 @@ import time
 import ./history { History, UnitId }
 import ./plan { Match, Visit }
 import ./policy { Item, Policy, Remedy }
-import ./purchase { Outcome, Purchase, Role, cents_spent }
+import ./purchase { Outcome, Purchase, Role, Unit, cents_spent }
 
 // `matches` has an entry for each of the visit's items, which is none if the item isn't taken.
 pub spec fn is_fair(terms: Policy, past: History, visit: Visit, matches: [Match?]) -> Bool {
@@ -124,5 +124,55 @@ pub spec fn cents_withdrawn(
     unit.paid.units
   } else {
     0
+  }
+}
+
+// Whether each faulty item gets all that it's owed. Its condition plays no part in that.
+pub spec fn honors_faults(terms: Policy, past: History, visit: Visit, matches: [Match?]) -> Bool {
+  matches.size == visit.items.size and every at, item in visit.items {
+    if item.reason is :faulty { honors_fault(terms, past, visit, matches, item, matches[at]) }
+  }
+}
+
+// No unit that was bought in time, and is either its own or to spare, would earn the item more. Or
+// else it's a gift that has to go back, because it no longer qualifies.
+pub spec fn honors_fault(
+  terms: Policy,
+  past: History,
+  visit: Visit,
+  matches: [Match?],
+  item: Item,
+  entry: Match?,
+) -> Bool {
+  if entry is some(matched) and matched.outcome is :given_back {
+    return past.purchases.get(matched.unit.receipt) is some(bought)
+      and bought.units.get(matched.unit.index) is some(Unit { role: :gift(minimum), .. })
+      and cents_left(bought, matched.unit.receipt, visit.items, matches) < minimum.units
+  }
+
+  every receipt, bought in past.purchases {
+    if bought.date <= visit.date
+        and time.days_between(bought.date, visit.date) <= terms.faulty_days {
+      every index, unit in bought.units {
+        is_own =
+          entry is some(matched) and matched.unit.receipt == receipt and matched.unit.index == index
+        if unit.product == item.product
+            and unit.returned is none
+            and (is_own or not is_taken(matches, matches.size, receipt, index)) {
+          entry?.outcome == :refunded
+            or (entry?.outcome == :exchanged and (item.prefers_exchange or unit.role is :gift(_)))
+        }
+      }
+    }
+  }
+}
+
+// Whether one of the first `count` items is taken to be this unit.
+pub spec fn is_taken(matches: [Match?], count: Int, receipt: Str, index: Int) -> Bool {
+  any at, entry in matches {
+    at < count
+      and entry is some(matched)
+      and matched.unit.receipt == receipt
+      and matched.unit.index == index
   }
 }

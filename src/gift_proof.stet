@@ -1,5 +1,5 @@
 // Proves that recording a fair plan leaves each gift that's kept qualifying.
-import ./fairness { cents_left, cents_withdrawn, is_fair, kept_gifts_qualify }
+import ./fairness { cents_left, cents_withdrawn, is_fair, is_taken, kept_gifts_qualify }
 import ./history { History, UnitId, has_same_sales, is_marked }
 import ./plan { Match, Visit }
 import ./policy { Item, Name, Policy }
@@ -75,16 +75,6 @@ spec fn is_recorded(
     and every index, unit in before.units {
       is_taken(matches, matches.size, receipt, index) or after.units[index] == unit
     }
-}
-
-// Whether one of the first `count` items is taken to be this unit.
-spec fn is_taken(matches: [Match?], count: Int, receipt: Str, index: Int) -> Bool {
-  any at, entry in matches {
-    at < count
-      and entry is some(matched)
-      and matched.unit.receipt == receipt
-      and matched.unit.index == index
-  }
 }
 
 // What a unit counts for once the first `count` items have been recorded.

@@ -26,6 +26,7 @@ pub spec fn History.gifts_qualify(self) -> Bool {
 pub type Problem =
   | receipt_repeated(Text)
   | gift_not_earned(receipt: Text, product: Text)
+  | gift_not_free(receipt: Text, product: Text)
   | slip_repeated(Text)
   | unit_not_held
 
@@ -34,6 +35,7 @@ pub Problem is Shown {
     match self {
       :receipt_repeated(receipt) => "receipt {receipt} is already recorded"
       :gift_not_earned(receipt, product) => "receipt {receipt} is too small for the gift {product}"
+      :gift_not_free(receipt, product) => "receipt {receipt} has a price for the gift {product}"
       :slip_repeated(slip) => "slip {slip} is already recorded"
       :unit_not_held => "a unit was never bought, or would be returned twice"
     }
@@ -170,6 +172,14 @@ pub fn History.from_json(source: [u8]) -> History {
   claim if succeeds { result.gifts_qualify() }
 
   var history = History.new()
-  for receipt, bought in json.decode_saved<Saved>(source).purchases { history.add(receipt, bought) }
+  for receipt, bought in json.decode_saved<Saved>(source).purchases {
+    // No sale makes such a gift, and exchanging it would outrank a faulty item's refund of 0.00.
+    if bought.units.first_where(unit => unit.role is :gift(_) and unit.paid > 0) is some(gift) {
+      fail Problem.gift_not_free(receipt, gift.product)
+    }
+
+    history.add(receipt, bought)
+  }
+
   history
 }

@@ -40,3 +40,10 @@ test "a saved history with a gift that doesn't qualify is refused" {
   past.record("S1", today, [refund_of(0)])
   expect History.from_json(past.to_json()) fails Problem(:gift_not_earned("A", "tote"))
 }
+
+test "a saved history with a price on a gift is refused" {
+  units =
+    `[{"product":"tote","paid":0,"role":"single"},{"product":"tote","paid":5,"role":{"gift":0}}]`
+  saved = `{"purchases":{"A":{"date":"2027-01-01","units":` + units + "}}}"
+  expect History.from_json(saved) fails Problem(:gift_not_free("A", "tote"))
+}

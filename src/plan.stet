@@ -3,7 +3,8 @@
 import json { Json }
 import time { Date }
 import ./fairness {
-  cents_left, cents_withdrawn, gets, is_fair, is_fair_match, is_whole, kept_gifts_qualify,
+  cents_left, cents_withdrawn, gets, honors_fault, honors_faults, is_fair, is_fair_match, is_whole,
+  kept_gifts_qualify,
 }
 import ./history { History, UnitId }
 import ./policy { Facts, Item, Name, Policy, Remedy }
@@ -81,6 +82,45 @@ fn Case.allows_match(self, plan: Plan, at: Size) -> Bool {
     and @is_returnable(matched.unit)
     and @unit(matched.unit).product == item.product
     and @permits(matched.outcome, item, @facts(plan, matched.unit))
+}
+
+// Whether an allowed plan gives each faulty item the best remedy that's left for it.
+pub fn Case.honors_faults(self, plan: Plan) -> Bool {
+  require plan.matches.size == @visit.items.size
+  claim if result { honors_faults(@policy, @history, @visit, plan.matches) }
+
+  taken = Set.of(plan.matches.filter_map(entry => entry?.unit))
+  every at, item in @visit.items { item.reason is :unwanted or @honors_fault(plan, at, taken) }
+}
+
+fn Case.honors_fault(self, plan: Plan, at: Size, taken: Set<UnitId>) -> Bool {
+  proved require every id in taken { plan.matches.any(entry => entry?.unit == id) }
+  claim if result and @visit.items[at].reason is :faulty {
+    honors_fault(@policy, @history, @visit, plan.matches, @visit.items[at], plan.matches[at])
+  }
+
+  item = @visit.items[at]
+  entry = plan.matches[at]
+  if entry is some(matched) {
+    if matched.outcome is :refunded { return true }
+    if matched.outcome is :given_back {
+      id = matched.unit
+      return @unit(id).role is :gift(minimum) and @spend_after(plan, id.receipt) < minimum
+    }
+  }
+
+  step_up: Remedy = if entry is none { :exchange } else { :refund }
+  for receipt, bought in @history.purchases {
+    if bought.date > @visit.date { continue }
+    for index, unit in bought.units {
+      if unit.product != item.product or unit.returned is not none { continue }
+      id = UnitId { receipt, index }
+      is_open = entry?.unit == id or not taken.has(id)
+      if is_open and @policy.allows(step_up, item, @facts_alone(id)) { return false }
+    }
+  }
+
+  true
 }
 
 // Whether the unit was bought by the day of the visit, and hasn't come back.

@@ -46,3 +46,29 @@ test "refunds stop at a gift's minimum, unless the gift is given back" {
   expect not is_allowed(sold, [first, second, (opened("tote"), 2, :given_back)])
   expect not is_allowed(sold, [first, second, (faulty("tote"), 2, :exchanged)])
 }
+
+// Whether a faulty cream gets enough. Unit 0 is a cream that was paid for, and unit 1 a free one.
+fn is_honored(days_ago: Int, own: Match?, other: Match? = none) -> Bool {
+  past = history_of([sale("A", days_ago, [one("cream", 40)], gifts: [gift("cream", 40)])])
+  visit = visit_with([faulty("cream"), sealed("cream")], ["A"])
+  Case { policy: Policy {}, history: past, visit }.honors_faults(Plan { matches: [own, other] })
+}
+
+fn unit_gets(index: Size, outcome: Outcome) -> Match {
+  Match { unit: UnitId { receipt: "A", index }, outcome }
+}
+
+test "a fault that's reported in time has to get the best remedy that's left" {
+  expect is_honored(365, unit_gets(0, :refunded))
+  expect is_honored(each(-1, 366), none)
+  expect not is_honored(each(0, 365), none)
+  expect not is_honored(0, unit_gets(0, :exchanged))
+  expect not is_honored(0, unit_gets(1, :exchanged))
+  expect not is_honored(0, none, unit_gets(0, :exchanged))
+  expect is_honored(0, unit_gets(1, :exchanged), unit_gets(0, :exchanged))
+}
+
+test "a faulty gift goes back for nothing only if it no longer qualifies" {
+  expect is_honored(0, unit_gets(1, :given_back), unit_gets(0, :refunded))
+  expect not is_honored(0, unit_gets(1, :given_back), unit_gets(0, :exchanged))
+}
