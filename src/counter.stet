@@ -7,7 +7,7 @@ import ./gift_proof
 import ./history { Entry, History, UnitId, has_same_sales, is_marked }
 import ./plan { Case, Match, Plan, Visit }
 import ./policy { Item, Name, Policy, Remedy }
-import ./purchase { Money, Price, Return }
+import ./purchase { Money, Outcome, Price, Return }
 import ./search
 
 // There's a verdict for each item, in order, and a check for each gift of the purchases involved.
@@ -37,12 +37,23 @@ pub fn Verdict.remedies(self) -> List<Remedy> {
 }
 
 pub fn Decision.total(self, remedy: Remedy) -> Money {
+  claim if remedy is :refund { result.units == @cents_with(:refunded) }
+  claim if remedy is :exchange { result.units == @cents_with(:exchanged) }
+
   var total: Money = 0
   for verdict in @verdicts {
     if verdict.best() == remedy { total += verdict.value }
   }
 
   total
+}
+
+spec fn Decision.cents_with(self, outcome: Outcome) -> Int {
+  @verdicts.sum(verdict => if verdict.matched?.outcome == outcome {
+    verdict.value.units
+  } else {
+    0
+  })
 }
 
 // Ignoring a mistyped receipt would quietly cost the customer a refund.

@@ -92,6 +92,23 @@ test "a faulty gift that's exchanged holds a refund back on that visit, but not 
   expect quote(Policy {}, past, visit_with([sealed("cream")], ["A"])).total(:refund) == 40
 }
 
+// A check for each gift that was held from a purchase that the return touched.
+fn gift_checks(before: History, after: History, matches: [Match?]) -> Set<GiftCheck> {
+  var checks = Set<GiftCheck>()
+  for receipt, bought in before.purchases {
+    if matches.all(entry => entry?.unit.receipt != receipt) { continue }
+    spend = model.spend_left(after.purchases[receipt])
+    for index, unit in bought.units {
+      if unit.role is :gift(minimum_spend) and unit.returned is none {
+        id = UnitId { receipt, index }
+        checks.add(GiftCheck { unit: id, product: unit.product, minimum_spend, spend })
+      }
+    }
+  }
+
+  checks
+}
+
 test "over several visits, each decision is the model's best, and is explained" {
   set_time_limit(120s)
   var rng = random.new(each(0..1000))
@@ -110,6 +127,8 @@ test "over several visits, each decision is the model's best, and is explained" 
     expect decision.gifts.count(checked => not checked.still_qualifies()) == -best.gifts_kept
     expect past.purchases.all((_, bought) => model.gifts_are_earned(bought))
     expect History.from_json(past.to_json()) == past
+    expect Set.of(decision.gifts) == gift_checks(before, past, matches)
+    expect decision.gifts.size == Set.of(decision.gifts).size
 
     for verdict in decision.verdicts {
       expect (verdict.explanation is :bought(_, [])) == (verdict.best() is :refund)

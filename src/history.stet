@@ -59,7 +59,19 @@ pub fn History.has_returned(self, id: UnitId) -> Bool {
   @unit(id) is some(unit) and unit.returned is not none
 }
 
-pub fn History.add_sale(edit self, sale: Sale) { @add(sale.receipt, sale.purchase()) }
+pub fn History.add_sale(edit self, sale: Sale) {
+  claim if succeeds {
+    not (old @purchases).has(sale.receipt) and @purchases.get(sale.receipt) == sale.purchase()
+  }
+
+  claim every other: Text {
+    other == sale.receipt or @purchases.get(other) == (old @purchases).get(other)
+  }
+
+  claim if fails { identical(self, old self) }
+
+  @add(sale.receipt, sale.purchase())
+}
 
 fn History.add(edit self, receipt: Name, take bought: Purchase) {
   claim succeeds == (not (old @purchases).has(receipt) and purchase.gifts_qualify(old bought))

@@ -149,11 +149,15 @@ fn is_fair_match(terms: Policy, visit: Visit, after: Purchase, item: Item, match
 
 fn ended(unit: Unit, outcome: Outcome) -> Bool { unit.returned?.outcome == outcome }
 
-pub fn gifts_are_earned(after: Purchase) -> Bool {
+pub fn spend_left(after: Purchase) -> Money {
   kept = after.units.filter(unit => not ended(unit, :refunded) or unit.returned?.reason == :faulty)
+  kept.sum(unit => unit.paid)
+}
+
+pub fn gifts_are_earned(after: Purchase) -> Bool {
   after.units.all(unit => {
     :gift(minimum) = unit.role else return true
     is_replaced_now = ended(unit, :exchanged) and unit.returned?.slip == "now"
-    (unit.returned is not none and not is_replaced_now) or kept.sum(other => other.paid) >= minimum
+    (unit.returned is not none and not is_replaced_now) or spend_left(after) >= minimum
   })
 }

@@ -47,18 +47,44 @@ pub data Unit { product: Name, paid: Price, role: Role, returned: Return? = none
 
 pub data Purchase { date: Date, units: List<Unit> }
 
+pub spec fn Sale.cents_paid(self) -> Int {
+  @items.sum(item => item.price.units * item.quantity)
+    + @sets.sum(set => set.price.units * set.quantity)
+}
+
 pub fn Sale.purchase(self) -> Purchase {
+  // Returning every unit would pay back just what the sale cost, and nothing for a gift.
+  claim result.units.sum(unit => unit.paid.units) == @cents_paid()
+  claim every unit in result.units {
+    unit.returned is none and (unit.role is not :gift(_) or unit.paid == 0)
+  }
+
+  claim result.date == @date
+
   var units = List<Unit>()
-  for item in @items {
+  for line, item in @items {
+    invariant units.sum(unit => unit.paid.units)
+      == @items[..line].sum(done => done.price.units * done.quantity)
+
     units.grow_by(item.quantity, Unit { product: item.product, paid: item.price, role: :single })
   }
 
   var set_number: Size = 0
-  for set in @sets {
+  for line, set in @sets {
+    invariant units.sum(unit => unit.paid.units)
+      == @items.sum(item => item.price.units * item.quantity)
+        + @sets[..line].sum(done => done.price.units * done.quantity)
+
     shares = set.shares()
-    for _ in 0..set.quantity {
+    spec before_line = units.sum(unit => unit.paid.units)
+    for copies in 0..set.quantity {
+      invariant units.sum(unit => unit.paid.units) == before_line + set.price.units * copies
+
       set_number += 1
       for at, piece in set.pieces {
+        invariant units.sum(unit => unit.paid.units)
+          == before_line + set.price.units * copies + shares[..at].sum(share => share.units)
+
         units.push(Unit { product: piece.product, paid: shares[at], role: :piece(set_number) })
       }
     }
