@@ -1,7 +1,7 @@
 // Finds what else a customer could bring for a better remedy. Each suggestion is tried by deciding
 // the visit again with those things on the counter.
 import ./history { UnitId }
-import ./plan { Case, Plan }
+import ./plan { Case, Match, Plan, Visit }
 import ./policy { Facts, Item, Name, Remedy }
 import ./search
 import ./purchase { Unit }
@@ -19,9 +19,52 @@ type Adviser {
   tried: Map<List<Extra>, Plan>,
   found: List<List<Suggestion>>,
 }
+  claim every extras, plan in @tried {
+    plan_with(@case, extras) returns _ and plan == plan_with(@case, extras)
+  }
+  claim every method { identical(@case, old @case) and identical(@plan, old @plan) }
+
+// Whether the search gives the remedy to more items like this one once the extras are brought.
+pub spec fn works(case: Case, plan: Plan, at: Int, suggestion: Suggestion) -> Bool {
+  item = case.visit.items.get(at) else return false
+  Suggestion { bring, remedy } = suggestion
+  plan_with(case, bring) returns _
+    and count_with(case.visit.items, plan_with(case, bring).matches, item, remedy)
+      > count_with(case.visit.items, plan.matches, item, remedy)
+}
+
+// How many items like this one get at least the remedy.
+pub spec fn count_with(items: [Item], matches: [Match?], item: Item, remedy: Remedy) -> Int {
+  range_list(0, items.size).count(at => has_remedy(items, matches, item, remedy, at))
+}
+
+pub spec fn has_remedy(
+  items: [Item],
+  matches: [Match?],
+  item: Item,
+  remedy: Remedy,
+  at: Int,
+) -> Bool {
+  if not (0 <= at < items.size and at < matches.size and items[at] == item) { return false }
+  match remedy {
+    :refund => matches[at]?.outcome == :refunded
+    :exchange => matches[at]?.outcome is some(:refunded | :exchanged)
+    :nothing => true
+  }
+}
+
+spec fn Adviser.is_truthful(self) -> Bool {
+  every at, suggestions in @found {
+    every suggestion in suggestions { works(@case, @plan, at, suggestion) }
+  }
+}
 
 // The suggestions for each item, any one of which is enough.
 pub fn advise(case: Case, plan: Plan) -> List<List<Suggestion>> {
+  claim every at, suggestions in result {
+    every suggestion in suggestions { works(case, plan, at, suggestion) }
+  }
+
   var adviser = Adviser { case, plan, tried: Map(), found: List.filled(case.visit.items.size, []) }
   for remedy in Remedy.all.reversed() {
     // The items take turns, so that one doesn't use up what an identical one needs on alternatives.
@@ -49,6 +92,8 @@ fn Adviser.leads(self, at: Size, remedy: Remedy) -> List<UnitId> {
 
 // Returns whether this unit gave the item a new suggestion.
 fn Adviser.suggest(edit self, id: UnitId, at: Size, remedy: Remedy) -> Bool {
+  claim if (old self).is_truthful() { @is_truthful() }
+
   bring = @extras_for(id, at, remedy) else return false
   if @found[at].any(earlier => earlier.bring == bring) { return false }
   @found[at].push(Suggestion { bring, remedy })
@@ -75,6 +120,9 @@ fn Adviser.units_open_to(self, at: Size) -> List<UnitId> {
 // The extras that earn the remedy by way of one unit, if any do. They're added in stages, since
 // bringing more can make some other use of the item more favorable.
 fn Adviser.extras_for(edit self, id: UnitId, at: Size, remedy: Remedy) -> List<Extra>? {
+  claim if result is some(bring) { works(@case, @plan, at, Suggestion { bring, remedy }) }
+  claim @found == old @found
+
   var extras = List<Extra>()
   for stage in Stage.all {
     // If the extras work but are promised to other items, trying thousands of spares would be slow.
@@ -133,6 +181,9 @@ fn count_at_home(case: Case, product: Str) -> Size {
 
 // Leaves out extras until the remedy needs each one that's left.
 fn Adviser.trim(edit self, take extras: List<Extra>, at: Size, remedy: Remedy) -> List<Extra> {
+  proved require works(@case, @plan, at, Suggestion { bring: extras, remedy })
+  claim works(@case, @plan, at, Suggestion { bring: result, remedy })
+
   loop {
     count = extras.size
     for index in reverse 0..count {
@@ -147,6 +198,10 @@ fn Adviser.trim(edit self, take extras: List<Extra>, at: Size, remedy: Remedy) -
 // Identical items can trade places, so this asks whether one more of them reaches the remedy than
 // were promised it already. Each may need its own copy of a product.
 fn Adviser.earns(edit self, extras: [Extra], at: Size, remedy: Remedy) -> Bool {
+  claim if result {
+    works(@case, @plan, at, Suggestion { bring: extras, remedy })
+  }
+
   gain = @gain(extras, at, remedy)
   if gain <= 0 { return false }
 
@@ -187,12 +242,19 @@ fn in_copies(case: Case, extras: [Extra], copies: Size) -> List<Extra> {
 
 // How many more items like this one reach the remedy if the customer brings the extras.
 fn Adviser.gain(edit self, extras: [Extra], at: Size, remedy: Remedy) -> Int {
+  claim if result > 0 {
+    works(@case, @plan, at, Suggestion { bring: extras, remedy })
+  }
+
   if extras.is_empty() { return 0 }
   if not @tried.has(extras) { @tried[extras] = plan_with(@case, extras) }
   @count_reaching(@tried[extras], at, remedy) - @count_reaching(@plan, at, remedy)
 }
 
 fn Adviser.count_reaching(self, plan: Plan, at: Size, remedy: Remedy) -> Size {
+  require at < @case.visit.items.size
+  claim result == count_with(@case.visit.items, plan.matches, @case.visit.items[at], remedy)
+
   items = @case.visit.items
   var count: Size = 0
   for other, item in items {
@@ -203,15 +265,23 @@ fn Adviser.count_reaching(self, plan: Plan, at: Size, remedy: Remedy) -> Size {
 }
 
 fn plan_with(case: Case, extras: [Extra]) -> Plan {
-  var visit = copy case.visit
-  for extra in extras {
-    match extra {
-      :receipt(receipt) => visit.receipts.push(receipt)
-      :piece(product) | :gift(product) | :spare(product) => {
-        visit.items.push(Item { product, condition: :sealed, reason: :unwanted })
-      }
-    }
-  }
+  search.best_plan(Case { ..case, visit: with_extras(case.visit, extras) })
+}
 
-  search.best_plan(Case { ..case, visit })
+// The same visit, with the extras on the counter too.
+pub fn with_extras(visit: Visit, extras: [Extra]) -> Visit {
+  Visit {
+    ..visit,
+    receipts: visit.receipts + extras.filter_map(receipt_in),
+    items: visit.items + extras.filter_map(item_in),
+  }
+}
+
+fn receipt_in(extra: Extra) -> Name? {
+  if extra is :receipt(receipt) { receipt } else { none }
+}
+
+fn item_in(extra: Extra) -> Item? {
+  :piece(product) | :gift(product) | :spare(product) = extra else return none
+  Item { product, condition: :sealed, reason: :unwanted }
 }

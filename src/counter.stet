@@ -69,8 +69,20 @@ pub fn quote(terms: Policy, past: History, visit: Visit) -> Decision {
   claim if succeeds { is_fair(terms, past, visit, matches_of(result)) }
   claim if succeeds { honors_faults(terms, past, visit, matches_of(result)) }
 
-  decide(terms, past, Visit { ..visit, items: visit.items.map(as_judged) })
+  decision = decide(terms, past, judged(visit))
+  spec matches = matches_of(decision)
+  spec items = judged(visit).items
+
+  // Spending depends on each item's reason, and not on its condition.
+  prove every receipt, bought in past.purchases {
+    fairness.cents_left(bought, receipt, visit.items, matches)
+      == fairness.cents_left(bought, receipt, items, matches)
+  }
+
+  decision
 }
+
+fn judged(visit: Visit) -> Visit { Visit { ..visit, items: visit.items.map(as_judged) } }
 
 // Nothing past this point can see whether a faulty item was opened.
 fn as_judged(item: Item) -> Item {
@@ -127,6 +139,31 @@ pub proof fn a_lone_fault_is_refunded(terms: Policy, past: History, visit: Visit
   }
 }
 
+// A customer who follows a suggestion that day gets its remedy for that item, or an identical one.
+pub proof fn a_suggestion_earns_its_remedy(
+  terms: Policy,
+  past: History,
+  visit: Visit,
+  at: Size,
+  suggestion: Suggestion,
+) {
+  require at < visit.items.size
+
+  spec items = visit.items.map(as_judged)
+
+  claim if quote(terms, past, visit) returns first {
+    if first.verdicts[at].suggestions.has(suggestion) {
+      if quote(terms, past, advice.with_extras(visit, suggestion.bring)) returns second {
+        advice.count_with(items, matches_of(second), items[at], suggestion.remedy)
+          > advice.count_with(items, matches_of(first), items[at], suggestion.remedy)
+      }
+    }
+  }
+
+  prove judged(advice.with_extras(visit, suggestion.bring))
+    == advice.with_extras(judged(visit), suggestion.bring)
+}
+
 // Each item that's taken is a unit of its product that the customer held, and is valued at what was
 // paid for it. No two are the same unit.
 spec fn is_accounted_for(past: History, items: [Item], verdicts: [Verdict]) -> Bool {
@@ -147,11 +184,25 @@ spec fn matches_of(decision: Decision) -> [Match?] {
   decision.verdicts.map(verdict => verdict.matched)
 }
 
+// Whether a decision is the search's plan, with suggestions that the search has borne out.
+spec fn is_as_searched(case: Case, decision: Decision) -> Bool {
+  search.best_plan(case) returns _
+    and matches_of(decision) == search.best_plan(case).matches
+    and every at, verdict in decision.verdicts {
+      every suggestion in verdict.suggestions {
+        advice.works(case, search.best_plan(case), at, suggestion)
+      }
+    }
+}
+
 fn decide(terms: Policy, past: History, visit: Visit) -> Decision {
   claim fails == visit.receipts.any(receipt => not past.purchases.has(receipt))
   claim if succeeds { is_accounted_for(past, visit.items, result.verdicts) }
   claim if succeeds { is_fair(terms, past, visit, matches_of(result)) }
   claim if succeeds { honors_faults(terms, past, visit, matches_of(result)) }
+  claim if succeeds {
+    is_as_searched(Case { policy: terms, history: past, visit }, result)
+  }
 
   if visit.receipts.first_where(shown => not past.purchases.has(shown)) is some(receipt) {
     fail UnknownReceipt { receipt }
