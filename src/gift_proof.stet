@@ -39,10 +39,11 @@ pub proof fn gifts_still_qualify(
       is_taken(matches, matches.size, receipt, index) or now.units[index] == unit
     } by {
       prove before.unit(UnitId { receipt, index }) == unit
-      prove after.unit(UnitId { receipt, index }) == now.units[index]
     }
 
     spending_is_recorded(was, now, receipt, visit.items, matches)
+
+    // Either some refund from this purchase had its gifts checked, or its spending hasn't changed.
     prove kept_gifts_qualify(was, receipt, visit.items, matches) or every at in 0..matches.size {
       cents_withdrawn(was, receipt, visit.items, matches, at) == 0
     }

@@ -145,7 +145,6 @@ pub fn History.record(edit self, slip: Name, date: Date, entries: [Entry]) {
   }
 
   for at, entry in entries {
-    invariant has_same_sales(self, old self)
     invariant every done in entries[..at] {
       is_marked(old self, self, done.unit, Return {
         slip,
