@@ -51,6 +51,14 @@ test "an item completes a set if that beats its own dearer purchase" {
   expect outcomes(sales, [sealed("soap"), opened("toner")]) == "refunded A, exchanged B"
 }
 
+test "a dearer set is refunded in place of an earlier one with the same pieces" {
+  sales = [sale("A", 5, sets: [set_of(["soap", "toner"], 30), set_of(["soap", "toner"], 50)])]
+  past = history_of(sales)
+  visit = visit_with([sealed("soap"), sealed("toner")], ["A"])
+  found = best_plan(Case { policy: Policy {}, history: past, visit })
+  expect model.value_of(past, visit, found.matches).refunded == 50
+}
+
 test "the refunds that fit beside a gift are the largest total, and not the dearest item" {
   sales = [
     sale("A", 5, [one("cream", 30), one("soap", 20), one("toner", 20)], gifts: [gift("tote", 30)]),
