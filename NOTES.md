@@ -24,4 +24,5 @@
 - A gift's minimum is measured against its whole purchase, less the refunds of unwanted items on any visit. Several gifts can be earned by the same spending.
 - A gift is taken back only if a refund needs that, and only if it's faulty or in a condition that the policy would refund. A faulty gift that still qualifies is exchanged, and an unwanted one gets nothing.
 - Suggestions are for a better kind of remedy, and not for a larger amount of the same kind. Each is about one item, so two items may each need their own copy of a missing piece. Identical items can trade places, and the same suggestion goes to only as many of them as it would help. They take turns at the alternatives.
+- A saved history is refused if one of its gifts has a price, or is still held and doesn't qualify.
 - A slip's name can be used once for each customer, so entering a return again can't pay twice. A return that takes nothing isn't recorded.

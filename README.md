@@ -56,19 +56,26 @@ It's all of src/ but main.stet, and it uses no files and no clock. src/counter.s
 
 A decision has a verdict for each item, with its `remedies()`, `value`, `explanation` and `suggestions`, and a check of each gift. `to_json` and `History.from_json` save and load a history.
 
-The search is exact. Twenty items against 10,000 purchases take about 0.1 s. Its worst case is exponential: 16 different products that are each on two recent receipts, with both gifts kept, took 5 s and 700 MB. Enter a visit like that in parts.
+The search is exact. Twenty items against 10,000 purchases take about 0.1 s, or 1 s if there are dozens of receipts to suggest. Its worst case is exponential: 16 different products that are each on two recent receipts, with both gifts kept, took 5 s and 700 MB. Enter a visit like that in parts.
 
 ## What's proved, checked and tested
 
 **Proved,** for calls that return:
-- A unit that's recorded as returned stays so, and can't be recorded again. `counter.accept` records every unit that it takes, and changes nothing if it fails.
+- A unit that's recorded as returned stays so, with the same record, and can't be recorded again.
+- `counter.accept` gives just what a quote would. It records each unit that it takes with the slip, the date, the item's reason and the verdict's outcome, and changes nothing else. It fails only for an unknown receipt or a slip that it finds in the history, and then changes nothing.
+- The prices of a sale's units add up to what the sale cost, and a gift's is 0. A decision's refund and exchange totals are the sums of its verdicts.
 - Whether a faulty item was sealed, opened or used makes no difference to any part of a quote.
-- For an item with a given purchase, the policy allows a fault that's reported in time an exchange, and a refund unless it's a gift or the customer prefers an exchange. Reporting a fault never allows less. It never allows a refund for a gift, or any remedy after the last window.
-- The shares of a set's price add up to that price.
+- For an item with a given purchase, reporting a fault never allows less, and a refund may be taken as an exchange.
+- A customer who follows one suggestion, with the same items on the same day, gets its remedy for one more of the items that are identical to that one. Each suggestion is tried before it's offered, and the proof is that the next quote agrees with that trial.
 
-**Checked on every call:** each item that's taken is a different unit, of the same product, that the customer bought and still holds, and the policy allows its remedy, sets and gifts included. Given that check, it's proved that each item is valued at what was paid for its unit.
+**Checked on every call.** The search isn't proved, so its plan is checked, and a plan that failed would end the call with a panic before anything was recorded. It's proved that a quote or a return that passes has all of these. src/fairness.stet states the policy for those proofs, apart from the code.
+- Each item that's taken is a different unit, of the same product, that the customer had bought by then and still holds. It's valued at what was paid for that unit.
+- Its best remedy is one that the policy allows: the windows, its condition, its receipt and the rest of its set included. No gift is refunded.
+- Each gift that the history shows the customer as holding still qualifies, after any series of sales and returns. The replacement for a faulty gift isn't in the history, so it isn't covered (see NOTES.md).
+- A fault that's reported in time gets a remedy, if the customer holds a unit that no other item is taken to be. That's a refund if the unit was paid for, unless they prefer an exchange. The one exception is an item that's given back as a gift that no longer qualifies.
 
 **Only tested:**
-- That the customer gets the most favorable purchases, and that sets, gifts and the other settings are applied as described here. Thousands of small random histories are compared with a model that tries every plan.
-- That a suggestion earns its remedy and asks for nothing needless. Each is tried before it's offered, but one that involves several purchases at once may be missed.
-- The explanations, the totals, the saved file and the command, including clerks who work at the same time, crashes and power cuts.
+- That the customer gets the most favorable purchases, with each tie settled as NOTES.md says, and so that an unwanted item gets all that it may, and that the check above never fails. Thousands of small random histories, with varied policies and days, are compared with a model that tries every plan. Larger ones have to do equally well when they're shuffled.
+- That a suggestion asks for nothing needless, and works for all the identical items that it's made to. One that involves several purchases at once may be missed.
+- Which units a sale becomes, and each piece's share of its set. Finding a slip that's been used.
+- The explanations, the gift checks that a decision lists, the saved file and the command, including clerks who work at the same time, crashes and power cuts.
