@@ -83,13 +83,24 @@ test "a gift can't be kept by spreading the refunds over several visits" {
   expect accept(Policy {}, edit past, visit, "S3").verdicts[0].explanation == :all_returned
 }
 
-// This is the gap in rule 5 that NOTES.md asks the owner about.
-test "a faulty gift that's exchanged holds a refund back on that visit, but not on a later one" {
+test "the replacement for a faulty gift has to go back for a refund, as the gift would" {
   var past = history_of([sale("A", 9, [one("cream", 40)], gifts: [gift("tote", 40)])])
   tote = Item { ..faulty("tote"), prefers_exchange: true }
   expect quote(Policy {}, past, visit_with([tote, sealed("cream")], ["A"])).total(:refund) == 0
   expect accept(Policy {}, edit past, visit_with([tote]), "S1").verdicts[0].best() == :exchange
-  expect quote(Policy {}, past, visit_with([sealed("cream")], ["A"])).total(:refund) == 40
+
+  verdict = quote(Policy {}, past, visit_with([sealed("cream")], ["A"])).verdicts[0]
+  expect verdict.best() == :exchange
+  expect verdict.suggestions == [Suggestion { bring: [:gift("tote")], remedy: :refund }]
+  both = visit_with([sealed("cream"), sealed("tote")], ["A"])
+  expect accept(Policy {}, edit past, both, "S2").total(:refund) == 40
+}
+
+test "the replacement for a faulty gift is exchanged if it's faulty too" {
+  var past = history_of([sale("A", 9, [one("cream", 40)], gifts: [gift("tote", 40)])])
+  visit = visit_with([faulty("tote")])
+  expect accept(Policy {}, edit past, visit, "S1").verdicts[0].best() == :exchange
+  expect accept(Policy {}, edit past, visit, "S2").verdicts[0].best() == :exchange
 }
 
 // A check for each gift that was held from a purchase that the return touched.
