@@ -4,7 +4,7 @@ import ./advice { Suggestion }
 import ./explain { Explanation }
 import ./fairness { honors_faults, is_fair }
 import ./gift_proof
-import ./history { Entry, History, UnitId, has_same_sales, is_marked }
+import ./history { Entry, History, UnitId, has_same_sales, is_marked, is_replaced, stands_for }
 import ./plan { Case, Match, Plan, Visit }
 import ./policy { Item, Name, Policy, Remedy }
 import ./purchase { Money, Outcome, Price, Return }
@@ -276,6 +276,15 @@ pub fn accept(terms: Policy, edit past: History, visit: Visit, slip: Name) -> De
 
   // No return, or series of them, leaves the customer with a gift that doesn't qualify.
   claim if (old past).gifts_qualify() { past.gifts_qualify() }
+
+  // That covers the replacement for a faulty gift, which the history shows as held.
+  claim if succeeds {
+    every verdict in result.verdicts {
+      if verdict.matched is some(matched) and is_replaced(old past, matched.unit, matched.outcome) {
+        any added: UnitId { stands_for(old past, past, added, matched.unit) }
+      }
+    }
+  }
 
   // Nothing else changes.
   claim if succeeds {

@@ -1,6 +1,6 @@
 import random
 import ./model
-import ./purchase { Sale }
+import ./purchase { Sale, Unit }
 import ./samples { faulty, gift, history_of, one, opened, sale, sealed, set_of, used, visit_with }
 import ./worlds
 
@@ -147,5 +147,41 @@ test "over several visits, each decision is the model's best, and is explained" 
       expect not seen.has(matched.unit)
       seen.add(matched.unit)
     }
+  }
+}
+
+// The receipt, product and minimum of each gift that the history shows as held.
+fn gifts_held(past: History) -> List<(Text, Text, Money)> {
+  var held = List<(Text, Text, Money)>()
+  for receipt, bought in past.purchases {
+    for unit in bought.units {
+      if unit.role is :gift(minimum) and unit.returned is none {
+        held.push((receipt, unit.product, minimum))
+      }
+    }
+  }
+
+  held.sorted()
+}
+
+test "over several visits, a customer has every gift that they didn't give back, and has earned it" {
+  set_time_limit(120s)
+  var rng = random.new(each(0..1000))
+  terms = worlds.any_policy(edit rng)
+  var past = worlds.any_history(edit rng)
+  var at_home = gifts_held(past)
+  for number in 0..4 {
+    visit = worlds.any_visit(edit rng, past, 4)
+    for verdict in accept(terms, edit past, visit, "S{number}").verdicts {
+      some(Match { unit: id, outcome: :given_back }) = verdict.matched else continue
+      some(Unit { product, role: :gift(minimum), .. }) = past.unit(id) else panic("it's a gift")
+      _ = at_home.remove(at_home.find((id.receipt, product, minimum)) else panic("they had it"))
+    }
+
+    expect at_home.all(((receipt, _, minimum)) => {
+      model.spend_left(past.purchases[receipt]) >= minimum
+    })
+
+    expect gifts_held(past) == at_home
   }
 }

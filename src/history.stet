@@ -110,6 +110,18 @@ pub spec fn is_marked(before: History, after: History, id: UnitId, record: Retur
     and after.unit(id) == (Unit { ..unit, returned: record })
 }
 
+// Whether a unit with this outcome is a gift that the customer gets a new one of.
+pub spec fn is_replaced(before: History, id: UnitId, outcome: Outcome) -> Bool {
+  outcome is :exchanged and before.unit(id)?.role is some(:gift(_))
+}
+
+// Whether a unit has been added to the gift's purchase, and is just as the gift was.
+pub spec fn stands_for(before: History, after: History, added: UnitId, gift: UnitId) -> Bool {
+  added.receipt == gift.receipt
+    and before.unit(added) is none
+    and after.unit(added) == before.unit(gift)
+}
+
 // Marks units as returned. It doesn't apply the policy, so callers use `counter.accept`.
 pub fn History.record(edit self, slip: Name, date: Date, entries: [Entry]) {
   // It needs a new slip, and units that are held and named once.
