@@ -1,11 +1,10 @@
 # Notes
 
 ## Open questions for the owner
-- **Should the replacement for a faulty gift hold refunds back?** Today it does only on the visit when it's exchanged. So a customer can exchange the gift, come back for a full refund, and keep the replacement, which gets around rule 5. But a replacement isn't in the history and can't be given back, so counting it would rule out those refunds for good, for honest customers too.
 - **What is the store's policy?** SPEC.md gives no windows or terms, so they are settings. The defaults in README.md are a guess.
 - **What is "most favorable" when items compete for purchases?** The visit is judged as a whole: the most money refunded, and then the most value exchanged. So a refund of 30.00 beats an exchange worth 50.00.
 - **May a customer pay to keep a gift that no longer qualifies?** Today nothing is ever deducted from a refund. The gift comes back, or else the item is only exchanged. So a gift that's been used up rules out those refunds for good.
-- **Can the replacement from an exchange be returned?** An exchange uses up the purchased unit. The replacement is unknown to the history unless the store records it as a sale.
+- **Can what a paid item is exchanged for be returned?** An exchange uses up the purchased unit. What the customer picks is unknown to the history, so it gets nothing, even if it's faulty. The store could record it as a sale, but then it can be refunded, which gets around whatever ruled out the first refund, a gift included.
 - **Is an allergic reaction a fault?** The only reasons are `unwanted` and `faulty`, and the clerk chooses.
 
 ## Rules that must always hold
@@ -23,6 +22,7 @@
 - A piece that came back on an earlier visit counts toward its set with the remedy that it got then.
 - A gift's minimum is measured against its whole purchase, less the refunds of unwanted items on any visit. Several gifts can be earned by the same spending.
 - A gift is taken back only if a refund needs that, and only if it's faulty or in a condition that the policy would refund. A faulty gift that still qualifies is exchanged, and an unwanted one gets nothing.
+- A faulty gift is exchanged like for like. Its replacement is added to the same purchase, with the same minimum and windows. A history doesn't gain one for an exchange that was saved without it.
 - Suggestions are for a better kind of remedy, and not for a larger amount of the same kind. Each is about one item, so two items may each need their own copy of a missing piece. Identical items can trade places, and the same suggestion goes to only as many of them as it would help. They take turns at the alternatives.
 - A saved history is refused if one of its gifts has a price, or is still held and doesn't qualify.
 - A slip's name can be used once for each customer, so entering a return again can't pay twice. A return that takes nothing isn't recorded.

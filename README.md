@@ -62,7 +62,7 @@ The search is exact. Twenty items against 10,000 purchases take about 0.1 s, or 
 
 **Proved,** for calls that return:
 - A unit that's recorded as returned stays so, with the same record, and can't be recorded again.
-- `counter.accept` gives just what a quote would. It records each unit that it takes with the slip, the date, the item's reason and the verdict's outcome, and changes nothing else. It fails only for an unknown receipt or a slip that it finds in the history, and then changes nothing.
+- `counter.accept` gives just what a quote would. It records each unit that it takes with the slip, the date, the item's reason and the verdict's outcome, adds the replacement for each gift that's exchanged, and changes nothing else. It fails only for an unknown receipt or a slip that it finds in the history, and then changes nothing.
 - The prices of a sale's units add up to what the sale cost, and a gift's is 0. A decision's refund and exchange totals are the sums of its verdicts.
 - Whether a faulty item was sealed, opened or used makes no difference to any part of a quote.
 - For an item with a given purchase, reporting a fault never allows less, and a refund may be taken as an exchange.
@@ -71,11 +71,11 @@ The search is exact. Twenty items against 10,000 purchases take about 0.1 s, or 
 **Checked on every call.** The search isn't proved, so its plan is checked, and a plan that failed would end the call with a panic before anything was recorded. It's proved that a quote or a return that passes has all of these. src/fairness.stet states the policy for those proofs, apart from the code. `History.record` skips the checks, so package.stet lets only src/counter.stet call it.
 - Each item that's taken is a different unit, of the same product, that the customer had bought by then and still holds. It's valued at what was paid for that unit.
 - Its best remedy is one that the policy allows: the windows, its condition, its receipt and the rest of its set included. No gift is refunded.
-- Each gift that the history shows the customer as holding still qualifies, after any series of sales and returns. The replacement for a faulty gift isn't in the history, so it isn't covered (see NOTES.md).
+- Each gift that the history shows the customer as holding still qualifies, after any series of sales and returns. That includes the replacement for a faulty gift.
 - A fault that's reported in time gets a remedy, if the customer holds a unit that no other item is taken to be. That's a refund if the unit was paid for, unless they prefer an exchange. The one exception is an item that's given back as a gift that no longer qualifies.
 
 **Only tested:**
 - That the customer gets the most favorable purchases, with each tie settled as NOTES.md says. That includes that an unwanted item isn't refused needlessly, and that the search's plan always passes the checks above. Thousands of small random histories, with varied policies and days, are compared with a model that tries every plan. Larger ones have to do equally well when they're shuffled.
 - That a suggestion asks for nothing needless, and works for all the identical items that it's made to. One that involves several purchases at once may be missed.
-- Which units a sale becomes, and each piece's share of its set. Finding a slip that's been used.
+- Which units a sale becomes, and each piece's share of its set. Finding a slip that's been used. That an exchanged gift has exactly one replacement.
 - The explanations, the gift checks that a decision lists, the saved file and the command, including clerks who work at the same time, crashes and power cuts.

@@ -5,3 +5,4 @@ limits src/main.stet
   may edit args
   only src/main may use files
   only src/counter may use src/history.History.record
+  only src/counter may use src/history.History.replace_gifts

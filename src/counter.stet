@@ -4,7 +4,7 @@ import ./advice { Suggestion }
 import ./explain { Explanation }
 import ./fairness { honors_faults, is_fair }
 import ./gift_proof
-import ./history { Entry, History, UnitId, has_same_sales, is_marked, is_replaced, stands_for }
+import ./history { Entry, History, UnitId, has_same_dates, is_marked, is_replaced, stands_for }
 import ./plan { Case, Match, Plan, Visit }
 import ./policy { Item, Name, Policy, Remedy }
 import ./purchase { Money, Outcome, Price, Return }
@@ -289,8 +289,11 @@ pub fn accept(terms: Policy, edit past: History, visit: Visit, slip: Name) -> De
   // Nothing else changes.
   claim if succeeds {
     every id: UnitId {
-      if result.verdicts.all(verdict => verdict.matched?.unit != id) {
-        past.unit(id) == (old past).unit(id)
+      past.unit(id) == (old past).unit(id) or any verdict in result.verdicts {
+        verdict.matched is some(matched)
+          and (id == matched.unit
+            or (is_replaced(old past, matched.unit, matched.outcome)
+              and stands_for(old past, past, id, matched.unit)))
       }
     }
   }
@@ -299,16 +302,20 @@ pub fn accept(terms: Policy, edit past: History, visit: Visit, slip: Name) -> De
     if (old past).has_returned(id) { past.has_returned(id) }
   }
 
-  claim has_same_sales(past, old past)
+  claim has_same_dates(past, old past)
   claim if fails { identical(past, old past) }
 
   spec before = past
   decision = quote(terms, past, visit)
-  past.record(slip, visit.date, entries_for(visit.items, decision.verdicts))
-  prove if before.gifts_qualify() { past.gifts_qualify() } by {
+  entries = entries_for(visit.items, decision.verdicts)
+  past.record(slip, visit.date, entries)
+  prove if before.gifts_qualify() {
+    past.gifts_qualify() and gift_proof.replacements_are_earned(before, past, matches_of(decision))
+  } by {
     gift_proof.gifts_still_qualify(terms, before, past, visit, slip, matches_of(decision))
   }
 
+  past.replace_gifts(entries)
   decision
 }
 
@@ -324,7 +331,9 @@ fn entries_for(items: [Item], verdicts: [Verdict]) -> List<Entry> {
   }
 
   claim every entry in result {
-    any verdict in verdicts { verdict.matched?.unit == entry.unit }
+    any verdict in verdicts {
+      verdict.matched == (Match { unit: entry.unit, outcome: entry.outcome })
+    }
   }
 
   claim if takes_each_once(verdicts) {

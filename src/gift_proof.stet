@@ -1,9 +1,17 @@
-// Proves that recording a fair plan leaves each gift that's kept qualifying.
+// Proves that recording a fair plan leaves each gift that's kept or replaced qualifying.
 import ./fairness { cents_left, cents_withdrawn, is_fair, is_taken, kept_gifts_qualify }
-import ./history { History, UnitId, has_same_sales, is_marked }
+import ./history { History, UnitId, has_same_sales, is_marked, is_replaced }
 import ./plan { Match, Visit }
 import ./policy { Item, Name, Policy }
 import ./purchase { Purchase, Return, cents_counted, cents_spent, gifts_qualify }
+
+pub spec fn replacements_are_earned(before: History, after: History, matches: [Match?]) -> Bool {
+  every entry in matches {
+    if entry is some(matched) and is_replaced(before, matched.unit, matched.outcome) {
+      after.has_earned(matched.unit)
+    }
+  }
+}
 
 pub proof fn gifts_still_qualify(
   terms: Policy,
@@ -32,8 +40,13 @@ pub proof fn gifts_still_qualify(
   }
 
   claim after.gifts_qualify()
+  claim replacements_are_earned(before, after, matches)
 
-  prove every receipt, now in after.purchases { gifts_qualify(now) } by {
+  prove every receipt, now in after.purchases {
+    gifts_qualify(now)
+      and kept_gifts_qualify(before.purchases[receipt], receipt, visit.items, matches)
+      and cents_spent(now) == cents_left(before.purchases[receipt], receipt, visit.items, matches)
+  } by {
     was = before.purchases[receipt]
     prove every index, unit in was.units {
       is_taken(matches, matches.size, receipt, index) or now.units[index] == unit

@@ -14,8 +14,8 @@ pub type History { pub readonly purchases: Map<Name, Purchase> }
     }
   }
 
-  // Every gift that the customer has still qualifies. `counter.accept` proves it for `record`.
-  claim every method except [record] {
+  // Every gift that the customer has still qualifies. `counter.accept` proves it for the rest.
+  claim every method except [record, replace_gifts, replace_gift] {
     if (old self).gifts_qualify() { @gifts_qualify() }
   }
 
@@ -110,18 +110,6 @@ pub spec fn is_marked(before: History, after: History, id: UnitId, record: Retur
     and after.unit(id) == (Unit { ..unit, returned: record })
 }
 
-// Whether a unit with this outcome is a gift that the customer gets a new one of.
-pub spec fn is_replaced(before: History, id: UnitId, outcome: Outcome) -> Bool {
-  outcome is :exchanged and before.unit(id)?.role is some(:gift(_))
-}
-
-// Whether a unit has been added to the gift's purchase, and is just as the gift was.
-pub spec fn stands_for(before: History, after: History, added: UnitId, gift: UnitId) -> Bool {
-  added.receipt == gift.receipt
-    and before.unit(added) is none
-    and after.unit(added) == before.unit(gift)
-}
-
 // Marks units as returned. It doesn't apply the policy, so callers use `counter.accept`.
 pub fn History.record(edit self, slip: Name, date: Date, entries: [Entry]) {
   // It needs a new slip, and units that are held and named once.
@@ -178,6 +166,104 @@ pub fn History.record(edit self, slip: Name, date: Date, entries: [Entry]) {
       outcome: entry.outcome,
     }
   }
+}
+
+// Whether a unit with this outcome is a gift that the customer gets a new one of.
+pub spec fn is_replaced(before: History, id: UnitId, outcome: Outcome) -> Bool {
+  outcome is :exchanged and before.unit(id)?.role is some(:gift(_))
+}
+
+// Whether a unit has been added to the gift's purchase, and is held on the same terms.
+pub spec fn stands_for(before: History, after: History, added: UnitId, gift: UnitId) -> Bool {
+  added.receipt == gift.receipt
+    and before.unit(added) is none
+    and before.unit(gift) is some(unit)
+    and after.unit(added) == (Unit { ..unit, returned: none })
+}
+
+// Whether a gift's purchase still covers its minimum, even if the gift has come back.
+pub spec fn History.has_earned(self, gift: UnitId) -> Bool {
+  @unit(gift)?.role is some(:gift(minimum))
+    and @purchases.get(gift.receipt) is some(bought)
+    and purchase.cents_spent(bought) >= minimum.units
+}
+
+// Whether both have the same receipts, each with the same date.
+pub spec fn has_same_dates(a: History, b: History) -> Bool {
+  every receipt: Text {
+    a.purchases.get(receipt)?.date == b.purchases.get(receipt)?.date
+  }
+}
+
+// Adds a unit for the replacement of each gift that these entries exchanged.
+pub fn History.replace_gifts(edit self, entries: [Entry]) {
+  require entries.all(entry => @unit(entry.unit) is not none)
+
+  spec are_earned = every entry in entries {
+    if is_replaced(old self, entry.unit, entry.outcome) { (old self).has_earned(entry.unit) }
+  }
+
+  claim if (old self).gifts_qualify() and are_earned { @gifts_qualify() }
+
+  claim every entry in entries {
+    if is_replaced(old self, entry.unit, entry.outcome) {
+      any added: UnitId { stands_for(old self, self, added, entry.unit) }
+    }
+  }
+
+  // Nothing else changes.
+  claim every id: UnitId {
+    @unit(id) == (old self).unit(id) or any entry in entries {
+      is_replaced(old self, entry.unit, entry.outcome)
+        and stands_for(old self, self, id, entry.unit)
+    }
+  }
+
+  claim has_same_dates(self, old self)
+
+  for at, entry in entries {
+    invariant every done in entries[..at] {
+      if is_replaced(old self, done.unit, done.outcome) {
+        any added: UnitId { stands_for(old self, self, added, done.unit) }
+      }
+    }
+
+    invariant every id: UnitId {
+      @unit(id) == (old self).unit(id) or any done in entries {
+        is_replaced(old self, done.unit, done.outcome) and stands_for(old self, self, id, done.unit)
+      }
+    }
+
+    invariant has_same_dates(self, old self)
+    invariant if (old self).gifts_qualify() and are_earned { @gifts_qualify() }
+    invariant every id: UnitId {
+      if (old self).has_earned(id) { @has_earned(id) }
+    }
+
+    if entry.outcome is :exchanged and @unit(entry.unit)?.role is some(:gift(_)) {
+      spec added = UnitId { ..entry.unit, index: @purchases[entry.unit.receipt].units.size }
+      @replace_gift(entry.unit)
+      prove stands_for(old self, self, added, entry.unit)
+    }
+  }
+}
+
+fn History.replace_gift(edit self, gift: UnitId) {
+  require @unit(gift) is not none
+
+  spec added = UnitId { ..gift, index: (old @purchases)[gift.receipt].units.size }
+
+  claim stands_for(old self, self, added, gift)
+  claim every id: UnitId { id == added or @unit(id) == (old self).unit(id) }
+  claim every id: UnitId {
+    if (old self).has_earned(id) { @has_earned(id) }
+  }
+
+  claim if (old self).gifts_qualify() and (old self).has_earned(gift) { @gifts_qualify() }
+  claim has_same_dates(self, old self)
+
+  edit units = @purchases[gift.receipt].units
+  units.push(Unit { ..units[gift.index], returned: none })
 }
 
 pub fn History.has_slip(self, slip: Str) -> Bool {
