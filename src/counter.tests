@@ -57,6 +57,21 @@ test "a whole set isn't called broken" {
   expect explanations(sales, whole[..1], ["A"], strict)[0] == :bought("A", [:broken_set])
 }
 
+test "a gift that's on the counter isn't blamed, unless it couldn't be taken back" {
+  sales = [sale("A", 9, [one("cream", 40)], gifts: [gift("tote", 40)])]
+  tote = each(sealed("tote"), faulty("tote"))
+  expect explanations(sales, [sealed("cream"), tote], [])[0] == :bought("A", [:no_receipt])
+  expect explanations(sales, [opened("cream"), tote])[0] == :bought("A", [:opened])
+  expect explanations(sales, [opened("cream"), used("tote")])[0]
+    == :bought("A", [:opened, :gift_kept])
+}
+
+test "a whole set isn't called broken because one piece is exchanged as a dearer purchase" {
+  sales = [sale("A", 9, [one("soap", 25)], [set_of(["soap", "toner"], 30)])]
+  expect explanations(sales, [sealed("soap"), sealed("toner")], [])[1]
+    == :bought("A", [:no_receipt])
+}
+
 test "where broken sets are refunded, each piece is explained by itself" {
   sales = [sale("A", 9, sets: [set_of(["soap", "toner"], 30)], gifts: [gift("tote", 10)])]
   found =
