@@ -72,6 +72,12 @@ test "a whole set isn't called broken because one piece is exchanged as a dearer
     == :bought("A", [:no_receipt])
 }
 
+test "half a set is still called broken beside a whole one" {
+  sales = [sale("A", 9, sets: [set_of(["soap", "toner"], 30, 2)])]
+  expect explanations(sales, [sealed("soap"), sealed("toner"), sealed("soap")], [])[2]
+    == :bought("A", [:no_receipt, :broken_set])
+}
+
 test "where broken sets are refunded, each piece is explained by itself" {
   sales = [sale("A", 9, sets: [set_of(["soap", "toner"], 30)], gifts: [gift("tote", 10)])]
   found =
@@ -163,6 +169,39 @@ test "over several visits, each decision is the model's best, and is explained" 
       seen.add(matched.unit)
     }
   }
+}
+
+test "if receipts are all that a visit needs for its refunds, nothing else is blamed" {
+  set_time_limit(120s)
+  var rng = random.new(each(0..2000))
+  terms = worlds.any_policy(edit rng)
+  past = history_of(worlds.any_sales(edit rng, 1))
+  var items = List<Item>()
+  for unit in past.purchases["R0"].units {
+    if rng.below(4) > 0 { items.push(sealed(unit.product)) }
+  }
+
+  with_receipt = quote(terms, past, visit_with(items, ["R0"])).verdicts
+  if with_receipt.any(verdict => verdict.matched?.outcome is none | some(:exchanged)) { return }
+  verdicts = quote(terms, past, visit_with(items)).verdicts
+  for verdict in verdicts {
+    some(Match { unit, outcome: :exchanged }) = verdict.matched else continue
+    if with_receipt.all(other => other.matched?.unit != unit) { continue }
+
+    // Another whole set may have the piece or gift that this one lacks, and then that's a reason.
+    if has_other_whole_set(past.purchases["R0"].units, verdicts, unit.index) { continue }
+    expect verdict.explanation == :bought("R0", [:no_receipt])
+  }
+}
+
+fn has_other_whole_set(units: [Unit], verdicts: [Verdict], own: Size) -> Bool {
+  units.any(
+    other => other.role is :piece(_)
+      and other.role != units[own].role
+      and every index, unit in units {
+        unit.role != other.role or verdicts.any(verdict => verdict.matched?.unit.index == index)
+      }
+  )
 }
 
 // The receipt, product and minimum of each gift that the history shows as held.
