@@ -1,30 +1,12 @@
 #!/usr/bin/env python3
 """Runs large histories and awkward visits through the built program, $PROGRAM."""
 import datetime
-import json
-import os
-import subprocess
 
-TODAY = datetime.date(2027, 1, 8)
-
-
-def save(name, value):
-    with open(name, "w") as file:
-        json.dump(value, file)
-    return name
-
-
-def run(*arguments):
-    command = [os.environ["PROGRAM"], *arguments]
-    return subprocess.run(command, check=True, stdout=subprocess.PIPE, text=True, timeout=60).stdout
-
-
-def buy(history, **lines):
-    run("buy", history, save("sale", {"receipt": "R0", "date": str(TODAY), **lines}))
+from driver import TODAY, buy, item, run, save
 
 
 def expect_totals(history, products, totals, receipts=("R0",)):
-    items = [{"product": name, "condition": "sealed", "reason": "unwanted"} for name in products]
+    items = [item(name) for name in products]
     visit = save("visit", {"date": str(TODAY), "receipts": receipts, "items": items})
     quoted = run("quote", history, visit)
     assert quoted.splitlines()[-1] == totals, (history, quoted.splitlines()[-1])
