@@ -33,3 +33,14 @@ pub fn Score.plus(self, other: Score) -> Score {
     age: @age + other.age,
   }
 }
+
+pub fn Score.minus(self, other: Score) -> Score {
+  Score {
+    refunded: @refunded - other.refunded,
+    exchanged: @exchanged - other.exchanged,
+    gifts: @gifts - other.gifts,
+    faults: @faults - other.faults,
+    remedies: @remedies - other.remedies,
+    age: @age - other.age,
+  }
+}

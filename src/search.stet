@@ -4,11 +4,14 @@
 // item by item can shortchange the customer. A sweep settles one candidate at a time, and keeps the
 // best route to each position that could still beat the best plan so far. Narrow sweeps find a good
 // plan quickly, and they widen until one has had room for every such route, so the answer is exact.
+// A pile that no set or gift ties to anything needs no sweep.
+import ./matching
 import ./piles { Candidate, Choice, Pile, Taken }
 import ./plan { Case, Match, Plan }
 import ./score { Score }
 import ./ties { Tallies, Ties }
 
+// The tied piles come first, and only they have ceilings.
 type Puzzle { piles: List<Pile>, ceilings: List<List<List<Score>>>, ties: Ties }
 
 // All that the choices so far mean for those to come.
@@ -32,7 +35,7 @@ fn Puzzle.new(case: Case) -> Puzzle {
   var by_product = piles.sort_items(case.visit.items), found_ties = Ties.new(), order = Set<Text>()
   for receipt, bought in case.history.purchases {
     var candidates = piles.candidates_in(case, receipt, by_product)
-    found_ties.add_gifts(bought, edit candidates)
+    found_ties.add_gifts(bought, by_product, edit candidates)
     found_ties.add_sets(bought, case.policy.broken_set, edit candidates)
 
     // Any order gives the same score. This one settles a purchase's tied products together, so that
@@ -47,9 +50,11 @@ fn Puzzle.new(case: Case) -> Puzzle {
     }
   }
 
+  tied_count = order.size
   order.extend(by_product.keys())
   ordered = order.map(product => by_product.swap_remove(product) else panic("a product has a pile"))
-  Puzzle { ceilings: ordered.map(pile => pile.ceilings()), piles: ordered, ties: found_ties }
+  ceilings = ordered[..tied_count].map(pile => pile.ceilings())
+  Puzzle { ceilings, piles: ordered, ties: found_ties }
 }
 
 // Tries to improve on `best`, with at most `width` routes at a time. Returns whether that was
@@ -57,7 +62,7 @@ fn Puzzle.new(case: Case) -> Puzzle {
 fn Puzzle.sweep(self, width: Size, edit best: Route) -> Bool {
   var routes: List<(Position, Route)> = [(Position { taken: 0, tallies: @ties.start }, Route {})]
   var had_room = true
-  for pile in 0..@piles.size {
+  for pile in 0..@ceilings.size {
     var later = Score {}
     for ceilings in @ceilings[pile + 1..] { later = later.plus(ceilings[0][0]) }
 
@@ -129,6 +134,12 @@ fn Puzzle.plan_of(self, route: Route, item_count: Size) -> Plan {
   }
 
   picks.reverse()
+  for pile in @ceilings.size..@piles.size {
+    for candidate, choice in matching.best_choices(@piles[pile]) {
+      if choice is some(chosen) { picks.push((Step { pile, candidate }, chosen)) }
+    }
+  }
+
   picks.sort_with((a, b) => a.1.gain > b.1.gain)
 
   var matches: List<Match?> = List.filled(item_count, none)

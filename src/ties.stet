@@ -1,7 +1,7 @@
 // Sets and gifts tie the choices for several units together. A search settles one candidate at a
 // time, and carries a small tally for each set and gift to tell when its choices conflict.
 import ./history { UnitId }
-import ./piles { Candidate, Choice }
+import ./piles { Candidate, Choice, Pile }
 import ./policy { Remedy, better, worse }
 import ./purchase { Money, Purchase, Unit }
 
@@ -32,7 +32,12 @@ fn lowers_spend(choice: Choice) -> Bool { purchase.lowers_spend(choice.outcome, 
 fn gives_back(choice: Choice) -> Bool { choice.outcome is :given_back }
 
 // Drops the refunds that a purchase's gifts rule out, and adds a tally if the rest could conflict.
-pub fn Ties.add_gifts(edit self, bought: Purchase, edit candidates: List<Candidate>) {
+pub fn Ties.add_gifts(
+  edit self,
+  bought: Purchase,
+  by_product: Map<Text, Pile>,
+  edit candidates: List<Candidate>,
+) {
   var highest: Money = 0, needed: Money = 0
   for index, unit in bought.units {
     minimum = unit.minimum_spend() else continue
@@ -42,16 +47,13 @@ pub fn Ties.add_gifts(edit self, bought: Purchase, edit candidates: List<Candida
   }
 
   spend = bought.spend()
-  var least_spend = spend
   for edit candidate in candidates {
     if spend - candidate.unit.paid < needed {
       candidate.choices.retain(choice => not lowers_spend(choice))
     }
-
-    if candidate.choices.any(lowers_spend) { least_spend -= candidate.unit.paid }
   }
 
-  if least_spend >= highest { return }
+  if highest == 0 or spend - most_withdrawn(candidates, by_product) >= highest { return }
   tied =
     candidates.filter(found => found.choices.any(lowers_spend) or found.choices.any(gives_back))
   for candidate in tied {
@@ -61,7 +63,31 @@ pub fn Ties.add_gifts(edit self, bought: Purchase, edit candidates: List<Candida
   @start.gifts.push(GiftTally { unsettled: tied.size, spend, needed })
 }
 
-// Does the same for each of the purchase's sets.
+// The most that a change of mind could take out of these candidates, with one for each item.
+fn most_withdrawn(candidates: [Candidate], by_product: Map<Text, Pile>) -> Money {
+  var total: Money = 0
+  for product, pile in by_product {
+    refundable =
+      candidates.filter(found => found.unit.product == product and found.choices.any(lowers_spend))
+    var count = 0
+    for at, kind in pile.kinds {
+      if refundable.any(
+        found => found.choices.any(choice => choice.kind == at and lowers_spend(choice))
+      ) {
+        count += kind.positions.size
+      }
+    }
+
+    for paid in refundable.map(found => found.unit.paid).sorted().last_items(count) {
+      total += paid
+    }
+  }
+
+  total
+}
+
+// Drops the remedies that a purchase's sets rule out, and adds a tally for each that could be
+// whole.
 pub fn Ties.add_sets(
   edit self,
   bought: Purchase,

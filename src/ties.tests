@@ -8,7 +8,7 @@ fn tie_up(sold: Sale, items: [Item]) -> (Ties, List<Candidate>) {
   visit = visit_with(items, ["A"])
   case = Case { policy: Policy {}, history: past, visit }
   var ties = Ties.new(), candidates = piles.candidates_in(case, "A", piles.sort_items(items))
-  ties.add_gifts(sold.purchase(), edit candidates)
+  ties.add_gifts(sold.purchase(), piles.sort_items(items), edit candidates)
   ties.add_sets(sold.purchase(), :exchange, edit candidates)
   (ties, candidates)
 }
@@ -45,6 +45,12 @@ test "a set's pieces are refunded together" {
 test "a gift that qualifies whatever is refunded needs no tally" {
   sold = sale("A", 0, [one("cream", 40), one("soap", 10)], gifts: [gift("tote", 40)])
   expect tie_up(sold, [sealed("soap")]).0.by_unit.is_empty()
+}
+
+test "a gift needs no tally if too few items could be refunded to cost it" {
+  sold = sale("A", 0, [one("cream", 40, 3)], gifts: [gift("tote", 80)])
+  expect tie_up(sold, [sealed("cream"), opened("cream")]).0.by_unit.is_empty()
+  expect tie_up(sold, [sealed("cream"), sealed("cream")]).0.by_unit.size == 3
 }
 
 test "refunds share what a gift leaves room for" {

@@ -1,0 +1,27 @@
+import random
+import ./plan { Case }
+import ./samples { history_of }
+import ./worlds
+
+test "the swaps gain as much as a table of every way to take the items" {
+  set_time_limit(120s)
+  var rng = random.new(each(0..300))
+  past = history_of(worlds.any_sales(edit rng, 12))
+  var visit = worlds.any_visit(edit rng, past, 14)
+  for edit item in visit.items { item.product = "toner" }
+
+  case = Case { policy: worlds.any_policy(edit rng), history: past, visit }
+  by_product = piles.sort_items(visit.items)
+  candidates =
+    past.purchases.keys().flat_map(receipt => piles.candidates_in(case, receipt, by_product))
+  pile = Pile { ..by_product["toner"], candidates }
+
+  var total = Score {}, taken: piles.Taken = 0
+  for choice in best_choices(pile) {
+    chosen = choice else continue
+    total = total.plus(chosen.gain)
+    taken = pile.take_one(taken, chosen.kind) else panic("no item is used twice")
+  }
+
+  expect total == pile.ceilings()[0][0]
+}
