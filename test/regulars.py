@@ -1,5 +1,8 @@
 #!/usr/bin/env python3
 """Quotes ordinary visits for customers who own many sets, with the built program, $PROGRAM."""
+import datetime
+import random
+
 from driver import TODAY, buy, item, run, save
 
 
@@ -20,3 +23,41 @@ assert quote("favors", [item("soap")], ["R0"])[2:] == [
     " the set's kohl (sealed), another toner (sealed) and another toner (sealed).",
     "Refund 0.00, exchange 5.00",
 ]
+
+
+def any_sales(rng):
+    """Up to 24 sales of a few products, and of three sets that have pieces in common."""
+    prices = {f"product {number}": rng.randrange(5, 80) for number in range(rng.choice([6, 12, 30]))}
+    shelf = []
+    for _ in range(3):
+        names = rng.sample(list(prices), min(len(prices), rng.choice([2, 3, 4, 6, 12, 24])))
+        shelf.append({"price": rng.randrange(30, 150), "pieces": [{"product": n} for n in names]})
+
+    for number in range(rng.choice([6, 12, 24])):
+        names = rng.sample(list(prices), rng.randrange(4))
+        items = [{"product": n, "price": prices[n], "quantity": rng.choice([1, 1, 2])} for n in names]
+        sets = [{**rng.choice(shelf), "quantity": rng.choice([1, 1, 2, 3])}] * rng.randrange(2)
+        spend = sum(line["price"] * line["quantity"] for line in items + sets)
+        gifts = [{"product": "tote", "minimum_spend": 75}] if spend >= 75 else []
+        date = TODAY - datetime.timedelta(rng.randrange(rng.choice([30, 90, 365])))
+        yield {"receipt": f"R{number}", "date": str(date), "items": items, "sets": sets, "gifts": gifts}
+
+
+# Each customer brings back some of two purchases, and has to get an answer.
+for seed in range(60):
+    rng = random.Random(seed)
+    sales = list(any_sales(rng))
+    for sale in sales:
+        buy(f"regular {seed}", **sale)
+
+    things = []
+    for sale in rng.sample(sales, 2):
+        things += sale["items"] + sale["gifts"] + [p for line in sale["sets"] for p in line["pieces"]]
+
+    share = rng.choice([0.1, 0.6, 1])
+    conditions, reasons = ["sealed"] * 8 + ["opened", "used"], ["unwanted"] * 4 + ["faulty"]
+    brought = [thing["product"] for thing in things if rng.random() < share]
+    items = [item(product, rng.choice(conditions), rng.choice(reasons)) for product in brought]
+    receipts = [sale["receipt"] for sale in sales if rng.randrange(2)]
+    lines = quote(f"regular {seed}", items, receipts, broken_set=rng.choice(["exchange", "nothing"]))
+    assert sum(line[0].isdigit() for line in lines) == len(items), seed
