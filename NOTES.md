@@ -25,5 +25,6 @@
 - A faulty gift is exchanged like for like. Its replacement is added to the same purchase, with the same minimum and windows. A history doesn't gain one for an exchange that was saved without it.
 - A set or a gift isn't given as a reason against a refund if the pieces or the gift are on the counter and fit to go back, unless they're being refunded otherwise or make up another whole set.
 - Suggestions are for a better kind of remedy, and not for a larger amount of the same kind. Each is about one item, so two items may each need their own copy of a missing piece. Identical items can trade places, and the same suggestion goes to only as many of them as it would help. They take turns at the alternatives.
+- The search for suggestions stops after a fixed amount of work, which takes a few seconds. The decision then says so. Its remedies are still exact and its suggestions still work, but one may be missing or ask for more than it needs.
 - A saved history is refused if one of its gifts has a price, or is still held and doesn't qualify.
 - A slip's name can be used once for each customer, so entering a return again can't pay twice. A return that takes nothing isn't recorded.

@@ -54,7 +54,7 @@ It's all of src/ but main.stet, and it uses no files and no clock. src/counter.s
     offer = counter.quote(Policy {}, past, visit)
     done = counter.accept(Policy {}, edit past, visit, "S-1")
 
-A decision has a verdict for each item, with its `remedies()`, `value`, `explanation` and `suggestions`, and a check of each gift. `to_json` and `History.from_json` save and load a history.
+A decision has a verdict for each item, with its `remedies()`, `value`, `explanation` and `suggestions`, and a check of each gift. `is_advice_cut_short` says that there were too many suggestions to try, which can happen to a customer who owns many sets. `to_json` and `History.from_json` save and load a history.
 
 The search is exact. Twenty items against 10,000 purchases take about 0.1 s, or 1 s if there are dozens of receipts to suggest. Its worst case is exponential: 16 different products that are each on two recent receipts, with both gifts kept, took 5 s and 700 MB. Enter a visit like that in parts.
 

@@ -3,7 +3,7 @@
 import ./history { UnitId }
 import ./plan { Case, Match, Plan, Visit }
 import ./policy { Facts, Item, Name, Remedy }
-import ./search
+import ./search { Work }
 import ./purchase { Unit }
 
 // A product has to come back sealed.
@@ -12,15 +12,30 @@ pub type Extra = receipt(Name) | piece(Name) | gift(Name) | spare(Name)
 // Bringing all of these earns the remedy.
 pub data Suggestion { bring: List<Extra>, remedy: Remedy }
 
-// Items from one purchase ask the same questions, so the plans that were tried are kept.
+// The suggestions for each item, any one of which is enough. If some trial was too much work, then
+// one may be missing, or may ask for more than it needs.
+pub data Advice { suggestions: List<List<Suggestion>>, is_cut_short: Bool }
+
+// What's at home can make a trial far harder than the visit itself. This is about a second's work.
+const max_work: Work = 50_000_000.0
+
+// Each sort of trial has its own budget, so that the hard ones can't crowd the plain ones out.
+data Budgets { receipts: Work = max_work, products: Work = max_work, spares: Work = max_work }
+
+// Items from one purchase ask the same questions, so the plans that were tried are kept. A trial
+// that was given up has none.
 type Adviser {
   case: Case,
   plan: read Plan,
-  tried: Map<List<Extra>, Plan>,
+  at_home: Map<Text, Int>,
+  budgets: Budgets,
+  tried: Map<List<Extra>, Plan?>,
   found: List<List<Suggestion>>,
 }
-  claim every extras, plan in @tried {
-    plan_with(@case, extras) returns _ and plan == plan_with(@case, extras)
+  claim every extras, entry in @tried {
+    if entry is some(plan) {
+      if plan_with(@case, extras) returns exact { plan == exact }
+    }
   }
   claim every method { identical(@case, old @case) and identical(@plan, old @plan) }
 
@@ -28,9 +43,10 @@ type Adviser {
 pub spec fn works(case: Case, plan: Plan, at: Int, suggestion: Suggestion) -> Bool {
   item = case.visit.items.get(at) else return false
   Suggestion { bring, remedy } = suggestion
-  plan_with(case, bring) returns _
-    and count_with(case.visit.items, plan_with(case, bring).matches, item, remedy)
+  if plan_with(case, bring) returns next {
+    count_with(case.visit.items, next.matches, item, remedy)
       > count_with(case.visit.items, plan.matches, item, remedy)
+  }
 }
 
 // How many items like this one get at least the remedy.
@@ -59,13 +75,20 @@ spec fn Adviser.is_truthful(self) -> Bool {
   }
 }
 
-// The suggestions for each item, any one of which is enough.
-pub fn advise(case: Case, plan: Plan) -> List<List<Suggestion>> {
-  claim every at, suggestions in result {
+pub fn advise(case: Case, plan: Plan) -> Advice {
+  claim every at, suggestions in result.suggestions {
     every suggestion in suggestions { works(case, plan, at, suggestion) }
   }
 
-  var adviser = Adviser { case, plan, tried: Map(), found: List.filled(case.visit.items.size, []) }
+  var adviser = Adviser {
+    case,
+    plan,
+    at_home: count_at_home(case),
+    budgets: Budgets {},
+    tried: Map(),
+    found: List.filled(case.visit.items.size, []),
+  }
+
   for remedy in Remedy.all.reversed() {
     // The items take turns, so that one doesn't use up what an identical one needs on alternatives.
     var untried = List.filled_by(case.visit.items.size, at => adviser.leads(at, remedy).reversed())
@@ -78,7 +101,10 @@ pub fn advise(case: Case, plan: Plan) -> List<List<Suggestion>> {
     }
   }
 
-  adviser.found
+  Advice {
+    suggestions: adviser.found,
+    is_cut_short: adviser.tried.any((_, entry) => entry is none),
+  }
 }
 
 // The units that could earn an item this remedy, if it doesn't have it already.
@@ -125,13 +151,20 @@ fn Adviser.extras_for(edit self, id: UnitId, at: Size, remedy: Remedy) -> List<E
 
   var extras = List<Extra>()
   for stage in Stage.all {
-    // If the extras work but are promised to other items, trying thousands of spares would be slow.
-    if stage is :their_spares | :own_spares and @gain(extras, at, remedy) > 0 { break }
-    for extra in stage.extras(@case, id) {
-      if can_bring(@case, extra, extras) { extras.push(extra) }
-    }
+    // Spares are no use if the extras work already, and are just promised to other items.
+    are_spares = stage is :their_spares | :own_spares
+    if are_spares and @gain(extras, at, remedy) > 0 { break }
 
-    if @earns(extras, at, remedy) { return @trim(extras, at, remedy) }
+    // A few spares are usually enough, and there may be thousands at home.
+    wanted = stage.extras(@case, id)
+    var copies = 1
+    loop {
+      count = extras.size
+      extras = @with_more(extras, wanted, copies)
+      if @earns(extras, at, remedy) { return @trim(extras, at, remedy) }
+      if not are_spares or extras.size == count { break }
+      copies *= 2
+    }
   }
 
   none
@@ -151,32 +184,43 @@ fn Stage.extras(self, case: Case, id: UnitId) -> List<Extra> {
     :receipt => [:receipt(id.receipt)]
     :rest_of_set => pieces.map(unit => Extra.piece(unit.product))
     :gifts => gifts.map(unit => Extra.gift(unit.product))
-    :their_spares => (pieces + gifts).flat_map(unit => spares(case, unit.product))
-    :own_spares => spares(case, own.product)
+    :their_spares => (pieces + gifts).map(unit => Extra.spare(unit.product))
+    :own_spares => [:spare(own.product)]
   }
 }
 
-fn spares(case: Case, product: Name) -> List<Extra> {
-  List.filled(count_at_home(case, product), Extra.spare(product))
-}
-
-// Whether the customer may have this at home, on top of the extras that are listed already.
-fn can_bring(case: Case, extra: Extra, listed: [Extra]) -> Bool {
-  match extra {
-    :receipt(receipt) => not case.visit.receipts.has(receipt)
-    :piece(product) | :gift(product) | :spare(product) => {
-      listed.count(other => other.is_product(product)) < count_at_home(case, product)
+// Adds this many copies of each product that's wanted, as far as the customer has more of it at
+// home, and each receipt that's missing.
+fn Adviser.with_more(self, take extras: List<Extra>, wanted: [Extra], copies: Int) -> List<Extra> {
+  for extra in wanted {
+    match extra {
+      :receipt(receipt) => if not @case.visit.receipts.has(receipt) { extras.push_unique(extra) }
+      :piece(product) | :gift(product) | :spare(product) => {
+        left = @at_home[product] - extras.count(other => other.is_product(product))
+        if left > 0 { extras.grow_by(min(copies, left), extra) }
+      }
     }
   }
+
+  extras
 }
 
 fn Extra.is_product(self, product: Str) -> Bool {
   self is :piece(name) | :gift(name) | :spare(name) and name == product
 }
 
-fn count_at_home(case: Case, product: Str) -> Size {
-  held = case.units_of(product).count(id => case.history.holds(id))
-  max(held - case.visit.items.count(item => item.product == product), 0)
+// How many more of each product the customer holds than they've brought.
+fn count_at_home(case: Case) -> Map<Text, Int> {
+  var counts = Map<Text, Int>()
+  for _, bought in case.history.purchases {
+    if bought.date > case.visit.date { continue }
+    for unit in bought.units {
+      if unit.returned is none { counts.increment(unit.product) }
+    }
+  }
+
+  for item in case.visit.items { counts.get_or_insert(item.product, 0) -= 1 }
+  counts
 }
 
 // Leaves out extras until the remedy needs each one that's left.
@@ -207,7 +251,7 @@ fn Adviser.earns(edit self, extras: [Extra], at: Size, remedy: Remedy) -> Bool {
 
   rivals = @rivals(at, remedy)
   promised = rivals.count(other => @found[other].any(theirs => theirs.is_met_by(extras, remedy)))
-  gain > promised or @gain(in_copies(@case, extras, rivals.size + 1), at, remedy) > promised
+  gain > promised or @gain(@with_more(extras, extras, rivals.size), at, remedy) > promised
 }
 
 // The other items that are identical to this one, and don't have the remedy either.
@@ -228,18 +272,6 @@ fn Suggestion.is_met_by(self, extras: [Extra], remedy: Remedy) -> Bool {
   not remedy.beats(@remedy) and @bring.all(extra => extras.has(extra))
 }
 
-// The extras with each product repeated, as far as the customer has more of it at home.
-fn in_copies(case: Case, extras: [Extra], copies: Size) -> List<Extra> {
-  var repeated = copy extras
-  for extra in extras {
-    :piece(product) | :gift(product) | :spare(product) = extra else continue
-    left = count_at_home(case, product) - repeated.count(other => other.is_product(product))
-    repeated.grow_by(min(copies - 1, left), extra)
-  }
-
-  repeated
-}
-
 // How many more items like this one reach the remedy if the customer brings the extras.
 fn Adviser.gain(edit self, extras: [Extra], at: Size, remedy: Remedy) -> Int {
   claim if result > 0 {
@@ -247,8 +279,24 @@ fn Adviser.gain(edit self, extras: [Extra], at: Size, remedy: Remedy) -> Int {
   }
 
   if extras.is_empty() { return 0 }
-  if not @tried.has(extras) { @tried[extras] = plan_with(@case, extras) }
-  @count_reaching(@tried[extras], at, remedy) - @count_reaching(@plan, at, remedy)
+  if not @tried.has(extras) {
+    edit budget = if extras.any(extra => extra is :spare(_)) {
+      @budgets.spares
+    } else if extras.all(extra => extra is :receipt(_)) {
+      @budgets.receipts
+    } else {
+      @budgets.products
+    }
+
+    trial = search.best_plan_within(
+      Case { ..@case, visit: with_extras(@case.visit, extras) },
+      edit budget,
+    )
+    @tried[extras] = trial
+  }
+
+  plan = @tried[extras] else return 0
+  @count_reaching(plan, at, remedy) - @count_reaching(@plan, at, remedy)
 }
 
 fn Adviser.count_reaching(self, plan: Plan, at: Size, remedy: Remedy) -> Size {

@@ -156,7 +156,10 @@ test "following a suggestion earns its remedy for all who were told, and needs e
   var past = worlds.any_history(edit rng)
   _ = counter.accept(terms, edit past, worlds.any_visit(edit rng, past, 1), "S1")
   visit = worlds.any_visit(edit rng, past, 5)
-  verdicts = counter.quote(terms, past, visit).verdicts
+  decision = counter.quote(terms, past, visit)
+  expect not decision.is_advice_cut_short
+
+  verdicts = decision.verdicts
   for at, verdict in verdicts {
     item = visit.items[at]
     twins = List

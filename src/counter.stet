@@ -11,7 +11,11 @@ import ./purchase { Money, Outcome, Price, Return }
 import ./search
 
 // There's a verdict for each item, in order, and a check for each gift of the purchases involved.
-pub data Decision { verdicts: List<Verdict>, gifts: List<GiftCheck> }
+pub data Decision {
+  verdicts: List<Verdict>,
+  gifts: List<GiftCheck>,
+  is_advice_cut_short: Bool,  // A suggestion may then be missing, or ask for more than it needs.
+}
 
 pub data Verdict {
   matched: Match?,  // This is none if the customer keeps the item.
@@ -213,10 +217,14 @@ fn decide(terms: Policy, past: History, visit: Visit) -> Decision {
   if not case.allows(best) { panic("the search only proposes plans that are allowed") }
   if not case.honors_faults(best) { panic("the best plan leaves no fault without its remedy") }
 
-  suggestions = advice.advise(case, best)
+  advised = advice.advise(case, best)
   Decision {
-    verdicts: List.filled_by(visit.items.size, at => verdict_on(case, best, at, suggestions[at])),
+    verdicts: List.filled_by(
+      visit.items.size,
+      at => verdict_on(case, best, at, advised.suggestions[at]),
+    ),
     gifts: check_gifts(case, best),
+    is_advice_cut_short: advised.is_cut_short,
   }
 }
 

@@ -16,6 +16,10 @@ pub fn of_decision(items: [Item], decision: Decision) -> Text {
     for suggestion in verdict.suggestions { lines.push("   {advice_line(suggestion)}") }
   }
 
+  if decision.is_advice_cut_short {
+    lines.push("There were too many things to try, so bringing something else may help too.")
+  }
+
   for gift in decision.gifts { lines.push(gift_line(gift)) }
   lines.push("Refund {decision.total(:refund)}, exchange {decision.total(:exchange)}")
   lines.map(line => printf.replace_control_chars(line) + "\n").join("")

@@ -11,8 +11,13 @@ import ./plan { Case, Match, Plan }
 import ./score { Score }
 import ./ties { Tallies, Ties }
 
-// The tied piles come first, and only they have ceilings.
-type Puzzle { piles: List<Pile>, ceilings: List<List<List<Score>>>, ties: Ties }
+// The tied piles come first. Only they get ceilings, once it's known that there's room for them.
+type Puzzle {
+  piles: List<Pile>,
+  tied_count: Size,
+  ties: Ties,
+  ceilings: List<List<List<Score>>> = [],
+}
 
 // All that the choices so far mean for those to come.
 type Position { taken: Taken, tallies: Tallies }
@@ -24,11 +29,54 @@ type Step { pile: Size, candidate: Size }
 type Route { score: Score = Score {}, hope: Score = Score {}, last: Frozen<Pick>? = none }
 type Pick { step: Step, choice: Choice, before: Frozen<Pick>? }
 
+// Work is counted in simple steps, such as filling one entry of a table, so that the same visit
+// always gets the same answer. It's a float because an estimate can be too large for an Int.
+pub type Work = F64
+
+// Looking at a purchase, a candidate or a route takes about this many steps.
+const work_per_look: Work = 40.0
+
 pub fn best_plan(case: Case) -> Plan {
-  puzzle = Puzzle.new(case)
-  var best = Route {}, width: Size = 1
-  while not puzzle.sweep(width, edit best) { width *= 8 }
-  puzzle.plan_of(best, case.visit.items.size)
+  puzzle = Puzzle.new(case).with_ceilings()
+  puzzle.plan_of(puzzle.widen(Route {}, 1), case.visit.items.size)
+}
+
+// The same, or none if it would take more than the budget. The work that's done is taken from that.
+pub fn best_plan_within(case: Case, edit budget: Work) -> Plan? {
+  claim if result is some(found) {
+    if best_plan(case) returns exact { found == exact }
+  }
+
+  if budget <= 0.0 { return none }
+  bare = Puzzle.new(case)
+  budget -= work_per_look
+    * F64(case.history.purchases.size + bare.piles.sum(pile => pile.candidates.size))
+  setup = bare.work_without_sweeps()
+  if setup > budget { return none }
+
+  budget -= setup
+  puzzle = bare.with_ceilings()
+  puzzle.plan_of(try puzzle.widen_within(Route {}, 1, edit budget), case.visit.items.size)
+}
+
+const widening = 8
+
+fn Puzzle.widen(self, best: Route, width: Size) -> Route {
+  swept = @sweep(best, width)
+  if swept.had_room { swept.best } else { @widen(swept.best, width * widening) }
+}
+
+fn Puzzle.widen_within(self, best: Route, width: Size, edit budget: Work) -> Route? {
+  claim if result is some(found) {
+    if @widen(best, width) returns exact { identical(found, exact) }
+  }
+
+  swept = @sweep(best, width)
+  work = F64(swept.routes_tried) * (work_per_look + F64(@ties.start.count()))
+  budget -= work
+  if swept.had_room { return swept.best }
+  if work * F64(widening) > budget { return none }
+  @widen_within(swept.best, width * widening, edit budget)
 }
 
 fn Puzzle.new(case: Case) -> Puzzle {
@@ -53,20 +101,43 @@ fn Puzzle.new(case: Case) -> Puzzle {
   tied_count = order.size
   order.extend(by_product.keys())
   ordered = order.map(product => by_product.swap_remove(product) else panic("a product has a pile"))
-  ceilings = ordered[..tied_count].map(pile => pile.ceilings())
-  Puzzle { ceilings, piles: ordered, ties: found_ties }
+  Puzzle { piles: ordered, tied_count, ties: found_ties }
 }
 
-// Tries to improve on `best`, with at most `width` routes at a time. Returns whether that was
-// enough.
-fn Puzzle.sweep(self, width: Size, edit best: Route) -> Bool {
+fn Puzzle.with_ceilings(take self) -> Puzzle {
+  @ceilings = @piles[..@tied_count].map(pile => pile.ceilings())
+  self
+}
+
+// What it takes to fill the tied piles' ceilings, and to assign the other piles.
+fn Puzzle.work_without_sweeps(self) -> Work {
+  var total = 0.0
+  for at, pile in @piles {
+    var ways = 1.0, items = 0.0
+    for kind in pile.kinds {
+      ways *= F64(kind.positions.size + 1)
+      items += F64(kind.positions.size)
+    }
+
+    total += F64(pile.candidates.size * pile.kinds.size)
+      * (if at < @tied_count { ways } else { items })
+  }
+
+  total
+}
+
+type Sweep { best: Route, had_room: Bool, routes_tried: Int }
+
+// Tries to improve on `best`, with at most `width` routes at a time.
+fn Puzzle.sweep(self, take best: Route, width: Size) -> Sweep {
   var routes: List<(Position, Route)> = [(Position { taken: 0, tallies: @ties.start }, Route {})]
-  var had_room = true
-  for pile in 0..@ceilings.size {
+  var had_room = true, routes_tried = 0
+  for pile in 0..@tied_count {
     var later = Score {}
     for ceilings in @ceilings[pile + 1..] { later = later.plus(ceilings[0][0]) }
 
     for candidate in 0..@piles[pile].candidates.size {
+      routes_tried += routes.size
       routes = @advance(routes, Step { pile, candidate }, later, best.score)
       if routes.size > width {
         routes.sort_with((a, b) => a.1.hope > b.1.hope)
@@ -80,7 +151,7 @@ fn Puzzle.sweep(self, width: Size, edit best: Route) -> Bool {
     if route.score > best.score { best = route }
   }
 
-  had_room
+  Sweep { best, had_room, routes_tried }
 }
 
 // Extends each route by each way to settle one candidate. `later` is the most that later piles add.
@@ -134,7 +205,7 @@ fn Puzzle.plan_of(self, route: Route, item_count: Size) -> Plan {
   }
 
   picks.reverse()
-  for pile in @ceilings.size..@piles.size {
+  for pile in @tied_count..@piles.size {
     for candidate, choice in matching.best_choices(@piles[pile]) {
       if choice is some(chosen) { picks.push((Step { pile, candidate }, chosen)) }
     }

@@ -21,6 +21,8 @@ data GiftTally { unsettled: Size, spend: Money, needed: Money }
 // merge.
 pub type Tallies { sets: List<SetTally?> = [], gifts: List<GiftTally?> = [] }
 
+pub fn Tallies.count(self) -> Int { @sets.size + @gifts.size }
+
 // The positions of the tallies that a candidate counts in.
 pub type Tie { set: Size? = none, gifts: Size? = none }
 

@@ -24,6 +24,17 @@ assert quote("favors", [item("soap")], ["R0"])[2:] == [
     "Refund 0.00, exchange 5.00",
 ]
 
+# With its receipt, the gift would tie all of these together, which is too much to try.
+buy(
+    "salon",
+    items=[{"product": "kohl", "price": 12, "quantity": 1000}],
+    gifts=[{"product": "tote", "minimum_spend": 11_000}],
+)
+mixed = [item("kohl"), item("kohl", "opened"), item("kohl", "used"), item("kohl", reason="faulty")]
+assert quote("salon", mixed * 100)[-3] == (
+    "There were too many things to try, so bringing something else may help too."
+)
+
 
 def any_sales(rng):
     """Up to 24 sales of a few products, and of three sets that have pieces in common."""
