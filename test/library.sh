@@ -1,0 +1,30 @@
+#!/bin/sh
+# Another project adds the library and uses it, and can't record a return that wasn't decided.
+set -eu
+
+stet new till tool empty > /dev/null
+library=$(cd "$(dirname "$0")/.." && pwd)
+cd till
+stet add "$library" shop/returns
+
+cat > src/main.stet <<'END'
+import time { Date }
+import shop/returns { History, Item, Policy, Sale, SoldItem, Visit }
+
+fn main() {
+  date = Date { year: 2027, month: 1, day: 8 }
+  var past = History.new()
+  past.add_sale(Sale { receipt: "A", date, items: [SoldItem { product: "cream", price: 40 }] })
+  visit = Visit { date, items: [Item { product: "cream", condition: :opened, reason: :faulty }] }
+  done = returns.accept(Policy {}, edit past, visit, "S-1")
+  again = returns.quote(Policy {}, History.from_json(past.to_json()), visit)
+  Console.print("{done.total(:refund)} {again.total(:refund)}")
+}
+END
+test "$(stet run src/main.stet)" = "40.00 0.00"
+
+for call in 'record("S-1", date, [])' 'replace_gifts([])'; do
+  sed "s/^  var past = .*/&\\n  past.$call/" src/main.stet > src/misuse.stet
+  if stet check src/misuse.stet > refusal 2>&1; then exit 1; fi
+  grep -q "${call%%(*}.*internal" refusal
+done
