@@ -47,12 +47,14 @@ Within its window, a faulty item that was paid for is refunded whatever its cond
 
 ## The library
 
-It's all of src/ but main.stet, and it uses no files and no clock. src/counter.stet is the way in:
+Add this folder to a project with `stet add DIR shop/returns`. The library uses no files and no clock, and returns.stet lists all that it offers:
+
+    import shop/returns { History, Policy }
 
     var past = History.new()
     past.add_sale(sale)
-    offer = counter.quote(Policy {}, past, visit)
-    done = counter.accept(Policy {}, edit past, visit, "S-1")
+    offer = returns.quote(Policy {}, past, visit)
+    done = returns.accept(Policy {}, edit past, visit, "S-1")
 
 A decision has a verdict for each item, with its `remedies()`, `value`, `explanation` and `suggestions`, and a check of each gift. `is_advice_cut_short` says that there were too many suggestions to try, which can happen to a customer who owns many sets. `to_json` and `History.from_json` save and load a history.
 
@@ -62,13 +64,13 @@ The search is exact. Twenty items against 10,000 purchases take about 0.1 s, or 
 
 **Proved,** for calls that return:
 - A unit that's recorded as returned stays so, with the same record, and can't be recorded again.
-- `counter.accept` gives just what a quote would. It records each unit that it takes with the slip, the date, the item's reason and the verdict's outcome, adds the replacement for each gift that's exchanged, and changes nothing else. It fails only for an unknown receipt or a slip that it finds in the history, and then changes nothing.
+- `accept` gives just what a quote would. It records each unit that it takes with the slip, the date, the item's reason and the verdict's outcome, adds the replacement for each gift that's exchanged, and changes nothing else. It fails only for an unknown receipt or a slip that it finds in the history, and then changes nothing.
 - The prices of a sale's units add up to what the sale cost, and a gift's is 0. A decision's refund and exchange totals are the sums of its verdicts.
 - Whether a faulty item was sealed, opened or used makes no difference to any part of a quote.
 - For an item with a given purchase, reporting a fault never allows less, and a refund may be taken as an exchange.
 - A customer who follows one suggestion, with the same items on the same day, gets its remedy for one more of the items that are identical to that one. Each suggestion is tried before it's offered, and the proof is that the next quote agrees with that trial.
 
-**Checked on every call.** The search isn't proved, so its plan is checked, and a plan that failed would end the call with a panic before anything was recorded. It's proved that a quote or a return that passes has all of these. src/fairness.stet states the policy for those proofs, apart from the code. `History.record` skips the checks, so package.stet lets only src/counter.stet call it.
+**Checked on every call.** The search isn't proved, so its plan is checked, and a plan that failed would end the call with a panic before anything was recorded. It's proved that a quote or a return that passes has all of these. src/fairness.stet states the policy for those proofs, apart from the code. `History.record` and `replace_gifts` skip the checks, so other projects can't see them, and package.stet lets only src/counter.stet call them.
 - Each item that's taken is a different unit, of the same product, that the customer had bought by then and still holds. It's valued at what was paid for that unit.
 - Its best remedy is one that the policy allows: the windows, its condition, its receipt and the rest of its set included. No gift is refunded.
 - Each gift that the history shows the customer as holding still qualifies, after any series of sales and returns. That includes the replacement for a faulty gift.

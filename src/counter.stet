@@ -1,4 +1,4 @@
-// The library's entry point: `quote` decides a visit, and `accept` also records it.
+// `quote` decides a visit, and `accept` also records it.
 import time
 import ./advice { Suggestion }
 import ./explain { Explanation }

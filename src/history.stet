@@ -59,7 +59,7 @@ pub fn History.has_returned(self, id: UnitId) -> Bool {
   @unit(id) is some(unit) and unit.returned is not none
 }
 
-pub fn History.add_sale(edit self, sale: Sale) {
+pub fn History.add_sale(edit self, sale: Sale) fails Problem {
   claim if succeeds {
     not (old @purchases).has(sale.receipt) and @purchases.get(sale.receipt) == sale.purchase()
   }
@@ -111,7 +111,7 @@ pub spec fn is_marked(before: History, after: History, id: UnitId, record: Retur
 }
 
 // Marks units as returned. It doesn't apply the policy, so callers use `counter.accept`.
-pub fn History.record(edit self, slip: Name, date: Date, entries: [Entry]) {
+internal fn History.record(edit self, slip: Name, date: Date, entries: [Entry]) {
   // It needs a new slip, and units that are held and named once.
   claim succeeds
     == (not (old self).has_slip(slip) and every at, entry in entries {
@@ -196,7 +196,7 @@ pub spec fn has_same_dates(a: History, b: History) -> Bool {
 }
 
 // Adds a unit for the replacement of each gift that these entries exchanged.
-pub fn History.replace_gifts(edit self, entries: [Entry]) {
+internal fn History.replace_gifts(edit self, entries: [Entry]) {
   require entries.all(entry => @unit(entry.unit) is not none)
 
   spec are_earned = every entry in entries {
@@ -277,7 +277,7 @@ pub fn History.to_json(self) -> Text {
   json.pretty(json.encode(Saved { purchases: @purchases })) + "\n"
 }
 
-pub fn History.from_json(source: [u8]) -> History {
+pub fn History.from_json(source: [u8]) -> History fails Problem | json.Error {
   claim if succeeds { result.gifts_qualify() }
 
   var history = History.new()
