@@ -64,7 +64,9 @@ The search is exact. Twenty items against 10,000 purchases take about 0.1 s, or 
 
 **Proved,** for calls that return:
 - A unit that's recorded as returned stays so, with the same record, and can't be recorded again.
-- `accept` gives just what a quote would. It records each unit that it takes with the slip, the date, the item's reason and the verdict's outcome, adds the replacement for each gift that's exchanged, and changes nothing else. It fails only for an unknown receipt or a slip that it finds in the history, and then changes nothing.
+- `accept` gives just what a quote would. It records each unit that it takes with the slip, the date, the item's reason and the verdict's outcome, adds the replacement for each gift that's exchanged, and changes nothing else. It fails just when a receipt is unknown or a unit is already recorded with the slip, and then changes nothing.
+- A sale is recorded unless its receipt is already there or one of its gifts wasn't earned.
+- A verdict's `remedies()` has a refund just when it's refunded, and an exchange when it's refunded or exchanged.
 - The prices of a sale's units add up to what the sale cost, and a gift's is 0. A decision's refund and exchange totals are the sums of its verdicts.
 - Whether a faulty item was sealed, opened or used makes no difference to any part of a quote.
 - For an item with a given purchase, reporting a fault never allows less, and a refund may be taken as an exchange.
@@ -79,5 +81,5 @@ The search is exact. Twenty items against 10,000 purchases take about 0.1 s, or 
 **Only tested:**
 - That the customer gets the most favorable purchases, with each tie settled as NOTES.md says. That includes that an unwanted item isn't refused needlessly, and that the search's plan always passes the checks above. Thousands of small random histories, with varied policies and days, are compared with a model that tries every plan. Larger ones have to do equally well when they're shuffled.
 - That a suggestion asks for nothing needless, and works for all the identical items that it's made to. One that involves several purchases at once may be missed.
-- Which units a sale becomes, and each piece's share of its set. Finding a slip that's been used. That an exchanged gift has exactly one replacement.
+- Which units a sale becomes, and each piece's share of its set. That an exchanged gift has exactly one replacement.
 - The explanations, the gift checks that a decision lists, the saved file and the command, including clerks who work at the same time, crashes and power cuts.

@@ -59,11 +59,15 @@ pub type UnknownReceipt = counter.UnknownReceipt
 
 // Decides a visit, and changes nothing.
 pub fn quote(terms: Policy, past: History, visit: Visit) -> Decision fails UnknownReceipt {
+  claim same as counter.quote
+
   counter.quote(terms, past, visit)
 }
 
 // Gives each item its best remedy, and records that. `slip` names this return, and can't be reused.
 pub fn accept(terms: Policy, edit past: History, visit: Visit, slip: Name) -> Decision
     fails UnknownReceipt | Problem {
+  claim same as counter.accept
+
   counter.accept(terms, edit past, visit, slip)
 }

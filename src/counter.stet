@@ -33,6 +33,9 @@ pub fn Verdict.best(self) -> Remedy { @matched?.outcome.remedy else :nothing }
 
 // The remedies that are allowed, best first. `accept` gives the first.
 pub fn Verdict.remedies(self) -> List<Remedy> {
+  claim result.has(:refund) == (@matched?.outcome == :refunded)
+  claim result.has(:exchange) == (@matched?.outcome is some(:refunded | :exchanged))
+
   match @best() {
     :refund => [:refund, :exchange]
     :exchange => [:exchange]
@@ -280,6 +283,11 @@ pub fn accept(terms: Policy, edit past: History, visit: Visit, slip: Name) -> De
         })
       }
     }
+  }
+
+  // So entering it again can't pay twice.
+  claim if succeeds and result.verdicts.any(verdict => verdict.matched is not none) {
+    past.has_slip(slip)
   }
 
   // No return, or series of them, leaves the customer with a gift that doesn't qualify.

@@ -60,9 +60,9 @@ pub fn History.has_returned(self, id: UnitId) -> Bool {
 }
 
 pub fn History.add_sale(edit self, sale: Sale) fails Problem {
-  claim if succeeds {
-    not (old @purchases).has(sale.receipt) and @purchases.get(sale.receipt) == sale.purchase()
-  }
+  claim succeeds
+    == (not (old @purchases).has(sale.receipt) and purchase.gifts_qualify(sale.purchase()))
+  claim if succeeds { @purchases.get(sale.receipt) == sale.purchase() }
 
   claim every other: Text {
     other == sale.receipt or @purchases.get(other) == (old @purchases).get(other)
@@ -267,6 +267,16 @@ fn History.replace_gift(edit self, gift: UnitId) {
 }
 
 pub fn History.has_slip(self, slip: Str) -> Bool {
+  claim every id: UnitId {
+    if @unit(id)?.returned?.slip == slip { result }
+  }
+
+  claim if result {
+    any receipt, bought in @purchases {
+      any index in 0..bought.units.size { @unit(UnitId { receipt, index })?.returned?.slip == slip }
+    }
+  }
+
   @purchases.any((_, bought) => bought.units.any(unit => unit.returned?.slip == slip))
 }
 
