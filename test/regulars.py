@@ -24,6 +24,11 @@ assert quote("favors", [item("soap")], ["R0"])[2:] == [
     "Refund 0.00, exchange 5.00",
 ]
 
+# A thousand identical sets call for one suggestion, and not for a thousand tries at it.
+doors = [{"product": f"door {number}"} for number in range(100)]
+buy("calendars", sets=[{"price": 100, "pieces": doors, "quantity": 1000}])
+assert quote("calendars", [item("door 0")], ["R0"])[2].count("the set's door") == 99
+
 # With its receipt, the gift would tie all of these together, which is too much to try.
 buy(
     "salon",
