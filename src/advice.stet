@@ -4,7 +4,7 @@ import ./history { UnitId }
 import ./plan { Case, Match, Plan, Visit }
 import ./policy { Facts, Item, Name, Remedy }
 import ./search { Work }
-import ./purchase { Unit }
+import ./purchase { Role }
 
 // A product has to come back sealed.
 pub type Extra = receipt(Name) | piece(Name) | gift(Name) | spare(Name)
@@ -126,8 +126,8 @@ fn Adviser.suggest(edit self, id: UnitId, at: Size, remedy: Remedy) -> Bool {
   true
 }
 
-// A unit that explains an identical item is left to that item. Units with the same receipt and role
-// call for the same extras, so one stands for them all.
+// A unit that explains an identical item is left to that item. Units with the same receipt and
+// role, or from identical sets, call for the same extras, so one stands for them all.
 fn Adviser.units_open_to(self, at: Size) -> List<UnitId> {
   items = @case.visit.items
   var spoken_for = Set<UnitId>()
@@ -139,7 +139,7 @@ fn Adviser.units_open_to(self, at: Size) -> List<UnitId> {
 
   var ids = @case.units_of(items[at].product)
   ids.retain(id => @case.history.holds(id) and not spoken_for.has(id))
-  ids.dedup_by(id => (id.receipt, @case.unit(id).role))
+  ids.dedup_by(id => (id.receipt, @case.unit(id).minimum_spend(), rest_of_set(@case, id)))
   ids
 }
 
@@ -175,18 +175,35 @@ fn Adviser.extras_for(edit self, id: UnitId, at: Size, remedy: Remedy) -> List<E
 type Stage = receipt | rest_of_set | gifts | their_spares | own_spares
 
 fn Stage.extras(self, case: Case, id: UnitId) -> List<Extra> {
-  own = case.unit(id)
-  units = case.purchase(id.receipt).units
-  others = (units[..id.index] + units[id.index + 1..]).filter(unit => unit.returned is none)
-  pieces = others.filter(unit => unit.role is :piece(_) and unit.role == own.role)
-  gifts = others.filter(unit => unit.role is :gift(_))
   match self {
     :receipt => [:receipt(id.receipt)]
-    :rest_of_set => pieces.map(unit => Extra.piece(unit.product))
-    :gifts => gifts.map(unit => Extra.gift(unit.product))
-    :their_spares => (pieces + gifts).map(unit => Extra.spare(unit.product))
-    :own_spares => [:spare(own.product)]
+    :rest_of_set => rest_of_set(case, id).map(product => Extra.piece(product))
+    :gifts => other_gifts(case, id).map(product => Extra.gift(product))
+    :their_spares =>
+      (rest_of_set(case, id) + other_gifts(case, id)).map(product => Extra.spare(product))
+    :own_spares => [:spare(case.unit(id).product)]
   }
+}
+
+fn rest_of_set(case: Case, id: UnitId) -> List<Name> {
+  set = case.unit(id).role
+  if set is :piece(_) { held_beside(case, id, role => role == set) } else { [] }
+}
+
+fn other_gifts(case: Case, id: UnitId) -> List<Name> {
+  held_beside(case, id, role => role is :gift(_))
+}
+
+// The products of the other units in a unit's purchase that are held, and have such a role.
+fn held_beside(case: Case, id: UnitId, is_wanted: fn(Role) -> Bool) -> List<Name> {
+  var products = List<Name>()
+  for index, unit in case.purchase(id.receipt).units {
+    if index != id.index and unit.returned is none and is_wanted(unit.role) {
+      products.push(unit.product)
+    }
+  }
+
+  products
 }
 
 // Adds this many copies of each product that's wanted, as far as the customer has more of it at

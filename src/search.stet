@@ -126,12 +126,13 @@ fn Puzzle.work_without_sweeps(self) -> Work {
   total
 }
 
+// A sweep had room if no route that it dropped could have beaten its best.
 type Sweep { best: Route, had_room: Bool, routes_tried: Int }
 
 // Tries to improve on `best`, with at most `width` routes at a time.
 fn Puzzle.sweep(self, take best: Route, width: Size) -> Sweep {
   var routes: List<(Position, Route)> = [(Position { taken: 0, tallies: @ties.start }, Route {})]
-  var had_room = true, routes_tried = 0
+  var best_dropped = Score {}, routes_tried = 0
   for pile in 0..@tied_count {
     var later = Score {}
     for ceilings in @ceilings[pile + 1..] { later = later.plus(ceilings[0][0]) }
@@ -141,8 +142,8 @@ fn Puzzle.sweep(self, take best: Route, width: Size) -> Sweep {
       routes = @advance(routes, Step { pile, candidate }, later, best.score)
       if routes.size > width {
         routes.sort_with((a, b) => a.1.hope > b.1.hope)
+        if routes[width].1.hope > best_dropped { best_dropped = routes[width].1.hope }
         routes.truncate(width)
-        had_room = false
       }
     }
   }
@@ -151,7 +152,7 @@ fn Puzzle.sweep(self, take best: Route, width: Size) -> Sweep {
     if route.score > best.score { best = route }
   }
 
-  Sweep { best, had_room, routes_tried }
+  Sweep { best, had_room: best.score >= best_dropped, routes_tried }
 }
 
 // Extends each route by each way to settle one candidate. `later` is the most that later piles add.
