@@ -58,7 +58,11 @@ Add this folder to a project with `stet add DIR shop/returns`. The library uses 
 
 A decision has a verdict for each item, with its `remedies()`, `value`, `explanation` and `suggestions`, and a check of each gift. `is_advice_cut_short` says that there were too many suggestions to try, which can happen to a customer who owns many sets. `to_json` and `History.from_json` save and load a history.
 
-The search is exact. Twenty items against 10,000 purchases take about 0.1 s, or 1 s if there are dozens of receipts to suggest. Its worst case is exponential: 16 different products that are each on two recent receipts, with both gifts kept, took 5 s and 700 MB. Enter a visit like that in parts.
+The search is exact. Twenty items against 10,000 purchases take under a second, and so do 1,000 of one product in mixed conditions. Its worst case is exponential, when sets or gifts tie many items together:
+- 16 different products that are each on two recent receipts, with both gifts kept, took 6 s and 600 MB. Twenty were stopped at 6 GB.
+- 100 of one product in four conditions, with a gift at stake, took 10 s and 2 GB.
+
+A visit like that can be entered in parts, but that may refund less.
 
 ## What's proved, checked and tested
 
@@ -80,6 +84,6 @@ The search is exact. Twenty items against 10,000 purchases take about 0.1 s, or 
 
 **Only tested:**
 - That the customer gets the most favorable purchases, with each tie settled as NOTES.md says. That includes that an unwanted item isn't refused needlessly, and that the search's plan always passes the checks above. Thousands of small random histories, with varied policies and days, are compared with a model that tries every plan. Larger ones have to do equally well when they're shuffled.
-- That a suggestion asks for nothing needless, and works for all the identical items that it's made to. One that involves several purchases at once may be missed.
+- That a suggestion is made, that it asks for no needless thing unless the advice was cut short, and that it works for all the identical items that it's made to. One that involves several purchases at once may be missed.
 - Which units a sale becomes, and each piece's share of its set. That an exchanged gift has exactly one replacement.
 - The explanations, the gift checks that a decision lists, the saved file and the command, including clerks who work at the same time, crashes and power cuts.

@@ -6,7 +6,7 @@ import ./policy { Facts, Item, Name, Remedy }
 import ./search { Work }
 import ./purchase { Role }
 
-// A product has to come back sealed.
+// A product is asked for, and tried, as sealed.
 pub type Extra = receipt(Name) | piece(Name) | gift(Name) | spare(Name)
 
 // Bringing all of these earns the remedy.
