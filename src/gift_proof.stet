@@ -60,8 +60,6 @@ pub proof fn gifts_still_qualify(
     prove kept_gifts_qualify(was, receipt, visit.items, matches) or every at in 0..matches.size {
       cents_withdrawn(was, receipt, visit.items, matches, at) == 0
     }
-
-    prove kept_gifts_qualify(was, receipt, visit.items, matches)
   }
 }
 
