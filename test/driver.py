@@ -2,6 +2,7 @@
 import datetime
 import json
 import os
+import resource
 import subprocess
 
 TODAY = datetime.date(2027, 1, 8)
@@ -24,3 +25,28 @@ def buy(history, **lines):
 
 def item(product, condition="sealed", reason="unwanted", **more):
     return {"product": product, "condition": condition, "reason": reason, **more}
+
+
+TOO_HARD = (
+    "returns: this visit is too hard to decide at once; enter it in parts, which may refund less\n"
+)
+
+
+def answer(*arguments):
+    """The lines of a decision, or None if it's too hard. Either has to come promptly, in 1 GB."""
+    with open("stdout", "w+") as stdout, open("stderr", "w+") as stderr:
+        # This is processor time, with room for a machine that's half as fast.
+        limit = lambda: resource.setrlimit(resource.RLIMIT_CPU, (20, 20))
+        command = [os.environ["PROGRAM"], *arguments]
+        child = subprocess.Popen(command, stdout=stdout, stderr=stderr, preexec_fn=limit)
+        _, status, usage = os.wait4(child.pid, 0)
+        child.returncode = os.waitstatus_to_exitcode(status)
+        stdout.seek(0), stderr.seek(0)
+        printed, complaint = stdout.read(), stderr.read()
+
+    assert usage.ru_maxrss < 1_000_000, (arguments, f"{usage.ru_maxrss} kB")
+    if (child.returncode, printed, complaint) == (1, "", TOO_HARD):
+        return None
+
+    assert (child.returncode, complaint) == (0, ""), (arguments, child.returncode, complaint)
+    return printed.splitlines()
