@@ -12,8 +12,9 @@ test "the swaps gain as much as a table of every way to take the items" {
 
   case = Case { policy: worlds.any_policy(edit rng), history: past, visit }
   by_product = piles.sort_items(visit.items)
-  candidates =
-    past.purchases.keys().flat_map(receipt => piles.candidates_in(case, receipt, by_product))
+  candidates = past.purchases.keys().flat_map(
+    receipt => piles.candidates_in(case, receipt, visit.receipts.has(receipt), by_product)
+  )
   pile = Pile { ..by_product["toner"], candidates }
 
   var total = Score {}, taken: piles.Taken = 0

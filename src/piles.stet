@@ -30,14 +30,19 @@ pub fn sort_items(items: [Item]) -> Map<Text, Pile> {
 }
 
 // The candidates in one purchase, with the choices they'd have if no set or gift stood in the way.
-pub fn candidates_in(case: Case, receipt: Str, piles: Map<Text, Pile>) -> List<Candidate> {
+pub fn candidates_in(
+  case: Case,
+  receipt: Str,
+  has_receipt: Bool,
+  piles: Map<Text, Pile>,
+) -> List<Candidate> {
   var candidates = List<Candidate>()
   for index, unit in case.purchase(receipt).units {
     pile = piles.get(unit.product) else continue
     id = UnitId { receipt, index }
     if not case.is_returnable(id) { continue }
 
-    facts = case.facts_alone(id)
+    facts = case.facts_given(id, has_receipt)
     var choices = List<Choice>()
     for at, kind in pile.kinds {
       reason = kind.item.reason

@@ -13,7 +13,8 @@ fn pile_of_creams(items: [Item]) -> Pile {
   pile = piles.get("cream") else panic("there's a cream")
   Pile {
     ..pile,
-    candidates: past.purchases.keys().flat_map(receipt => candidates_in(case, receipt, piles)),
+    candidates: past.purchases.keys()
+      .flat_map(receipt => candidates_in(case, receipt, receipt == "new", piles)),
   }
 }
 

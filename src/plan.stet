@@ -137,9 +137,14 @@ pub fn Case.permits(self, outcome: Outcome, item: Item, facts: Facts) -> Bool {
 
 // The facts about a unit if no set or gift stood in its way.
 pub fn Case.facts_alone(self, id: UnitId) -> Facts {
+  @facts_given(id, @visit.receipts.any(shown => shown == id.receipt))
+}
+
+// The same, without looking through what may be thousands of receipts.
+pub fn Case.facts_given(self, id: UnitId, has_receipt: Bool) -> Facts {
   Facts {
     age: time.days_between(@purchase(id.receipt).date, @visit.date),
-    has_receipt: @visit.receipts.any(shown => shown == id.receipt),
+    has_receipt,
     is_gift: @unit(id).role is :gift(_),
   }
 }

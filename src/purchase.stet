@@ -144,6 +144,16 @@ pub fn Purchase.spend(self) -> Money {
   spend
 }
 
+// The positions of each set's pieces, by the set's number.
+pub fn Purchase.sets(self) -> Map<Size, List<Size>> {
+  var sets = Map<Size, List<Size>>()
+  for index, unit in @units {
+    if unit.role is :piece(set) { sets.get_or_insert(set, []).push(index) }
+  }
+
+  sets
+}
+
 // The spending that this unit needs, if it's a gift that the customer still has.
 pub fn Unit.minimum_spend(self) -> Price? {
   if @role is :gift(minimum) and @returned is none { minimum } else { none }

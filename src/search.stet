@@ -81,8 +81,10 @@ fn Puzzle.widen_within(self, best: Route, width: Size, edit budget: Work) -> Rou
 
 fn Puzzle.new(case: Case) -> Puzzle {
   var by_product = piles.sort_items(case.visit.items), found_ties = Ties.new(), order = Set<Text>()
+  shown = Set.of(case.visit.receipts)
   for receipt, bought in case.history.purchases {
-    var candidates = piles.candidates_in(case, receipt, by_product)
+    var candidates = piles.candidates_in(case, receipt, shown.has(receipt), by_product)
+    if candidates.is_empty() { continue }
     found_ties.add_gifts(bought, by_product, edit candidates)
     found_ties.add_sets(bought, case.policy.broken_set, edit candidates)
 
@@ -174,15 +176,15 @@ fn Puzzle.advance(
     // One past the last choice is none, which leaves the unit with the customer.
     for at in 0..=candidate.choices.size {
       choice = candidate.choices.get(at)
-      var next = copy position, total = route.score
+      var taken = position.taken, total = route.score
       if choice is some(chosen) {
-        next.taken = pile.take_one(position.taken, chosen.kind) else continue
+        taken = pile.take_one(position.taken, chosen.kind) else continue
         total = total.plus(chosen.gain)
       }
 
-      hope = total.plus(ceilings[next.taken]).plus(later)
+      hope = total.plus(ceilings[taken]).plus(later)
       if hope <= to_beat { continue }
-      if ends_pile { next.taken = 0 }
+      var next = Position { ..position, taken: if ends_pile { 0 } else { taken } }
       if tie is some(tied) and not next.tallies.settle(tied, candidate.unit, choice) { continue }
       if reached.get(next) is some(rival) and rival.score >= total { continue }
       reached[next] = Route { score: total, hope, last: route.picks_with(step, choice) }
@@ -215,11 +217,14 @@ fn Puzzle.plan_of(self, route: Route, item_count: Size) -> Plan {
   picks.sort_with((a, b) => a.1.gain > b.1.gain)
 
   var matches: List<Match?> = List.filled(item_count, none)
+  var waiting = @piles.map(pile => pile.kinds.map(kind => kind.positions.reversed()))
   for (step, choice) in picks {
-    pile = @piles[step.pile]
-    item = pile.kinds[choice.kind].positions.first_where(at => matches[at] is none)
-      else panic("a route takes no more items than there are")
-    matches[item] = Match { unit: pile.candidates[step.candidate].id, outcome: choice.outcome }
+    item =
+      waiting[step.pile][choice.kind].pop() else panic("a route takes no more items than there are")
+    matches[item] = Match {
+      unit: @piles[step.pile].candidates[step.candidate].id,
+      outcome: choice.outcome,
+    }
   }
 
   Plan { matches }

@@ -40,12 +40,17 @@ pub fn Ties.add_gifts(
   by_product: Map<Text, Pile>,
   edit candidates: List<Candidate>,
 ) {
+  offered = Set.of(candidates.filter_map(found => if found.choices.any(gives_back) {
+    found.id.index
+  } else {
+    none
+  }))
+
   var highest: Money = 0, needed: Money = 0
   for index, unit in bought.units {
     minimum = unit.minimum_spend() else continue
     highest = max(highest, minimum)
-    is_offered = candidates.any(found => found.id.index == index and found.choices.any(gives_back))
-    if not is_offered { needed = max(needed, minimum) }
+    if not offered.has(index) { needed = max(needed, minimum) }
   }
 
   spend = bought.spend()
@@ -68,11 +73,11 @@ pub fn Ties.add_gifts(
 // The most that a change of mind could take out of these candidates, with one for each item.
 fn most_withdrawn(candidates: [Candidate], by_product: Map<Text, Pile>) -> Money {
   var total: Money = 0
-  for product, pile in by_product {
-    refundable =
-      candidates.filter(found => found.unit.product == product and found.choices.any(lowers_spend))
+  for product, refundable in candidates
+      .filter(found => found.choices.any(lowers_spend))
+      .group_by(found => found.unit.product) {
     var count = 0
-    for at, kind in pile.kinds {
+    for at, kind in by_product[product].kinds {
       if refundable.any(
         found => found.choices.any(choice => choice.kind == at and lowers_spend(choice))
       ) {
@@ -96,12 +101,13 @@ pub fn Ties.add_sets(
   when_broken: Remedy,
   edit candidates: List<Candidate>,
 ) {
+  sets = bought.sets()
   var previous = List<Unit>()
   for role, members in List
       .filled_by(candidates.size, at => at)
       .group_by(at => candidates[at].unit.role) {
-    if role is not :piece(_) { continue }
-    pieces = bought.units.filter(unit => unit.role == role)
+    :piece(set) = role else continue
+    pieces = sets[set].map(index => bought.units[index])
     cap = better(when_broken, best_as_a_whole(pieces, members.map(at => candidates[at])))
     for at in members {
       candidates[at].choices.retain(choice => not needs_more_than(cap, choice))
