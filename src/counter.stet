@@ -220,23 +220,30 @@ fn decide(terms: Policy, past: History, visit: Visit) -> Decision {
   if not case.allows(best) { panic("the search only proposes plans that are allowed") }
   if not case.honors_faults(best) { panic("the best plan leaves no fault without its remedy") }
 
+  explanations = explain.explain(case, best)
   advised = advice.advise(case, best)
   Decision {
     verdicts: List.filled_by(
       visit.items.size,
-      at => verdict_on(case, best, at, advised.suggestions[at]),
+      at => verdict_on(case, best, at, explanations[at], advised.suggestions[at]),
     ),
     gifts: check_gifts(case, best),
     is_advice_cut_short: advised.is_cut_short,
   }
 }
 
-fn verdict_on(case: Case, best: Plan, at: Size, suggestions: [Suggestion]) -> Verdict {
+fn verdict_on(
+  case: Case,
+  best: Plan,
+  at: Size,
+  explanation: Explanation,
+  suggestions: [Suggestion],
+) -> Verdict {
   matched = best.matches[at]
   Verdict {
     matched,
     value: if matched is some(found) { case.unit(found.unit).paid } else { 0 },
-    explanation: explain.explain(case, best, at),
+    explanation,
     suggestions,
   }
 }

@@ -1,7 +1,7 @@
 // Says why an item gets no more than the best plan gives it.
 import ./history { UnitId }
 import ./plan { Case, Match, Plan }
-import ./policy { Facts, Item, Obstacle }
+import ./policy { Item, Name, Obstacle }
 import ./purchase { Outcome, Price }
 
 pub type Explanation =
@@ -9,12 +9,32 @@ pub type Explanation =
   | all_returned  // Each unit has come back before, or explains another of these items.
   | never_bought
 
-pub fn explain(case: Case, plan: Plan, at: Size) -> Explanation {
-  item = case.visit.items[at]
-  id = plan.matches[at]?.unit else return explain_refusal(case, plan, item)
+// The explanation for each item.
+pub fn explain(case: Case, plan: Plan) -> List<Explanation> {
+  claim result.size == plan.matches.size
+
+  spares = spare_items(case, plan)
+  taken = Set.of(plan.matches.filter_map(entry => entry?.unit))
+  shown = Set.of(case.visit.receipts)
+  var refusals = Map<Item, Explanation>(), explanations = List<Explanation>()
+  for at, entry in plan.matches {
+    item = case.visit.items[at]
+    explanations.push(
+      if entry is some(matched) {
+        explain_match(case, plan, item, matched.unit, spares)
+      } else {
+        refusals.get_or_insert_by(item, () => explain_refusal(case, plan, item, taken, shown))
+      }
+    )
+  }
+
+  explanations
+}
+
+fn explain_match(case: Case, plan: Plan, item: Item, id: UnitId, spares: Spares) -> Explanation {
   if case.unit(id).role is :gift(_) { return :bought(id.receipt, [:free_gift]) }
 
-  facts = case.facts(with_companions(case, plan, id), id)
+  facts = case.facts(with_companions(case, plan, id, spares), id)
   obstacles = case.policy.obstacles(:refund, item, facts)
   if not obstacles.is_empty() { return :bought(id.receipt, obstacles) }
 
@@ -24,60 +44,97 @@ pub fn explain(case: Case, plan: Plan, at: Size) -> Explanation {
 
 // Supposes that a unit's set is refunded and its purchase's gifts go back, as far as what's on the
 // counter allows. Otherwise they'd be blamed whenever something else held the refund back.
-fn with_companions(case: Case, take plan: Plan, id: UnitId) -> Plan {
-  for companion in companions(case, id) {
-    unit = case.unit(companion)
-    is_gift = unit.role is :gift(_)
-    outcome: Outcome = if is_gift { :given_back } else { :refunded }
-    fit = List.filled_by(plan.matches.size, at => at).filter(at => {
-      item = case.visit.items[at]
-      item.product == unit.product
-        and case.permits(outcome, item, Facts { age: 0, has_receipt: true, is_gift })
-    })
+fn with_companions(case: Case, take plan: Plan, id: UnitId, spares: Spares) -> Plan {
+  units = case.purchase(id.receipt).units
+  (pieces, gifts) = companions(case, id)
+  var owners = plan.items_in(id.receipt, units.size), spares_seen = Map<Text, Size>()
+  var missing_pieces = pieces.count(index => owners[index] is none)
+  for index in pieces + gifts {
+    unit = units[index]
+    var chosen = if owners[index] is some(own) and is_fit(case, own) { owners[index] } else { none }
+    while chosen is none and next_spare(spares, unit.product, edit spares_seen) is some(spare) {
+      // By now it may have been used, or its set may be whole.
+      if plan.matches[spare] is some(held) and held.unit.receipt == id.receipt {
+        is_in_set = not pieces.is_empty() and units[held.unit.index].role == units[id.index].role
+        if held.unit == id or held.outcome is not :exchanged { continue }
+        if is_in_set and missing_pieces == 0 { continue }
+        if is_in_set { missing_pieces += 1 }
+        owners[held.unit.index] = none
+      }
 
-    chosen = fit.first_where(at => plan.matches[at]?.unit == companion)
-      else fit.first_where(at => is_to_spare(case, plan, at, id))
-      else continue
-    plan.matches[chosen] = Match { unit: companion, outcome }
+      chosen = spare
+    }
+
+    item = chosen else continue
+    outcome: Outcome = if unit.role is :gift(_) { :given_back } else { :refunded }
+    if outcome is :refunded and owners[index] is none { missing_pieces -= 1 }
+    plan.matches[item] = Match { unit: UnitId { ..id, index }, outcome }
   }
 
   plan
 }
 
-// The held units that a refund may depend on: its set, and then the gifts that need the most first.
-fn companions(case: Case, id: UnitId) -> List<UnitId> {
+// The held units that a refund may depend on: its set, and the gifts that need the most first.
+fn companions(case: Case, id: UnitId) -> (List<Size>, List<Size>) {
   role = case.unit(id).role
   needs_set = role is :piece(_) and case.policy.broken_set is not :refund
-  var pieces = List<UnitId>(), gifts = List<(Price, UnitId)>()
+  var pieces = List<Size>(), gifts = List<(Price, Size)>()
   for index, unit in case.purchase(id.receipt).units {
-    if needs_set and unit.role == role and unit.returned is none {
-      pieces.push(UnitId { ..id, index })
-    }
-
-    if unit.minimum_spend() is some(minimum) { gifts.push((minimum, UnitId { ..id, index })) }
+    if needs_set and unit.role == role and unit.returned is none { pieces.push(index) }
+    if unit.minimum_spend() is some(minimum) { gifts.push((minimum, index)) }
   }
 
   gifts.sort_with((a, b) => a.0 > b.0)
-  pieces + gifts.map(gift => gift.1)
+  (pieces, gifts.map(gift => gift.1))
 }
 
-// Whether an item could help a unit to its refund, without losing its own or breaking up a set.
-fn is_to_spare(case: Case, plan: Plan, at: Size, id: UnitId) -> Bool {
+// Whether an item could be refunded as a piece, which is also what it takes to go back as a gift.
+fn is_fit(case: Case, at: Size) -> Bool { case.policy.takes_gift_back(case.visit.items[at]) }
+
+// By product, the items that could help a unit to its refund, without losing their own or breaking
+// up a set.
+type Spares = Map<Text, List<Size>>
+
+fn spare_items(case: Case, plan: Plan) -> Spares {
+  var spares = Map<Text, List<Size>>()
+  for at, item in case.visit.items {
+    if is_fit(case, at) and is_to_spare(case, plan, at) {
+      spares.get_or_insert(item.product, []).push(at)
+    }
+  }
+
+  spares
+}
+
+// Each is looked at once, or a purchase with many gifts would take too long.
+fn next_spare(spares: Spares, product: Str, edit seen: Map<Text, Size>) -> Size? {
+  items = try spares.get(product)
+  edit count = seen.get_or_insert(product, 0)
+  count += 1
+  items.get(count - 1)
+}
+
+fn is_to_spare(case: Case, plan: Plan, at: Size) -> Bool {
   matched = plan.matches[at] else return true
-  matched.unit != id
-    and matched.outcome is :exchanged
+  matched.outcome is :exchanged
     and (case.policy.broken_set is :refund
       or case.facts(plan, matched.unit).rest_of_set is none | some(:nothing))
 }
 
 // Explains by the unit that came closest.
-fn explain_refusal(case: Case, plan: Plan, item: Item) -> Explanation {
+fn explain_refusal(
+  case: Case,
+  plan: Plan,
+  item: Item,
+  taken: Set<UnitId>,
+  shown: Set<Name>,
+) -> Explanation {
   units = case.units_of(item.product)
   if units.is_empty() { return :never_bought }
 
-  free = units.filter(id => case.history.holds(id) and plan.item_for(id) is none)
+  free = units.filter(id => case.history.holds(id) and not taken.has(id))
   closest = free.min_by(id => {
-    facts = case.facts_alone(id)
+    facts = case.facts_given(id, shown.has(id.receipt))
     (facts.is_gift, case.policy.obstacles(:exchange, item, facts).size, facts.age)
   }) else return :all_returned
 

@@ -28,7 +28,27 @@ pub fn Plan.item_for(self, id: UnitId) -> Size? {
   @matches.find_where(entry => entry is some(matched) and matched.unit == id)
 }
 
-pub fn Plan.outcome_for(self, id: UnitId) -> Outcome? { @matches[try @item_for(id)]?.outcome }
+// The same for each unit of a purchase, in one pass.
+pub fn Plan.items_in(self, receipt: Str, unit_count: Size) -> List<Size?> {
+  claim result.size == unit_count
+  claim every index, item in result {
+    if item is some(at) {
+      at < @matches.size
+        and @matches[at] is some(matched)
+        and matched.unit.receipt == receipt
+        and matched.unit.index == index
+    }
+  }
+
+  var items: List<Size?> = List.filled(unit_count, none)
+  for at, entry in reverse @matches {
+    if entry is some(matched) and matched.unit.receipt == receipt { items[matched.unit.index] = at }
+  }
+
+  items
+}
+
+fn Plan.outcome_of(self, item: Size?) -> Outcome? { @matches[try item]?.outcome }
 
 pub fn Case.purchase(self, receipt: Str) -> read Purchase {
   @history.purchases.get(receipt) else panic("the receipt came from this history")
@@ -103,20 +123,23 @@ fn Case.honors_fault(self, plan: Plan, at: Size, taken: Set<UnitId>) -> Bool {
   entry = plan.matches[at]
   if entry is some(matched) {
     if matched.outcome is :refunded { return true }
+    if matched.outcome is :exchanged and item.prefers_exchange { return true }
     if matched.outcome is :given_back {
       id = matched.unit
       return @unit(id).role is :gift(minimum) and @spend_after(plan, id.receipt) < minimum
     }
   }
 
-  step_up: Remedy = if entry is none { :exchange } else { :refund }
   for receipt, bought in @history.purchases {
     if bought.date > @visit.date { continue }
+    if time.days_between(bought.date, @visit.date) > @policy.faulty_days { continue }
     for index, unit in bought.units {
       if unit.product != item.product or unit.returned is not none { continue }
+
+      // Any such unit would earn an exchange, and one that was paid for would earn a refund.
+      if entry is not none and unit.role is :gift(_) { continue }
       id = UnitId { receipt, index }
-      is_open = entry?.unit == id or not taken.has(id)
-      if is_open and @policy.allows(step_up, item, @facts_alone(id)) { return false }
+      if entry?.unit == id or not taken.has(id) { return false }
     }
   }
 
@@ -169,10 +192,12 @@ fn Case.rest_of_set(self, plan: Plan, id: UnitId) -> Remedy? {
   }
 
   :piece(set) = @unit(id).role else return none
+  units = @purchase(id.receipt).units
+  items = plan.items_in(id.receipt, units.size)
   var worst = Remedy.refund
-  for index, piece in @purchase(id.receipt).units {
+  for index, piece in units {
     if index == id.index or piece.role != :piece(set) { continue }
-    outcome = piece.returned?.outcome else plan.outcome_for(UnitId { ..id, index })
+    outcome = piece.returned?.outcome else plan.outcome_of(items[index])
     worst = policy.worse(worst, outcome?.remedy else :nothing)
   }
 
@@ -185,9 +210,11 @@ fn Case.gift_needs(self, plan: Plan, id: UnitId) -> Bool {
   var spend = @spend_after(plan, id.receipt)
   is_deducted = plan.item_for(id) is some(item) and @lowers_spend(plan, item)
   if not is_deducted { spend -= @unit(id).paid }
-  for index, unit in @purchase(id.receipt).units {
+  units = @purchase(id.receipt).units
+  items = plan.items_in(id.receipt, units.size)
+  for index, unit in units {
     minimum = unit.minimum_spend() else continue
-    if spend < minimum and plan.outcome_for(UnitId { ..id, index }) != :given_back { return true }
+    if spend < minimum and plan.outcome_of(items[index]) != :given_back { return true }
   }
 
   false
@@ -197,10 +224,11 @@ fn Case.gift_needs(self, plan: Plan, id: UnitId) -> Bool {
 pub fn Case.spend_after(self, plan: Plan, receipt: Str) -> Money {
   claim result.units == cents_left(@purchase(receipt), receipt, @visit.items, plan.matches)
 
-  var spend = @purchase(receipt).spend()
+  bought = @purchase(receipt)
+  var spend = bought.spend()
   for at, entry in plan.matches {
     id = entry?.unit else continue
-    if id.receipt == receipt and @lowers_spend(plan, at) { spend -= @unit(id).paid }
+    if id.receipt == receipt and @lowers_spend(plan, at) { spend -= bought.units[id.index].paid }
   }
 
   spend
