@@ -10,6 +10,7 @@ import ./src/history
 import ./src/plan
 import ./src/policy
 import ./src/purchase
+import ./src/work
 
 // The store's policy.
 pub type Policy = policy.Policy
@@ -56,9 +57,11 @@ pub type Suggestion = advice.Suggestion
 pub type Extra = advice.Extra
 pub type GiftCheck = counter.GiftCheck
 pub type UnknownReceipt = counter.UnknownReceipt
+pub type TooHard = work.TooHard
 
 // Decides a visit, and changes nothing.
-pub fn quote(terms: Policy, past: History, visit: Visit) -> Decision fails UnknownReceipt {
+pub fn quote(terms: Policy, past: History, visit: Visit) -> Decision
+    fails UnknownReceipt | TooHard {
   claim same as counter.quote
 
   counter.quote(terms, past, visit)
@@ -66,7 +69,7 @@ pub fn quote(terms: Policy, past: History, visit: Visit) -> Decision fails Unkno
 
 // Gives each item its best remedy, and records that. `slip` names this return, and can't be reused.
 pub fn accept(terms: Policy, edit past: History, visit: Visit, slip: Name) -> Decision
-    fails UnknownReceipt | Problem {
+    fails UnknownReceipt | TooHard | Problem {
   claim same as counter.accept
 
   counter.accept(terms, edit past, visit, slip)

@@ -3,8 +3,9 @@
 import ./history { UnitId }
 import ./plan { Case, Match, Plan, Visit }
 import ./policy { Facts, Item, Name, Remedy }
-import ./search { Work }
 import ./purchase { Role }
+import ./search
+import ./work { Work }
 
 // A product is asked for, and tried, as sealed.
 pub type Extra = receipt(Name) | piece(Name) | gift(Name) | spare(Name)
@@ -17,7 +18,7 @@ pub data Suggestion { bring: List<Extra>, remedy: Remedy }
 pub data Advice { suggestions: List<List<Suggestion>>, is_cut_short: Bool }
 
 // What's at home can make a trial far harder than the visit itself. This is about a second's work.
-const max_work: Work = 50_000_000.0
+const max_work: Work = 1_000_000_000.0
 
 // Each sort of trial has its own budget, so that the hard ones can't crowd the plain ones out.
 data Budgets { receipts: Work = max_work, products: Work = max_work, spares: Work = max_work }
@@ -34,7 +35,9 @@ type Adviser {
 }
   claim every extras, entry in @tried {
     if entry is some(plan) {
-      if plan_with(@case, extras) returns exact { plan == exact }
+      plan_with(@case, extras) returns _
+        and plan_with(@case, extras) returns exact
+        and plan == exact
     }
   }
   claim every method { identical(@case, old @case) and identical(@plan, old @plan) }
@@ -43,10 +46,10 @@ type Adviser {
 pub spec fn works(case: Case, plan: Plan, at: Int, suggestion: Suggestion) -> Bool {
   item = case.visit.items.get(at) else return false
   Suggestion { bring, remedy } = suggestion
-  if plan_with(case, bring) returns next {
-    count_with(case.visit.items, next.matches, item, remedy)
+  plan_with(case, bring) returns _
+    and plan_with(case, bring) returns next
+    and count_with(case.visit.items, next.matches, item, remedy)
       > count_with(case.visit.items, plan.matches, item, remedy)
-  }
 }
 
 // How many items like this one get at least the remedy.

@@ -9,6 +9,7 @@ import ./plan { Case, Match, Plan, Visit }
 import ./policy { Item, Name, Policy, Remedy }
 import ./purchase { Money, Outcome, Price, Return }
 import ./search
+import ./work { TooHard }
 
 // There's a verdict for each item, in order, and a check for each gift of the purchases involved.
 pub data Decision {
@@ -71,7 +72,7 @@ pub UnknownReceipt is Shown {
 }
 
 pub fn quote(terms: Policy, past: History, visit: Visit) -> Decision {
-  claim fails == visit.receipts.any(receipt => not past.purchases.has(receipt))
+  claim (fails UnknownReceipt(_)) == visit.receipts.any(receipt => not past.purchases.has(receipt))
   claim if succeeds { is_accounted_for(past, visit.items, result.verdicts) }
   claim if succeeds { is_fair(terms, past, visit, matches_of(result)) }
   claim if succeeds { honors_faults(terms, past, visit, matches_of(result)) }
@@ -109,9 +110,8 @@ pub proof fn opening_a_faulty_item_changes_nothing(
         and b.items[at] == Item { ..item, condition: b.items[at].condition })
   }
 
-  claim if quote(terms, past, a) returns first {
-    if quote(terms, past, b) returns second { first == second }
-  }
+  claim if quote(terms, past, a) returns first { quote(terms, past, b) == first }
+  claim if quote(terms, past, a) fails TooHard(_) { quote(terms, past, b) fails TooHard(_) }
 }
 
 // A customer who brings just a faulty item, which they paid for and report in time, is refunded.
@@ -146,7 +146,8 @@ pub proof fn a_lone_fault_is_refunded(terms: Policy, past: History, visit: Visit
   }
 }
 
-// A customer who follows a suggestion that day gets its remedy for that item, or an identical one.
+// A customer who follows a suggestion that day gets its remedy for that item, or an identical one,
+// and isn't refused as too hard.
 pub proof fn a_suggestion_earns_its_remedy(
   terms: Policy,
   past: History,
@@ -164,6 +165,12 @@ pub proof fn a_suggestion_earns_its_remedy(
         advice.count_with(items, matches_of(second), items[at], suggestion.remedy)
           > advice.count_with(items, matches_of(first), items[at], suggestion.remedy)
       }
+    }
+  }
+
+  claim if quote(terms, past, visit) returns first {
+    if first.verdicts[at].suggestions.has(suggestion) {
+      quote(terms, past, advice.with_extras(visit, suggestion.bring)) never fails TooHard(_)
     }
   }
 
@@ -194,16 +201,19 @@ spec fn matches_of(decision: Decision) -> [Match?] {
 // Whether a decision is the search's plan, with suggestions that the search has borne out.
 spec fn is_as_searched(case: Case, decision: Decision) -> Bool {
   search.best_plan(case) returns _
-    and matches_of(decision) == search.best_plan(case).matches
+    and search.best_plan(case) returns best
+    and matches_of(decision) == best.matches
     and every at, verdict in decision.verdicts {
-      every suggestion in verdict.suggestions {
-        advice.works(case, search.best_plan(case), at, suggestion)
-      }
+      every suggestion in verdict.suggestions { advice.works(case, best, at, suggestion) }
     }
 }
 
 fn decide(terms: Policy, past: History, visit: Visit) -> Decision {
-  claim fails == visit.receipts.any(receipt => not past.purchases.has(receipt))
+  claim (fails UnknownReceipt(_)) == visit.receipts.any(receipt => not past.purchases.has(receipt))
+  claim if fails TooHard(_) {
+    search.best_plan(Case { policy: terms, history: past, visit }) fails
+  }
+
   claim if succeeds { is_accounted_for(past, visit.items, result.verdicts) }
   claim if succeeds { is_fair(terms, past, visit, matches_of(result)) }
   claim if succeeds { honors_faults(terms, past, visit, matches_of(result)) }
@@ -269,10 +279,9 @@ fn check_gifts(case: Case, best: Plan) -> List<GiftCheck> {
 // Gives each item its best remedy, and records that. `slip` names this return, so that entering it
 // again can't use up more units.
 pub fn accept(terms: Policy, edit past: History, visit: Visit, slip: Name) -> Decision {
-  // It gives what was quoted, unless a receipt is unknown or the slip has been used.
-  claim fails
-    == (visit.receipts.any(receipt => not (old past).purchases.has(receipt))
-      or (old past).has_slip(slip))
+  // It gives what was quoted, unless the quote is refused or the slip has been used.
+  claim fails == (quote(terms, old past, visit) fails or (old past).has_slip(slip))
+  claim (fails TooHard(_)) == (quote(terms, old past, visit) fails TooHard(_))
   claim if succeeds { result == quote(terms, old past, visit) }
   claim if succeeds { is_accounted_for(old past, visit.items, result.verdicts) }
   claim if succeeds { is_fair(terms, old past, visit, matches_of(result)) }

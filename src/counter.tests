@@ -89,6 +89,30 @@ test "a mistyped receipt is refused" {
   expect explanations([], [sealed("soap")]) fails UnknownReceipt { receipt: "A" }
 }
 
+// So many sealed, opened, used and faulty kohl.
+fn mixed_kohl(count: Size) -> List<Item> {
+  [sealed("kohl"), opened("kohl"), used("kohl"), faulty("kohl")].flat_map(
+    item => List.filled(count, item)
+  )
+}
+
+test "a visit that's too hard changes nothing, and leaves its slip unused" {
+  before = history_of([sale("A", 5, [one("kohl", 12, 200)], gifts: [gift("tote", 2340)])])
+  var past = copy before
+  visit = visit_with(mixed_kohl(50), ["A"])
+  expect quote(Policy {}, past, visit) fails TooHard {}
+  expect accept(Policy {}, edit past, visit, "S1") fails TooHard {}
+  expect past == before
+  expect accept(Policy {}, edit past, visit_with(mixed_kohl(1), ["A"]), "S1").total(:refund) == 24
+}
+
+test "a receipt isn't suggested if the visit would then be too hard" {
+  past = history_of([sale("A", 5, [one("kohl", 12, 200)], gifts: [gift("tote", 2340)])])
+  decision = quote(Policy {}, past, visit_with(mixed_kohl(50)))
+  expect decision.is_advice_cut_short
+  expect decision.verdicts.all(verdict => verdict.suggestions.is_empty())
+}
+
 test "the rest of a set is refunded after its faulty piece was" {
   var past = history_of([sale("A", 9, sets: [set_of(["soap", "toner"], 30)])])
   expect accept(Policy {}, edit past, visit_with([faulty("soap")]), "S1").total(:refund) == 15

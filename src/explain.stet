@@ -21,7 +21,7 @@ pub fn explain(case: Case, plan: Plan) -> List<Explanation> {
     item = case.visit.items[at]
     explanations.push(
       if entry is some(matched) {
-        explain_match(case, plan, item, matched.unit, spares)
+        explain_match(case, plan, item, matched, spares)
       } else {
         refusals.get_or_insert_by(item, () => explain_refusal(case, plan, item, taken, shown))
       }
@@ -31,14 +31,22 @@ pub fn explain(case: Case, plan: Plan) -> List<Explanation> {
   explanations
 }
 
-fn explain_match(case: Case, plan: Plan, item: Item, id: UnitId, spares: Spares) -> Explanation {
+fn explain_match(
+  case: Case,
+  plan: Plan,
+  item: Item,
+  matched: Match,
+  spares: Spares,
+) -> Explanation {
+  id = matched.unit
+  if matched.outcome is :refunded { return :bought(id.receipt, []) }
   if case.unit(id).role is :gift(_) { return :bought(id.receipt, [:free_gift]) }
 
   facts = case.facts(with_companions(case, plan, id, spares), id)
   obstacles = case.policy.obstacles(:refund, item, facts)
   if not obstacles.is_empty() { return :bought(id.receipt, obstacles) }
 
-  // Either it's refunded, or it cost nothing and its refund isn't worth what that would take.
+  // It cost nothing, and its refund isn't worth what that would take.
   :bought(id.receipt, case.policy.obstacles(:refund, item, case.facts(plan, id)))
 }
 

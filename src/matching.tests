@@ -12,17 +12,27 @@ test "the swaps gain as much as a table of every way to take the items" {
 
   case = Case { policy: worlds.any_policy(edit rng), history: past, visit }
   by_product = piles.sort_items(visit.items)
+  var spent = 0.0
   candidates = past.purchases.keys().flat_map(
-    receipt => piles.candidates_in(case, receipt, visit.receipts.has(receipt), by_product)
+    receipt => piles.candidates_in(
+      case,
+      receipt,
+      visit.receipts.has(receipt),
+      by_product,
+      edit spent,
+    )
   )
   pile = Pile { ..by_product["toner"], candidates }
 
+  var found = Matching.new(pile)
+  while found.improve(pile, edit spent) {}
+
   var total = Score {}, taken: piles.Taken = 0
-  for choice in best_choices(pile) {
+  for choice in found.chosen {
     chosen = choice else continue
     total = total.plus(chosen.gain)
     taken = pile.take_one(taken, chosen.kind) else panic("no item is used twice")
   }
 
-  expect total == pile.ceilings()[0][0]
+  expect total == pile.ceiling(pile.ceilings(), 0, 0)
 }

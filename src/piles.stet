@@ -4,6 +4,7 @@ import ./plan { Case }
 import ./policy { Item, Reason }
 import ./purchase { Outcome, Unit }
 import ./score { Score }
+import ./work { Work }
 
 pub data Pile { kinds: List<Kind> = [], candidates: List<Candidate> = [] }
 
@@ -35,10 +36,13 @@ pub fn candidates_in(
   receipt: Str,
   has_receipt: Bool,
   piles: Map<Text, Pile>,
+  edit spent: Work,
 ) -> List<Candidate> {
   var candidates = List<Candidate>()
   for index, unit in case.purchase(receipt).units {
+    spent += 20.0
     pile = piles.get(unit.product) else continue
+    spent += 150.0 + work.of(pile.kinds.size, 60.0)
     id = UnitId { receipt, index }
     if not case.is_returnable(id) { continue }
 
@@ -76,24 +80,55 @@ fn Pile.place_value(self, kind: Size) -> Size {
   place
 }
 
-// The result at [at][taken] is the most that the candidates from `at` on can gain with the items
-// that are left. Sets and gifts can only lower that.
-pub fn Pile.ceilings(self) -> List<List<Score>> {
-  var rows: List<List<Score>> = [List.filled(@place_value(@kinds.size), Score {})]
-  for candidate in reverse @candidates {
-    later = rows[rows.size - 1]
-    var row = copy later
-    for taken in 0..row.size {
-      for choice in candidate.choices {
-        next = @take_one(taken, choice.kind) else continue
-        total = choice.gain.plus(later[next])
-        if total > row[taken] { row[taken] = total }
-      }
-    }
+// A row has the most that the last so many candidates can gain, for each way to have taken items.
+// Only the rows for even numbers are kept, since they can fill memory faster than they use up time.
+pub type Ceilings { rows: List<List<Score>> }
 
-    rows.push(row)
+pub fn Pile.ceilings(self) -> Ceilings {
+  var rows: List<List<Score>> = [List.filled(@place_value(@kinds.size), Score {})]
+  var left = @candidates.size
+  while left >= 2 {
+    odd = @row_from(left - 1, rows[rows.size - 1])
+    rows.push(@row_from(left - 2, odd))
+    left -= 2
   }
 
-  rows.reverse()
-  rows
+  Ceilings { rows }
+}
+
+// The most that the candidates from `at` on can gain with the items that are left. Sets and gifts
+// can only lower that.
+pub fn Pile.ceiling(self, ceilings: Ceilings, at: Size, taken: Taken) -> Score {
+  count = @candidates.size - at
+  row = ceilings.rows[count / 2]
+  if count % 2 == 0 { row[taken] } else { @ceiling_before(row, at, taken) }
+}
+
+fn Pile.row_from(self, at: Size, later: [Score]) -> List<Score> {
+  List.filled_by(later.size, taken => @ceiling_before(later, at, taken))
+}
+
+// `later` is the row for the candidates after this one.
+fn Pile.ceiling_before(self, later: [Score], at: Size, taken: Taken) -> Score {
+  var best = later[taken]
+  for choice in @candidates[at].choices {
+    next = @take_one(taken, choice.kind) else continue
+    total = choice.gain.plus(later[next])
+    if total > best { best = total }
+  }
+
+  best
+}
+
+pub fn Pile.work_for_ceilings(self) -> Work {
+  @row_size() * @candidates.sum(candidate => 25.0 + work.of(candidate.choices.size, 15.0))
+}
+
+// While they're filled, there's one more row than is kept.
+pub fn Pile.bytes_for_ceilings(self) -> F64 { @row_size() * F64(@candidates.size / 2 + 2) * 48.0 }
+
+fn Pile.row_size(self) -> F64 {
+  var size = 1.0
+  for kind in @kinds { size *= F64(kind.positions.size + 1) }
+  size
 }

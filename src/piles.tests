@@ -11,10 +11,11 @@ fn pile_of_creams(items: [Item]) -> Pile {
   case = Case { policy: Policy {}, history: past, visit }
   piles = sort_items(items)
   pile = piles.get("cream") else panic("there's a cream")
+  var spent = 0.0
   Pile {
     ..pile,
     candidates: past.purchases.keys()
-      .flat_map(receipt => candidates_in(case, receipt, receipt == "new", piles)),
+      .flat_map(receipt => candidates_in(case, receipt, receipt == "new", piles, edit spent)),
   }
 }
 
@@ -29,8 +30,13 @@ test "only a unit that could earn something is a candidate" {
     == ["old", "new"]
 }
 
+fn ceiling_for(items: [Item]) -> Score {
+  pile = pile_of_creams(items)
+  pile.ceiling(pile.ceilings(), 0, 0)
+}
+
 test "a ceiling uses each item and each unit once" {
-  expect pile_of_creams([faulty("cream")]).ceilings()[0][0].refunded == 50
-  expect pile_of_creams([sealed("cream"), sealed("cream")]).ceilings()[0][0].refunded == 50
-  expect pile_of_creams([faulty("cream"), sealed("cream")]).ceilings()[0][0].refunded == 80
+  expect ceiling_for([faulty("cream")]).refunded == 50
+  expect ceiling_for([sealed("cream"), sealed("cream")]).refunded == 50
+  expect ceiling_for([faulty("cream"), sealed("cream")]).refunded == 80
 }

@@ -5,18 +5,23 @@
 // best route to each position that could still beat the best plan so far. Narrow sweeps find a good
 // plan quickly, and they widen until one has had room for every such route, so the answer is exact.
 // A pile that no set or gift ties to anything needs no sweep.
-import ./matching
-import ./piles { Candidate, Choice, Pile, Taken }
+//
+// The worst case is exponential, so the search goes a step at a time, and counts its work.
+import ./matching { Matching }
+import ./piles { Ceilings, Choice, Pile, Taken }
 import ./plan { Case, Match, Plan }
 import ./score { Score }
 import ./ties { Tallies, Ties }
+import ./work { TooHard, Work, max_bytes, max_work }
 
 // The tied piles come first. Only they get ceilings, once it's known that there's room for them.
 type Puzzle {
   piles: List<Pile>,
   tied_count: Size,
   ties: Ties,
-  ceilings: List<List<List<Score>>> = [],
+  ceilings: List<Ceilings> = [],
+  bytes_left: F64 = max_bytes,
+  later: List<Score> = [],  // The most that the tied piles after each one can add.
 }
 
 // All that the choices so far mean for those to come.
@@ -29,62 +34,158 @@ type Step { pile: Size, candidate: Size }
 type Route { score: Score = Score {}, hope: Score = Score {}, last: Frozen<Pick>? = none }
 type Pick { step: Step, choice: Choice, before: Frozen<Pick>? }
 
-// Work is counted in simple steps, such as filling one entry of a table, so that the same visit
-// always gets the same answer. It's a float because an estimate can be too large for an Int.
-pub type Work = F64
+pub fn best_plan(case: Case) -> Plan fails TooHard { finish(Search.new(case), case) }
 
-// Looking at a purchase, a candidate or a route takes about this many steps.
-const work_per_look: Work = 40.0
-
-pub fn best_plan(case: Case) -> Plan {
-  puzzle = Puzzle.new(case).with_ceilings()
-  puzzle.plan_of(puzzle.widen(Route {}, 1), case.visit.items.size)
-}
-
-// The same, or none if it would take more than the budget. The work that's done is taken from that.
+// The same, or none if it's too hard or would take more than the budget. The work that's done is
+// taken from that.
 pub fn best_plan_within(case: Case, edit budget: Work) -> Plan? {
-  claim if result is some(found) {
-    if best_plan(case) returns exact { found == exact }
-  }
+  claim if result is some(found) { best_plan(case) returns _ and best_plan(case) == found }
 
   if budget <= 0.0 { return none }
-  bare = Puzzle.new(case)
-  budget -= work_per_look
-    * F64(case.history.purchases.size + bare.piles.sum(pile => pile.candidates.size))
-  setup = bare.work_without_sweeps()
-  if setup > budget { return none }
+  var search = Search.new(case)
+  found: Plan? = finish_within(edit search, case, budget) catch _ { none }
+  budget -= search.spent
+  found
+}
 
-  budget -= setup
-  puzzle = bare.with_ceilings()
-  puzzle.plan_of(try puzzle.widen_within(Route {}, 1, edit budget), case.visit.items.size)
+fn finish(take search: Search, case: Case) -> Plan fails TooHard {
+  while not search.is_done() { search.step() }
+  search.plan(case)
+}
+
+fn finish_within(edit search: Search, case: Case, budget: Work) -> Plan fails TooHard {
+  claim if succeeds {
+    finish(old search, case) returns _ and finish(old search, case) == result
+  }
+
+  spec var steps = 0
+  while not search.is_done() {
+    invariant steps >= 0 and finish.given(old search, case).reaches(steps)
+    invariant identical(search, finish.given(old search, case).after(steps).search)
+
+    if search.spent + search.work_ahead() > budget { fail TooHard {} }
+    search.step()
+    spec steps += 1
+  }
+
+  search.plan(case)
+}
+
+// `picks` has the choices for the untied piles that are settled.
+type Search {
+  puzzle: Puzzle,
+  spent: Work,
+  stage: Stage = :filling,
+  best: Route = Route {},
+  picks: List<(Step, Choice)> = [],
+}
+
+type Stage = filling | sweeping(Sweep) | matching(Size, Matching) | done
+
+// A sweep tries to improve on the best plan, with at most `width` routes at a time.
+type Sweep {
+  width: Size,
+  routes: List<(Position, Route)>,
+  next: Step = Step { pile: 0, candidate: 0 },
+  best_dropped: Score = Score {},
+  spent_before: Work,
+  expected: Work,
 }
 
 const widening = 8
 
-fn Puzzle.widen(self, best: Route, width: Size) -> Route {
-  swept = @sweep(best, width)
-  if swept.had_room { swept.best } else { @widen(swept.best, width * widening) }
+fn Search.new(case: Case) -> Search {
+  var spent = 0.0
+  puzzle = Puzzle.new(case, edit spent)
+  Search { puzzle, spent }
 }
 
-fn Puzzle.widen_within(self, best: Route, width: Size, edit budget: Work) -> Route? {
-  claim if result is some(found) {
-    if @widen(best, width) returns exact { identical(found, exact) }
+fn Search.is_done(self) -> Bool { @stage is :done }
+
+// A guess at what's left of this stage, so that a budget isn't wasted on one that it can't cover.
+fn Search.work_ahead(self) -> Work {
+  match @stage {
+    :filling => @puzzle.work_for_ceilings()
+    :sweeping(sweep) => max(sweep.spent_before + sweep.expected - @spent, 0.0)
+    :matching(_, _) | :done => 0.0
+  }
+}
+
+fn Search.step(edit self) fails TooHard {
+  match replace(edit @stage, :done) {
+    :filling => @fill_ceilings()
+    :sweeping(sweep) => @continue_sweep(sweep)
+    :matching(pile, matching) => @continue_matching(pile, matching)
+    :done => {}
   }
 
-  swept = @sweep(best, width)
-  work = F64(swept.routes_tried) * (work_per_look + F64(@ties.start.count()))
-  budget -= work
-  if swept.had_room { return swept.best }
-  if work * F64(widening) > budget { return none }
-  @widen_within(swept.best, width * widening, edit budget)
+  if @spent > max_work { fail TooHard {} }
 }
 
-fn Puzzle.new(case: Case) -> Puzzle {
+fn Search.fill_ceilings(edit self) fails TooHard {
+  needed = @puzzle.work_for_ceilings()
+  @puzzle.bytes_left -= @puzzle.piles[..@puzzle.tied_count].sum(pile => pile.bytes_for_ceilings())
+  if @spent + needed > max_work or @puzzle.bytes_left < 0.0 { fail TooHard {} }
+
+  @spent += needed
+  @puzzle.fill_ceilings()
+  if @puzzle.tied_count > 0 { @start_sweep(1, 0.0) } else { @start_matching(0) }
+}
+
+fn Search.start_sweep(edit self, width: Size, expected: Work) {
+  start = Position { taken: 0, tallies: @puzzle.ties.start }
+  @stage = :sweeping(Sweep { width, routes: [(start, Route {})], spent_before: @spent, expected })
+}
+
+fn Search.continue_sweep(edit self, take sweep: Sweep) fails TooHard {
+  sweep.advance(@puzzle, @best.score, edit @spent)
+  if sweep.next.pile < @puzzle.tied_count {
+    @stage = :sweeping(sweep)
+    return
+  }
+
+  for (_, route) in sweep.routes {
+    if route.score > @best.score { @best = route }
+  }
+
+  // The sweep had room if no route that it dropped could have beaten the best.
+  if @best.score >= sweep.best_dropped {
+    @start_matching(@puzzle.tied_count)
+  } else {
+    @start_sweep(sweep.width * widening, work.of(widening, @spent - sweep.spent_before))
+  }
+}
+
+fn Search.start_matching(edit self, pile: Size) {
+  @stage = if @puzzle.piles.get(pile) is some(next) {
+    :matching(pile, Matching.new(next))
+  } else {
+    :done
+  }
+}
+
+fn Search.continue_matching(edit self, pile: Size, take matching: Matching) {
+  if matching.improve(@puzzle.piles[pile], edit @spent) {
+    @stage = :matching(pile, matching)
+    return
+  }
+
+  for candidate, choice in matching.chosen {
+    if choice is some(chosen) { @picks.push((Step { pile, candidate }, chosen)) }
+  }
+
+  @start_matching(pile + 1)
+}
+
+fn Puzzle.new(case: Case, edit spent: Work) -> Puzzle {
+  spent += work.of(case.visit.items.size, 500.0)
+    + work.of(case.visit.receipts.size + case.history.purchases.size, 80.0)
   var by_product = piles.sort_items(case.visit.items), found_ties = Ties.new(), order = Set<Text>()
   shown = Set.of(case.visit.receipts)
   for receipt, bought in case.history.purchases {
-    var candidates = piles.candidates_in(case, receipt, shown.has(receipt), by_product)
+    var candidates = piles.candidates_in(case, receipt, shown.has(receipt), by_product, edit spent)
     if candidates.is_empty() { continue }
+    spent += work.of(candidates.size, 800.0) + work.of(bought.units.size, 30.0)
     found_ties.add_gifts(bought, by_product, edit candidates)
     found_ties.add_sets(bought, case.policy.broken_set, edit candidates)
 
@@ -106,70 +207,54 @@ fn Puzzle.new(case: Case) -> Puzzle {
   Puzzle { piles: ordered, tied_count, ties: found_ties }
 }
 
-fn Puzzle.with_ceilings(take self) -> Puzzle {
+fn Puzzle.work_for_ceilings(self) -> Work {
+  @piles[..@tied_count].sum(pile => pile.work_for_ceilings())
+}
+
+fn Puzzle.fill_ceilings(edit self) {
   @ceilings = @piles[..@tied_count].map(pile => pile.ceilings())
-  self
+  @later = List.filled(@tied_count, Score {})
+  for at in reverse 1..@tied_count {
+    @later[at - 1] = @later[at].plus(@piles[at].ceiling(@ceilings[at], 0, 0))
+  }
 }
 
-// What it takes to fill the tied piles' ceilings, and to assign the other piles.
-fn Puzzle.work_without_sweeps(self) -> Work {
-  var total = 0.0
-  for at, pile in @piles {
-    var ways = 1.0, items = 0.0
-    for kind in pile.kinds {
-      ways *= F64(kind.positions.size + 1)
-      items += F64(kind.positions.size)
-    }
+// Settles the next candidate, and keeps the routes with the most hope.
+fn Sweep.advance(edit self, puzzle: Puzzle, to_beat: Score, edit spent: Work) fails TooHard {
+  @routes = puzzle.extend(@routes, @next, to_beat, edit spent)
 
-    total += F64(pile.candidates.size * pile.kinds.size)
-      * (if at < @tied_count { ways } else { items })
+  // Each route costs more once they outgrow the processor's cache.
+  spent += 200.0 + work.of(@routes.size, 280.0) * max(F64(@routes.size + 1).log2() - 10.0, 0.0)
+  if @routes.size > @width {
+    @routes.sort_with((a, b) => a.1.hope > b.1.hope)
+    if @routes[@width].1.hope > @best_dropped { @best_dropped = @routes[@width].1.hope }
+    @routes.truncate(@width)
   }
 
-  total
+  @next.candidate += 1
+  if @next.candidate == puzzle.piles[@next.pile].candidates.size {
+    @next = Step { pile: @next.pile + 1, candidate: 0 }
+  }
 }
 
-// A sweep had room if no route that it dropped could have beaten its best.
-type Sweep { best: Route, had_room: Bool, routes_tried: Int }
-
-// Tries to improve on `best`, with at most `width` routes at a time.
-fn Puzzle.sweep(self, take best: Route, width: Size) -> Sweep {
-  var routes: List<(Position, Route)> = [(Position { taken: 0, tallies: @ties.start }, Route {})]
-  var best_dropped = Score {}, routes_tried = 0
-  for pile in 0..@tied_count {
-    var later = Score {}
-    for ceilings in @ceilings[pile + 1..] { later = later.plus(ceilings[0][0]) }
-
-    for candidate in 0..@piles[pile].candidates.size {
-      routes_tried += routes.size
-      routes = @advance(routes, Step { pile, candidate }, later, best.score)
-      if routes.size > width {
-        routes.sort_with((a, b) => a.1.hope > b.1.hope)
-        if routes[width].1.hope > best_dropped { best_dropped = routes[width].1.hope }
-        routes.truncate(width)
-      }
-    }
-  }
-
-  for (_, route) in routes {
-    if route.score > best.score { best = route }
-  }
-
-  Sweep { best, had_room: best.score >= best_dropped, routes_tried }
-}
-
-// Extends each route by each way to settle one candidate. `later` is the most that later piles add.
-fn Puzzle.advance(
+// Extends each route by each way to settle one candidate.
+fn Puzzle.extend(
   self,
   routes: [(Position, Route)],
   step: Step,
-  later: Score,
   to_beat: Score,
-) -> List<(Position, Route)> {
+  edit spent: Work,
+) -> List<(Position, Route)> fails TooHard {
   pile = @piles[step.pile]
   candidate = pile.candidates[step.candidate]
-  ceilings = @ceilings[step.pile][step.candidate + 1]
   tie = @ties.by_unit.get(candidate.id)
   ends_pile = step.candidate + 1 == pile.candidates.size
+
+  // Every route has the same tallies open.
+  tallies = (routes.first() else return []).0.tallies
+  work_per_route = 80.0 + work.of(tallies.count(), 25.0) + work.of(tallies.open_count(), 50.0)
+  room = @bytes_left / (800.0 + F64(tallies.count()) * 32.0) - F64(routes.size)
+  spent += work.of(routes.size * (candidate.choices.size + 1), 10.0 + F64(candidate.choices.size))
 
   var reached = Map<Position, Route>()
   for (position, route) in routes {
@@ -182,16 +267,22 @@ fn Puzzle.advance(
         total = total.plus(chosen.gain)
       }
 
-      hope = total.plus(ceilings[taken]).plus(later)
+      ceiling = pile.ceiling(@ceilings[step.pile], step.candidate + 1, taken)
+      hope = total.plus(ceiling).plus(@later[step.pile])
       if hope <= to_beat { continue }
+
       var next = Position { ..position, taken: if ends_pile { 0 } else { taken } }
       if tie is some(tied) and not next.tallies.settle(tied, candidate.unit, choice) { continue }
-      if reached.get(next) is some(rival) and rival.score >= total { continue }
-      reached[next] = Route { score: total, hope, last: route.picks_with(step, choice) }
+
+      spent += work_per_route
+      edit rival = reached.get_or_insert(next, Route {})
+      if rival.hope >= hope { continue }
+      rival = Route { score: total, hope, last: route.picks_with(step, choice) }
+      if F64(reached.size) > room { fail TooHard {} }
     }
   }
 
-  reached.map((position, route) => (position, route))
+  reached.into_list()
 }
 
 fn Route.picks_with(self, step: Step, choice: Choice?) -> Frozen<Pick>? {
@@ -200,32 +291,29 @@ fn Route.picks_with(self, step: Step, choice: Choice?) -> Frozen<Pick>? {
 }
 
 // Among identical items, those that were entered first get the best picks.
-fn Puzzle.plan_of(self, route: Route, item_count: Size) -> Plan {
-  var picks = List<(Step, Choice)>(), link = route.last
+fn Search.plan(self, case: Case) -> Plan fails TooHard {
+  var picks = List<(Step, Choice)>(), link = @best.last
   while link is some(pick) {
     picks.push((pick.step, pick.choice))
     link = pick.before
   }
 
   picks.reverse()
-  for pile in @tied_count..@piles.size {
-    for candidate, choice in matching.best_choices(@piles[pile]) {
-      if choice is some(chosen) { picks.push((Step { pile, candidate }, chosen)) }
-    }
-  }
-
+  picks.extend(@picks)
   picks.sort_with((a, b) => a.1.gain > b.1.gain)
 
-  var matches: List<Match?> = List.filled(item_count, none)
-  var waiting = @piles.map(pile => pile.kinds.map(kind => kind.positions.reversed()))
+  var matches: List<Match?> = List.filled(case.visit.items.size, none)
+  var waiting = @puzzle.piles.map(pile => pile.kinds.map(kind => kind.positions.reversed()))
   for (step, choice) in picks {
     item =
       waiting[step.pile][choice.kind].pop() else panic("a route takes no more items than there are")
     matches[item] = Match {
-      unit: @piles[step.pile].candidates[step.candidate].id,
+      unit: @puzzle.piles[step.pile].candidates[step.candidate].id,
       outcome: choice.outcome,
     }
   }
 
-  Plan { matches }
+  found = Plan { matches }
+  if @spent + work.after_search(case, found) > max_work { fail TooHard {} }
+  found
 }

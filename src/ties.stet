@@ -23,6 +23,10 @@ pub type Tallies { sets: List<SetTally?> = [], gifts: List<GiftTally?> = [] }
 
 pub fn Tallies.count(self) -> Int { @sets.size + @gifts.size }
 
+pub fn Tallies.open_count(self) -> Int {
+  @sets.count(tally => tally is not none) + @gifts.count(tally => tally is not none)
+}
+
 // The positions of the tallies that a candidate counts in.
 pub type Tie { set: Size? = none, gifts: Size? = none }
 

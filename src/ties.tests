@@ -7,7 +7,8 @@ fn tie_up(sold: Sale, items: [Item]) -> (Ties, List<Candidate>) {
   past = history_of([sold])
   visit = visit_with(items, ["A"])
   case = Case { policy: Policy {}, history: past, visit }
-  var ties = Ties.new(), candidates = piles.candidates_in(case, "A", true, piles.sort_items(items))
+  var ties = Ties.new(), spent = 0.0
+  var candidates = piles.candidates_in(case, "A", true, piles.sort_items(items), edit spent)
   ties.add_gifts(sold.purchase(), piles.sort_items(items), edit candidates)
   ties.add_sets(sold.purchase(), :exchange, edit candidates)
   (ties, candidates)
