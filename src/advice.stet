@@ -3,7 +3,6 @@
 import ./history { UnitId }
 import ./plan { Case, Match, Plan, Visit }
 import ./policy { Facts, Item, Name, Remedy }
-import ./purchase { Role }
 import ./search
 import ./work { Work }
 
@@ -13,15 +12,13 @@ pub type Extra = receipt(Name) | piece(Name) | gift(Name) | spare(Name)
 // Bringing all of these earns the remedy.
 pub data Suggestion { bring: List<Extra>, remedy: Remedy }
 
-// The suggestions for each item, any one of which is enough. If some trial was too much work, then
+// The suggestions for each item, any one of which is enough. If some of it was too much work, then
 // one may be missing, or may ask for more than it needs.
 pub data Advice { suggestions: List<List<Suggestion>>, is_cut_short: Bool }
 
-// What's at home can make a trial far harder than the visit itself. This is about a second's work.
-const max_work: Work = 1_000_000_000.0
-
-// Each sort of trial has its own budget, so that the hard ones can't crowd the plain ones out.
-data Budgets { receipts: Work = max_work, products: Work = max_work, spares: Work = max_work }
+// Each sort of trial has its own budget, so that the hard ones can't crowd the plain ones out. So
+// do listing the leads, and the upkeep of following them.
+data Budgets { receipts: Work, products: Work, spares: Work, leads: Work, upkeep: Work }
 
 // Items from one purchase ask the same questions, so the plans that were tried are kept. A trial
 // that was given up has none.
@@ -29,6 +26,8 @@ type Adviser {
   case: Case,
   plan: read Plan,
   at_home: Map<Text, Int>,
+  in_time: Map<Text, List<UnitId>>,
+  sets: Map<Name, Map<Size, List<Size>>>,
   budgets: Budgets,
   tried: Map<List<Extra>, Plan?>,
   found: List<List<Suggestion>>,
@@ -78,7 +77,7 @@ spec fn Adviser.is_truthful(self) -> Bool {
   }
 }
 
-pub fn advise(case: Case, plan: Plan) -> Advice {
+pub fn advise(case: Case, plan: Plan, share: Work) -> Advice {
   claim every at, suggestions in result.suggestions {
     every suggestion in suggestions { works(case, plan, at, suggestion) }
   }
@@ -87,14 +86,23 @@ pub fn advise(case: Case, plan: Plan) -> Advice {
     case,
     plan,
     at_home: count_at_home(case),
-    budgets: Budgets {},
+    in_time: units_in_time(case),
+    sets: Map.of_pairs(case.history.purchases.map((receipt, bought) => (receipt, bought.sets()))),
+    budgets: Budgets {
+      receipts: share,
+      products: share,
+      spares: share,
+      leads: share / 2.0,
+      upkeep: share,
+    },
     tried: Map(),
     found: List.filled(case.visit.items.size, []),
   }
 
   for remedy in Remedy.all.reversed() {
     // The items take turns, so that one doesn't use up what an identical one needs on alternatives.
-    var untried = List.filled_by(case.visit.items.size, at => adviser.leads(at, remedy).reversed())
+    var untried = List<List<UnitId>>()
+    for at in 0..case.visit.items.size { untried.push(adviser.leads(at, remedy).reversed()) }
     while untried.any(leads => not leads.is_empty()) {
       for at in 0..untried.size {
         while untried[at].pop() is some(id) {
@@ -106,17 +114,19 @@ pub fn advise(case: Case, plan: Plan) -> Advice {
 
   Advice {
     suggestions: adviser.found,
-    is_cut_short: adviser.tried.any((_, entry) => entry is none),
+    is_cut_short: adviser.tried.any((_, entry) => entry is none)
+      or adviser.budgets.leads < 0.0
+      or adviser.budgets.upkeep < 0.0,
   }
 }
 
 // The units that could earn an item this remedy, if it doesn't have it already.
-fn Adviser.leads(self, at: Size, remedy: Remedy) -> List<UnitId> {
+fn Adviser.leads(edit self, at: Size, remedy: Remedy) -> List<UnitId> {
+  item = @case.visit.items[at]
   if not remedy.beats(@plan.remedy(at)) { return [] }
-  @units_open_to(at).filter(id => {
-    facts = Facts { ..@case.facts_alone(id), has_receipt: true }
-    @case.policy.allows(remedy, @case.visit.items[at], facts)
-  })
+  if not @case.policy.allows(remedy, item, Facts { age: 0, has_receipt: true }) { return [] }
+  ids = @units_open_to(at)
+  ids.filter(id => @case.policy.allows(remedy, item, @case.facts_given(id, true)))
 }
 
 // Returns whether this unit gave the item a new suggestion.
@@ -124,6 +134,7 @@ fn Adviser.suggest(edit self, id: UnitId, at: Size, remedy: Remedy) -> Bool {
   claim if (old self).is_truthful() { @is_truthful() }
 
   bring = @extras_for(id, at, remedy) else return false
+  @budgets.upkeep -= work.of(@found[at].size, 10.0)
   if @found[at].any(earlier => earlier.bring == bring) { return false }
   @found[at].push(Suggestion { bring, remedy })
   true
@@ -131,18 +142,40 @@ fn Adviser.suggest(edit self, id: UnitId, at: Size, remedy: Remedy) -> Bool {
 
 // A unit that explains an identical item is left to that item. Units with the same receipt and
 // role, or from identical sets, call for the same extras, so one stands for them all.
-fn Adviser.units_open_to(self, at: Size) -> List<UnitId> {
+fn Adviser.units_open_to(edit self, at: Size) -> List<UnitId> {
+  if @budgets.leads < 0.0 { return [] }
   items = @case.visit.items
+  held = @in_time.get(items[at].product) else return []
   var spoken_for = Set<UnitId>()
   for other, entry in @plan.matches {
-    if other != at and items[other] == items[at] and entry is some(matched) {
+    if other != at and entry is some(matched) and items[other] == items[at] {
       spoken_for.add(matched.unit)
     }
   }
 
-  var ids = @case.units_of(items[at].product)
-  ids.retain(id => @case.history.holds(id) and not spoken_for.has(id))
-  ids.dedup_by(id => (id.receipt, @case.unit(id).minimum_spend(), rest_of_set(@case, id)))
+  var ids = held.filter(id => not spoken_for.has(id))
+  cost = work.of(items.size, 5.0)
+    + work.of(spoken_for.size + held.size, 60.0)
+    + work.of(ids.size, 400.0)
+    + work.of(ids.sum(id => @set_of(id).size), 50.0)
+  if not work.afford(edit @budgets.leads, cost) { return [] }
+
+  ids.dedup_by(id => (id.receipt, @case.unit(id).minimum_spend(), @rest_of_set(id)))
+  ids
+}
+
+// By product, the units that the customer holds and could still get a remedy for.
+fn units_in_time(case: Case) -> Map<Text, List<UnitId>> {
+  var ids = Map<Text, List<UnitId>>()
+  for receipt, bought in case.history.purchases {
+    if not case.is_in_time(receipt) { continue }
+    for index, unit in bought.units {
+      if unit.returned is none {
+        ids.get_or_insert(unit.product, []).push(UnitId { receipt, index })
+      }
+    }
+  }
+
   ids
 }
 
@@ -152,6 +185,9 @@ fn Adviser.extras_for(edit self, id: UnitId, at: Size, remedy: Remedy) -> List<E
   claim if result is some(bring) { works(@case, @plan, at, Suggestion { bring, remedy }) }
   claim @found == old @found
 
+  looked_at = @case.visit.receipts.size + 2 * @case.purchase(id.receipt).units.size
+  if not work.afford(edit @budgets.upkeep, 1000.0 + work.of(looked_at, 4.0)) { return none }
+
   var extras = List<Extra>()
   for stage in Stage.all {
     // Spares are no use if the extras work already, and are just promised to other items.
@@ -159,7 +195,7 @@ fn Adviser.extras_for(edit self, id: UnitId, at: Size, remedy: Remedy) -> List<E
     if are_spares and @gain(extras, at, remedy) > 0 { break }
 
     // A few spares are usually enough, and there may be thousands at home.
-    wanted = stage.extras(@case, id)
+    wanted = @wanted_at(stage, id)
     var copies = 1
     loop {
       count = extras.size
@@ -177,33 +213,33 @@ fn Adviser.extras_for(edit self, id: UnitId, at: Size, remedy: Remedy) -> List<E
 // of its own, and then this purchase needs a second one.
 type Stage = receipt | rest_of_set | gifts | their_spares | own_spares
 
-fn Stage.extras(self, case: Case, id: UnitId) -> List<Extra> {
-  match self {
+fn Adviser.wanted_at(self, stage: Stage, id: UnitId) -> List<Extra> {
+  match stage {
     :receipt => [:receipt(id.receipt)]
-    :rest_of_set => rest_of_set(case, id).map(product => Extra.piece(product))
-    :gifts => other_gifts(case, id).map(product => Extra.gift(product))
-    :their_spares =>
-      (rest_of_set(case, id) + other_gifts(case, id)).map(product => Extra.spare(product))
-    :own_spares => [:spare(case.unit(id).product)]
+    :rest_of_set => @rest_of_set(id).map(product => Extra.piece(product))
+    :gifts => @other_gifts(id).map(product => Extra.gift(product))
+    :their_spares => (@rest_of_set(id) + @other_gifts(id)).map(product => Extra.spare(product))
+    :own_spares => [:spare(@case.unit(id).product)]
   }
 }
 
-fn rest_of_set(case: Case, id: UnitId) -> List<Name> {
-  set = case.unit(id).role
-  if set is :piece(_) { held_beside(case, id, role => role == set) } else { [] }
+// The positions of the pieces in a unit's set.
+fn Adviser.set_of(self, id: UnitId) -> [Size] {
+  :piece(set) = @case.unit(id).role else return []
+  @sets[id.receipt][set]
 }
 
-fn other_gifts(case: Case, id: UnitId) -> List<Name> {
-  held_beside(case, id, role => role is :gift(_))
+fn Adviser.rest_of_set(self, id: UnitId) -> List<Name> {
+  units = @case.purchase(id.receipt).units
+  @set_of(id)
+    .filter(index => index != id.index and units[index].returned is none)
+    .map(index => units[index].product)
 }
 
-// The products of the other units in a unit's purchase that are held, and have such a role.
-fn held_beside(case: Case, id: UnitId, is_wanted: fn(Role) -> Bool) -> List<Name> {
+fn Adviser.other_gifts(self, id: UnitId) -> List<Name> {
   var products = List<Name>()
-  for index, unit in case.purchase(id.receipt).units {
-    if index != id.index and unit.returned is none and is_wanted(unit.role) {
-      products.push(unit.product)
-    }
+  for index, unit in @case.purchase(id.receipt).units {
+    if index != id.index and unit.minimum_spend() is not none { products.push(unit.product) }
   }
 
   products
@@ -211,13 +247,28 @@ fn held_beside(case: Case, id: UnitId, is_wanted: fn(Role) -> Bool) -> List<Name
 
 // Adds this many copies of each product that's wanted, as far as the customer has more of it at
 // home, and each receipt that's missing.
-fn Adviser.with_more(self, take extras: List<Extra>, wanted: [Extra], copies: Int) -> List<Extra> {
+fn Adviser.with_more(
+  edit self,
+  take extras: List<Extra>,
+  wanted: [Extra],
+  copies: Int,
+) -> List<Extra> {
+  @budgets.upkeep -= work.of(extras.size + wanted.size, 100.0)
+  var counts = Map<Text, Int>()
+  for extra in extras {
+    if extra.product() is some(product) { counts.increment(product) }
+  }
+
   for extra in wanted {
     match extra {
       :receipt(receipt) => if not @case.visit.receipts.has(receipt) { extras.push_unique(extra) }
       :piece(product) | :gift(product) | :spare(product) => {
-        left = @at_home[product] - extras.count(other => other.is_product(product))
-        if left > 0 { extras.grow_by(min(copies, left), extra) }
+        edit count = counts.get_or_insert(product, 0)
+        more = min(copies, @at_home[product] - count)
+        if more > 0 {
+          extras.grow_by(more, extra)
+          count += more
+        }
       }
     }
   }
@@ -225,8 +276,8 @@ fn Adviser.with_more(self, take extras: List<Extra>, wanted: [Extra], copies: In
   extras
 }
 
-fn Extra.is_product(self, product: Str) -> Bool {
-  self is :piece(name) | :gift(name) | :spare(name) and name == product
+pub fn Extra.product(self) -> Str? {
+  if self is :piece(name) | :gift(name) | :spare(name) { name } else { none }
 }
 
 // How many more of each product the customer holds than they've brought.
@@ -251,6 +302,7 @@ fn Adviser.trim(edit self, take extras: List<Extra>, at: Size, remedy: Remedy) -
   loop {
     count = extras.size
     for index in reverse 0..count {
+      if @budgets.upkeep < 0.0 { return extras }
       fewer = extras[..index] + extras[index + 1..]
       if @earns(fewer, at, remedy) { extras = fewer }
     }
@@ -270,8 +322,13 @@ fn Adviser.earns(edit self, extras: [Extra], at: Size, remedy: Remedy) -> Bool {
   if gain <= 0 { return false }
 
   rivals = @rivals(at, remedy)
+  asked = rivals.sum(other => @found[other].sum(theirs => 4 + theirs.bring.size))
+  if not work.afford(edit @budgets.upkeep, work.of(asked * extras.size, 4.0)) { return false }
+
   promised = rivals.count(other => @found[other].any(theirs => theirs.is_met_by(extras, remedy)))
-  gain > promised or @gain(@with_more(extras, extras, rivals.size), at, remedy) > promised
+  if gain > promised { return true }
+  for_all = @with_more(extras, extras, rivals.size)
+  @gain(for_all, at, remedy) > promised
 }
 
 // The other items that are identical to this one, and don't have the remedy either.
@@ -299,6 +356,9 @@ fn Adviser.gain(edit self, extras: [Extra], at: Size, remedy: Remedy) -> Int {
   }
 
   if extras.is_empty() { return 0 }
+  cost = work.of(extras.size, 150.0) + work.of(@case.visit.items.size, 20.0)
+  if not work.afford(edit @budgets.upkeep, cost) { return 0 }
+
   if not @tried.has(extras) {
     edit budget = if extras.any(extra => extra is :spare(_)) {
       @budgets.spares
@@ -308,10 +368,15 @@ fn Adviser.gain(edit self, extras: [Extra], at: Size, remedy: Remedy) -> Int {
       @budgets.products
     }
 
-    trial = search.best_plan_within(
-      Case { ..@case, visit: with_extras(@case.visit, extras) },
-      edit budget,
-    )
+    trial = if budget > 0.0 {
+      search.best_plan_within(
+        Case { ..@case, visit: with_extras(@case.visit, extras) },
+        edit budget,
+      )
+    } else {
+      none
+    }
+
     @tried[extras] = trial
   }
 

@@ -226,12 +226,13 @@ fn decide(terms: Policy, past: History, visit: Visit) -> Decision {
   }
 
   case = Case { policy: terms, history: past, visit }
-  best = search.best_plan(case)
+  found = search.run(case)
+  best = found.plan
   if not case.allows(best) { panic("the search only proposes plans that are allowed") }
   if not case.honors_faults(best) { panic("the best plan leaves no fault without its remedy") }
 
   explanations = explain.explain(case, best)
-  advised = advice.advise(case, best)
+  advised = advice.advise(case, best, work.share_for_advice(found.spent))
   Decision {
     verdicts: List.filled_by(
       visit.items.size,

@@ -59,6 +59,8 @@ fn best_chain(pile: Pile, chosen: [Choice?], left: [Int], edit spent: Work) -> C
     if not has_swapped { break }
   }
 
-  spent += work.of(passed, 3.0) + work.of(looked_at, 7.0) + work.of(built, 100.0)
+  // Each candidate costs more once they outgrow the processor's cache.
+  crowding = max(F64(pile.candidates.size + 1).log2() - 12.5, 1.0)
+  spent += (work.of(passed, 3.0) + work.of(looked_at, 7.0)) * crowding + work.of(built, 100.0)
   best
 }

@@ -39,8 +39,11 @@ pub fn candidates_in(
   edit spent: Work,
 ) -> List<Candidate> {
   var candidates = List<Candidate>()
+  is_in_time = case.is_in_time(receipt)
   for index, unit in case.purchase(receipt).units {
-    spent += 20.0
+    spent += 5.0
+    if not is_in_time and unit.role is not :gift(_) { continue }
+    spent += 25.0
     pile = piles.get(unit.product) else continue
     spent += 150.0 + work.of(pile.kinds.size, 60.0)
     id = UnitId { receipt, index }

@@ -146,6 +146,11 @@ fn Case.honors_fault(self, plan: Plan, at: Size, taken: Set<UnitId>) -> Bool {
   true
 }
 
+// Whether a purchase is within the last window. After that, a gift can still be given back.
+pub fn Case.is_in_time(self, receipt: Str) -> Bool {
+  0 <= time.days_between(@purchase(receipt).date, @visit.date) <= @policy.faulty_days
+}
+
 // Whether the unit was bought by the day of the visit, and hasn't come back.
 pub fn Case.is_returnable(self, id: UnitId) -> Bool {
   @history.holds(id) and @purchase(id.receipt).date <= @visit.date

@@ -34,28 +34,31 @@ type Step { pile: Size, candidate: Size }
 type Route { score: Score = Score {}, hope: Score = Score {}, last: Frozen<Pick>? = none }
 type Pick { step: Step, choice: Choice, before: Frozen<Pick>? }
 
-pub fn best_plan(case: Case) -> Plan fails TooHard { finish(Search.new(case), case) }
+pub data Found { plan: Plan, spent: Work }
+
+pub fn run(case: Case) -> Found fails TooHard { finish(Search.new(case), case) }
+
+pub fn best_plan(case: Case) -> Plan fails TooHard { run(case).plan }
 
 // The same, or none if it's too hard or would take more than the budget. The work that's done is
 // taken from that.
 pub fn best_plan_within(case: Case, edit budget: Work) -> Plan? {
   claim if result is some(found) { best_plan(case) returns _ and best_plan(case) == found }
 
-  if budget <= 0.0 { return none }
   var search = Search.new(case)
-  found: Plan? = finish_within(edit search, case, budget) catch _ { none }
+  found: Plan? = (finish_within(edit search, case, budget).plan) catch _ { none }
   budget -= search.spent
   found
 }
 
-fn finish(take search: Search, case: Case) -> Plan fails TooHard {
+fn finish(take search: Search, case: Case) -> Found fails TooHard {
   while not search.is_done() { search.step() }
-  search.plan(case)
+  search.found(case)
 }
 
-fn finish_within(edit search: Search, case: Case, budget: Work) -> Plan fails TooHard {
+fn finish_within(edit search: Search, case: Case, budget: Work) -> Found fails TooHard {
   claim if succeeds {
-    finish(old search, case) returns _ and finish(old search, case) == result
+    finish(old search, case) returns _ and identical(finish(old search, case), result)
   }
 
   spec var steps = 0
@@ -68,7 +71,7 @@ fn finish_within(edit search: Search, case: Case, budget: Work) -> Plan fails To
     spec steps += 1
   }
 
-  search.plan(case)
+  search.found(case)
 }
 
 // `picks` has the choices for the untied piles that are settled.
@@ -178,7 +181,7 @@ fn Search.continue_matching(edit self, pile: Size, take matching: Matching) {
 }
 
 fn Puzzle.new(case: Case, edit spent: Work) -> Puzzle {
-  spent += work.of(case.visit.items.size, 500.0)
+  spent += work.of(case.visit.items.size, 800.0)
     + work.of(case.visit.receipts.size + case.history.purchases.size, 80.0)
   var by_product = piles.sort_items(case.visit.items), found_ties = Ties.new(), order = Set<Text>()
   shown = Set.of(case.visit.receipts)
@@ -250,9 +253,10 @@ fn Puzzle.extend(
   tie = @ties.by_unit.get(candidate.id)
   ends_pile = step.candidate + 1 == pile.candidates.size
 
-  // Every route has the same tallies open.
+  // Every route has the same tallies open. A map only hashes them once it has a few entries.
   tallies = (routes.first() else return []).0.tallies
-  work_per_route = 80.0 + work.of(tallies.count(), 25.0) + work.of(tallies.open_count(), 50.0)
+  work_to_compare = 80.0 + work.of(tallies.count(), 3.0)
+  work_to_hash = 80.0 + work.of(tallies.count(), 25.0) + work.of(tallies.open_count(), 50.0)
   room = @bytes_left / (800.0 + F64(tallies.count()) * 32.0) - F64(routes.size)
   spent += work.of(routes.size * (candidate.choices.size + 1), 10.0 + F64(candidate.choices.size))
 
@@ -271,10 +275,10 @@ fn Puzzle.extend(
       hope = total.plus(ceiling).plus(@later[step.pile])
       if hope <= to_beat { continue }
 
+      spent += if reached.size > 8 { work_to_hash } else { work_to_compare }
       var next = Position { ..position, taken: if ends_pile { 0 } else { taken } }
       if tie is some(tied) and not next.tallies.settle(tied, candidate.unit, choice) { continue }
 
-      spent += work_per_route
       edit rival = reached.get_or_insert(next, Route {})
       if rival.hope >= hope { continue }
       rival = Route { score: total, hope, last: route.picks_with(step, choice) }
@@ -291,7 +295,7 @@ fn Route.picks_with(self, step: Step, choice: Choice?) -> Frozen<Pick>? {
 }
 
 // Among identical items, those that were entered first get the best picks.
-fn Search.plan(self, case: Case) -> Plan fails TooHard {
+fn Search.found(self, case: Case) -> Found fails TooHard {
   var picks = List<(Step, Choice)>(), link = @best.last
   while link is some(pick) {
     picks.push((pick.step, pick.choice))
@@ -314,6 +318,7 @@ fn Search.plan(self, case: Case) -> Plan fails TooHard {
   }
 
   found = Plan { matches }
-  if @spent + work.after_search(case, found) > max_work { fail TooHard {} }
-  found
+  spent = @spent + work.after_search(case, found)
+  if spent > max_work { fail TooHard {} }
+  Found { plan: found, spent }
 }

@@ -8,9 +8,19 @@ pub type Work = F64
 
 pub fn of(count: Int, each_takes: Work) -> Work { F64(count) * each_takes }
 
-// These are for finding, checking and explaining a plan. Advice has budgets of its own.
+// Takes the cost from a budget, which is left below zero if it doesn't cover that.
+pub fn afford(edit budget: Work, cost: Work) -> Bool {
+  budget -= cost
+  budget >= 0.0
+}
+
+// These are for finding, checking and explaining a plan.
 pub const max_work: Work = 3_500_000_000.0
 pub const max_bytes = 650_000_000.0
+
+// What's at home can make a trial far harder than the visit itself. Advice gets a few such shares,
+// which are smaller if the visit has kept the clerk waiting already.
+pub fn share_for_advice(spent: Work) -> Work { 1_500_000_000.0 - spent / 3.0 }
 
 pub data TooHard {}
 
@@ -23,19 +33,14 @@ pub TooHard is Shown {
 // What it will take to check a plan, explain it and record it.
 pub fn after_search(case: Case, plan: Plan) -> Work {
   items = case.visit.items.size
-  history = case.history.purchases.size * 4 + case.history.unit_count()
   taken = plan.matches.count(entry => entry is not none)
-  var total =
-    at_least(items) + of(items, of(case.visit.receipts.size, 15.0)) + of(taken, of(taken, 50.0))
-  for entry in plan.matches {
-    if entry?.outcome != :refunded { total += of(history, 8.0) }
-    if entry is some(matched) {
-      total += of(case.purchase(matched.unit.receipt).units.size, 25.0)
-    }
-  }
-
-  total
+  unrefunded = plan.matches.count(entry => entry?.outcome != :refunded)
+  history = 4 * case.history.purchases.size + case.history.unit_count()
+  own_units =
+    plan.matches.filter_map(entry => entry?.unit).sum(id => case.purchase(id.receipt).units.size)
+  of(items * items, 5.0)
+    + of(items * case.visit.receipts.size, 15.0)
+    + of(taken * taken, 50.0)
+    + of(unrefunded * history, 8.0)
+    + of(own_units, 25.0)
 }
-
-// Whatever the plan, each item is compared with the others.
-pub fn at_least(items: Size) -> Work { of(items, of(items, 10.0)) }

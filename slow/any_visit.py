@@ -1,0 +1,9 @@
+#!/usr/bin/env python3
+"""Carries test/any_visit.py on for some minutes. Run it in an empty folder, with $PROGRAM set."""
+import pathlib
+import sys
+
+sys.path.append(str(pathlib.Path(__file__).resolve().parent.parent / "test"))
+import crowds
+
+crowds.expect_answers(range(32, 400))
