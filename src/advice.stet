@@ -1,16 +1,21 @@
 // Finds what else a customer could bring for a better remedy. Each suggestion is tried by deciding
 // the visit again with those things on the counter.
+import ./conditions { Mixer, Promise }
 import ./history { UnitId }
 import ./plan { Case, Match, Plan, Visit }
-import ./policy { Facts, Item, Name, Remedy }
+import ./policy { Condition, Facts, Item, Name, Remedy }
 import ./search
 import ./work { Work }
 
-// A product is asked for, and tried, as sealed.
+// A product is sealed while suggestions are looked for. Its other conditions are tried afterward.
 pub type Extra = receipt(Name) | piece(Name) | gift(Name) | spare(Name)
 
-// Bringing all of these earns the remedy.
-pub data Suggestion { bring: List<Extra>, remedy: Remedy }
+// Bringing all of these earns the remedy, with each product in any of its conditions.
+pub data Suggestion {
+  bring: List<Extra>,
+  remedy: Remedy,
+  conditions: Map<Name, List<Condition>> = Map(),
+}
 
 // The suggestions for each item, any one of which is enough. If some of it was too much work, then
 // one may be missing, or may ask for more than it needs.
@@ -44,7 +49,7 @@ type Adviser {
 // Whether the search gives the remedy to more items like this one once the extras are brought.
 pub spec fn works(case: Case, plan: Plan, at: Int, suggestion: Suggestion) -> Bool {
   item = case.visit.items.get(at) else return false
-  Suggestion { bring, remedy } = suggestion
+  Suggestion { bring, remedy, .. } = suggestion
   plan_with(case, bring) returns _
     and plan_with(case, bring) returns next
     and count_with(case.visit.items, next.matches, item, remedy)
@@ -112,12 +117,41 @@ pub fn advise(case: Case, plan: Plan, share: Work) -> Advice {
     }
   }
 
+  is_cut_short = adviser.tried.any((_, entry) => entry is none)
+    or adviser.budgets.leads < 0.0
+    or adviser.budgets.upkeep < 0.0
+  listed = adviser.conditions(share / 2.0)
   Advice {
-    suggestions: adviser.found,
-    is_cut_short: adviser.tried.any((_, entry) => entry is none)
-      or adviser.budgets.leads < 0.0
-      or adviser.budgets.upkeep < 0.0,
+    suggestions: List.filled_by(
+      adviser.found.size,
+      at => adviser.found[at].map(suggestion => Suggestion {
+        ..suggestion,
+        conditions: listed[(case.visit.items[at], suggestion.bring, suggestion.remedy)],
+      }),
+    ),
+    is_cut_short,
   }
+}
+
+// The conditions for each suggestion. Identical items that were told the same get the same.
+fn Adviser.conditions(
+  self,
+  budget: Work,
+) -> Map<(Item, List<Extra>, Remedy), Map<Name, List<Condition>>> {
+  var told = Map<(Item, List<Extra>, Remedy), List<Size>>()
+  for at, suggestions in @found {
+    for suggestion in suggestions {
+      told.get_or_insert((@case.visit.items[at], suggestion.bring, suggestion.remedy), []).push(at)
+    }
+  }
+
+  var mixer = Mixer.new(@case, budget)
+  Map.of_pairs(told.map((key, positions) => {
+    (item, bring, remedy) = key
+    wanted = @count_reaching(@plan, positions[0], remedy) + positions.size
+    for_all = @with_more(bring, bring, positions.size - 1)
+    (key, mixer.conditions_for(Promise { item, remedy, bring, wanted, for_all }))
+  }))
 }
 
 // The units that could earn an item this remedy, if it doesn't have it already.
@@ -200,6 +234,7 @@ fn Adviser.extras_for(edit self, id: UnitId, at: Size, remedy: Remedy) -> List<E
     loop {
       count = extras.size
       extras = @with_more(extras, wanted, copies)
+      @budgets.upkeep -= work.of(extras.size + wanted.size, 100.0)
       if @earns(extras, at, remedy) { return @trim(extras, at, remedy) }
       if not are_spares or extras.size == count { break }
       copies *= 2
@@ -247,13 +282,7 @@ fn Adviser.other_gifts(self, id: UnitId) -> List<Name> {
 
 // Adds this many copies of each product that's wanted, as far as the customer has more of it at
 // home, and each receipt that's missing.
-fn Adviser.with_more(
-  edit self,
-  take extras: List<Extra>,
-  wanted: [Extra],
-  copies: Int,
-) -> List<Extra> {
-  @budgets.upkeep -= work.of(extras.size + wanted.size, 100.0)
+fn Adviser.with_more(self, take extras: List<Extra>, wanted: [Extra], copies: Int) -> List<Extra> {
   var counts = Map<Text, Int>()
   for extra in extras {
     if extra.product() is some(product) { counts.increment(product) }
@@ -326,9 +355,7 @@ fn Adviser.earns(edit self, extras: [Extra], at: Size, remedy: Remedy) -> Bool {
   if not work.afford(edit @budgets.upkeep, work.of(asked * extras.size, 4.0)) { return false }
 
   promised = rivals.count(other => @found[other].any(theirs => theirs.is_met_by(extras, remedy)))
-  if gain > promised { return true }
-  for_all = @with_more(extras, extras, rivals.size)
-  @gain(for_all, at, remedy) > promised
+  gain > promised or @gain(@with_more(extras, extras, rivals.size), at, remedy) > promised
 }
 
 // The other items that are identical to this one, and don't have the remedy either.

@@ -17,7 +17,15 @@ fn advice_on(
   decision.verdicts.map(verdict => verdict.suggestions)
 }
 
-fn refund_for(bring: [Extra]) -> Suggestion { Suggestion { bring, remedy: :refund } }
+fn each_in(bring: [Extra], conditions: [Condition]) -> Map<Name, List<Condition>> {
+  var listed = Map<Name, List<Condition>>()
+  for product in bring.filter_map(extra => extra.product()) { listed[product] = conditions }
+  listed
+}
+
+fn refund_for(bring: [Extra]) -> Suggestion {
+  Suggestion { bring, remedy: :refund, conditions: each_in(bring, [:sealed]) }
+}
 
 test "half a set needs its receipt, its other half, and only the gift that would stop qualifying" {
   sales = [
@@ -103,7 +111,7 @@ test "spares are asked for until one of them has to be the set's own piece" {
   terms = Policy { opened: :nothing, used: :exchange, broken_set: :nothing }
   bring: List<Extra> = [:piece("cream"), :spare("cream"), :spare("cream")]
   expect advice_on(sales, [used("tote")], ["A", "B"], terms)
-    == [[Suggestion { bring, remedy: :exchange }]]
+    == [[Suggestion { bring, remedy: :exchange, conditions: each_in(bring, [:sealed, :used]) }]]
 }
 
 // How many items like this one are allowed the remedy, when the customer comes back with the

@@ -1,5 +1,6 @@
 import random
 import ./model
+import ./policy { Condition }
 import ./purchase { Sale, Unit }
 import ./samples { faulty, gift, history_of, one, opened, sale, sealed, set_of, used, visit_with }
 import ./worlds
@@ -136,7 +137,8 @@ test "the replacement for a faulty gift has to go back for a refund, as the gift
 
   verdict = quote(Policy {}, past, visit_with([sealed("cream")], ["A"])).verdicts[0]
   expect verdict.best() == :exchange
-  expect verdict.suggestions == [Suggestion { bring: [:gift("tote")], remedy: :refund }]
+  conditions: Map<Name, List<Condition>> = Map.of_pairs([("tote", [:sealed])])
+  expect verdict.suggestions == [Suggestion { bring: [:gift("tote")], remedy: :refund, conditions }]
   both = visit_with([sealed("cream"), sealed("tote")], ["A"])
   expect accept(Policy {}, edit past, both, "S2").total(:refund) == 40
 }

@@ -87,14 +87,19 @@ pub fn Policy.allows(self, remedy: Remedy, item: Item, facts: Facts) -> Bool {
   not Obstacle.all.any(obstacle => remedy.beats(@ceiling(obstacle, item, facts)))
 }
 
+// The best remedy for an unwanted item in this condition.
+pub fn Policy.best_when(self, condition: Condition) -> Remedy {
+  match condition {
+    :sealed => :refund
+    :opened => @opened
+    :used => @used
+  }
+}
+
 // A gift counts as given back only in a condition that a paid item could be refunded in.
 pub fn Policy.takes_gift_back(self, item: Item) -> Bool {
   if item.prefers_exchange { return false }
-  item.reason is :faulty or match item.condition {
-    :sealed => true
-    :opened => @opened is :refund
-    :used => @used is :refund
-  }
+  item.reason is :faulty or @best_when(item.condition) is :refund
 }
 
 // The best remedy that this one obstacle leaves, which is a refund if it doesn't apply.

@@ -4,7 +4,7 @@ import unicode
 import ./advice { Extra, Suggestion }
 import ./counter { Decision, GiftCheck, Verdict }
 import ./history { History }
-import ./policy { Item, Remedy }
+import ./policy { Condition, Item, Name, Remedy }
 import ./purchase { Role, Unit }
 
 pub fn of_decision(items: [Item], decision: Decision) -> Text {
@@ -45,7 +45,8 @@ fn why(verdict: Verdict) -> Text {
 }
 
 fn advice_line(suggestion: Suggestion) -> Text {
-  "For {with_article(suggestion.remedy)}, bring {listed(suggestion.bring.map(extra_phrase))}."
+  phrases = suggestion.bring.map(extra => extra_phrase(extra, suggestion.conditions))
+  "For {with_article(suggestion.remedy)}, bring {listed(phrases)}."
 }
 
 table with_article(remedy: Remedy) -> Str {
@@ -54,13 +55,17 @@ table with_article(remedy: Remedy) -> Str {
   :nothing  => "nothing"
 }
 
-fn extra_phrase(extra: Extra) -> Text {
+fn extra_phrase(extra: Extra, conditions: Map<Name, List<Condition>>) -> Text {
   match extra {
     :receipt(receipt) => "receipt {receipt}"
-    :piece(product) => "the set's {product} (sealed)"
-    :gift(product) => "the free {product} (sealed)"
-    :spare(product) => "another {product} (sealed)"
+    :piece(product) => "the set's {product} ({any_of(conditions[product])})"
+    :gift(product) => "the free {product} ({any_of(conditions[product])})"
+    :spare(product) => "another {product} ({any_of(conditions[product])})"
   }
+}
+
+fn any_of(conditions: [Condition]) -> Text {
+  listed(conditions.map(condition => "{condition}"), "or")
 }
 
 fn gift_line(gift: GiftCheck) -> Text {
@@ -70,10 +75,10 @@ fn gift_line(gift: GiftCheck) -> Text {
 }
 
 // As in "a, b and c".
-fn listed(phrases: [Text]) -> Text {
+fn listed(phrases: [Text], conjunction: Str = "and") -> Text {
   if phrases.size < 2 { return phrases.join("") }
   last = phrases.size - 1
-  "{phrases[..last].join(", ")} and {phrases[last]}"
+  "{phrases[..last].join(", ")} {conjunction} {phrases[last]}"
 }
 
 pub fn of_history(past: History) -> Text {

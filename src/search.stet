@@ -51,6 +51,17 @@ pub fn best_plan_within(case: Case, edit budget: Work) -> Plan? {
   found
 }
 
+// Whether the search would take the same steps for two visits, whose items only differ in the
+// conditions of products that each has just one of.
+pub fn are_same_puzzle(a: Case, b: Case, edit budget: Work) -> Bool {
+  var spent = 0.0
+  one = Puzzle.new(a, edit spent)
+  other = Puzzle.new(b, edit spent)
+  budget -= spent
+  one.ties == other.ties
+    and every at, pile in one.piles { pile.candidates == other.piles[at].candidates }
+}
+
 fn finish(take search: Search, case: Case) -> Found fails TooHard {
   while not search.is_done() { search.step() }
   search.found(case)
