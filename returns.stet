@@ -5,6 +5,7 @@ pub module
 
 import ./src/advice
 import ./src/counter
+import ./src/exchanges
 import ./src/explain
 import ./src/history
 import ./src/plan
@@ -55,6 +56,7 @@ pub type Explanation = explain.Explanation
 pub type Obstacle = policy.Obstacle
 pub type Suggestion = advice.Suggestion
 pub type Extra = advice.Extra
+pub type DearerExchange = exchanges.DearerExchange
 pub type GiftCheck = counter.GiftCheck
 pub type UnknownReceipt = counter.UnknownReceipt
 pub type TooHard = work.TooHard

@@ -1,6 +1,7 @@
 // `quote` decides a visit, and `accept` also records it.
 import time
 import ./advice { Suggestion }
+import ./exchanges { DearerExchange }
 import ./explain { Explanation }
 import ./fairness { honors_faults, is_fair }
 import ./gift_proof
@@ -15,13 +16,14 @@ import ./work { TooHard }
 pub data Decision {
   verdicts: List<Verdict>,
   gifts: List<GiftCheck>,
-  is_advice_cut_short: Bool,  // A suggestion may then be missing, or ask for more than it needs.
+  is_advice_cut_short: Bool,  // Advice may then be missing, or ask for more than it needs.
 }
 
 pub data Verdict {
   matched: Match?,  // This is none if the customer keeps the item.
   value: Price,     // What it's refunded or exchanged for.
   explanation: Explanation,
+  dearer_exchange: DearerExchange?,  // What it would get in place of its refund, if that's more.
   suggestions: List<Suggestion>,
 }
 
@@ -178,6 +180,30 @@ pub proof fn a_suggestion_earns_its_remedy(
     == advice.with_extras(judged(visit), suggestion.bring)
 }
 
+// A customer who takes up a dearer exchange that day gets it, at no cost to their other items, and
+// isn't refused as too hard.
+pub proof fn a_dearer_exchange_is_given(terms: Policy, past: History, visit: Visit, at: Size) {
+  require at < visit.items.size
+
+  spec marked = exchanges.preferring_exchange(visit, at)
+
+  claim if quote(terms, past, visit) returns first {
+    if first.verdicts[at].dearer_exchange is some(offer) {
+      if quote(terms, past, marked) returns second {
+        exchanges.is_kept(past, matches_of(first), matches_of(second), at, offer)
+      }
+    }
+  }
+
+  claim if quote(terms, past, visit) returns first {
+    if first.verdicts[at].dearer_exchange is not none {
+      quote(terms, past, marked) never fails TooHard(_)
+    }
+  }
+
+  prove judged(marked) == exchanges.preferring_exchange(judged(visit), at)
+}
+
 // Each item that's taken is a unit of its product that the customer held, and is valued at what was
 // paid for it. No two are the same unit.
 spec fn is_accounted_for(past: History, items: [Item], verdicts: [Verdict]) -> Bool {
@@ -198,13 +224,16 @@ spec fn matches_of(decision: Decision) -> [Match?] {
   decision.verdicts.map(verdict => verdict.matched)
 }
 
-// Whether a decision is the search's plan, with suggestions that the search has borne out.
+// Whether a decision is the search's plan, with advice that the search has borne out.
 spec fn is_as_searched(case: Case, decision: Decision) -> Bool {
   search.best_plan(case) returns _
     and search.best_plan(case) returns best
     and matches_of(decision) == best.matches
     and every at, verdict in decision.verdicts {
       every suggestion in verdict.suggestions { advice.works(case, best, at, suggestion) }
+    }
+    and every at, verdict in decision.verdicts {
+      if verdict.dearer_exchange is some(offer) { exchanges.works(case, best, at, offer) }
     }
 }
 
@@ -232,30 +261,19 @@ fn decide(terms: Policy, past: History, visit: Visit) -> Decision {
   if not case.honors_faults(best) { panic("the best plan leaves no fault without its remedy") }
 
   explanations = explain.explain(case, best)
-  advised = advice.advise(case, best, work.share_for_advice(found.spent))
+  share = work.share_for_advice(found.spent)
+  advised = advice.advise(case, best, share)
+  dearer = exchanges.find(case, best, share / 2.0)
   Decision {
-    verdicts: List.filled_by(
-      visit.items.size,
-      at => verdict_on(case, best, at, explanations[at], advised.suggestions[at]),
-    ),
+    verdicts: List.filled_by(visit.items.size, at => Verdict {
+      matched: best.matches[at],
+      value: case.value(best, at),
+      explanation: explanations[at],
+      dearer_exchange: dearer.offers[at],
+      suggestions: advised.suggestions[at],
+    }),
     gifts: check_gifts(case, best),
-    is_advice_cut_short: advised.is_cut_short,
-  }
-}
-
-fn verdict_on(
-  case: Case,
-  best: Plan,
-  at: Size,
-  explanation: Explanation,
-  suggestions: [Suggestion],
-) -> Verdict {
-  matched = best.matches[at]
-  Verdict {
-    matched,
-    value: if matched is some(found) { case.unit(found.unit).paid } else { 0 },
-    explanation,
-    suggestions,
+    is_advice_cut_short: advised.is_cut_short or dearer.is_cut_short,
   }
 }
 

@@ -8,7 +8,7 @@ import ./fairness {
 }
 import ./history { History, UnitId }
 import ./policy { Facts, Item, Name, Policy, Remedy }
-import ./purchase { Money, Outcome, Purchase, Unit }
+import ./purchase { Money, Outcome, Price, Purchase, Unit }
 
 pub data Visit { date: Date, receipts: List<Name> = [], items: List<Item> }
 pub Visit is Json
@@ -56,6 +56,11 @@ pub fn Case.purchase(self, receipt: Str) -> read Purchase {
 
 pub fn Case.unit(self, id: UnitId) -> read Unit {
   @history.unit(id) else panic("the id came from this history")
+}
+
+// What an item is refunded or exchanged for.
+pub fn Case.value(self, plan: Plan, item: Size) -> Price {
+  if plan.matches[item] is some(matched) { @unit(matched.unit).paid } else { 0 }
 }
 
 // Every unit of a product that was bought by the day of the visit, even if it has come back.

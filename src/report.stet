@@ -13,6 +13,12 @@ pub fn of_decision(items: [Item], decision: Decision) -> Text {
     item = items[at]
     lines.push("{at + 1}. {item.product} ({item.condition}, {item.reason}): {offer(verdict)}")
     lines.push("   {why(verdict)}")
+    if verdict.dearer_exchange is some(dearer) {
+      lines.push(
+        "   As an exchange it would be worth {dearer.value}, from receipt {dearer.receipt}."
+      )
+    }
+
     for suggestion in verdict.suggestions { lines.push("   {advice_line(suggestion)}") }
   }
 
