@@ -105,57 +105,80 @@ pub fn advise(case: Case, plan: Plan, share: Work) -> Advice {
   }
 
   for remedy in Remedy.all.reversed() {
+    invariant adviser.is_truthful()
+
     // The items take turns, so that one doesn't use up what an identical one needs on alternatives.
     var untried = List<List<UnitId>>()
-    for at in 0..case.visit.items.size { untried.push(adviser.leads(at, remedy).reversed()) }
+    for at in 0..case.visit.items.size {
+      invariant adviser.is_truthful()
+
+      untried.push(adviser.leads(at, remedy).reversed())
+    }
+
     while untried.any(leads => not leads.is_empty()) {
+      invariant adviser.is_truthful()
+
       for at in 0..untried.size {
+        invariant adviser.is_truthful()
+
         while untried[at].pop() is some(id) {
+          invariant adviser.is_truthful()
+
           if adviser.suggest(id, at, remedy) { break }
         }
       }
     }
   }
 
+  adviser.add_conditions(share / 2.0)
   is_cut_short = adviser.tried.any((_, entry) => entry is none)
     or adviser.budgets.leads < 0.0
     or adviser.budgets.upkeep < 0.0
-  listed = adviser.conditions(share / 2.0)
-  Advice {
-    suggestions: List.filled_by(
-      adviser.found.size,
-      at => adviser.found[at].map(suggestion => Suggestion {
-        ..suggestion,
-        conditions: listed[(case.visit.items[at], suggestion.bring, suggestion.remedy)],
-      }),
-    ),
-    is_cut_short,
+  Advice { suggestions: adviser.found, is_cut_short }
+}
+
+// Identical items that were told the same thing are given the same conditions.
+data Telling { item: Item, bring: List<Extra>, remedy: Remedy }
+
+fn Adviser.add_conditions(edit self, budget: Work) {
+  claim if (old self).is_truthful() { @is_truthful() }
+
+  listed = @find_conditions(budget)
+  for at in 0..@found.size {
+    for index in 0..@found[at].size {
+      edit suggestion = @found[at][index]
+      suggestion.conditions = listed[suggestion.told_to(@case.visit.items[at])]
+    }
   }
 }
 
-// The conditions for each suggestion. Identical items that were told the same get the same.
-fn Adviser.conditions(
-  self,
-  budget: Work,
-) -> Map<(Item, List<Extra>, Remedy), Map<Name, List<Condition>>> {
-  var told = Map<(Item, List<Extra>, Remedy), List<Size>>()
+fn Adviser.find_conditions(self, budget: Work) -> Map<Telling, Map<Name, List<Condition>>> {
+  var told = Map<Telling, List<Size>>()
   for at, suggestions in @found {
     for suggestion in suggestions {
-      told.get_or_insert((@case.visit.items[at], suggestion.bring, suggestion.remedy), []).push(at)
+      told.get_or_insert(suggestion.told_to(@case.visit.items[at]), []).push(at)
     }
   }
 
-  var mixer = Mixer.new(@case, budget)
-  Map.of_pairs(told.map((key, positions) => {
-    (item, bring, remedy) = key
+  var mixer = Mixer.new(@case, budget), listed = Map<Telling, Map<Name, List<Condition>>>()
+  for telling, positions in told {
+    Telling { item, bring, remedy } = telling
     wanted = @count_reaching(@plan, positions[0], remedy) + positions.size
-    for_all = @with_more(bring, bring, positions.size - 1)
-    (key, mixer.conditions_for(Promise { item, remedy, bring, wanted, for_all }))
-  }))
+    for_all = @with_more(copy bring, bring, positions.size - 1)
+    listed[telling] = mixer.conditions_for(Promise { item, remedy, bring, wanted, for_all })
+  }
+
+  listed
+}
+
+fn Suggestion.told_to(self, item: Item) -> Telling {
+  Telling { item, bring: @bring, remedy: @remedy }
 }
 
 // The units that could earn an item this remedy, if it doesn't have it already.
 fn Adviser.leads(edit self, at: Size, remedy: Remedy) -> List<UnitId> {
+  claim @found == old @found
+
   item = @case.visit.items[at]
   if not remedy.beats(@plan.remedy(at)) { return [] }
   if not @case.policy.allows(remedy, item, Facts { age: 0, has_receipt: true }) { return [] }
