@@ -107,6 +107,17 @@ test "a visit that's too hard changes nothing, and leaves its slip unused" {
   expect accept(Policy {}, edit past, visit_with(mixed_kohl(1), ["A"]), "S1").total(:refund) == 24
 }
 
+test "a crowd of items isn't too hard if few of them were bought" {
+  past = history_of([sale("A", 5, [one("kohl", 12, 3)], gifts: [gift("tote", 24)])])
+  visit = visit_with(
+    mixed_kohl(50).filter(item => item.reason is :unwanted)
+      + List.filled(50, Item { ..sealed("kohl"), prefers_exchange: true }),
+    ["A"],
+  )
+  decision = quote(Policy {}, past, visit)
+  expect decision.total(:refund) == 12 and decision.total(:exchange) == 24
+}
+
 test "a receipt isn't suggested if the visit would then be too hard" {
   past = history_of([sale("A", 5, [one("kohl", 12, 200)], gifts: [gift("tote", 2340)])])
   decision = quote(Policy {}, past, visit_with(mixed_kohl(50)))

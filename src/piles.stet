@@ -67,19 +67,21 @@ pub fn candidates_in(
 }
 
 // How many items of each kind have been taken from a pile, as one number with a digit for each
-// kind. A kind with n items has a digit in base n + 1, so 0 means that none are taken.
+// kind. A kind that can give n items has a digit in base n + 1, so 0 means that none are taken.
 pub type Taken = Size
 
 // Returns none if that kind has run out.
 pub fn Pile.take_one(self, taken: Taken, kind: Size) -> Taken? {
   place = @place_value(kind)
-  count = @kinds[kind].positions.size
+  count = @most_taken(@kinds[kind])
   if taken / place % (count + 1) < count { taken + place } else { none }
 }
 
+fn Pile.most_taken(self, kind: Kind) -> Size { min(kind.positions.size, @candidates.size) }
+
 fn Pile.place_value(self, kind: Size) -> Size {
   var place: Size = 1
-  for lower in @kinds[..kind] { place *= lower.positions.size + 1 }
+  for lower in @kinds[..kind] { place *= @most_taken(lower) + 1 }
   place
 }
 
@@ -132,6 +134,6 @@ pub fn Pile.bytes_for_ceilings(self) -> F64 { @row_size() * F64(@candidates.size
 
 fn Pile.row_size(self) -> F64 {
   var size = 1.0
-  for kind in @kinds { size *= F64(kind.positions.size + 1) }
+  for kind in @kinds { size *= F64(@most_taken(kind) + 1) }
   size
 }
