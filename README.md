@@ -1,6 +1,6 @@
 # Beauty Counter Returns
 
-A library, with a small command, that decides whether returned cosmetics earn a refund, an exchange or nothing. It matches the items to the most favorable purchases in the customer's history, applies the store's policy, checks any free gifts, and says what else the customer could bring for a better remedy.
+A library, with a small command, that decides whether returned cosmetics earn a refund, an exchange or nothing. It matches the items to the most favorable purchases in the customer's history, applies the store's policy, checks any free gifts, and says what else the customer could bring for a better remedy, or would get from a dearer exchange.
 
 ## Try it
 
@@ -23,13 +23,19 @@ A quote changes nothing. She comes back with the rest, and the clerk records the
     tmp/main accept tmp/ann.json examples/second_visit.json --slip S-1
     tmp/main show tmp/ann.json
 
-Each customer has one history file, which the first `buy` creates. The command exits with 0 when it has an answer, even if that's "nothing"; 1 for a repeated receipt or slip, an unknown receipt or a gift that wasn't earned; 2 for a bad file or command line; and 3 if the work was done but the output was lost.
+Each customer has one history file, which the first `buy` creates. The command exits with 0 when it has an answer, even if that's "nothing"; 1 for a repeated receipt or slip, an unknown receipt, a gift that wasn't earned or a visit that's too hard; 2 for a bad file or command line; and 3 if the work was done but the output was lost.
 
 ## What to enter
 
 **A sale** (examples/sale.json) has `items`, `sets` and `gifts`. A price is what was paid for one, up to 1,000,000,000. An item or a set may have a `quantity`, up to 1,000. A set's price is shared among its pieces by their `worth`, which is 1 if it's left out.
 
-**A visit** (examples/second_visit.json) lists the `receipts` that the customer shows, and each thing on the counter, including set pieces and gifts. A `condition` is `sealed`, `opened` or `used`, and a `reason` is `unwanted` or `faulty`. `accept` gives each item its best remedy, so add `"prefers_exchange": true` to one that the customer would rather exchange, and quote again.
+**A visit** (examples/second_visit.json) lists the `receipts` that the customer shows, and each thing on the counter, including set pieces and gifts. A `condition` is `sealed`, `opened` or `used`, and a `reason` is `unwanted` or `faulty`. `accept` gives each item its best remedy, so add `"prefers_exchange": true` to one that the customer would rather exchange, and quote again. A quote says when that's worth more:
+
+    1. cream (sealed, unwanted): refund or exchange, 30.00
+       From receipt A.
+       As an exchange it would be worth 48.00, from receipt B.
+
+To follow a suggestion, add what it asks for after the other items. Each product may be in any of the conditions that are listed for it, as in "the set's serum (sealed or opened)".
 
 **The policy** is a JSON object that's given by `--policy FILE`, with any of these settings:
 
@@ -56,25 +62,32 @@ Add this folder to a project with `stet add DIR shop/returns`. The library uses 
     offer = returns.quote(Policy {}, past, visit)
     done = returns.accept(Policy {}, edit past, visit, "S-1")
 
-A decision has a verdict for each item, with its `remedies()`, `value`, `explanation` and `suggestions`, and a check of each gift. `is_advice_cut_short` says that there were too many suggestions to try, which can happen to a customer who owns many sets. `to_json` and `History.from_json` save and load a history.
+A decision has a verdict for each item, with its `remedies()`, `value`, `explanation`, `suggestions` and any `dearer_exchange`, and a check of each gift. A suggestion has the `conditions` for each of its products. `is_advice_cut_short` says that there were too many things to try, which can happen in a large visit, or to a customer who owns many sets. `to_json` and `History.from_json` save and load a history.
 
-The search is exact. Twenty items against 10,000 purchases take under a second, and so do 1,000 of one product in mixed conditions. Its worst case is exponential, when sets or gifts tie many items together:
-- 16 different products that are each on two recent receipts, with both gifts kept, took 6 s and 600 MB. Twenty were stopped at 6 GB.
-- 100 of one product in four conditions, with a gift at stake, took 10 s and 2 GB.
+## Visits that are too hard
 
-A visit like that can be entered in parts, but that may refund less.
+Every visit ends in the exact decision or a refusal, within about ten seconds and 1 GB. That covers a history of up to 10,000 purchases and 100,000 units, and a visit of up to a million items. Beyond those, just reading the files can take more.
+
+The library refuses by failing with `TooHard`, and the command by exiting with 1. Nothing is recorded, and the slip stays unused. The visit can be entered in parts, but that may refund less. Work is counted and not timed, so a visit is refused on every machine or on none, and a quote and a return agree.
+
+A visit may be refused if:
+- **Gifts or sets tie many of its items together.** With a gift at stake, 72 of one product in four conditions are decided, and 80 are refused. So are 24 different products that are each on two receipts with gifts, though 18 are decided. Hundreds of pieces of identical sets can be too many as well.
+- **It's very large.** That takes thousands of items, or around a thousand if tens of thousands of purchased units have to be looked through for each.
+
+Twenty items against 10,000 purchases usually take about a second, and so do 1,000 of one product in mixed conditions, if no gift or set is at stake.
 
 ## What's proved, checked and tested
 
 **Proved,** for calls that return:
 - A unit that's recorded as returned stays so, with the same record, and can't be recorded again.
-- `accept` gives just what a quote would. It records each unit that it takes with the slip, the date, the item's reason and the verdict's outcome, adds the replacement for each gift that's exchanged, and changes nothing else. It fails just when a receipt is unknown or a unit is already recorded with the slip, and then changes nothing.
+- `accept` gives just what a quote would. It records each unit that it takes with the slip, the date, the item's reason and the verdict's outcome, adds the replacement for each gift that's exchanged, and changes nothing else. It fails just when the quote would, or a unit is already recorded with the slip, and then changes nothing. A quote fails only if a receipt is unknown or the visit is too hard.
 - A sale is recorded unless its receipt is already there or one of its gifts wasn't earned.
 - A verdict's `remedies()` has a refund just when it's refunded, and an exchange when it's refunded or exchanged.
 - The prices of a sale's units add up to what the sale cost, and a gift's is 0. A decision's refund and exchange totals are the sums of its verdicts.
-- Whether a faulty item was sealed, opened or used makes no difference to any part of a quote.
+- Whether a faulty item was sealed, opened or used makes no difference to any part of a quote, or to whether it's refused as too hard.
 - For an item with a given purchase, reporting a fault never allows less, and a refund may be taken as an exchange.
-- A customer who follows one suggestion, with the same items on the same day, gets its remedy for one more of the items that are identical to that one. Each suggestion is tried before it's offered, and the proof is that the next quote agrees with that trial.
+- A customer who follows one suggestion, with its products sealed and the same items on the same day, gets its remedy for one more of the items that are identical to that one. They aren't refused as too hard. Each suggestion is tried before it's offered, and the proof is that the next quote agrees with that trial.
+- A customer who takes up one dearer exchange that day gets that value from that receipt, which is more than the refund. No other item gets a worse remedy or a lower value, and they aren't refused as too hard. That's tried first in the same way.
 
 **Checked on every call.** The search isn't proved, so its plan is checked, and a plan that failed would end the call with a panic before anything was recorded. It's proved that a quote or a return that passes has all of these. src/fairness.stet states the policy for those proofs, apart from the code. `History.record` and `replace_gifts` skip the checks, so other projects can't see them, and package.stet lets only src/counter.stet call them.
 - Each item that's taken is a different unit, of the same product, that the customer had bought by then and still holds. It's valued at what was paid for that unit.
@@ -84,6 +97,9 @@ A visit like that can be entered in parts, but that may refund less.
 
 **Only tested:**
 - That the customer gets the most favorable purchases, with each tie settled as NOTES.md says. That includes that an unwanted item isn't refused needlessly, and that the search's plan always passes the checks above. Thousands of small random histories, with varied policies and days, are compared with a model that tries every plan. Larger ones have to do equally well when they're shuffled.
+- Which visits are too hard, and the bound on time and memory. test/any_visit.py draws visits of every shape and size, and slow/any_visit.py draws more.
+- That a suggestion works, and isn't too hard, in the other conditions that it lists, and that they're the ones that the policy takes.
+- That each dearer exchange is mentioned, unless the advice was cut short.
 - That a suggestion is made, that it asks for no needless thing unless the advice was cut short, and that it works for all the identical items that it's made to. One that involves several purchases at once may be missed.
 - Which units a sale becomes, and each piece's share of its set. That an exchanged gift has exactly one replacement.
 - The explanations, the gift checks that a decision lists, the saved file and the command, including clerks who work at the same time, crashes and power cuts.

@@ -32,7 +32,7 @@ type Adviser {
   plan: read Plan,
   at_home: Map<Text, Int>,
   in_time: Map<Text, List<UnitId>>,
-  sets: Map<Name, Map<Size, List<Size>>>,
+  sets: Map<Name, Map<Size, List<Size>>>,  // By receipt.
   budgets: Budgets,
   tried: Map<List<Extra>, Plan?>,
   found: List<List<Suggestion>>,

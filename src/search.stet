@@ -34,6 +34,7 @@ type Step { pile: Size, candidate: Size }
 type Route { score: Score = Score {}, hope: Score = Score {}, last: Frozen<Pick>? = none }
 type Pick { step: Step, choice: Choice, before: Frozen<Pick>? }
 
+// `spent` includes what the plan will take to check, explain and record.
 pub data Found { plan: Plan, spent: Work }
 
 pub fn run(case: Case) -> Found fails TooHard { finish(Search.new(case), case) }
@@ -67,6 +68,7 @@ fn finish(take search: Search, case: Case) -> Found fails TooHard {
   search.found(case)
 }
 
+// It takes the same steps, so if it succeeds, the visit isn't too hard.
 fn finish_within(edit search: Search, case: Case, budget: Work) -> Found fails TooHard {
   claim if succeeds {
     finish(old search, case) returns _ and identical(finish(old search, case), result)
@@ -103,7 +105,7 @@ type Sweep {
   next: Step = Step { pile: 0, candidate: 0 },
   best_dropped: Score = Score {},
   spent_before: Work,
-  expected: Work,
+  expected: Work,  // A guess, from the sweep before.
 }
 
 const widening = 8

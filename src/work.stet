@@ -2,8 +2,9 @@
 // on any machine, under any load.
 import ./plan { Case, Plan }
 
-// One unit took about a nanosecond when the code was measured, and each count says how many it
-// stands for. It's a float because an estimate can be too large for an Int.
+// One unit is about a nanosecond. The number beside each count was fitted to timings, so run
+// slow/any_visit.py after changing the code that it counts. It's a float because an estimate can be
+// too large for an Int.
 pub type Work = F64
 
 pub fn of(count: Int, each_takes: Work) -> Work { F64(count) * each_takes }
