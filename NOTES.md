@@ -1,15 +1,17 @@
 # Notes
 
 ## Open questions for the owner
-None.
+- Should a tie use up the unit that credit paid for? Say that a customer has two lipsticks at 25.00, an older one paid for in money and a newer one with credit, and exchanges one. Both give the same totals, so the oldest is used, as before. The one that's left then can't be refunded if it's unwanted.
 
 ## Rules that must always hold
 1. No purchased unit is ever returned twice.
 2. When several purchases could explain my items, I get the most favorable ones, or else a prompt refusal that changes nothing.
 3. A return that I report as faulty is never refused merely because I opened the package. That makes no difference even to whether my visit is too hard.
-4. Nobody gets a remedy that the policy forbids, or more money back than they paid.
+4. Nobody gets a remedy that the policy forbids, or more money back than they paid, however many exchanges lie between.
 5. Nobody keeps a free gift after changing their mind about the spending that earned it.
 6. If I do as a suggestion or an exchange line says, I get what it promised, and my visit isn't then refused as too hard.
+7. Each cent of my credit is spent once at most, even at two tills at once, and none is lost.
+8. Changing my mind never turns credit into money or a free gift.
 
 ## Other rules
 - An item that no purchase in the history explains gets nothing, even if it's faulty. A purchase that's dated after the visit explains nothing.
@@ -19,15 +21,18 @@ None.
 - A visit is judged as a whole: the most money refunded, and then the most value exchanged. So one item can lose so that another gains, as when a faulty cream is taken back as the free one to refund a dearer soap.
 - Between plans of equal value, the customer keeps the most gifts, then the most faulty items get a remedy, then the most remedies are allowed (a refund allows an exchange too, so it counts as two), and then the oldest purchases are used. So an item that cost nothing still gets its remedy. Among identical items, the first that was entered does best.
 - A piece that came back on an earlier visit counts toward its set with the remedy that it got then. So once a piece is exchanged, even a faulty one, the rest can't be refunded as a whole set.
-- A gift's minimum is measured against its whole purchase, less the refunds of unwanted items on any visit. Several gifts can be earned by the same spending.
+- A gift's minimum is measured against the money parts of its whole purchase, less the money refunded for unwanted items on any visit. Several gifts can be earned by the same spending.
 - A gift is taken back only if a refund needs that, and only if it's faulty or in a condition that the policy would refund. A faulty gift that still qualifies is exchanged, and an unwanted one gets nothing.
 - Nobody can pay to keep a gift, so one that's been used up rules out the refunds that need it back.
-- What a paid item is exchanged for isn't in the history, so it can't be returned.
+- An accepted return puts its exchange total on its slip, as credit that doesn't expire. An exchange that was saved before there was credit gives none.
+- A sale draws on its slips in the order that it lists them, and credit pays for its units in order, items before sets. Each slip has to be known, listed once, dated no later than the sale and hold something, even if the sale doesn't need it. A repeated receipt is reported before a bad slip. An empty list of slips is the same as none.
+- An exchange, or a faulty item's refund, is worth the whole price. An unwanted item's refund pays only its money part, and its credit part counts in the exchange total.
+- An unwanted item isn't refunded if credit paid for all of it, or for all of its set if it's a piece. Any other piece may be refunded, and suggested for a refund, even for no money. An item or a set that cost nothing wasn't paid for with credit.
 - A faulty gift is exchanged like for like. Its replacement is added to the same purchase, with the same minimum and windows. A history doesn't gain one for an exchange that was saved without it.
 - A set or a gift isn't given as a reason against a refund if the pieces or the gift are on the counter and fit to go back, unless they're being refunded otherwise or make up another whole set.
 - Suggestions are for a better kind of remedy, and not for a larger amount of the same kind. Each is about one item, so two items may each need their own copy of a missing piece. Identical items can trade places, and the same suggestion goes to only as many of them as it would help. They take turns at the alternatives. One that helps only by moving another item to a different purchase may be missed.
 - Each product in a suggestion lists the conditions in which the policy would take it for that remedy. If the suggestion might not work in every mix of those, or there are too many mixes to try, the product lists only "sealed". A gift lists those in which it would be taken back.
-- A refunded item is told what it would be worth as an exchange if, with it alone marked as preferring one, that's more than its refund and no other item gets a worse remedy or a lower value. Giving back an unwanted gift doesn't count as worse. The line changes no remedy, total or record.
+- A refunded item is told what it would be worth as an exchange if, with it alone marked as preferring one, that's more than its whole value now and no other item gets a worse remedy, a lower value or less money. Giving back an unwanted gift doesn't count as worse. The line changes no remedy, total or record.
 - The search for advice stops after a fixed amount of work, which usually takes a few seconds. The decision then says so. Its remedies are still exact and its advice still works, but a suggestion or an exchange line may be missing, or a suggestion may ask for more than it needs.
-- A saved history is refused if one of its gifts has a price, or is still held and doesn't qualify.
+- A saved history is refused if one of its gifts has a price, or is still held and doesn't qualify. It's also refused if a unit's credit part is more than its price, if a slip holds more than it was given, or if the credit that's spent and left comes to more than was given.
 - A slip's name can be used once for each customer, so entering a return again can't pay twice. A return that takes nothing isn't recorded.
