@@ -40,6 +40,8 @@ pub type UnitId = history.UnitId
 pub type Role = purchase.Role
 pub type Return = purchase.Return
 pub type Outcome = purchase.Outcome
+pub type Credit = history.Credit
+pub type Balance = history.Balance
 pub type Problem = history.Problem
 
 // What's on the counter.

@@ -193,6 +193,7 @@ test "over several visits, each decision is the model's best, and is explained" 
     expect model.value_of(before, visit, matches) == best
     expect model.is_first_come_first_served(before, visit, matches)
     expect decision.total(:refund) == best.refunded and decision.total(:exchange) == best.exchanged
+    expect past.credit_left("S{number}") == best.exchanged
     expect decision.gifts.count(checked => not checked.still_qualifies()) == -best.gifts_kept
     expect past.purchases.all((_, bought) => model.gifts_are_earned(bought))
     expect History.from_json(past.to_json()) == past

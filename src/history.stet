@@ -2,11 +2,20 @@
 import json { Json }
 import time { Date }
 import ./policy { Name, Reason }
-import ./purchase { Outcome, Purchase, Return, Sale, Unit }
+import ./purchase { Money, Outcome, Purchase, Return, Sale, Unit }
 
 pub data UnitId { receipt: Text, index: Size }
 
-pub type History { pub readonly purchases: Map<Name, Purchase> }
+// What's left of a return's exchange total. Many prices can add up to more than one Price.
+pub data Credit { date: Date, left: Balance }
+pub type Balance = Money where it >= 0
+
+// `credits` has each slip that was given any, even once that's spent. So a slip that isn't there
+// gave none, or was settled by hand before there was credit.
+pub type History {
+  pub readonly purchases: Map<Name, Purchase>,
+  pub readonly credits: Map<Name, Credit>,
+}
   // A unit that has come back stays that way, with the same record.
   claim every method {
     every id: UnitId {
@@ -29,6 +38,7 @@ pub type Problem =
   | gift_not_free(receipt: Text, product: Text)
   | slip_repeated(Text)
   | unit_not_held
+  | credit_not_given
 
 pub Problem is Shown {
   fn text(self) -> Text {
@@ -38,6 +48,7 @@ pub Problem is Shown {
       :gift_not_free(receipt, product) => "receipt {receipt} has a price for the gift {product}"
       :slip_repeated(slip) => "slip {slip} is already recorded"
       :unit_not_held => "a unit was never bought, or would be returned twice"
+      :credit_not_given => "more credit is spent or left than was given"
     }
   }
 }
@@ -45,7 +56,7 @@ pub Problem is Shown {
 pub fn History.new() -> History {
   claim result.gifts_qualify()
 
-  History { purchases: Map() }
+  History { purchases: Map(), credits: Map() }
 }
 
 pub fn History.unit(self, id: UnitId) -> read Unit? {
@@ -64,6 +75,8 @@ pub fn History.holds(self, id: UnitId) -> Bool { @unit(id) is some(unit) and uni
 pub fn History.has_returned(self, id: UnitId) -> Bool {
   @unit(id) is some(unit) and unit.returned is not none
 }
+
+pub fn History.credit_left(self, slip: Str) -> Balance { @credits.get(slip)?.left else 0 }
 
 pub fn History.add_sale(edit self, sale: Sale) fails Problem {
   claim succeeds
@@ -116,7 +129,8 @@ pub spec fn is_marked(before: History, after: History, id: UnitId, record: Retur
     and after.unit(id) == (Unit { ..unit, returned: record })
 }
 
-// Marks units as returned. It doesn't apply the policy, so callers use `counter.accept`.
+// Marks units as returned, and puts what they earn on the slip. It doesn't apply the policy, so
+// callers use `counter.accept`.
 internal fn History.record(edit self, slip: Name, date: Date, entries: [Entry]) {
   // It needs a new slip, and units that are held and named once.
   claim succeeds
@@ -165,11 +179,11 @@ internal fn History.record(edit self, slip: Name, date: Date, entries: [Entry]) 
     }
 
     edit bought = @purchases.get(entry.unit.receipt) else panic("the unit is held")
-    bought.units[entry.unit.index].returned = Return {
-      slip,
-      date,
-      reason: entry.reason,
-      outcome: entry.outcome,
+    edit unit = bought.units[entry.unit.index]
+    unit.returned = Return { slip, date, reason: entry.reason, outcome: entry.outcome }
+    earned = unit.credit_earned(entry.outcome)
+    if earned > 0 {
+      @credits.get_or_insert(slip, Credit { date, left: 0 }).left += earned
     }
   }
 }
@@ -286,18 +300,23 @@ pub fn History.has_slip(self, slip: Str) -> Bool {
   @purchases.any((_, bought) => bought.units.any(unit => unit.returned?.slip == slip))
 }
 
-data Saved { purchases: Map<Name, Purchase> }
-Saved is Json { is_saved = true }
+data Saved { purchases: Map<Name, Purchase>, credits: Map<Name, Credit> = Map() }
+
+Saved is Json {
+  is_saved = true
+  omits_defaults = true
+}
 
 pub fn History.to_json(self) -> Text {
-  json.pretty(json.encode(Saved { purchases: @purchases })) + "\n"
+  json.pretty(json.encode(Saved { purchases: @purchases, credits: @credits })) + "\n"
 }
 
 pub fn History.from_json(source: [u8]) -> History fails Problem | json.Error {
   claim if succeeds { result.gifts_qualify() }
 
-  var history = History.new()
-  for receipt, bought in json.decode_saved<Saved>(source).purchases {
+  Saved { purchases, credits } = json.decode_saved<Saved>(source)
+  var history = History { purchases: Map(), credits }
+  for receipt, bought in purchases {
     // No sale makes such a gift, and exchanging it would outrank a faulty item's refund of 0.00.
     if bought.units.first_where(unit => unit.role is :gift(_) and unit.paid > 0) is some(gift) {
       fail Problem.gift_not_free(receipt, gift.product)
@@ -306,5 +325,19 @@ pub fn History.from_json(source: [u8]) -> History fails Problem | json.Error {
     history.add(receipt, bought)
   }
 
+  if not history.was_given_its_credit() { fail Problem.credit_not_given }
   history
+}
+
+fn History.was_given_its_credit(self) -> Bool {
+  var given = Map<Text, Money>()
+  for _, bought in @purchases {
+    for unit in bought.units {
+      if unit.returned is some(past) and @credits.has(past.slip) {
+        given.get_or_insert(past.slip, 0) += unit.credit_earned(past.outcome)
+      }
+    }
+  }
+
+  @credits.all((slip, credit) => credit.left <= (given.get(slip) else 0))
 }

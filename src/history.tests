@@ -47,3 +47,36 @@ test "a saved history with a price on a gift is refused" {
   saved = `{"purchases":{"A":{"date":"2027-01-01","units":` + units + "}}}"
   expect History.from_json(saved) fails Problem(:gift_not_free("A", "tote"))
 }
+
+fn exchange_of(index: Size) -> Entry { Entry { ..refund_of(index), outcome: :exchanged } }
+
+test "a slip holds what its units were exchanged for, and that's saved" {
+  var past = history_of([sale("A", 3, [one("cream", 40, 4)])])
+  past.record("S1", today, [exchange_of(0), refund_of(1), exchange_of(2)])
+  past.record("S2", today, [refund_of(3)])
+  expect past.credits.entry_list() is [only] and only.key == "S1"
+  expect past.credits["S1"] == (Credit { date: today, left: 80 })
+  expect History.from_json(past.to_json()) == past
+}
+
+// A foundation was exchanged on slip S-1, and this is all that was saved before there was credit.
+const exchanged_by_hand = `"A":{"date":"2027-01-03","units":[{"product":"foundation","paid":40.00,`
+  + `"role":"single","returned":{"slip":"S-1","date":"2027-01-08","reason":"unwanted",`
+  + `"outcome":"exchanged"}}]}`
+
+test "an exchange that was saved before there was credit gives none" {
+  past = History.from_json(`{"purchases":{` + exchanged_by_hand + "}}")
+  expect past.has_slip("S-1") and past.credits.is_empty()
+}
+
+fn saved_with(slip: Str, left: Money) -> Text {
+  credits = "\{\"{slip}\":\{\"date\":\"2027-01-08\",\"left\":{left}}}"
+  "\{\"purchases\":\{{exchanged_by_hand}},\"credits\":{credits}}"
+}
+
+test "a saved history is refused if a slip holds more than it was given" {
+  expect History.from_json(saved_with("S-1", 40)).credit_left("S-1") == 40
+  expect History.from_json(saved_with("S-1", 40.01)) fails Problem(:credit_not_given)
+  expect History.from_json(saved_with("S-2", 0.01)) fails Problem(:credit_not_given)
+  expect History.from_json(saved_with("S-1", -0.01)) fails json.Error { .. }
+}

@@ -65,6 +65,7 @@ test "an accepted return is recorded, and can't be made again" with scenarios {
       R-100    2026-12-20  cleanser     15.00  set 1          refunded on 2027-01-09, slip S-1
       R-100    2026-12-20  serum        45.00  set 1          refunded on 2027-01-09, slip S-1
       R-100    2026-12-20  tote          0.00  gift at 75.00  given back on 2027-01-09, slip S-1
+      Slip S-1 has 48.00 of credit left.
       """)
   })
 }

@@ -154,6 +154,11 @@ pub fn Purchase.sets(self) -> Map<Size, List<Size>> {
   sets
 }
 
+// What coming back in this way puts on the return's slip.
+pub fn Unit.credit_earned(self, outcome: Outcome) -> Price {
+  if outcome is :exchanged { @paid } else { 0 }
+}
+
 // The spending that this unit needs, if it's a gift that the customer still has.
 pub fn Unit.minimum_spend(self) -> Price? {
   if @role is :gift(minimum) and @returned is none { minimum } else { none }

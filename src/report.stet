@@ -28,6 +28,10 @@ pub fn of_decision(items: [Item], decision: Decision) -> Text {
 
   for gift in decision.gifts { lines.push(gift_line(gift)) }
   lines.push("Refund {decision.total(:refund)}, exchange {decision.total(:exchange)}")
+  printable(lines)
+}
+
+fn printable(lines: [Text]) -> Text {
   lines.map(line => printf.replace_control_chars(line) + "\n").join("")
 }
 
@@ -102,7 +106,10 @@ pub fn of_history(past: History) -> Text {
     }
   }
 
-  unicode.format_table(rows, [:left, :left, :left, :right])
+  balances = past.credits
+    .filter((_, credit) => credit.left > 0)
+    .map((slip, credit) => "Slip {slip} has {credit.left} of credit left.")
+  unicode.format_table(rows, [:left, :left, :left, :right]) + printable(balances)
 }
 
 fn sold_as(role: Role) -> Text {
