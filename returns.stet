@@ -31,6 +31,7 @@ pub type Money = purchase.Money
 pub type Price = purchase.Price
 pub type Quantity = purchase.Quantity
 pub type Worth = purchase.Worth
+pub type Payment = history.Payment
 
 // One customer's purchases, and what has come back from them.
 pub type History = history.History
@@ -41,7 +42,7 @@ pub type Role = purchase.Role
 pub type Return = purchase.Return
 pub type Outcome = purchase.Outcome
 pub type Credit = history.Credit
-pub type Balance = history.Balance
+pub type Balance = purchase.Balance
 pub type Problem = history.Problem
 
 // What's on the counter.

@@ -2,13 +2,12 @@
 import json { Json }
 import time { Date }
 import ./policy { Name, Reason }
-import ./purchase { Money, Outcome, Purchase, Return, Sale, Unit }
+import ./purchase { Balance, Money, Outcome, Purchase, Return, Sale, Unit }
 
 pub data UnitId { receipt: Text, index: Size }
 
-// What's left of a return's exchange total. Many prices can add up to more than one Price.
+// What's left of a return's exchange total.
 pub data Credit { date: Date, left: Balance }
-pub type Balance = Money where it >= 0
 
 // `credits` has each slip that was given any, even once that's spent. So a slip that isn't there
 // gave none, or was settled by hand before there was credit.
@@ -37,6 +36,10 @@ pub type Problem =
   | gift_not_earned(receipt: Text, product: Text)
   | gift_not_free(receipt: Text, product: Text)
   | slip_repeated(Text)
+  | slip_unknown(Text)
+  | slip_listed_twice(Text)
+  | slip_after_sale(Text)
+  | slip_empty(Text)
   | unit_not_held
   | credit_not_given
 
@@ -47,6 +50,10 @@ pub Problem is Shown {
       :gift_not_earned(receipt, product) => "receipt {receipt} is too small for the gift {product}"
       :gift_not_free(receipt, product) => "receipt {receipt} has a price for the gift {product}"
       :slip_repeated(slip) => "slip {slip} is already recorded"
+      :slip_unknown(slip) => "slip {slip} isn't in this customer's history"
+      :slip_listed_twice(slip) => "slip {slip} is listed twice"
+      :slip_after_sale(slip) => "slip {slip} is dated after the sale"
+      :slip_empty(slip) => "slip {slip} has nothing left"
       :unit_not_held => "a unit was never bought, or would be returned twice"
       :credit_not_given => "more credit is spent or left than was given"
     }
@@ -78,10 +85,17 @@ pub fn History.has_returned(self, id: UnitId) -> Bool {
 
 pub fn History.credit_left(self, slip: Str) -> Balance { @credits.get(slip)?.left else 0 }
 
-pub fn History.add_sale(edit self, sale: Sale) fails Problem {
+// How a sale was paid for. `credit_left` is what the slips that it listed still hold.
+pub data Payment { credit_used: Money, to_pay: Money, credit_left: Money }
+
+pub fn History.add_sale(edit self, sale: Sale) -> ignorable Payment fails Problem {
+  spec paid_for = sale.purchase().paid_with((old self).credit_on(sale.slips))
+
   claim succeeds
-    == (not (old @purchases).has(sale.receipt) and purchase.gifts_qualify(sale.purchase()))
-  claim if succeeds { @purchases.get(sale.receipt) == sale.purchase() }
+    == (not (old @purchases).has(sale.receipt)
+      and (old self).may_spend(sale.slips, sale.date)
+      and purchase.gifts_qualify(paid_for))
+  claim if succeeds { @purchases.get(sale.receipt) == paid_for }
 
   claim every other: Text {
     other == sale.receipt or @purchases.get(other) == (old @purchases).get(other)
@@ -89,7 +103,60 @@ pub fn History.add_sale(edit self, sale: Sale) fails Problem {
 
   claim if fails { identical(self, old self) }
 
-  @add(sale.receipt, sale.purchase())
+  // This comes first, since a sale that's entered again may have emptied its own slips.
+  if @purchases.has(sale.receipt) { fail Problem.receipt_repeated(sale.receipt) }
+  @check_slips(sale.slips, sale.date)
+
+  available = @credit_on(sale.slips)
+  bought = sale.purchase().paid_with(available)
+  credit_used: Money = bought.units.sum(unit => unit.credit)
+  to_pay: Money = bought.units.sum(unit => unit.money_part())
+  @add(sale.receipt, bought)
+  @draw(sale.slips, credit_used)
+  Payment { credit_used, to_pay, credit_left: available - credit_used }
+}
+
+// Whether each slip is listed once, and holds credit that was given by the day of the sale.
+pub spec fn History.may_spend(self, slips: [Name], date: Date) -> Bool {
+  every at, slip in slips {
+    @credits.get(slip) is some(credit)
+      and credit.left > 0
+      and credit.date <= date
+      and every earlier in 0..at { slips[earlier] != slip }
+  }
+}
+
+fn History.check_slips(self, slips: [Name], date: Date) fails Problem {
+  claim succeeds == @may_spend(slips, date)
+
+  var seen = Set<Text>()
+  for slip in slips {
+    if seen.has(slip) { fail Problem.slip_listed_twice(slip) }
+    seen.add(slip)
+    credit = @credits.get(slip) else {
+      fail if @has_slip(slip) { Problem.slip_empty(slip) } else { Problem.slip_unknown(slip) }
+    }
+
+    if credit.date > date { fail Problem.slip_after_sale(slip) }
+    if credit.left == 0 { fail Problem.slip_empty(slip) }
+  }
+}
+
+fn History.credit_on(self, slips: [Name]) -> Balance {
+  var total: Balance = 0
+  for slip in slips { total += @credit_left(slip) }
+  total
+}
+
+// Takes an amount from the slips, and empties each before the next.
+fn History.draw(edit self, slips: [Name], amount: Balance) {
+  var owed = amount
+  for slip in slips {
+    edit credit = @credits.get(slip) else panic("the slips were checked")
+    drawn = min(credit.left, owed)
+    credit.left -= drawn
+    owed -= drawn
+  }
 }
 
 fn History.add(edit self, receipt: Name, take bought: Purchase) {
@@ -330,14 +397,23 @@ pub fn History.from_json(source: [u8]) -> History fails Problem | json.Error {
 }
 
 fn History.was_given_its_credit(self) -> Bool {
-  var given = Map<Text, Money>()
+  var given = Map<Text, Money>(), unspent: Money = 0
   for _, bought in @purchases {
     for unit in bought.units {
+      unspent -= unit.credit
       if unit.returned is some(past) and @credits.has(past.slip) {
-        given.get_or_insert(past.slip, 0) += unit.credit_earned(past.outcome)
+        earned = unit.credit_earned(past.outcome)
+        given.get_or_insert(past.slip, 0) += earned
+        unspent += earned
       }
     }
   }
 
-  @credits.all((slip, credit) => credit.left <= (given.get(slip) else 0))
+  // Each slip is checked before it's counted, so a huge one can't overflow the total.
+  for slip, credit in @credits {
+    if credit.left > (given.get(slip) else 0) { return false }
+    unspent -= credit.left
+  }
+
+  unspent >= 0
 }

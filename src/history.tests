@@ -1,4 +1,5 @@
-import ./samples { gift, history_of, one, sale, set_of, today }
+import ./report
+import ./samples { credit_sale, gift, history_of, one, sale, set_of, today }
 
 fn refund_of(index: Size, receipt: Str = "A") -> Entry {
   Entry { unit: UnitId { receipt, index }, reason: :unwanted, outcome: :refunded }
@@ -65,8 +66,17 @@ const exchanged_by_hand = `"A":{"date":"2027-01-03","units":[{"product":"foundat
   + `"outcome":"exchanged"}}]}`
 
 test "an exchange that was saved before there was credit gives none" {
-  past = History.from_json(`{"purchases":{` + exchanged_by_hand + "}}")
+  var past = History.from_json(`{"purchases":{` + exchanged_by_hand + "}}")
   expect past.has_slip("S-1") and past.credits.is_empty()
+  expect not report.of_history(past).lower_ascii().contains("credit")
+  expect past.add_sale(credit_sale("X", [one("concealer", 45)])) fails :slip_empty("S-1")
+}
+
+test "a saved history can't have spent an exchange that was settled by hand" {
+  units = `[{"product":"concealer","paid":45,"role":"single","credit":0.01}]`
+  saved =
+    `{"purchases":{` + exchanged_by_hand + `,"X":{"date":"2027-01-08","units":` + units + "}}}"
+  expect History.from_json(saved) fails Problem(:credit_not_given)
 }
 
 fn saved_with(slip: Str, left: Money) -> Text {

@@ -49,14 +49,17 @@ fn parse_history(file: cli.File, source: [u8]) -> History {
 
 fn read_history(file: cli.File) -> History { parse_history(file, io.read(file.path())) }
 
+// It draws on the slips inside the update, so that two tills can't both spend the same credit.
 fn buy(file: cli.File, sale: Sale) -> Text {
+  var output = ""
   io.update(file.path(), saved => {
     var past = if saved is some(source) { parse_history(file, source) } else { History.new() }
-    past.add_sale(sale) catch e { fail Failure.refused("{e}") }
+    payment = past.add_sale(sale) catch e { fail Failure.refused("{e}") }
+    if not sale.slips.is_empty() { output = report.of_payment(payment) }
     past.to_json().into_bytes()
   })
 
-  ""
+  output
 }
 
 fn quote(file: cli.File, visit: Visit, terms: Policy) -> Text {

@@ -121,6 +121,68 @@ test "mistakes are reported, and a file that isn't a history is left alone" with
   })
 }
 
+// Ann has exchanged her night cream, so slip S-1 holds 48.00.
+fn with_credit(scene: fn()) {
+  with_customer(() => {
+    expect run_command("accept ann second_visit.json --slip S-1").exit_code == 0
+    scene()
+  })
+}
+
+fn write_sale(name: Str, slips: Str, date: Str = "2027-01-09") {
+  write_file(
+    name,
+    "\{\"receipt\":\"{name}\",\"date\":\"{date}\",\"slips\":[{slips}],"
+      + `"items":[{"product":"kohl","price":30}]}`,
+  )
+}
+
+test "a sale says what its slips paid, and the history shows it" with scenarios {
+  with_credit(() => {
+    expect run_command("buy ann exchange_sale.json")
+      == printed("Credit used 48.00, to pay 7.00, credit left 0.00")
+    write_sale("X", "")
+    expect run_command("buy ann X") == CommandResult {}
+    expect run_command("show ann") == printed("""
+      Receipt  Date        Product       Paid  Credit  Sold as        Status
+      R-100    2026-12-20  night cream  48.00          single         exchanged on 2027-01-09, slip S-1
+      R-100    2026-12-20  cleanser     15.00          set 1          refunded on 2027-01-09, slip S-1
+      R-100    2026-12-20  serum        45.00          set 1          refunded on 2027-01-09, slip S-1
+      R-100    2026-12-20  tote          0.00          gift at 75.00  given back on 2027-01-09, slip S-1
+      R-101    2027-01-09  day cream    55.00   48.00  single         kept
+      X        2027-01-09  kohl         30.00          single         kept
+      """)
+    write_sale("Y", `"S-1"`)
+    expect run_command("buy ann Y") == failed(1, "slip S-1 has nothing left")
+  })
+}
+
+test "a sale with a bad slip names it, and leaves the history as it was" with scenarios {
+  (slips, date, message) = each(
+    (`"S-9"`, "2027-01-09", "slip S-9 isn't in this customer's history"),
+    (`"S-1","S-1"`, "2027-01-09", "slip S-1 is listed twice"),
+    (`"S-1"`, "2027-01-08", "slip S-1 is dated after the sale"),
+  )
+  with_credit(() => {
+    before = read_file("ann")
+    write_sale("X", slips, date)
+    expect run_command("buy ann X") == failed(1, message)
+    expect read_file("ann") == before
+  })
+}
+
+test "two tills that spend one slip act as if one went after the other" with scenarios {
+  other = each("buy ann X", "buy ann exchange_sale.json", "accept ann visit.json --slip S-2")
+  with_credit(() => {
+    write_sale("X", `"S-1"`)
+    check_concurrent("buy ann exchange_sale.json", other, reads: ["show ann"])
+  })
+}
+
+test "whatever fails, credit is spent along with its sale or not at all" with scenarios {
+  with_credit(() => check_all_or_nothing("buy ann exchange_sale.json", reads: ["show ann"]))
+}
+
 test "a return whose output is lost says that it was made" with scenarios {
   with_customer(() => {
     process = start_command("accept ann visit.json --slip S-1")

@@ -9,12 +9,16 @@ pub type Money = Decimal(2)
 pub type Price = Money where 0 <= it <= 1_000_000_000
 pub type Quantity = Int where 1 <= it <= 1_000
 
+// An amount of credit. Many prices can add up to more than one Price.
+pub type Balance = Money where it >= 0
+
 pub data Sale {
   receipt: Name,
   date: Date,
   items: List<SoldItem> = [],
   sets: List<SoldSet> = [],
   gifts: List<Gift> = [],
+  slips: List<Name> = [],  // Their credit is spent in this order, before any money.
 }
 
 pub Sale is Json
@@ -42,8 +46,16 @@ pub table Outcome | remedy: Remedy {
 
 pub data Return { slip: Name, date: Date, reason: Reason, outcome: Outcome }
 
-// One physical thing that left the store.
-pub data Unit { product: Name, paid: Price, role: Role, returned: Return? = none }
+// One physical thing that left the store. `paid` is its whole price, and `credit` is part of that.
+pub data Unit {
+  product: Name,
+  paid: Price,
+  role: Role,
+  returned: Return? = none,
+  credit: Price = 0,
+} where credit <= paid, "has a credit part that's more than its price"
+
+Unit is Json { omits_defaults = true }
 
 pub data Purchase { date: Date, units: List<Unit> }
 
@@ -105,6 +117,19 @@ fn SoldSet.shares(self) -> List<Money> {
   price.split_by_weights(@pieces.map(piece => piece.worth.units))
     else panic("every piece is worth something")
 }
+
+// Credit pays for each unit in full before the next, as far as it goes.
+pub fn Purchase.paid_with(take self, credit: Balance) -> Purchase {
+  var left = credit
+  for edit unit in @units {
+    unit.credit = min(unit.paid, left)
+    left -= unit.credit
+  }
+
+  self
+}
+
+pub fn Unit.money_part(self) -> Price { @paid - @credit }
 
 // Refunding a faulty item never costs the customer a gift, and an exchange leaves the money spent.
 pub fn lowers_spend(outcome: Outcome, reason: Reason) -> Bool {

@@ -1,9 +1,9 @@
-// Words a decision or a history for the clerk.
+// Words a decision, a payment or a history for the clerk.
 import printf
 import unicode
 import ./advice { Extra, Suggestion }
 import ./counter { Decision, GiftCheck, Verdict }
-import ./history { History }
+import ./history { History, Payment }
 import ./policy { Condition, Item, Name, Remedy }
 import ./purchase { Role, Unit }
 
@@ -91,8 +91,15 @@ fn listed(phrases: [Text], conjunction: Str = "and") -> Text {
   "{phrases[..last].join(", ")} {conjunction} {phrases[last]}"
 }
 
+pub fn of_payment(payment: Payment) -> Text {
+  Payment { credit_used, to_pay, credit_left } = payment
+  "Credit used {credit_used}, to pay {to_pay}, credit left {credit_left}\n"
+}
+
 pub fn of_history(past: History) -> Text {
-  var rows: List<List<Text>> = [["Receipt", "Date", "Product", "Paid", "Sold as", "Status"]]
+  var rows: List<List<Text>> = [
+    ["Receipt", "Date", "Product", "Paid", "Credit", "Sold as", "Status"],
+  ]
   for receipt, bought in past.purchases {
     for unit in bought.units {
       rows.push([
@@ -100,16 +107,25 @@ pub fn of_history(past: History) -> Text {
         "{bought.date}",
         unit.product,
         "{unit.paid}",
+        if unit.credit > 0 { "{unit.credit}" } else { "" },
         sold_as(unit.role),
         status(unit),
       ])
     }
   }
 
+  // The column for credit is left out if it would be blank.
+  var alignments: List<unicode.Align> = [:left, :left, :left, :right, :right]
+  credit_column = 4
+  if rows[1..].all(row => row[credit_column].is_empty()) {
+    for edit row in rows { _ = row.remove(credit_column) }
+    _ = alignments.remove(credit_column)
+  }
+
   balances = past.credits
     .filter((_, credit) => credit.left > 0)
     .map((slip, credit) => "Slip {slip} has {credit.left} of credit left.")
-  unicode.format_table(rows, [:left, :left, :left, :right]) + printable(balances)
+  unicode.format_table(rows, alignments) + printable(balances)
 }
 
 fn sold_as(role: Role) -> Text {

@@ -18,6 +18,17 @@ pub fn sale(
   Sale { receipt, date, items, sets, gifts }
 }
 
+// A sale of today's that lists slips.
+pub fn credit_sale(
+  receipt: Str,
+  items: [SoldItem] = [],
+  sets: [SoldSet] = [],
+  gifts: [Gift] = [],
+  slips: [Name] = ["S-1"],
+) -> Sale {
+  Sale { ..sale(receipt, 0, items, sets, gifts), slips }
+}
+
 pub fn history_of(sales: [Sale]) -> History {
   var past = History.new()
   for sold in sales { past.add_sale(sold) }

@@ -1,0 +1,95 @@
+// Follows credit from an exchange, through the sale that spends it, and back again.
+import json
+import ./counter
+import ./history { History, Payment, Problem }
+import ./policy { Policy }
+import ./purchase { Money, Price, Sale }
+import ./report
+import ./samples { credit_sale, gift, history_of, one, opened, sale, set_of, visit_with }
+
+// A foundation at 40.00 came back opened today, and was exchanged on slip S-1.
+fn after_exchange() -> History {
+  var past = history_of([sale("A", 5, [one("foundation", 40)])])
+  _ = counter.accept(Policy {}, edit past, visit_with([opened("foundation")], ["A"]), "S-1")
+  past
+}
+
+fn after_sales(sales: [Sale]) -> History {
+  var past = after_exchange()
+  for sold in sales { past.add_sale(sold) }
+  past
+}
+
+// Another exchange put 10.00 on S-2.
+fn with_second_slip() -> History {
+  var past = after_sales([sale("B", 5, [one("kohl", 10)])])
+  _ = counter.accept(Policy {}, edit past, visit_with([opened("kohl")], ["B"]), "S-2")
+  past
+}
+
+fn payment(credit_used: Money, to_pay: Money, credit_left: Money) -> Payment {
+  Payment { credit_used, to_pay, credit_left }
+}
+
+fn credit_parts(past: History) -> List<Price> { past.purchases["X"].units.map(unit => unit.credit) }
+
+test "unused credit stays on its slip, until the slip is empty" {
+  var past = after_exchange()
+  expect past.add_sale(credit_sale("X", [one("lipstick", 25)])) == payment(25, 0, 15)
+  expect past.add_sale(credit_sale("Y", [one("soap", 20)])) == payment(15, 5, 0)
+  expect past.add_sale(credit_sale("Z", [one("soap", 20)])) fails :slip_empty("S-1")
+  expect past.add_sale(credit_sale("Y", [one("soap", 20)])) fails :receipt_repeated("Y")
+}
+
+test "credit pays for each unit in full before the next, and for items before sets" {
+  expect credit_parts(after_sales([credit_sale("X", [one("lipstick", 25, 3)])])) == [25, 15, 0]
+  sold = credit_sale("X", [one("sample", 0), one("kohl", 5)], [set_of(["soap", "toner"], 60, 2)])
+  expect credit_parts(after_sales([sold])) == [0, 5, 30, 5, 0, 0]
+}
+
+test "slips are drawn on in the order that they're listed" {
+  var past = with_second_slip()
+  sold = credit_sale("X", [one("concealer", 45)], slips: ["S-2", "S-1"])
+  expect past.add_sale(sold) == payment(45, 0, 5)
+  expect report.of_history(past).ends_with("kept\nSlip S-1 has 5.00 of credit left.\n")
+}
+
+test "the credit that's left is that of the listed slips, even one that wasn't needed" {
+  var past = with_second_slip()
+  expect past.add_sale(credit_sale("X", [one("soap", 4)], slips: ["S-2"])) == payment(4, 0, 6)
+  expect past.add_sale(credit_sale("Y", [one("soap", 4)], slips: ["S-2", "S-1"]))
+    == payment(4, 0, 42)
+}
+
+test "a sale that's refused spends nothing" {
+  good = credit_sale("X", [one("concealer", 45)], slips: ["S-2", "S-1"])
+  (sold, problem) = each(
+    (Sale { ..good, slips: ["S-1", "S-9"] }, Problem.slip_unknown("S-9")),
+    (Sale { ..good, slips: ["S-1", "S-2", "S-1"] }, Problem.slip_listed_twice("S-1")),
+    (Sale { ..good, date: sale("X", 1).date }, Problem.slip_after_sale("S-2")),
+    (Sale { ..good, receipt: "A" }, Problem.receipt_repeated("A")),
+    (Sale { ..good, gifts: [gift("tote", 50)] }, Problem.gift_not_earned("X", "tote")),
+  )
+  var past = with_second_slip()
+  refusal: Problem? = {
+    past.add_sale(sold)
+    none
+  } catch e {
+    e
+  }
+
+  expect refusal == problem and past == with_second_slip()
+}
+
+test "a saved history is refused if it has spent more than it was given, or a unit cost" {
+  past = after_sales([credit_sale("X", [one("lipstick", 25), one("soap", 20)])])
+  saved = past.to_json()
+  expect History.from_json(saved) == past
+  (was, now) = each((`"credit": 15.00`, `"credit": 15.01`), (`"left": 0.00`, `"left": 0.01`))
+  expect History.from_json(saved.replace(was, now)) fails Problem(:credit_not_given)
+  expect History.from_json(
+    saved
+      .replace(`"credit": 15.00`, `"credit": 14.99`)
+      .replace(`"credit": 25.00`, `"credit": 25.01`)
+  ) fails json.Error { .. }
+}
