@@ -20,8 +20,9 @@ pub data Decision {
 }
 
 pub data Verdict {
-  matched: Match?,  // This is none if the customer keeps the item.
-  value: Price,     // What it's refunded or exchanged for.
+  matched: Match?,      // This is none if the customer keeps the item.
+  value: Price,         // What it's refunded or exchanged for.
+  stays_credit: Price,  // The part of a refund's value that goes on the slip, and isn't money.
   explanation: Explanation,
   dearer_exchange: DearerExchange?,  // What it would get in place of its refund, if that's more.
   suggestions: List<Suggestion>,
@@ -46,13 +47,21 @@ pub fn Verdict.remedies(self) -> List<Remedy> {
   }
 }
 
+// The refund total is paid in money, and the exchange total is put on the slip.
 pub fn Decision.total(self, remedy: Remedy) -> Money {
-  claim if remedy is :refund { result.units == @cents_with(:refunded) }
-  claim if remedy is :exchange { result.units == @cents_with(:exchanged) }
+  claim if remedy is :refund {
+    result.units == @cents_with(:refunded) - @cents_staying_credit()
+  }
+
+  claim if remedy is :exchange {
+    result.units == @cents_with(:exchanged) + @cents_staying_credit()
+  }
 
   var total: Money = 0
   for verdict in @verdicts {
     if verdict.best() == remedy { total += verdict.value }
+    if remedy is :refund { total -= verdict.stays_credit }
+    if remedy is :exchange { total += verdict.stays_credit }
   }
 
   total
@@ -64,6 +73,10 @@ spec fn Decision.cents_with(self, outcome: Outcome) -> Int {
   } else {
     0
   })
+}
+
+spec fn Decision.cents_staying_credit(self) -> Int {
+  @verdicts.sum(verdict => verdict.stays_credit.units)
 }
 
 // Ignoring a mistyped receipt would quietly cost the customer a refund.
@@ -205,17 +218,19 @@ pub proof fn a_dearer_exchange_is_given(terms: Policy, past: History, visit: Vis
 }
 
 // Each item that's taken is a unit of its product that the customer held, and is valued at what was
-// paid for it. No two are the same unit.
+// paid for it. No two are the same unit. A change of mind leaves its credit part as credit.
 spec fn is_accounted_for(past: History, items: [Item], verdicts: [Verdict]) -> Bool {
   verdicts.size == items.size and every at, verdict in verdicts {
     if verdict.matched is some(matched) {
+      is_change_of_mind = matched.outcome is :refunded and items[at].reason is :unwanted
       past.unit(matched.unit) is some(unit)
         and unit.returned is none
         and unit.product == items[at].product
         and verdict.value == unit.paid
+        and verdict.stays_credit == (if is_change_of_mind { unit.credit } else { 0 })
         and every earlier in 0..at { verdicts[earlier].matched?.unit != matched.unit }
     } else {
-      verdict.value == 0
+      verdict.value == 0 and verdict.stays_credit == 0
     }
   }
 }
@@ -268,6 +283,7 @@ fn decide(terms: Policy, past: History, visit: Visit) -> Decision {
     verdicts: List.filled_by(visit.items.size, at => Verdict {
       matched: best.matches[at],
       value: case.value(best, at),
+      stays_credit: case.stays_credit(best, at),
       explanation: explanations[at],
       dearer_exchange: dearer.offers[at],
       suggestions: advised.suggestions[at],

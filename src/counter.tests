@@ -182,7 +182,7 @@ test "over several visits, each decision is the model's best, and is explained" 
   set_time_limit(120s)
   var rng = random.new(each(0..1000))
   terms = worlds.any_policy(edit rng)
-  var past = worlds.any_history(edit rng), seen = Set<UnitId>()
+  var past = worlds.any_history(edit rng, has_credit: each(false, true)), seen = Set<UnitId>()
   for number in 0..4 {
     visit = worlds.any_visit(edit rng, past, 3)
     before = copy past
@@ -213,7 +213,7 @@ test "if receipts are all that a visit needs for its refunds, nothing else is bl
   set_time_limit(120s)
   var rng = random.new(each(0..2000))
   terms = worlds.any_policy(edit rng)
-  past = history_of(worlds.any_sales(edit rng, 1))
+  past = worlds.any_history(edit rng, has_credit: each(false, true), max_sales: 1)
   var items = List<Item>()
   for unit in past.purchases["R0"].units {
     if rng.below(4) > 0 { items.push(sealed(unit.product)) }
@@ -260,7 +260,7 @@ test "over several visits, a customer has every gift that they didn't give back,
   set_time_limit(120s)
   var rng = random.new(each(0..1000))
   terms = worlds.any_policy(edit rng)
-  var past = worlds.any_history(edit rng)
+  var past = worlds.any_history(edit rng, has_credit: each(false, true))
   var at_home = gifts_held(past)
   for number in 0..4 {
     visit = worlds.any_visit(edit rng, past, 4)

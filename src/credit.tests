@@ -2,10 +2,13 @@
 import json
 import ./counter
 import ./history { History, Payment, Problem }
-import ./policy { Policy }
+import ./plan { Visit }
+import ./policy { Item, Policy }
 import ./purchase { Money, Price, Sale }
 import ./report
-import ./samples { credit_sale, gift, history_of, one, opened, sale, set_of, visit_with }
+import ./samples {
+  credit_sale, faulty, gift, history_of, one, opened, sale, sealed, set_of, visit_with,
+}
 
 // A foundation at 40.00 came back opened today, and was exchanged on slip S-1.
 fn after_exchange() -> History {
@@ -68,7 +71,7 @@ test "a sale that's refused spends nothing" {
     (Sale { ..good, slips: ["S-1", "S-2", "S-1"] }, Problem.slip_listed_twice("S-1")),
     (Sale { ..good, date: sale("X", 1).date }, Problem.slip_after_sale("S-2")),
     (Sale { ..good, receipt: "A" }, Problem.receipt_repeated("A")),
-    (Sale { ..good, gifts: [gift("tote", 50)] }, Problem.gift_not_earned("X", "tote")),
+    (Sale { ..good, gifts: [gift("tote", 0.01)] }, Problem.gift_not_earned("X", "tote")),
   )
   var past = with_second_slip()
   refusal: Problem? = {
@@ -92,4 +95,103 @@ test "a saved history is refused if it has spent more than it was given, or a un
       .replace(`"credit": 15.00`, `"credit": 14.99`)
       .replace(`"credit": 25.00`, `"credit": 25.01`)
   ) fails json.Error { .. }
+}
+
+fn with_receipts(past: History, items: [Item]) -> Visit { visit_with(items, past.purchases.keys()) }
+
+fn lines_for(past: History, visit: Visit, terms: Policy = Policy {}) -> List<Text> {
+  report.of_decision(visit.items, counter.quote(terms, past, visit))
+    .lines()
+    .map(line => "{line.trim()}")
+}
+
+// The lines of a quote, when the customer has every receipt.
+fn quoted(past: History, items: [Item], terms: Policy = Policy {}) -> List<Text> {
+  lines_for(past, with_receipts(past, items), terms)
+}
+
+test "an exchange or a fault gets the whole price, and a change of mind only the money part" {
+  var past = after_exchange()
+  expect report.of_payment(past.add_sale(credit_sale("X", [one("concealer", 45)])))
+    == "Credit used 40.00, to pay 5.00, credit left 0.00\n"
+  expect quoted(past, [Item { ..faulty("concealer"), condition: :used }]) == [
+    "1. concealer (used, faulty): refund or exchange, 45.00",
+    "From receipt X.",
+    "Refund 45.00, exchange 0.00",
+  ]
+  expect quoted(past, [opened("concealer")]).last() == "Refund 0.00, exchange 45.00"
+  expect quoted(past, [sealed("concealer")]) == [
+    "1. concealer (sealed, unwanted): refund or exchange, 45.00, of which 40.00 stays credit",
+    "From receipt X.",
+    "Refund 5.00, exchange 40.00",
+  ]
+
+  _ = counter.accept(Policy {}, edit past, with_receipts(past, [sealed("concealer")]), "S-2")
+  expect report.of_history(past).ends_with("slip S-2\nSlip S-2 has 40.00 of credit left.\n")
+}
+
+test "of identical units, those with the most money in them are refunded first" {
+  past = after_sales([credit_sale("X", [one("lipstick", 25, 3)])])
+  (count, totals) = each(
+    (1, "Refund 25.00, exchange 0.00"),
+    (2, "Refund 35.00, exchange 15.00"),
+    (3, "Refund 35.00, exchange 40.00"),
+  )
+  expect quoted(past, List.filled(count, sealed("lipstick"))).last() == totals
+}
+
+test "a slip whose return only refunded money has nothing left" {
+  var past = after_sales([sale("B", 5, [one("kohl", 10)])])
+  _ = counter.accept(Policy {}, edit past, with_receipts(past, [sealed("kohl")]), "S-2")
+  expect past.add_sale(credit_sale("X", slips: ["S-1", "S-2"])) fails :slip_empty("S-2")
+}
+
+test "only money earns a gift" {
+  var past = after_exchange()
+  expect past.add_sale(credit_sale("X", [one("cream", 80)], gifts: [
+    gift("tote", 50),
+  ])) fails :gift_not_earned("X", "tote")
+  expect past.credit_left("S-1") == 40
+
+  past.add_sale(credit_sale("X", [one("cream", 80)], gifts: [gift("tote", 40)]))
+  expect quoted(past, [sealed("cream")]) == [
+    "1. cream (sealed, unwanted): exchange, 80.00",
+    "From receipt X. No refund, as a free gift would no longer qualify.",
+    "For a refund, bring the free tote (sealed).",
+    "The free tote from receipt X still qualifies: it needs 40.00, and 40.00 counts.",
+    "Refund 0.00, exchange 80.00",
+  ]
+  expect quoted(past, [sealed("cream"), sealed("tote")]).last() == "Refund 40.00, exchange 40.00"
+}
+
+test "a refund takes only its money part away from a gift" {
+  sold = credit_sale("X", [one("cream", 45), one("soap", 30)], gifts: [gift("tote", 30)])
+  expect quoted(after_sales([sold]), [sealed("cream")]).last_items(2) == [
+    "The free tote from receipt X still qualifies: it needs 30.00, and 30.00 counts.",
+    "Refund 5.00, exchange 40.00",
+  ]
+}
+
+test "a piece that credit paid for is refunded for no money, along with the rest of its set" {
+  past = after_sales([credit_sale("X", sets: [set_of(["cleanser", "serum"], 60)])])
+  expect quoted(past, [sealed("cleanser"), sealed("serum")]) == [
+    "1. cleanser (sealed, unwanted): refund or exchange, 30.00, of which 30.00 stays credit",
+    "From receipt X.",
+    "2. serum (sealed, unwanted): refund or exchange, 30.00, of which 10.00 stays credit",
+    "From receipt X.",
+    "Refund 20.00, exchange 40.00",
+  ]
+}
+
+test "the most money comes before the largest value" {
+  past =
+    after_sales([credit_sale("X", [one("concealer", 45)]), sale("B", 5, [one("concealer", 30)])])
+  expect quoted(past, [sealed("concealer")]) == [
+    "1. concealer (sealed, unwanted): refund or exchange, 30.00",
+    "From receipt B.",
+    "As an exchange it would be worth 45.00, from receipt X.",
+    "Refund 30.00, exchange 0.00",
+  ]
+  expect quoted(past, [faulty("concealer")])[1..]
+    == ["From receipt X.", "Refund 45.00, exchange 0.00"]
 }

@@ -121,7 +121,7 @@ pub spec fn cents_withdrawn(
   matched = matches[at] else return 0
   unit = bought.units.get(matched.unit.index) else return 0
   if matched.unit.receipt == receipt and matched.outcome is :refunded and item.reason is :unwanted {
-    unit.paid.units
+    unit.paid.units - unit.credit.units
   } else {
     0
   }

@@ -79,6 +79,7 @@ spec fn is_recorded(
           and after.units.get(matched.unit.index) is some(now)
           and was.returned is none
           and now.paid == was.paid
+          and now.credit == was.credit
           and now.returned?.reason == items[at].reason
           and now.returned?.outcome == matched.outcome
           and every earlier in 0..at { matches[earlier]?.unit != matched.unit }

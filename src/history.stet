@@ -248,7 +248,7 @@ internal fn History.record(edit self, slip: Name, date: Date, entries: [Entry]) 
     edit bought = @purchases.get(entry.unit.receipt) else panic("the unit is held")
     edit unit = bought.units[entry.unit.index]
     unit.returned = Return { slip, date, reason: entry.reason, outcome: entry.outcome }
-    earned = unit.credit_earned(entry.outcome)
+    earned = unit.credit_earned(entry.outcome, entry.reason)
     if earned > 0 {
       @credits.get_or_insert(slip, Credit { date, left: 0 }).left += earned
     }
@@ -402,7 +402,7 @@ fn History.was_given_its_credit(self) -> Bool {
     for unit in bought.units {
       unspent -= unit.credit
       if unit.returned is some(past) and @credits.has(past.slip) {
-        earned = unit.credit_earned(past.outcome)
+        earned = unit.credit_earned(past.outcome, past.reason)
         given.get_or_insert(past.slip, 0) += earned
         unspent += earned
       }

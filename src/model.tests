@@ -56,9 +56,13 @@ pub fn value_of(past: History, visit: Visit, matches: [Match?]) -> Value {
   for at, entry in matches {
     matched = entry else continue
     bought = past.purchases[matched.unit.receipt]
-    paid = bought.units[matched.unit.index].paid
+    Unit { paid, credit, .. } = bought.units[matched.unit.index]
     match matched.outcome {
-      :refunded => value.refunded += paid
+      :refunded if visit.items[at].reason is :faulty => value.refunded += paid
+      :refunded => {
+        value.refunded += paid - credit
+        value.exchanged += credit
+      }
       :exchanged => value.exchanged += paid
       :given_back => {
         value.gifts_kept -= 1
@@ -78,11 +82,12 @@ pub fn value_of(past: History, visit: Visit, matches: [Match?]) -> Value {
 // Whether no item does better than an identical one that was entered before it.
 pub fn is_first_come_first_served(past: History, visit: Visit, matches: [Match?]) -> Bool {
   every later, item in visit.items {
+    alone = Visit { ..visit, items: [item] }
     every earlier in 0..later {
       visit.items[earlier] != item
         or matches[later] is none
         or (matches[earlier] is not none
-          and value_of(past, visit, [matches[earlier]]) >= value_of(past, visit, [matches[later]]))
+          and value_of(past, alone, [matches[earlier]]) >= value_of(past, alone, [matches[later]]))
     }
   }
 }
@@ -151,7 +156,7 @@ fn ended(unit: Unit, outcome: Outcome) -> Bool { unit.returned?.outcome == outco
 
 pub fn spend_left(after: Purchase) -> Money {
   kept = after.units.filter(unit => not ended(unit, :refunded) or unit.returned?.reason == :faulty)
-  kept.sum(unit => unit.paid)
+  kept.sum(unit => unit.paid - unit.credit)
 }
 
 pub fn gifts_are_earned(after: Purchase) -> Bool {

@@ -55,7 +55,7 @@ pub fn candidates_in(
       reason = kind.item.reason
       for outcome in Outcome.all {
         if not case.permits(outcome, kind.item, facts) { continue }
-        gain = Score.of(outcome, reason, unit.paid, facts.age)
+        gain = Score.of(outcome, reason, unit, facts.age)
         choices.push(Choice { kind: at, reason, outcome, gain })
       }
     }

@@ -63,6 +63,12 @@ pub fn Case.value(self, plan: Plan, item: Size) -> Price {
   if plan.matches[item] is some(matched) { @unit(matched.unit).paid } else { 0 }
 }
 
+// The part of that which a refund leaves as credit.
+pub fn Case.stays_credit(self, plan: Plan, item: Size) -> Price {
+  matched = plan.matches[item] else return 0
+  @unit(matched.unit).stays_credit(matched.outcome, @visit.items[item].reason)
+}
+
 // Every unit of a product that was bought by the day of the visit, even if it has come back.
 pub fn Case.units_of(self, product: Str) -> List<UnitId> {
   var ids = List<UnitId>()
@@ -219,7 +225,7 @@ fn Case.gift_needs(self, plan: Plan, id: UnitId) -> Bool {
 
   var spend = @spend_after(plan, id.receipt)
   is_deducted = plan.item_for(id) is some(item) and @lowers_spend(plan, item)
-  if not is_deducted { spend -= @unit(id).paid }
+  if not is_deducted { spend -= @unit(id).money_part() }
   units = @purchase(id.receipt).units
   items = plan.items_in(id.receipt, units.size)
   for index, unit in units {
@@ -238,7 +244,9 @@ pub fn Case.spend_after(self, plan: Plan, receipt: Str) -> Money {
   var spend = bought.spend()
   for at, entry in plan.matches {
     id = entry?.unit else continue
-    if id.receipt == receipt and @lowers_spend(plan, at) { spend -= bought.units[id.index].paid }
+    if id.receipt == receipt and @lowers_spend(plan, at) {
+      spend -= bought.units[id.index].money_part()
+    }
   }
 
   spend

@@ -50,7 +50,7 @@ pub data Facts {
   has_receipt: Bool,
   is_gift: Bool = false,
   rest_of_set: Remedy? = none,  // The worst that any other piece of its set gets.
-  gift_needs_it: Bool = false,  // Without its price, a gift that's kept wouldn't qualify.
+  gift_needs_it: Bool = false,  // Without its money, a gift that's kept wouldn't qualify.
 }
 
 pub table Obstacle | message: Str {

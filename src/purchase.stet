@@ -136,14 +136,15 @@ pub fn lowers_spend(outcome: Outcome, reason: Reason) -> Bool {
   outcome is :refunded and reason is :unwanted
 }
 
-// What was paid for a purchase, less what has been refunded for a change of mind.
+// The money that was paid for a purchase, less what has been refunded for a change of mind. Credit
+// is left out, since it still counts toward the gifts of the purchase that it came from.
 pub spec fn cents_spent(bought: Purchase) -> Int { bought.units.sum(unit => cents_counted(unit)) }
 
 pub spec fn cents_counted(unit: Unit) -> Int {
   if unit.returned is some(Return { outcome: :refunded, reason: :unwanted, .. }) {
     0
   } else {
-    unit.paid.units
+    unit.paid.units - unit.credit.units
   }
 }
 
@@ -163,7 +164,7 @@ pub fn Purchase.spend(self) -> Money {
   var spend: Money = 0
   for unit in @units {
     if unit.returned is some(past) and lowers_spend(past.outcome, past.reason) { continue }
-    spend += unit.paid
+    spend += unit.money_part()
   }
 
   spend
@@ -179,9 +180,19 @@ pub fn Purchase.sets(self) -> Map<Size, List<Size>> {
   sets
 }
 
-// What coming back in this way puts on the return's slip.
-pub fn Unit.credit_earned(self, outcome: Outcome) -> Price {
-  if outcome is :exchanged { @paid } else { 0 }
+// The part of its price that a refund doesn't pay in money.
+pub fn Unit.stays_credit(self, outcome: Outcome, reason: Reason) -> Price {
+  if outcome is :refunded and reason is :unwanted { @credit } else { 0 }
+}
+
+// What coming back in this way pays in money.
+pub fn Unit.money_back(self, outcome: Outcome, reason: Reason) -> Price {
+  if outcome is :refunded { @paid - @stays_credit(outcome, reason) } else { 0 }
+}
+
+// What it puts on the return's slip.
+pub fn Unit.credit_earned(self, outcome: Outcome, reason: Reason) -> Price {
+  if outcome is :exchanged { @paid } else { @stays_credit(outcome, reason) }
 }
 
 // The spending that this unit needs, if it's a gift that the customer still has.

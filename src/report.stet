@@ -39,7 +39,9 @@ fn offer(verdict: Verdict) -> Text {
   matched = verdict.matched else return "nothing"
   if matched.outcome is :given_back { return "to be given back" }
   if verdict.best() is :exchange and verdict.value == 0 { return "exchange, like for like" }
-  "{verdict.remedies().map(remedy => remedy.name).join(" or ")}, {verdict.value}"
+  whole = "{verdict.remedies().map(remedy => remedy.name).join(" or ")}, {verdict.value}"
+  if verdict.stays_credit == 0 { return whole }
+  "{whole}, of which {verdict.stays_credit} stays credit"
 }
 
 fn why(verdict: Verdict) -> Text {

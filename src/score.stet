@@ -1,6 +1,6 @@
 // How favorable a plan is to the customer.
 import ./policy { Days, Reason }
-import ./purchase { Money, Outcome }
+import ./purchase { Money, Outcome, Unit }
 
 // Higher is better, and each field only settles ties in those above it.
 pub data Score {
@@ -14,11 +14,13 @@ pub data Score {
 
 pub Score is Ordered
 
-pub fn Score.of(outcome: Outcome, reason: Reason, paid: Money, age: Days) -> Score {
+pub fn Score.of(outcome: Outcome, reason: Reason, unit: Unit, age: Days) -> Score {
+  refunded = unit.money_back(outcome, reason)
+  exchanged = unit.credit_earned(outcome, reason)
   faults = if reason is :faulty { 1 } else { 0 }
   match outcome {
-    :refunded => Score { refunded: paid, faults, remedies: 2, age }
-    :exchanged => Score { exchanged: paid, faults, remedies: 1, age }
+    :refunded => Score { refunded, exchanged, faults, remedies: 2, age }
+    :exchanged => Score { exchanged, faults, remedies: 1, age }
     :given_back => Score { gifts: -1 }
   }
 }

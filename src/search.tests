@@ -73,16 +73,25 @@ test "a gift is given back only if a refund needs it" {
   expect outcomes(sales, [sealed("cream"), sealed("tote")]) == "refunded A, given_back A"
 }
 
-test "no fair plan is more favorable than the one that's found" {
-  set_time_limit(120s)
-  var rng = random.new(each(0..3000))
+fn expect_most_favorable(seed: Int, has_credit: Bool) {
+  var rng = random.new(seed)
   terms = worlds.any_policy(edit rng)
-  past = worlds.any_history(edit rng)
+  past = worlds.any_history(edit rng, has_credit)
   visit = worlds.any_visit(edit rng, past, 5)
   found = best_plan(Case { policy: terms, history: past, visit })
   expect model.is_fair(terms, past, visit, found.matches)
   expect model.value_of(past, visit, found.matches) == model.best_value(terms, past, visit)
   expect model.is_first_come_first_served(past, visit, found.matches)
+}
+
+test "no fair plan is more favorable than the one that's found" {
+  set_time_limit(120s)
+  expect_most_favorable(each(0..3000), has_credit: false)
+}
+
+test "nor is one where credit has been spent" {
+  set_time_limit(120s)
+  expect_most_favorable(each(0..3000), has_credit: true)
 }
 
 // These are too large for the model, and often need a wider sweep than its small worlds do.
@@ -91,7 +100,8 @@ test "the order of the sales and the items doesn't change how favorable a large 
   var rng = random.new(each(0..300))
   terms = worlds.any_policy(edit rng)
   var sales = worlds.any_sales(edit rng, 10)
-  past = history_of(sales)
+  credit = if each(false, true) { worlds.any_credit(edit rng, sales) } else { Map() }
+  past = worlds.history_with(sales, credit)
   visit = worlds.any_visit(edit rng, past, 14)
   found = best_plan(Case { policy: terms, history: past, visit })
   expect model.is_fair(terms, past, visit, found.matches)
@@ -99,7 +109,7 @@ test "the order of the sales and the items doesn't change how favorable a large 
   var shuffled = copy visit
   rng.shuffle(edit shuffled.items)
   rng.shuffle(edit sales)
-  reordered = history_of(sales)
+  reordered = worlds.history_with(sales, credit)
   other = best_plan(Case { policy: terms, history: reordered, visit: shuffled })
   expect model.value_of(past, shuffled, other.matches) == model.value_of(past, visit, found.matches)
 }

@@ -59,7 +59,7 @@ pub fn Ties.add_gifts(
 
   spend = bought.spend()
   for edit candidate in candidates {
-    if spend - candidate.unit.paid < needed {
+    if spend - candidate.unit.money_part() < needed {
       candidate.choices.retain(choice => not lowers_spend(choice))
     }
   }
@@ -89,8 +89,8 @@ fn most_withdrawn(candidates: [Candidate], by_product: Map<Text, Pile>) -> Money
       }
     }
 
-    for paid in refundable.map(found => found.unit.paid).sorted().last_items(count) {
-      total += paid
+    for money in refundable.map(found => found.unit.money_part()).sorted().last_items(count) {
+      total += money
     }
   }
 
@@ -191,7 +191,7 @@ fn SetTally.settle(edit self, choice: Choice?) {
 
 fn GiftTally.settle(edit self, unit: Unit, choice: Choice?) {
   @unsettled -= 1
-  if choice is some(chosen) and lowers_spend(chosen) { @spend -= unit.paid }
+  if choice is some(chosen) and lowers_spend(chosen) { @spend -= unit.money_part() }
   if unit.minimum_spend() is some(minimum) and choice?.outcome != :given_back {
     @needed = max(@needed, minimum)
   }

@@ -1,13 +1,15 @@
 // Small random stores and customers. With so few products, purchases often explain the same item.
 import random { Rng }
+import ./counter
 import ./history { History }
 import ./plan { Visit }
 import ./policy { Condition, Days, Item, Name, Policy, Remedy }
 import ./purchase { Money, Price, Sale }
-import ./samples { gift, history_of, one, sale, set_of, today }
+import ./samples { gift, one, opened, sale, set_of, today }
 
 const products: List<Name> = ["cream", "soap", "toner", "tote"]
 const prices: List<Price> = [0, 10, 10, 20, 25.01, 45]
+const credits: List<Price> = [5, 10, 10, 15, 20, 25.01, 45, 200]
 const ages = [-1, 0, 0, 5, 5, 20, 30, 30, 31, 60, 61, 365, 366]
 const windows: List<Days> = [0, 5, 6, 20, 31, 61, 366]
 
@@ -31,7 +33,39 @@ pub fn any_policy(edit rng: Rng) -> Policy {
   }
 }
 
-pub fn any_history(edit rng: Rng) -> History { history_of(any_sales(edit rng, 3)) }
+pub fn any_history(edit rng: Rng, has_credit: Bool = false, max_sales: Int = 3) -> History {
+  sales = any_sales(edit rng, max_sales)
+  history_with(sales, if has_credit { any_credit(edit rng, sales) } else { Map() })
+}
+
+// The credit that most of these sales are given to spend, by receipt.
+pub fn any_credit(edit rng: Rng, sales: [Sale]) -> Map<Text, Price> {
+  var credit = Map<Text, Price>()
+  for sold in sales {
+    if rng.below(4) > 0 { credit[sold.receipt] = pick(edit rng, credits) }
+  }
+
+  credit
+}
+
+// A sale's credit comes from exchanging a voucher that day, and its gifts need that much less.
+pub fn history_with(take sales: List<Sale>, credit: Map<Text, Price>) -> History {
+  var past = History.new()
+  for edit sold in sales {
+    if credit.get(sold.receipt) is some(amount) {
+      name: Name = "before {sold.receipt}"
+      past.add_sale(Sale { receipt: name, date: sold.date, items: [one("voucher", amount)] })
+      visit = Visit { date: sold.date, items: [opened("voucher")] }
+      _ = counter.accept(Policy {}, edit past, visit, name)
+      sold.slips.push(name)
+      for edit free in sold.gifts { free.minimum_spend = max(free.minimum_spend - amount, 0) }
+    }
+
+    past.add_sale(sold)
+  }
+
+  past
+}
 
 pub fn any_sales(edit rng: Rng, max_sales: Int) -> List<Sale> {
   count = 1 + rng.below(max_sales)
@@ -64,7 +98,9 @@ fn any_sale(edit rng: Rng, receipt: Str) -> Sale {
 
 // Mostly things that the customer bought, though perhaps more of them than were bought.
 pub fn any_visit(edit rng: Rng, past: History, max_items: Int) -> Visit {
-  bought = past.purchases.values().flat_map(each => each.units.map(unit => unit.product))
+  bought = past.purchases.values()
+    .flat_map(each => each.units.map(unit => unit.product))
+    .filter(product => product != "voucher")
   count = 1 + rng.below(max_items)
   items = List.filled_by(count, _ => Item {
     product: pick(edit rng, bought + [products[0]]),
