@@ -183,7 +183,17 @@ fn Adviser.leads(edit self, at: Size, remedy: Remedy) -> List<UnitId> {
   if not remedy.beats(@plan.remedy(at)) { return [] }
   if not @case.policy.allows(remedy, item, Facts { age: 0, has_receipt: true }) { return [] }
   ids = @units_open_to(at)
-  ids.filter(id => @case.policy.allows(remedy, item, @case.facts_given(id, true)))
+  ids.filter(id => {
+    facts = Facts { ..@case.facts_given(id, true), is_all_credit: @is_all_credit(id) }
+    @case.policy.allows(remedy, item, facts)
+  })
+}
+
+// Nothing that's brought can earn such a unit a refund for a change of mind.
+fn Adviser.is_all_credit(self, id: UnitId) -> Bool {
+  unit = @case.unit(id)
+  if unit.role is not :piece(_) { return unit.is_all_credit() }
+  @case.purchase(id.receipt).is_all_credit(@set_of(id))
 }
 
 // Returns whether this unit gave the item a new suggestion.
@@ -198,7 +208,8 @@ fn Adviser.suggest(edit self, id: UnitId, at: Size, remedy: Remedy) -> Bool {
 }
 
 // A unit that explains an identical item is left to that item. Units with the same receipt and
-// role, or from identical sets, call for the same extras, so one stands for them all.
+// role, or from identical sets, call for the same extras, so one stands for them all. But one that
+// credit paid for can't stand for one that may be refunded.
 fn Adviser.units_open_to(edit self, at: Size) -> List<UnitId> {
   if @budgets.leads < 0.0 { return [] }
   items = @case.visit.items
@@ -217,7 +228,9 @@ fn Adviser.units_open_to(edit self, at: Size) -> List<UnitId> {
     + work.of(ids.sum(id => @set_of(id).size), 50.0)
   if not work.afford(edit @budgets.leads, cost) { return [] }
 
-  ids.dedup_by(id => (id.receipt, @case.unit(id).minimum_spend(), @rest_of_set(id)))
+  ids.dedup_by(
+    id => (id.receipt, @case.unit(id).minimum_spend(), @rest_of_set(id), @is_all_credit(id))
+  )
   ids
 }
 

@@ -161,7 +161,7 @@ test "following a suggestion earns its remedy for all who were told, and needs e
   set_time_limit(120s)
   var rng = random.new(each(0..3000))
   terms = worlds.any_policy(edit rng)
-  var past = worlds.any_history(edit rng)
+  var past = worlds.any_history(edit rng, has_credit: each(false, true))
   _ = counter.accept(terms, edit past, worlds.any_visit(edit rng, past, 1), "S1")
   visit = worlds.any_visit(edit rng, past, 5)
   decision = counter.quote(terms, past, visit)
@@ -202,7 +202,7 @@ test "a lone item gets a suggestion if bringing everything else would improve it
   set_time_limit(120s)
   var rng = random.new(each(0..2000))
   terms = worlds.any_policy(edit rng)
-  past = worlds.any_history(edit rng)
+  past = worlds.any_history(edit rng, has_credit: each(false, true))
   visit = worlds.any_visit(edit rng, past, 1)
   item = visit.items[0]
   var everything = List<Extra>()

@@ -143,7 +143,7 @@ test "a suggestion works in every mix that it lists, and lists all that the poli
     broken_set: Remedy.all[rng.below(2)],
   }
 
-  past = history_of(worlds.any_sales(edit rng, 4))
+  past = worlds.any_history(edit rng, has_credit: each(false, true), max_sales: 4)
   var visit = worlds.any_visit(edit rng, past, 4)
   for edit item in visit.items {
     if item.reason is :faulty { item.condition = :sealed }

@@ -195,3 +195,61 @@ test "the most money comes before the largest value" {
   expect quoted(past, [faulty("concealer")])[1..]
     == ["From receipt X.", "Refund 45.00, exchange 0.00"]
 }
+
+test "an unwanted item that credit paid for in full is only exchanged" {
+  past = after_sales([credit_sale("X", [one("lipstick", 25)])])
+  expect quoted(past, [sealed("lipstick")]) == [
+    "1. lipstick (sealed, unwanted): exchange, 25.00",
+    "From receipt X. No refund, as it was paid for with credit.",
+    "Refund 0.00, exchange 25.00",
+  ]
+  expect lines_for(past, visit_with([sealed("lipstick")])) == [
+    "1. lipstick (sealed, unwanted): exchange, 25.00",
+    "From receipt X. No refund, as there's no receipt and it was paid for with credit.",
+    "Refund 0.00, exchange 25.00",
+  ]
+  expect quoted(past, [faulty("lipstick")]).last() == "Refund 25.00, exchange 0.00"
+}
+
+test "so are the pieces of a set that credit paid for in full, whatever broken sets get" {
+  past = after_sales([credit_sale("X", sets: [set_of(["cleanser", "serum"], 40)])])
+  terms = Policy { broken_set: each(:nothing, :exchange, :refund) }
+  expect quoted(past, [sealed("cleanser"), sealed("serum")], terms) == [
+    "1. cleanser (sealed, unwanted): exchange, 20.00",
+    "From receipt X. No refund, as it was paid for with credit.",
+    "2. serum (sealed, unwanted): exchange, 20.00",
+    "From receipt X. No refund, as it was paid for with credit.",
+    "Refund 0.00, exchange 40.00",
+  ]
+  expect quoted(past, [sealed("cleanser"), faulty("serum")], terms).last()
+    == "Refund 20.00, exchange 20.00"
+}
+
+test "something that cost nothing wasn't paid for with credit, unless its set was" {
+  sets = [set_of(["soap", "toner"], 0), set_of(["balm", "balm"], 0.01)]
+  past = after_sales([credit_sale("X", [one("sample", 0)], sets)])
+  items = [sealed("sample"), sealed("soap"), sealed("toner"), sealed("balm"), sealed("balm")]
+  expect counter.quote(Policy {}, past, with_receipts(past, items)).verdicts
+      .map(verdict => verdict.best())
+    == [:refund, :refund, :refund, :exchange, :exchange]
+}
+
+test "a receipt is suggested for the unit that took money, beside one that credit paid for" {
+  past = after_sales([credit_sale("X", [one("lipstick", 25, each(2, 3))])])
+  expect lines_for(past, visit_with([sealed("lipstick")]))[2] == "For a refund, bring receipt X."
+}
+
+test "the rest of a set is suggested only if some such set took money" {
+  for quantity in [1, 2] {
+    past = after_sales([credit_sale("X", sets: [set_of(["cleanser", "serum"], 40, quantity)])])
+    expect quoted(past, [sealed("cleanser")]).has("For a refund, bring the set's serum (sealed).")
+      == (quantity == 2)
+  }
+}
+
+test "of identical units, an exchange or a fault uses up the one that credit paid for" {
+  var past = after_sales([credit_sale("X", [one("lipstick", 25, 3)])])
+  visit = with_receipts(past, [each(opened("lipstick"), faulty("lipstick"))])
+  _ = counter.accept(Policy {}, edit past, visit, "S-2")
+  expect quoted(past, List.filled(2, sealed("lipstick"))).last() == "Refund 35.00, exchange 15.00"
+}

@@ -53,6 +53,14 @@ pub spec fn is_fair_match(
       or unit.role is :single
       or is_whole(bought, matches, id, unit.role, outcome))
     and (outcome is :exchanged or kept_gifts_qualify(bought, id.receipt, visit.items, matches))
+    and (outcome is :exchanged or not is_paid_by_credit(bought, unit))
+}
+
+// Whether credit and no money went into a unit, or into its whole set if it's a piece.
+pub spec fn is_paid_by_credit(bought: Purchase, unit: Unit) -> Bool {
+  if unit.role is not :piece(_) { return unit.paid > 0 and unit.credit == unit.paid }
+  (any piece in bought.units { piece.role == unit.role and piece.credit > 0 })
+    and every piece in bought.units { piece.role != unit.role or piece.credit == piece.paid }
 }
 
 // Whether a setting allows this outcome. Giving a gift back takes as much as a refund does.

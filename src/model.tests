@@ -145,6 +145,16 @@ fn is_fair_match(terms: Policy, visit: Visit, after: Purchase, item: Item, match
     unit.role != role or ended(unit, :refunded) or ended(unit, matched.outcome)
   })
 
+  sold_together = if role is :single {
+    [after.units[matched.unit.index]].list()
+  } else {
+    after.units.filter(unit => unit.role == role)
+  }
+
+  price: Money = sold_together.sum(unit => unit.paid)
+  credit: Money = sold_together.sum(unit => unit.credit)
+  if is_refund and price > 0 and credit == price { return false }
+
   is_in_condition
     and age <= (if is_refund { terms.refund_days } else { terms.exchange_days })
     and (visit.receipts.any(shown => shown == matched.unit.receipt) or enough.has(terms.no_receipt))

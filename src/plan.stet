@@ -3,8 +3,8 @@
 import json { Json }
 import time { Date }
 import ./fairness {
-  cents_left, cents_withdrawn, gets, honors_fault, honors_faults, is_fair, is_fair_match, is_whole,
-  kept_gifts_qualify,
+  cents_left, cents_withdrawn, gets, honors_fault, honors_faults, is_fair, is_fair_match,
+  is_paid_by_credit, is_whole, kept_gifts_qualify,
 }
 import ./history { History, UnitId }
 import ./policy { Facts, Item, Name, Policy, Remedy }
@@ -181,10 +181,12 @@ pub fn Case.facts_alone(self, id: UnitId) -> Facts {
 
 // The same, without looking through what may be thousands of receipts.
 pub fn Case.facts_given(self, id: UnitId, has_receipt: Bool) -> Facts {
+  unit = @unit(id)
   Facts {
     age: time.days_between(@purchase(id.receipt).date, @visit.date),
     has_receipt,
-    is_gift: @unit(id).role is :gift(_),
+    is_gift: unit.role is :gift(_),
+    is_all_credit: unit.role is :single and unit.is_all_credit(),
   }
 }
 
@@ -194,7 +196,21 @@ pub fn Case.facts(self, plan: Plan, id: UnitId) -> Facts {
     ..@facts_alone(id),
     rest_of_set: @rest_of_set(plan, id),
     gift_needs_it: @gift_needs(plan, id),
+    is_all_credit: @is_all_credit(id),
   }
+}
+
+fn Case.is_all_credit(self, id: UnitId) -> Bool {
+  claim result == is_paid_by_credit(@purchase(id.receipt), @unit(id))
+
+  unit = @unit(id)
+  if unit.role is not :piece(_) { return unit.is_all_credit() }
+  if unit.credit < unit.paid { return false }
+
+  // A set may have many thousands of pieces, so they aren't copied out.
+  units = @purchase(id.receipt).units
+  units.any(other => other.credit > 0 and other.role == unit.role)
+    and units.all(other => other.credit == other.paid or other.role != unit.role)
 }
 
 fn Case.rest_of_set(self, plan: Plan, id: UnitId) -> Remedy? {

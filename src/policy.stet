@@ -51,6 +51,7 @@ pub data Facts {
   is_gift: Bool = false,
   rest_of_set: Remedy? = none,  // The worst that any other piece of its set gets.
   gift_needs_it: Bool = false,  // Without its money, a gift that's kept wouldn't qualify.
+  is_all_credit: Bool = false,  // Credit paid for all of it, or all of its set if it's a piece.
 }
 
 pub table Obstacle | message: Str {
@@ -61,6 +62,7 @@ pub table Obstacle | message: Str {
   broken_set       | "it would break up a set"
   gift_kept        | "a free gift would no longer qualify"
   free_gift        | "it was a free gift"
+  paid_with_credit | "it was paid for with credit"
   prefers_exchange | "the customer prefers an exchange"
 }
 
@@ -75,7 +77,7 @@ pub fn Policy.allows(self, remedy: Remedy, item: Item, facts: Facts) -> Bool {
     result == (remedy is not :refund or not (facts.is_gift or item.prefers_exchange))
   }
 
-  // So does a sealed item with its receipt, if no set or gift is involved.
+  // So does a sealed item with its receipt, if no set, gift or credit is involved.
   claim if item.condition is :sealed and not item.prefers_exchange and facts.age <= @refund_days {
     if facts == (Facts { age: facts.age, has_receipt: true }) { result }
   }
@@ -125,6 +127,7 @@ fn Policy.ceiling(self, obstacle: Obstacle, item: Item, facts: Facts) -> Remedy 
     } else {
       :exchange
     }
+    :paid_with_credit => if is_unwanted and facts.is_all_credit { :exchange } else { :refund }
     :prefers_exchange => if item.prefers_exchange { :exchange } else { :refund }
   }
 }

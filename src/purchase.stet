@@ -131,6 +131,14 @@ pub fn Purchase.paid_with(take self, credit: Balance) -> Purchase {
 
 pub fn Unit.money_part(self) -> Price { @paid - @credit }
 
+// Something that cost nothing wasn't paid for with credit.
+pub fn Unit.is_all_credit(self) -> Bool { @credit > 0 and @credit == @paid }
+
+// The same for a whole set, by the positions of its pieces.
+pub fn Purchase.is_all_credit(self, pieces: [Size]) -> Bool {
+  pieces.all(at => @units[at].money_part() == 0) and pieces.any(at => @units[at].credit > 0)
+}
+
 // Refunding a faulty item never costs the customer a gift, and an exchange leaves the money spent.
 pub fn lowers_spend(outcome: Outcome, reason: Reason) -> Bool {
   outcome is :refunded and reason is :unwanted

@@ -112,6 +112,12 @@ pub fn Ties.add_sets(
       .group_by(at => candidates[at].unit.role) {
     :piece(set) = role else continue
     pieces = sets[set].map(index => bought.units[index])
+    if bought.is_all_credit(sets[set]) {
+      for at in members {
+        candidates[at].choices.retain(choice => not needs_more_than(:exchange, choice))
+      }
+    }
+
     cap = better(when_broken, best_as_a_whole(pieces, members.map(at => candidates[at])))
     for at in members {
       candidates[at].choices.retain(choice => not needs_more_than(cap, choice))
