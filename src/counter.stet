@@ -203,7 +203,7 @@ pub proof fn a_dearer_exchange_is_given(terms: Policy, past: History, visit: Vis
   claim if quote(terms, past, visit) returns first {
     if first.verdicts[at].dearer_exchange is some(offer) {
       if quote(terms, past, marked) returns second {
-        exchanges.is_kept(past, matches_of(first), matches_of(second), at, offer)
+        exchanges.is_kept(past, visit.items, matches_of(first), matches_of(second), at, offer)
       }
     }
   }

@@ -253,3 +253,26 @@ test "of identical units, an exchange or a fault uses up the one that credit pai
   _ = counter.accept(Policy {}, edit past, visit, "S-2")
   expect quoted(past, List.filled(2, sealed("lipstick"))).last() == "Refund 35.00, exchange 15.00"
 }
+
+test "an exchange is only called dearer if it beats the whole value of the refund" {
+  price: Price = each(45, 45.01)
+  past = after_sales([credit_sale("X", [one("cream", 45)]), sale("B", 40, [one("cream", price)])])
+  expect quoted(past, [sealed("cream")]).any(line => line.starts_with("As an exchange"))
+    == (price > 45)
+}
+
+test "a dearer exchange isn't offered if another item would get less money" {
+  // With the cream exchanged, the soap would be refunded as the dearer one, but for 5.00 in money.
+  past = after_sales([
+    credit_sale("X", [one("soap", 45)]),
+    sale("B", 5, sets: [set_of(["cream", "soap"], 30)]),
+    sale("C", 40, [one("cream", 48)]),
+  ])
+  expect quoted(past, [sealed("cream"), sealed("soap")]) == [
+    "1. cream (sealed, unwanted): refund or exchange, 15.00",
+    "From receipt B.",
+    "2. soap (sealed, unwanted): refund or exchange, 15.00",
+    "From receipt B.",
+    "Refund 30.00, exchange 0.00",
+  ]
+}

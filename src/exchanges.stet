@@ -3,6 +3,7 @@
 import ./history { History }
 import ./piles
 import ./plan { Case, Match, Plan, Visit }
+import ./policy { Item }
 import ./purchase { Money, Price }
 import ./search
 import ./work { Work }
@@ -12,10 +13,11 @@ pub data DearerExchange { value: Price, receipt: Text }
 // There's an entry for each item. If some trial was too much work, then an offer may be missing.
 pub data Exchanges { offers: List<DearerExchange?>, is_cut_short: Bool }
 
-// Whether the offer is what the item gets in the `after` plan, is more than the refund that it got
-// `before`, and costs no other item anything.
+// Whether the offer is what the item gets in the `after` plan, is more than the whole value of the
+// refund that it got `before`, and costs no other item anything.
 pub spec fn is_kept(
   past: History,
+  items: [Item],
   before: [Match?],
   after: [Match?],
   at: Int,
@@ -23,16 +25,20 @@ pub spec fn is_kept(
 ) -> Bool {
   0 <= at < before.size
     and after.size == before.size
+    and items.size == before.size
     and before[at]?.outcome == :refunded
     and after[at]?.outcome == :exchanged
     and after[at]?.unit.receipt == offer.receipt
     and cents_for(past, after[at]) == offer.value.units
     and cents_for(past, before[at]) < offer.value.units
-    and every other, was in before { other == at or is_no_worse(past, after[other], was) }
+    and every other, was in before {
+      other == at or is_no_worse(past, items[other], after[other], was)
+    }
 }
 
-pub spec fn is_no_worse(past: History, now: Match?, was: Match?) -> Bool {
+pub spec fn is_no_worse(past: History, item: Item, now: Match?, was: Match?) -> Bool {
   cents_for(past, now) >= cents_for(past, was)
+    and cents_in_money(past, item, now) >= cents_in_money(past, item, was)
     and (was?.outcome != :refunded or now?.outcome == :refunded)
     and (was?.outcome != :exchanged or now?.outcome is some(:refunded | :exchanged))
 }
@@ -42,11 +48,17 @@ pub spec fn cents_for(past: History, entry: Match?) -> Int {
   past.unit(matched.unit)?.paid.units else 0
 }
 
+pub spec fn cents_in_money(past: History, item: Item, entry: Match?) -> Int {
+  some(Match { unit: id, outcome: :refunded }) = entry else return 0
+  unit = past.unit(id) else return 0
+  if item.reason is :faulty { unit.paid.units } else { unit.paid.units - unit.credit.units }
+}
+
 // Whether the search decides the marked visit, and keeps the offer.
 pub spec fn works(case: Case, plan: Plan, at: Size, offer: DearerExchange) -> Bool {
   plan_preferring(case, at) returns _
     and plan_preferring(case, at) returns next
-    and is_kept(case.history, plan.matches, next.matches, at, offer)
+    and is_kept(case.history, case.visit.items, plan.matches, next.matches, at, offer)
 }
 
 pub fn find(case: Case, plan: Plan, take budget: Work) -> Exchanges {
@@ -99,9 +111,9 @@ fn dearest_unused(case: Case, plan: Plan) -> Map<Text, Money> {
 }
 
 fn offer_in(case: Case, plan: Plan, next: Plan, at: Size) -> DearerExchange? {
-  require next.matches.size == plan.matches.size
+  require next.matches.size == plan.matches.size, plan.matches.size == case.visit.items.size
   claim if result is some(offer) and plan.remedy(at) is :refund {
-    is_kept(case.history, plan.matches, next.matches, at, offer)
+    is_kept(case.history, case.visit.items, plan.matches, next.matches, at, offer)
   }
 
   matched = try next.matches[at]
@@ -110,6 +122,7 @@ fn offer_in(case: Case, plan: Plan, next: Plan, at: Size) -> DearerExchange? {
   for other in 0..plan.matches.size {
     is_worse = plan.remedy(other).beats(next.remedy(other))
       or case.value(next, other) < case.value(plan, other)
+      or case.money_back(next, other) < case.money_back(plan, other)
     if other != at and is_worse { return none }
   }
 

@@ -1,5 +1,5 @@
 import random
-import ./counter
+import ./counter { Verdict }
 import ./policy { Item, Policy }
 import ./purchase { Sale }
 import ./report
@@ -68,11 +68,15 @@ test "advice is said to be cut short if an exchange couldn't be tried" {
     == (Exchanges { offers: [none], is_cut_short: true })
 }
 
+fn money_for(verdict: Verdict) -> Money {
+  if verdict.best() is :refund { verdict.value - verdict.stays_credit } else { 0 }
+}
+
 test "an exchange is offered just when marking that item would earn more, and cost no other" {
   set_time_limit(120s)
   var rng = random.new(each(0..3000))
   terms = worlds.any_policy(edit rng)
-  past = history_of(worlds.any_sales(edit rng, 6))
+  past = worlds.any_history(edit rng, has_credit: each(false, true), max_sales: 6)
   visit = worlds.any_visit(edit rng, past, 4)
   decision = counter.quote(terms, past, visit)
   for at, verdict in decision.verdicts {
@@ -83,7 +87,9 @@ test "an exchange is offered just when marking that item would earn more, and co
       after = counter.quote(terms, past, marked).verdicts
       is_harmless = every other, was in decision.verdicts {
         other == at
-          or (not was.best().beats(after[other].best()) and after[other].value >= was.value)
+          or (not was.best().beats(after[other].best())
+            and after[other].value >= was.value
+            and money_for(after[other]) >= money_for(was))
       }
 
       if is_harmless and after[at].value > verdict.value and after[at].matched is some(matched) {

@@ -69,6 +69,12 @@ pub fn Case.stays_credit(self, plan: Plan, item: Size) -> Price {
   @unit(matched.unit).stays_credit(matched.outcome, @visit.items[item].reason)
 }
 
+// What an item is paid in money.
+pub fn Case.money_back(self, plan: Plan, item: Size) -> Price {
+  matched = plan.matches[item] else return 0
+  @unit(matched.unit).money_back(matched.outcome, @visit.items[item].reason)
+}
+
 // Every unit of a product that was bought by the day of the visit, even if it has come back.
 pub fn Case.units_of(self, product: Str) -> List<UnitId> {
   var ids = List<UnitId>()
