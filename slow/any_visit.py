@@ -7,3 +7,4 @@ sys.path.append(str(pathlib.Path(__file__).resolve().parent.parent / "test"))
 import crowds
 
 crowds.expect_answers(range(32, 400))
+crowds.expect_answers(range(32, 400), has_credit=True)

@@ -1,14 +1,17 @@
 // Follows credit from an exchange, through the sale that spends it, and back again.
 import json
+import random
 import ./counter
 import ./history { History, Payment, Problem }
+import ./model
 import ./plan { Visit }
-import ./policy { Item, Policy }
+import ./policy { Item, Name, Policy }
 import ./purchase { Money, Price, Sale }
 import ./report
 import ./samples {
-  credit_sale, faulty, gift, history_of, one, opened, sale, sealed, set_of, visit_with,
+  credit_sale, faulty, gift, history_of, one, opened, sale, sealed, set_of, today, visit_with,
 }
+import ./worlds
 
 // A foundation at 40.00 came back opened today, and was exchanged on slip S-1.
 fn after_exchange() -> History {
@@ -275,4 +278,60 @@ test "a dearer exchange isn't offered if another item would get less money" {
     "From receipt B.",
     "Refund 30.00, exchange 0.00",
   ]
+}
+
+// What a customer has handed over and been handed, by the till's own count.
+data Wallet { money_paid: Money = 0, money_back: Money = 0, slips: Map<Name, Money> = Map() }
+
+// Pays for a sale, and checks that it reported the same.
+fn Wallet.pay(edit self, sold: Sale, paid: Payment) {
+  var owed: Money = sold.items.sum(line => line.price * line.quantity)
+    + sold.sets.sum(line => line.price * line.quantity)
+  var used: Money = 0
+  for slip in sold.slips {
+    drawn = min(owed, @slips[slip])
+    @slips[slip] -= drawn
+    owed -= drawn
+    used += drawn
+  }
+
+  expect paid == payment(used, owed, sold.slips.sum(slip => @slips[slip]))
+  @money_paid += owed
+}
+
+test "through any chain of exchanges, no cent is made or lost, and only a fault turns credit into money" {
+  set_time_limit(120s)
+  var rng = random.new(each(0..500))
+  terms = worlds.any_policy(edit rng)
+  has_faults = each(false, true)
+  var past = History.new(), wallet = Wallet {}, given: Money = 0
+  for number in 0..8 {
+    var slips = wallet.slips.filter((_, left) => left > 0).keys()
+    rng.shuffle(edit slips)
+    slips.truncate(rng.below(4))
+    sold = Sale { ..worlds.any_sales(edit rng, 1)[0], receipt: "R{number}", date: today, slips }
+    before = copy past
+    paid: Payment? = past.add_sale(sold) catch :gift_not_earned(_, _) { none }
+    if paid is some(taken) { wallet.pay(sold, taken) } else { expect past == before }
+
+    var visit = Visit { ..worlds.any_visit(edit rng, past, 4), date: today }
+    visit.items.retain(item => has_faults or item.reason is :unwanted)
+    decision = counter.accept(terms, edit past, visit, "S{number}")
+    wallet.money_back += decision.total(:refund)
+    wallet.slips["S{number}"] = decision.total(:exchange)
+    given += decision.total(:exchange)
+
+    units = past.purchases.values().flat_map(bought => bought.units)
+    held = units.filter(unit => unit.returned is none)
+    on_slips: Money = wallet.slips.values().sum()
+    expect wallet.slips.all((slip, left) => past.credit_left(slip) == left)
+    expect units.sum(unit => unit.credit) + on_slips == given
+    expect wallet.money_back + on_slips + held.sum(unit => unit.paid) == wallet.money_paid
+    expect past.purchases.all((_, bought) => model.gifts_are_earned(bought))
+    expect History.from_json(past.to_json()) == past
+
+    // Without a fault, money only comes out of the units that it went into.
+    refunded = units.filter(unit => unit.returned?.outcome == :refunded)
+    expect has_faults or wallet.money_back == refunded.sum(unit => unit.paid - unit.credit)
+  }
 }

@@ -44,6 +44,26 @@ def any_purchases(rng):
     return purchases
 
 
+def spend_credit(rng, purchases):
+    """Has credit pay for some or all of most purchases, and returns the slips that it came from."""
+    spent = 0
+    for purchase in purchases.values():
+        price = sum(round(unit["paid"] * 100) for unit in purchase["units"])
+        credit = left = int(price * rng.choice([0, rng.random(), 0.999, 1]))
+        spent += credit
+        for unit in purchase["units"]:
+            part = min(left, round(unit["paid"] * 100))
+            unit["credit"], left = part / 100, left - part
+            if "gift" in unit["role"]:
+                unit["role"] = {"gift": max(0, round(unit["role"]["gift"] * 100) - credit) / 100}
+
+    date = str(TODAY - datetime.timedelta(4000))
+    returned = {"slip": "S-0", "date": date, "reason": "unwanted", "outcome": "exchanged"}
+    voucher = {"product": "voucher", "paid": spent / 100, "role": "single", "returned": returned}
+    purchases["V"] = {"date": date, "units": [voucher]}
+    return {"S-0": {"date": date, "left": 0}}
+
+
 def any_visit(rng, purchases):
     receipts = list(purchases)
     sources = rng.sample(receipts, up_to(rng, len(receipts)))
@@ -66,16 +86,17 @@ def any_policy(rng):
     return {name: rng.choice(["nothing", "exchange", "refund"]) for name in settings}
 
 
-def draw(seed):
+def draw(seed, has_credit=False):
     """Saves a history, a visit and a policy, and returns the arguments that name them."""
     rng = random.Random(seed)
     purchases = any_purchases(rng)
-    history = save(f"history {seed}", {"purchases": purchases})
     visit = save(f"visit {seed}", any_visit(rng, purchases))
-    return history, visit, "--policy", save(f"policy {seed}", any_policy(rng))
+    policy = save(f"policy {seed}", any_policy(rng))
+    saved = {"credits": spend_credit(rng, purchases)} if has_credit else {}
+    return save(f"history {seed}", {"purchases": purchases, **saved}), visit, "--policy", policy
 
 
-def expect_answers(seeds):
+def expect_answers(seeds, has_credit=False):
     for seed in seeds:
-        lines = answer("accept", *draw(seed), "--slip", "S-1")
+        lines = answer("accept", *draw(seed, has_credit), "--slip", "S-1")
         assert lines is None or lines[-1].startswith("Refund "), seed

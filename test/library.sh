@@ -23,6 +23,24 @@ fn main() {
 END
 test "$(stet run src/main.stet)" = "40.00 0.00"
 
+cat > src/exchange.stet <<'END'
+import time { Date }
+import shop/returns { History, Item, Payment, Policy, Sale, SoldItem, Visit }
+
+fn main() {
+  date = Date { year: 2027, month: 1, day: 8 }
+  items = [SoldItem { product: "cream", price: 40 }].list()
+  var past = History.new()
+  past.add_sale(Sale { receipt: "A", date, items })
+  visit = Visit { date, items: [Item { product: "cream", condition: :opened, reason: :unwanted }] }
+  _ = returns.accept(Policy {}, edit past, visit, "S-1")
+  held = past.credit_left("S-1")
+  paid: Payment = past.add_sale(Sale { receipt: "X", date, items: items + items, slips: ["S-1"] })
+  Console.print("{held} {paid.credit_used} {paid.to_pay} {paid.credit_left}")
+}
+END
+test "$(stet run src/exchange.stet)" = "40.00 40.00 40.00 0.00"
+
 for call in 'record("S-1", date, [])' 'replace_gifts([])'; do
   sed "s/^  var past = .*/&\\n  past.$call/" src/main.stet > src/misuse.stet
   if stet check src/misuse.stet > refusal 2>&1; then exit 1; fi
