@@ -8,6 +8,7 @@ import ./src/counter
 import ./src/exchanges
 import ./src/explain
 import ./src/history
+import ./src/ledger
 import ./src/plan
 import ./src/policy
 import ./src/purchase
@@ -41,7 +42,7 @@ pub type UnitId = history.UnitId
 pub type Role = purchase.Role
 pub type Return = purchase.Return
 pub type Outcome = purchase.Outcome
-pub type Credit = history.Credit
+pub type Credit = ledger.Credit
 pub type Balance = purchase.Balance
 pub type Problem = history.Problem
 

@@ -1,13 +1,11 @@
 // One customer's purchases, and what has come back from them.
 import json { Json }
 import time { Date }
+import ./ledger { Credit, cents_on, is_drawn }
 import ./policy { Name, Reason }
 import ./purchase { Balance, Money, Outcome, Purchase, Return, Sale, Unit }
 
 pub data UnitId { receipt: Text, index: Size }
-
-// What's left of a return's exchange total.
-pub data Credit { date: Date, left: Balance }
 
 // `credits` has each slip that was given any, even once that's spent. So a slip that isn't there
 // gave none, or was settled by hand before there was credit.
@@ -97,6 +95,15 @@ pub fn History.add_sale(edit self, sale: Sale) -> ignorable Payment fails Proble
       and purchase.gifts_qualify(paid_for))
   claim if succeeds { @purchases.get(sale.receipt) == paid_for }
 
+  // Credit pays as much as it can, and money the rest. The slips lose just what the units gain.
+  claim if succeeds {
+    result.credit_used.units == min(cents_on(old @credits, sale.slips), sale.cents_paid())
+      and result.credit_used.units + result.to_pay.units == sale.cents_paid()
+      and result.credit_used.units == paid_for.units.sum(unit => unit.credit.units)
+      and result.credit_left.units == cents_on(@credits, sale.slips)
+      and is_drawn(old @credits, @credits, sale.slips, result.credit_used.units)
+  }
+
   claim every other: Text {
     other == sale.receipt or @purchases.get(other) == (old @purchases).get(other)
   }
@@ -112,7 +119,7 @@ pub fn History.add_sale(edit self, sale: Sale) -> ignorable Payment fails Proble
   credit_used: Money = bought.units.sum(unit => unit.credit)
   to_pay: Money = bought.units.sum(unit => unit.money_part())
   @add(sale.receipt, bought)
-  @draw(sale.slips, credit_used)
+  ledger.draw(edit @credits, sale.slips, credit_used)
   Payment { credit_used, to_pay, credit_left: available - credit_used }
 }
 
@@ -130,7 +137,10 @@ fn History.check_slips(self, slips: [Name], date: Date) fails Problem {
   claim succeeds == @may_spend(slips, date)
 
   var seen = Set<Text>()
-  for slip in slips {
+  for at, slip in slips {
+    invariant every name in seen { slips[..at].has(name) }
+    invariant every done in slips[..at] { seen.has(done) }
+
     if seen.has(slip) { fail Problem.slip_listed_twice(slip) }
     seen.add(slip)
     credit = @credits.get(slip) else {
@@ -143,20 +153,11 @@ fn History.check_slips(self, slips: [Name], date: Date) fails Problem {
 }
 
 fn History.credit_on(self, slips: [Name]) -> Balance {
+  claim result.units == cents_on(@credits, slips)
+
   var total: Balance = 0
   for slip in slips { total += @credit_left(slip) }
   total
-}
-
-// Takes an amount from the slips, and empties each before the next.
-fn History.draw(edit self, slips: [Name], amount: Balance) {
-  var owed = amount
-  for slip in slips {
-    edit credit = @credits.get(slip) else panic("the slips were checked")
-    drawn = min(credit.left, owed)
-    credit.left -= drawn
-    owed -= drawn
-  }
 }
 
 fn History.add(edit self, receipt: Name, take bought: Purchase) {

@@ -120,13 +120,33 @@ fn SoldSet.shares(self) -> List<Money> {
 
 // Credit pays for each unit in full before the next, as far as it goes.
 pub fn Purchase.paid_with(take self, credit: Balance) -> Purchase {
+  claim result.date == (old self).date and result.units.size == (old self).units.size
+  claim every at, was in (old self).units {
+    result.units[at] == (Unit { ..was, credit: result.units[at].credit })
+      and result.units[at].credit.units == cents_due((old self).units, credit, at)
+  }
+
+  claim result.units.sum(unit => unit.credit.units)
+    == min(credit.units, (old self).units.sum(unit => unit.paid.units))
+  claim result.units.sum(unit => unit.paid.units) == (old self).units.sum(unit => unit.paid.units)
+
   var left = credit
-  for edit unit in @units {
+  for at, edit unit in @units {
+    invariant left.units
+      == max(credit.units - (old self).units[..at].sum(done => done.paid.units), 0)
+    invariant @units[..at].sum(done => done.credit.units) == credit.units - left.units
+
     unit.credit = min(unit.paid, left)
     left -= unit.credit
   }
 
   self
+}
+
+// As much of a unit's price as is covered by the credit that the units before it leave.
+pub spec fn cents_due(units: [Unit], credit: Money, at: Int) -> Int {
+  unit = units.get(at) else return 0
+  min(unit.paid.units, max(credit.units - units[..at].sum(earlier => earlier.paid.units), 0))
 }
 
 pub fn Unit.money_part(self) -> Price { @paid - @credit }
