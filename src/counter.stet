@@ -1,11 +1,13 @@
 // `quote` decides a visit, and `accept` also records it.
 import time
 import ./advice { Suggestion }
+import ./books { cents_out_of_pocket, cents_unclaimed, credited_by, refunded_by }
 import ./exchanges { DearerExchange }
 import ./explain { Explanation }
 import ./fairness { honors_faults, is_fair }
 import ./gift_proof
 import ./history { Entry, History, UnitId, has_same_dates, is_marked, is_replaced, stands_for }
+import ./ledger { cents_of }
 import ./plan { Case, Match, Plan, Visit }
 import ./policy { Item, Name, Policy, Remedy }
 import ./purchase { Money, Outcome, Price, Return }
@@ -50,11 +52,11 @@ pub fn Verdict.remedies(self) -> List<Remedy> {
 // The refund total is paid in money, and the exchange total is put on the slip.
 pub fn Decision.total(self, remedy: Remedy) -> Money {
   claim if remedy is :refund {
-    result.units == @cents_with(:refunded) - @cents_staying_credit()
+    result.units == cents_with(@verdicts, :refunded) - cents_staying_credit(@verdicts)
   }
 
   claim if remedy is :exchange {
-    result.units == @cents_with(:exchanged) + @cents_staying_credit()
+    result.units == cents_with(@verdicts, :exchanged) + cents_staying_credit(@verdicts)
   }
 
   var total: Money = 0
@@ -67,16 +69,12 @@ pub fn Decision.total(self, remedy: Remedy) -> Money {
   total
 }
 
-spec fn Decision.cents_with(self, outcome: Outcome) -> Int {
-  @verdicts.sum(verdict => if verdict.matched?.outcome == outcome {
-    verdict.value.units
-  } else {
-    0
-  })
+spec fn cents_with(verdicts: [Verdict], outcome: Outcome) -> Int {
+  verdicts.sum(verdict => if verdict.matched?.outcome == outcome { verdict.value.units } else { 0 })
 }
 
-spec fn Decision.cents_staying_credit(self) -> Int {
-  @verdicts.sum(verdict => verdict.stays_credit.units)
+spec fn cents_staying_credit(verdicts: [Verdict]) -> Int {
+  verdicts.sum(verdict => verdict.stays_credit.units)
 }
 
 // Ignoring a mistyped receipt would quietly cost the customer a refund.
@@ -336,6 +334,21 @@ pub fn accept(terms: Policy, edit past: History, visit: Visit, slip: Name) -> De
     }
   }
 
+  // The slip gains the exchange total, and the history shows the refund total as paid out.
+  claim if succeeds {
+    cents_of(past.credits, slip)
+        == cents_of((old past).credits, slip) + result.total(:exchange).units
+      and cents_out_of_pocket(past.purchases)
+        == cents_out_of_pocket((old past).purchases) - result.total(:refund).units
+  }
+
+  // No other credit is made or lost.
+  claim every other: Text {
+    other == slip or past.credits.get(other) == (old past).credits.get(other)
+  }
+
+  claim cents_unclaimed(past) == cents_unclaimed(old past)
+
   // So entering it again can't pay twice.
   claim if succeeds and result.verdicts.any(verdict => verdict.matched is not none) {
     past.has_slip(slip)
@@ -409,13 +422,29 @@ fn entries_for(items: [Item], verdicts: [Verdict]) -> List<Entry> {
     }
   }
 
+  claim every past: History {
+    if is_accounted_for(past, items, verdicts) { add_up_alike(past, result, verdicts) }
+  }
+
   var entries = List<Entry>()
   for at, verdict in verdicts {
+    invariant every past: History {
+      if is_accounted_for(past, items, verdicts) { add_up_alike(past, entries, verdicts[..at]) }
+    }
+
     matched = verdict.matched else continue
     entries.push(Entry { unit: matched.unit, reason: items[at].reason, outcome: matched.outcome })
   }
 
   entries
+}
+
+// Whether the entries pay the money and the credit that the verdicts offer.
+spec fn add_up_alike(past: History, entries: [Entry], verdicts: [Verdict]) -> Bool {
+  entries.sum(entry => refunded_by(past, entry))
+      == cents_with(verdicts, :refunded) - cents_staying_credit(verdicts)
+    and entries.sum(entry => credited_by(past, entry))
+      == cents_with(verdicts, :exchanged) + cents_staying_credit(verdicts)
 }
 
 spec fn takes_each_once(verdicts: [Verdict]) -> Bool {

@@ -1,7 +1,8 @@
 // One customer's purchases, and what has come back from them.
 import json { Json }
 import time { Date }
-import ./ledger { Credit, cents_on, is_drawn }
+import ./books { cents_out_of_pocket, cents_unclaimed, cents_unspent, credited_by, refunded_by }
+import ./ledger { Credit, cents_of, cents_on, cents_on_all, is_drawn }
 import ./policy { Name, Reason }
 import ./purchase { Balance, Money, Outcome, Purchase, Return, Sale, Unit }
 
@@ -21,9 +22,19 @@ pub type History {
   }
 
   // Every gift that the customer has still qualifies. `counter.accept` proves it for the rest.
-  claim every method except [record, replace_gifts, replace_gift] {
+  claim every method except [record, mark, replace_gifts, replace_gift] {
     if (old self).gifts_qualify() { @gifts_qualify() }
   }
+
+  // No credit is made or lost: what's given is put on a slip, and what's spent comes off one.
+  claim every method except [add] { cents_unclaimed(self) == cents_unclaimed(old self) }
+
+  // So a gift's replacement is free too.
+  claim every _, bought in @purchases { gifts_are_free(bought) }
+
+pub spec fn gifts_are_free(bought: Purchase) -> Bool {
+  every unit in bought.units { unit.role is not :gift(_) or unit.paid == 0 }
+}
 
 pub spec fn History.gifts_qualify(self) -> Bool {
   every _, bought in @purchases { purchase.gifts_qualify(bought) }
@@ -60,6 +71,7 @@ pub Problem is Shown {
 
 pub fn History.new() -> History {
   claim result.gifts_qualify()
+  claim cents_unclaimed(result) == 0 and cents_out_of_pocket(result.purchases) == 0
 
   History { purchases: Map(), credits: Map() }
 }
@@ -104,6 +116,10 @@ pub fn History.add_sale(edit self, sale: Sale) -> ignorable Payment fails Proble
       and is_drawn(old @credits, @credits, sale.slips, result.credit_used.units)
   }
 
+  claim if succeeds {
+    cents_out_of_pocket(@purchases) == cents_out_of_pocket(old @purchases) + result.to_pay.units
+  }
+
   claim every other: Text {
     other == sale.receipt or @purchases.get(other) == (old @purchases).get(other)
   }
@@ -118,6 +134,7 @@ pub fn History.add_sale(edit self, sale: Sale) -> ignorable Payment fails Proble
   bought = sale.purchase().paid_with(available)
   credit_used: Money = bought.units.sum(unit => unit.credit)
   to_pay: Money = bought.units.sum(unit => unit.money_part())
+  proof books.new_units_add_up(bought.units)
   @add(sale.receipt, bought)
   ledger.draw(edit @credits, sale.slips, credit_used)
   Payment { credit_used, to_pay, credit_left: available - credit_used }
@@ -161,8 +178,18 @@ fn History.credit_on(self, slips: [Name]) -> Balance {
 }
 
 fn History.add(edit self, receipt: Name, take bought: Purchase) {
+  proved require gifts_are_free(bought)
   claim succeeds == (not (old @purchases).has(receipt) and purchase.gifts_qualify(old bought))
   claim if succeeds { @purchases.get(receipt) == old bought }
+  claim identical(@credits, old @credits)
+  claim if succeeds {
+    cents_out_of_pocket(@purchases)
+        == cents_out_of_pocket(old @purchases)
+          + (old bought).units.sum(unit => books.net_money(unit))
+      and cents_unspent(@purchases)
+        == cents_unspent(old @purchases) + (old bought).units.sum(unit => books.net_credit(unit))
+  }
+
   claim every other: Text {
     other == receipt or @purchases.get(other) == (old @purchases).get(other)
   }
@@ -223,6 +250,18 @@ internal fn History.record(edit self, slip: Name, date: Date, entries: [Entry]) 
     if entries.all(entry => entry.unit != id) { @unit(id) == (old self).unit(id) }
   }
 
+  // The slip gains the credit that they earn, and no other changes.
+  claim if succeeds {
+    cents_of(@credits, slip)
+        == cents_of(old @credits, slip) + entries.sum(entry => credited_by(old self, entry))
+      and cents_out_of_pocket(@purchases)
+        == cents_out_of_pocket(old @purchases) - entries.sum(entry => refunded_by(old self, entry))
+  }
+
+  claim every other: Text {
+    other == slip or @credits.get(other) == (old @credits).get(other)
+  }
+
   claim has_same_sales(self, old self)
   claim if fails { identical(self, old self) }
 
@@ -246,14 +285,48 @@ internal fn History.record(edit self, slip: Name, date: Date, entries: [Entry]) 
       if entries[..at].all(done => done.unit != id) { @unit(id) == (old self).unit(id) }
     }
 
-    edit bought = @purchases.get(entry.unit.receipt) else panic("the unit is held")
-    edit unit = bought.units[entry.unit.index]
-    unit.returned = Return { slip, date, reason: entry.reason, outcome: entry.outcome }
-    earned = unit.credit_earned(entry.outcome, entry.reason)
-    if earned > 0 {
-      @credits.get_or_insert(slip, Credit { date, left: 0 }).left += earned
-    }
+    invariant cents_of(@credits, slip)
+      == cents_of(old @credits, slip) + entries[..at].sum(done => credited_by(old self, done))
+    invariant cents_out_of_pocket(@purchases)
+      == cents_out_of_pocket(old @purchases)
+        - entries[..at].sum(done => refunded_by(old self, done))
+    invariant cents_unclaimed(self) == cents_unclaimed(old self)
+
+    prove (old self).holds(entry.unit) and entries[..at].all(done => done.unit != entry.unit)
+    @mark(slip, date, entry)
   }
+}
+
+fn History.mark(edit self, slip: Name, date: Date, entry: Entry) {
+  proved require @holds(entry.unit)
+
+  claim is_marked(old self, self, entry.unit, Return {
+    slip,
+    date,
+    reason: entry.reason,
+    outcome: entry.outcome,
+  })
+
+  claim every id: UnitId { id == entry.unit or @unit(id) == (old self).unit(id) }
+  claim has_same_sales(self, old self)
+  claim cents_of(@credits, slip) == cents_of(old @credits, slip) + credited_by(old self, entry)
+  claim every other: Text {
+    other == slip or @credits.get(other) == (old @credits).get(other)
+  }
+
+  claim cents_out_of_pocket(@purchases)
+    == cents_out_of_pocket(old @purchases) - refunded_by(old self, entry)
+
+  edit bought = @purchases.get(entry.unit.receipt) else panic("the unit is held")
+  edit unit = bought.units[entry.unit.index]
+  unit.returned = Return { slip, date, reason: entry.reason, outcome: entry.outcome }
+  earned = unit.credit_earned(entry.outcome, entry.reason)
+  prove cents_unspent(@purchases) == cents_unspent(old @purchases) + earned.units
+  if earned > 0 {
+    @credits.get_or_insert(slip, Credit { date, left: 0 }).left += earned
+  }
+
+  prove cents_on_all(@credits) == cents_on_all(old @credits) + earned.units
 }
 
 // Whether a unit with this outcome is a gift that the customer gets a new one of.
@@ -308,6 +381,8 @@ internal fn History.replace_gifts(edit self, entries: [Entry]) {
   }
 
   claim has_same_dates(self, old self)
+  claim identical(@credits, old @credits)
+  claim cents_out_of_pocket(@purchases) == cents_out_of_pocket(old @purchases)
 
   for at, entry in entries {
     invariant every done in entries[..at] {
@@ -337,7 +412,7 @@ internal fn History.replace_gifts(edit self, entries: [Entry]) {
 }
 
 fn History.replace_gift(edit self, gift: UnitId) {
-  require @unit(gift) is not none
+  require @unit(gift)?.role is some(:gift(_))
 
   spec added = UnitId { ..gift, index: (old @purchases)[gift.receipt].units.size }
 
@@ -349,6 +424,8 @@ fn History.replace_gift(edit self, gift: UnitId) {
 
   claim if (old self).gifts_qualify() and (old self).has_earned(gift) { @gifts_qualify() }
   claim has_same_dates(self, old self)
+  claim identical(@credits, old @credits)
+  claim cents_out_of_pocket(@purchases) == cents_out_of_pocket(old @purchases)
 
   edit units = @purchases[gift.receipt].units
   units.push(Unit { ..units[gift.index], returned: none })
@@ -380,7 +457,7 @@ pub fn History.to_json(self) -> Text {
 }
 
 pub fn History.from_json(source: [u8]) -> History fails Problem | json.Error {
-  claim if succeeds { result.gifts_qualify() }
+  claim if succeeds { result.gifts_qualify() and cents_unclaimed(result) >= 0 }
 
   Saved { purchases, credits } = json.decode_saved<Saved>(source)
   var history = History { purchases: Map(), credits }
@@ -398,23 +475,50 @@ pub fn History.from_json(source: [u8]) -> History fails Problem | json.Error {
 }
 
 fn History.was_given_its_credit(self) -> Bool {
-  var given = Map<Text, Money>(), unspent: Money = 0
+  claim if result { cents_unclaimed(self) >= 0 }
+
+  var given = Map<Text, Money>()
   for _, bought in @purchases {
     for unit in bought.units {
-      unspent -= unit.credit
       if unit.returned is some(past) and @credits.has(past.slip) {
-        earned = unit.credit_earned(past.outcome, past.reason)
-        given.get_or_insert(past.slip, 0) += earned
-        unspent += earned
+        given.get_or_insert(past.slip, 0) += unit.credit_earned(past.outcome, past.reason)
       }
     }
   }
 
-  // Each slip is checked before it's counted, so a huge one can't overflow the total.
-  for slip, credit in @credits {
-    if credit.left > (given.get(slip) else 0) { return false }
-    unspent -= credit.left
+  // Each slip is checked first, so that a huge one can't overflow the total.
+  @credits.all((slip, credit) => credit.left <= (given.get(slip) else 0))
+    and @credits.values().sum(credit => credit.left) <= @unspent()
+}
+
+// The credit that was put on slips, less what has been spent.
+fn History.unspent(self) -> Money {
+  claim result.units <= cents_unspent(@purchases)
+
+  var unspent: Money = 0
+  for _, bought in @purchases {
+    invariant unspent.units
+        + _rest.entry_list().sum(later => later.value.units.sum(unit => books.net_credit(unit)))
+      <= cents_unspent(@purchases)
+
+    unspent += @unspent_in(bought)
   }
 
-  unspent >= 0
+  unspent
+}
+
+fn History.unspent_in(self, bought: Purchase) -> Money {
+  claim result.units <= bought.units.sum(unit => books.net_credit(unit))
+
+  var unspent: Money = 0
+  for at, unit in bought.units {
+    invariant unspent.units <= bought.units[..at].sum(done => books.net_credit(done))
+
+    unspent -= unit.credit
+    if unit.returned is some(past) and @credits.has(past.slip) {
+      unspent += unit.credit_earned(past.outcome, past.reason)
+    }
+  }
+
+  unspent
 }
