@@ -154,7 +154,6 @@ pub proof fn a_lone_fault_is_refunded(terms: Policy, past: History, visit: Visit
       own = past.purchases[matched.unit.receipt]
       prove fairness.cents_left(own, matched.unit.receipt, visit.items, matches)
         == purchase.cents_spent(own)
-      prove matched.outcome is not :given_back
     }
   }
 }

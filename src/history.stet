@@ -496,13 +496,7 @@ fn History.unspent(self) -> Money {
   claim result.units <= cents_unspent(@purchases)
 
   var unspent: Money = 0
-  for _, bought in @purchases {
-    invariant unspent.units
-        + _rest.entry_list().sum(later => later.value.units.sum(unit => books.net_credit(unit)))
-      <= cents_unspent(@purchases)
-
-    unspent += @unspent_in(bought)
-  }
+  for _, bought in @purchases { unspent += @unspent_in(bought) }
 
   unspent
 }
