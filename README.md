@@ -1,6 +1,6 @@
 # Beauty Counter Returns
 
-A library, with a small command, that decides whether returned cosmetics earn a refund, an exchange or nothing. It matches the items to the most favorable purchases in the customer's history, applies the store's policy, checks any free gifts, and says what else the customer could bring for a better remedy, or would get from a dearer exchange.
+A library, with a small command, that decides whether returned cosmetics earn a refund, an exchange or nothing. It matches the items to the most favorable purchases in the customer's history, applies the store's policy, checks any free gifts, and says what else the customer could bring for a better remedy, or would get from a dearer exchange. An exchange becomes credit, which pays for what the customer takes.
 
 ## Try it
 
@@ -23,11 +23,41 @@ A quote changes nothing. She comes back with the rest, and the clerk records the
     tmp/main accept tmp/ann.json examples/second_visit.json --slip S-1
     tmp/main show tmp/ann.json
 
-Each customer has one history file, which the first `buy` creates. The command exits with 0 when it has an answer, even if that's "nothing"; 1 for a repeated receipt or slip, an unknown receipt, a gift that wasn't earned or a visit that's too hard; 2 for a bad file or command line; and 3 if the work was done but the output was lost.
+Each customer has one history file, which the first `buy` creates. The command exits with 0 when it has an answer, even if that's "nothing"; 1 for a repeated receipt or slip, an unknown receipt, a slip that can't be spent, a gift that wasn't earned or a visit that's too hard; 2 for a bad file or command line; and 3 if the work was done but the output was lost.
+
+## An exchange, from start to end
+
+That return ended "Refund 60.00, exchange 48.00", since the night cream had been opened. The exchange total goes on the slip as credit, which doesn't expire, so `show` ends:
+
+    Slip S-1 has 48.00 of credit left.
+
+Ann takes a day cream at 55.00 instead. It's entered as a sale that has `"slips": ["S-1"]`:
+
+    tmp/main buy tmp/ann.json examples/exchange_sale.json
+
+The clerk takes 7.00 from her, and `show` now has 48.00 in a Credit column beside the day cream:
+
+    Credit used 48.00, to pay 7.00, credit left 0.00
+
+If the day cream turned out faulty, she'd be refunded all 55.00 in money. But she changes her mind, and brings it back sealed:
+
+    tmp/main accept tmp/ann.json examples/third_visit.json --slip S-2
+
+She gets her 7.00 back, and the 48.00 goes on slip S-2:
+
+    1. day cream (sealed, unwanted): refund or exchange, 55.00, of which 48.00 stays credit
+       From receipt R-101.
+    Refund 7.00, exchange 48.00
+
+Had credit paid for all of it, she could only have exchanged it. For a piece, that applies only if credit paid for its whole set.
+
+Exchanges that were saved before there was credit were settled by hand, and give none. Update every till together: an older program can read a history with credit, but treats it all as money, and drops the credit when it saves.
 
 ## What to enter
 
 **A sale** (examples/sale.json) has `items`, `sets` and `gifts`. A price is what was paid for one, up to 1,000,000,000. An item or a set may have a `quantity`, up to 1,000. A set's price is shared among its pieces by their `worth`, which is 1 if it's left out.
+
+A sale may list `slips`, and draws on them in that order until it's paid for or they're empty. Credit pays for each unit in full before the next, items before sets, and only the money counts toward a gift. The sale is refused, and spends nothing, if a slip is unknown, is listed twice, is dated after the sale or has nothing left.
 
 **A visit** (examples/second_visit.json) lists the `receipts` that the customer shows, and each thing on the counter, including set pieces and gifts. A `condition` is `sealed`, `opened` or `used`, and a `reason` is `unwanted` or `faulty`. `accept` gives each item its best remedy, so add `"prefers_exchange": true` to one that the customer would rather exchange, and quote again. A quote says when that's worth more:
 
@@ -49,7 +79,7 @@ To follow a suggestion, add what it asks for after the other items. Each product
 | `no_receipt` | `"exchange"` | The same for one without its receipt |
 | `broken_set` | `"exchange"` | The same for a piece of a set, unless all its other pieces get more too |
 
-Within its window, a faulty item that was paid for is refunded whatever its condition, receipt, set or gift. An unwanted one isn't refunded if that would take its purchase below a gift's `minimum_spend`, unless the gift is given back.
+Within its window, a faulty item that was paid for is refunded whatever its condition, receipt, set or gift. An unwanted one isn't refunded if that would take the money spent on its purchase below a gift's `minimum_spend`, unless the gift is given back.
 
 ## The library
 
@@ -61,8 +91,11 @@ Add this folder to a project with `stet add DIR shop/returns`. The library uses 
     past.add_sale(sale)
     offer = returns.quote(Policy {}, past, visit)
     done = returns.accept(Policy {}, edit past, visit, "S-1")
+    paid = past.add_sale(Sale { receipt: "R-101", date, items, slips: ["S-1"] })
 
-A decision has a verdict for each item, with its `remedies()`, `value`, `explanation`, `suggestions` and any `dearer_exchange`, and a check of each gift. A suggestion has the `conditions` for each of its products. `is_advice_cut_short` says that there were too many things to try, which can happen in a large visit, or to a customer who owns many sets. `to_json` and `History.from_json` save and load a history.
+`add_sale` returns the `credit_used`, what's left `to_pay`, and the `credit_left` on the listed slips. `past.credit_left(slip)` is what one slip holds, and a unit's `credit` is the part of its price that credit paid.
+
+A decision's `total(:refund)` is money, and its `total(:exchange)` is credit. It has a verdict for each item, with its `remedies()`, its whole `value`, the part of a refund that `stays_credit`, its `explanation`, `suggestions` and any `dearer_exchange`, and a check of each gift. A suggestion has the `conditions` for each of its products. `is_advice_cut_short` says that there were too many things to try, which can happen in a large visit, or to a customer who owns many sets. `to_json` and `History.from_json` save and load a history.
 
 ## Visits that are too hard
 
@@ -80,26 +113,29 @@ Twenty items against 10,000 purchases usually take about a second, and so do 1,0
 
 **Proved,** for calls that return:
 - A unit that's recorded as returned stays so, with the same record, and can't be recorded again.
-- `accept` gives just what a quote would. It records each unit that it takes with the slip, the date, the item's reason and the verdict's outcome, adds the replacement for each gift that's exchanged, and changes nothing else. It fails just when the quote would, or a unit is already recorded with the slip, and then changes nothing. A quote fails only if a receipt is unknown or the visit is too hard.
-- A sale is recorded unless its receipt is already there or one of its gifts wasn't earned.
+- `accept` gives just what a quote would. It records each unit that it takes with the slip, the date, the item's reason and the verdict's outcome, adds the replacement for each gift that's exchanged, adds the exchange total to that slip's credit, and changes nothing else. It fails just when the quote would, or a unit is already recorded with the slip, and then changes nothing. A quote fails only if a receipt is unknown or the visit is too hard.
+- A sale is recorded unless its receipt is already there, one of its slips can't be spent, or its money doesn't earn one of its gifts. A sale that's refused changes nothing.
+- A sale uses as much credit as it can. It draws on its slips in order, touches no others, and pays for its units in order. The slips lose just what the units' credit parts gain, and no slip goes below zero. So within one history, no credit is spent twice or lost.
+- However many sales and returns there are, the money refunded and the credit that's left never add up to more than the money paid. A saved history is only opened if that's true of what it records.
 - A verdict's `remedies()` has a refund just when it's refunded, and an exchange when it's refunded or exchanged.
-- The prices of a sale's units add up to what the sale cost, and a gift's is 0. A decision's refund and exchange totals are the sums of its verdicts.
+- The prices of a sale's units add up to what the sale cost, and a gift's is 0. A decision's refund and exchange totals are the sums of its verdicts, with what stays credit moved from the first to the second.
 - Whether a faulty item was sealed, opened or used makes no difference to any part of a quote, or to whether it's refused as too hard.
 - For an item with a given purchase, reporting a fault never allows less, and a refund may be taken as an exchange.
 - A customer who follows one suggestion, with its products sealed and the same items on the same day, gets its remedy for one more of the items that are identical to that one. They aren't refused as too hard. Each suggestion is tried before it's offered, and the proof is that the next quote agrees with that trial.
-- A customer who takes up one dearer exchange that day gets that value from that receipt, which is more than the refund. No other item gets a worse remedy or a lower value, and they aren't refused as too hard. That's tried first in the same way.
+- A customer who takes up one dearer exchange that day gets that value from that receipt, which is more than the refund's whole value. No other item gets a worse remedy, a lower value or less money, and they aren't refused as too hard. That's tried first in the same way.
 
 **Checked on every call.** The search isn't proved, so its plan is checked, and a plan that failed would end the call with a panic before anything was recorded. It's proved that a quote or a return that passes has all of these. src/fairness.stet states the policy for those proofs, apart from the code. `History.record` and `replace_gifts` skip the checks, so other projects can't see them, and package.stet lets only src/counter.stet call them.
-- Each item that's taken is a different unit, of the same product, that the customer had bought by then and still holds. It's valued at what was paid for that unit.
-- Its best remedy is one that the policy allows: the windows, its condition, its receipt and the rest of its set included. No gift is refunded.
-- Each gift that the history shows the customer as holding still qualifies, after any series of sales and returns. That includes the replacement for a faulty gift.
+- Each item that's taken is a different unit, of the same product, that the customer had bought by then and still holds. It's valued at that unit's whole price. If it's refunded as unwanted, its credit part stays credit, and otherwise none does.
+- Its best remedy is one that the policy allows: the windows, its condition, its receipt and the rest of its set included. No gift is refunded, and nor is an unwanted item or set that credit paid for in full.
+- Each gift that the history shows the customer as holding still qualifies by the money that was spent, after any series of sales and returns. That includes the replacement for a faulty gift.
 - A fault that's reported in time gets a remedy, if the customer holds a unit that no other item is taken to be. That's a refund if the unit was paid for, unless they prefer an exchange. The one exception is an item that's given back as a gift that no longer qualifies.
 
 **Only tested:**
-- That the customer gets the most favorable purchases, with each tie settled as NOTES.md says. That includes that an unwanted item isn't refused needlessly, and that the search's plan always passes the checks above. Thousands of small random histories, with varied policies and days, are compared with a model that tries every plan. Larger ones have to do equally well when they're shuffled.
-- Which visits are too hard, and the bound on time and memory. test/any_visit.py draws visits of every shape and size, and slow/any_visit.py draws more.
+- That the customer gets the most favorable purchases, with each tie settled as NOTES.md says. That includes that an unwanted item isn't refused needlessly, and that the search's plan always passes the checks above. Thousands of small random histories, with varied policies, days and credit, are compared with a model that tries every plan. Larger ones have to do equally well when they're shuffled.
+- Which visits are too hard, and the bound on time and memory. test/any_visit.py draws visits of every shape and size, test/credit.py adds credit to them, and slow/any_visit.py draws more of both.
 - That a suggestion works, and isn't too hard, in the other conditions that it lists, and that they're the ones that the policy takes.
 - That each dearer exchange is mentioned, unless the advice was cut short.
 - That a suggestion is made, that it asks for no needless thing unless the advice was cut short, and that it works for all the identical items that it's made to. One that involves several purchases at once may be missed.
 - Which units a sale becomes, and each piece's share of its set. That an exchanged gift has exactly one replacement.
-- The explanations, the gift checks that a decision lists, the saved file and the command, including clerks who work at the same time, crashes and power cuts.
+- That a slip's credit has its return's date, which refusal a bad slip gets, and that an exchange from before there was credit gives none.
+- The explanations, the gift checks that a decision lists, the saved file and the command, including clerks who work at the same time, tills that spend the same slip at once, crashes and power cuts.

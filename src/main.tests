@@ -157,6 +157,19 @@ test "a sale says what its slips paid, and the history shows it" with scenarios 
   })
 }
 
+test "the exchange in the README ends with its credit on a new slip" with scenarios {
+  with_credit(() => {
+    expect run_command("buy ann exchange_sale.json").exit_code == 0
+    expect run_command("accept ann third_visit.json --slip S-2") == printed("""
+      1. day cream (sealed, unwanted): refund or exchange, 55.00, of which 48.00 stays credit
+         From receipt R-101.
+      Refund 7.00, exchange 48.00
+      """)
+    expect run_command("show ann").stdout
+      .ends_with("slip S-2\nSlip S-2 has 48.00 of credit left.\n")
+  })
+}
+
 test "a sale with a bad slip names it, and leaves the history as it was" with scenarios {
   (slips, date, message) = each(
     (`"S-9"`, "2027-01-09", "slip S-9 isn't in this customer's history"),
