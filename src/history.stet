@@ -29,7 +29,7 @@ pub type History {
   // No credit is made or lost: what's given is put on a slip, and what's spent comes off one.
   claim every method except [add] { cents_unclaimed(self) == cents_unclaimed(old self) }
 
-  // So a gift's replacement is free too.
+  // Gifts are free, so replacing one moves no money or credit.
   claim every _, bought in @purchases { gifts_are_free(bought) }
 
 pub spec fn gifts_are_free(bought: Purchase) -> Bool {
@@ -491,13 +491,13 @@ fn History.was_given_its_credit(self) -> Bool {
     and @credits.values().sum(credit => credit.left) <= @unspent()
 }
 
-// The credit that was put on slips, less what has been spent.
+// The credit that was put on slips, less what has been spent. Exchanges that were settled by hand
+// are left out.
 fn History.unspent(self) -> Money {
   claim result.units <= cents_unspent(@purchases)
 
   var unspent: Money = 0
   for _, bought in @purchases { unspent += @unspent_in(bought) }
-
   unspent
 }
 

@@ -55,7 +55,8 @@ pub data Unit {
   credit: Price = 0,
 } where credit <= paid, "has a credit part that's more than its price"
 
-Unit is Json { omits_defaults = true }
+// A unit with no credit part is saved just as it was before there was credit.
+pub Unit is Json { omits_defaults = true }
 
 pub data Purchase { date: Date, units: List<Unit> }
 
