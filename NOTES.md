@@ -1,7 +1,8 @@
 # Notes
 
 ## Open questions for the owner
-- Should a tie use up the unit that credit paid for? Say that a customer has two lipsticks at 25.00, an older one paid for in money and a newer one with credit, and exchanges one. Both give the same totals, so the oldest is used, as before. The one that's left then can't be refunded if it's unwanted.
+- Should a slip be cancellable after its credit is spent, with the customer paying the difference? Today it's refused, by rules 4 and 7. Since a sale can't be cancelled, that mistake can never be put right.
+- Should a slip be cancellable when a later one needed its piece to make a set whole? Today it's refused, by rule 4, since the later piece would keep a remedy that a broken set doesn't get. The clerk has to cancel the later slip first, and enter both again.
 
 ## Rules that must always hold
 1. No purchased unit is ever returned twice.
@@ -12,6 +13,9 @@
 6. If I do as a suggestion or an exchange line says, I get what it promised, and my visit isn't then refused as too hard.
 7. Each cent of my credit is spent once at most, even at two tills at once, and none is lost.
 8. Changing my mind never turns credit into money or a free gift.
+9. Cancelling the return that I've just entered leaves my history as it was before.
+10. Cancelling one slip leaves every other return and every sale as it was recorded.
+11. A cancellation happens whole and once, or changes nothing, even at two tills at once.
 
 ## Other rules
 - An item that no purchase in the history explains gets nothing, even if it's faulty. A purchase that's dated after the visit explains nothing.
@@ -19,7 +23,7 @@
 - Each history stands alone, so the till must give each receipt to one customer.
 - An allergic reaction is entered as faulty.
 - A visit is judged as a whole: the most money refunded, and then the most value exchanged. So one item can lose so that another gains, as when a faulty cream is taken back as the free one to refund a dearer soap.
-- Between plans of equal value, the customer keeps the most gifts, then the most faulty items get a remedy, then the most remedies are allowed (a refund allows an exchange too, so it counts as two), and then the oldest purchases are used. So an item that cost nothing still gets its remedy. Among identical items, the first that was entered does best.
+- Between plans of equal value, the customer keeps the most gifts, then the most faulty items get a remedy, then the most remedies are allowed (a refund allows an exchange too, so it counts as two), and then the oldest purchases are used, however they were paid for. So an item that cost nothing still gets its remedy. Among identical items, the first that was entered does best.
 - A piece that came back on an earlier visit counts toward its set with the remedy that it got then. So once a piece is exchanged, even a faulty one, the rest can't be refunded as a whole set.
 - A gift's minimum is measured against the money parts of its whole purchase, less the money refunded for unwanted items on any visit. Several gifts can be earned by the same spending.
 - A gift is taken back only if a refund needs that, and only if it's faulty or in a condition that the policy would refund. A faulty gift that still qualifies is exchanged, and an unwanted one gets nothing.
@@ -35,4 +39,9 @@
 - A refunded item is told what it would be worth as an exchange if, with it alone marked as preferring one, that's more than its whole value now and no other item gets a worse remedy, a lower value or less money. Giving back an unwanted gift doesn't count as worse. The line changes no remedy, total or record.
 - The search for advice stops after a fixed amount of work, which usually takes a few seconds. The decision then says so. Its remedies are still exact and its advice still works, but a suggestion or an exchange line may be missing, or a suggestion may ask for more than it needs.
 - A saved history is refused if one of its gifts has a price, or is still held and doesn't qualify. It's also refused if a unit's credit part is more than its price, if a slip holds more than it was given, or if the credit that's spent and left comes to more than was given.
-- A slip's name can be used once for each customer, so entering a return again can't pay twice. A return that takes nothing isn't recorded.
+- A slip's name can be used once for each customer, unless it's cancelled, so entering a return again can't pay twice. A return that takes nothing isn't recorded.
+- A cancelled return is taken out whole, and leaves no trace. Its units are held on their old terms, its replacement gifts are taken off, and its credit is withdrawn.
+- A slip can't be cancelled if any of its credit has been spent, even on something that has since come back, or if its exchange was settled by hand before there was credit.
+- Nor can it while another return rests on it: one that took back its replacement gift, that refunded the spending for a gift that it gave back, or that got more than a broken set would because of its piece. The last goes by the policy that the other return was accepted under.
+- Returns that were saved before there was cancelling have no order or policy on record. Their identical gifts are taken to have been replaced in the order that they're listed. Their broken sets are taken to have been exchanged, unless the slip that's being cancelled also refunded an unwanted piece of that set.
+- If a gift's exchange was saved without a replacement, cancelling it takes none off, unless an identical gift of that sale can't be told from one.
