@@ -257,6 +257,12 @@ test "of identical units, an exchange or a fault uses up the one that credit pai
   expect quoted(past, List.filled(2, sealed("lipstick"))).last() == "Refund 35.00, exchange 15.00"
 }
 
+test "a tie goes to the oldest purchase, though a newer one was paid for with credit" {
+  past = after_sales([credit_sale("X", [one("lipstick", 25)]), sale("B", 5, [one("lipstick", 25)])])
+  expect quoted(past, [each(opened("lipstick"), faulty("lipstick"))])[1]
+    .starts_with("From receipt B.")
+}
+
 test "an exchange is only called dearer if it beats the whole value of the refund" {
   price: Price = each(45, 45.01)
   past = after_sales([credit_sale("X", [one("cream", 45)]), sale("B", 40, [one("cream", price)])])
