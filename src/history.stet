@@ -3,16 +3,22 @@ import json { Json }
 import time { Date }
 import ./books { cents_out_of_pocket, cents_unclaimed, cents_unspent, credited_by, refunded_by }
 import ./ledger { Credit, cents_of, cents_on, cents_on_all, is_drawn }
-import ./policy { Name, Reason }
+import ./policy { Name, Reason, Remedy }
 import ./purchase { Balance, Money, Outcome, Purchase, Return, Sale, Unit }
 
 pub data UnitId { receipt: Text, index: Size }
 
+// What a return was accepted under, as far as cancelling another one needs to know.
+internal data Terms { broken_set: Remedy }
+
 // `credits` has each slip that was given any, even once that's spent. So a slip that isn't there
-// gave none, or was settled by hand before there was credit.
+// gave none, or was settled by hand before there was credit. `slips` has the returns in the order
+// that they were entered, which their dates don't give. One that isn't there came before them all,
+// as it was saved before there was cancelling.
 pub type History {
   pub readonly purchases: Map<Name, Purchase>,
   pub readonly credits: Map<Name, Credit>,
+  slips: Map<Name, Terms>,
 }
   // A unit that has come back stays that way, with the same record.
   claim every method {
@@ -73,7 +79,7 @@ pub fn History.new() -> History {
   claim result.gifts_qualify()
   claim cents_unclaimed(result) == 0 and cents_out_of_pocket(result.purchases) == 0
 
-  History { purchases: Map(), credits: Map() }
+  History { purchases: Map(), credits: Map(), slips: Map() }
 }
 
 pub fn History.unit(self, id: UnitId) -> read Unit? {
@@ -226,7 +232,7 @@ pub spec fn is_marked(before: History, after: History, id: UnitId, record: Retur
 
 // Marks units as returned, and puts what they earn on the slip. It doesn't apply the policy, so
 // callers use `counter.accept`.
-internal fn History.record(edit self, slip: Name, date: Date, entries: [Entry]) {
+internal fn History.record(edit self, slip: Name, date: Date, entries: [Entry], terms: Terms) {
   // It needs a new slip, and units that are held and named once.
   claim succeeds
     == (not (old self).has_slip(slip) and every at, entry in entries {
@@ -295,6 +301,8 @@ internal fn History.record(edit self, slip: Name, date: Date, entries: [Entry]) 
     prove (old self).holds(entry.unit) and entries[..at].all(done => done.unit != entry.unit)
     @mark(slip, date, entry)
   }
+
+  if not entries.is_empty() { @slips[slip] = terms }
 }
 
 fn History.mark(edit self, slip: Name, date: Date, entry: Entry) {
@@ -445,7 +453,11 @@ pub fn History.has_slip(self, slip: Str) -> Bool {
   @purchases.any((_, bought) => bought.units.any(unit => unit.returned?.slip == slip))
 }
 
-data Saved { purchases: Map<Name, Purchase>, credits: Map<Name, Credit> = Map() }
+data Saved {
+  purchases: Map<Name, Purchase>,
+  credits: Map<Name, Credit> = Map(),
+  slips: Map<Name, Terms> = Map(),
+}
 
 Saved is Json {
   is_saved = true
@@ -453,14 +465,14 @@ Saved is Json {
 }
 
 pub fn History.to_json(self) -> Text {
-  json.pretty(json.encode(Saved { purchases: @purchases, credits: @credits })) + "\n"
+  json.pretty(json.encode(Saved { purchases: @purchases, credits: @credits, slips: @slips })) + "\n"
 }
 
 pub fn History.from_json(source: [u8]) -> History fails Problem | json.Error {
   claim if succeeds { result.gifts_qualify() and cents_unclaimed(result) >= 0 }
 
-  Saved { purchases, credits } = json.decode_saved<Saved>(source)
-  var history = History { purchases: Map(), credits }
+  Saved { purchases, credits, slips } = json.decode_saved<Saved>(source)
+  var history = History { purchases: Map(), credits, slips }
   for receipt, bought in purchases {
     // No sale makes such a gift, and exchanging it would outrank a faulty item's refund of 0.00.
     if bought.units.first_where(unit => unit.role is :gift(_) and unit.paid > 0) is some(gift) {

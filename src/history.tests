@@ -1,19 +1,21 @@
 import ./report
 import ./samples { credit_sale, gift, history_of, one, sale, set_of, today }
 
+const usual = Terms { broken_set: :exchange }
+
 fn refund_of(index: Size, receipt: Str = "A") -> Entry {
   Entry { unit: UnitId { receipt, index }, reason: :unwanted, outcome: :refunded }
 }
 
 test "a unit is returned once, and a refused record changes nothing" {
   var past = history_of([sale("A", 0, [one("cream", 40, 2)])])
-  past.record("S1", today, [refund_of(0)])
+  past.record("S1", today, [refund_of(0)], usual)
   expect not past.holds(refund_of(0).unit)
 
   bad = each(refund_of(0), refund_of(1), refund_of(2), refund_of(0, "B"))
-  expect past.record("S2", today, [refund_of(1), bad]) fails :unit_not_held
-  expect past.record("S1", today, [refund_of(1)]) fails :slip_repeated("S1")
-  past.record("S2", today, [refund_of(1)])
+  expect past.record("S2", today, [refund_of(1), bad], usual) fails :unit_not_held
+  expect past.record("S1", today, [refund_of(1)], usual) fails :slip_repeated("S1")
+  past.record("S2", today, [refund_of(1)], usual)
 }
 
 test "a receipt can't be recorded again" {
@@ -32,13 +34,13 @@ test "a saved history reads back the same" {
   var past = history_of([
     sale("A", 3, [one("cream", 40)], [set_of(["soap", "toner"], 25)], [gift("tote", 20)]),
   ])
-  past.record("S1", today, [refund_of(0)])
+  past.record("S1", today, [refund_of(0)], usual)
   expect History.from_json(past.to_json()) == past
 }
 
 test "a saved history with a gift that doesn't qualify is refused" {
   var past = history_of([sale("A", 3, [one("cream", 40)], gifts: [gift("tote", 20)])])
-  past.record("S1", today, [refund_of(0)])
+  past.record("S1", today, [refund_of(0)], usual)
   expect History.from_json(past.to_json()) fails Problem(:gift_not_earned("A", "tote"))
 }
 
@@ -53,11 +55,21 @@ fn exchange_of(index: Size) -> Entry { Entry { ..refund_of(index), outcome: :exc
 
 test "a slip holds what its units were exchanged for, and that's saved" {
   var past = history_of([sale("A", 3, [one("cream", 40, 4)])])
-  past.record("S1", today, [exchange_of(0), refund_of(1), exchange_of(2)])
-  past.record("S2", today, [refund_of(3)])
+  past.record("S1", today, [exchange_of(0), refund_of(1), exchange_of(2)], usual)
+  past.record("S2", today, [refund_of(3)], usual)
   expect past.credits.entry_list() is [only] and only.key == "S1"
   expect past.credits["S1"] == (Credit { date: today, left: 80 })
   expect History.from_json(past.to_json()) == past
+}
+
+test "returns are saved in the order that they were entered, with their terms" {
+  var past = history_of([sale("A", 3, [one("cream", 40, 2)])])
+  lenient = Terms { broken_set: :refund }
+  past.record("S2", today, [refund_of(1)], lenient)
+  past.record("S3", today, [], usual)
+  past.record("S1", sale("A", 1).date, [refund_of(0)], usual)
+  slips = History.from_json(past.to_json()).slips
+  expect slips.keys() == ["S2", "S1"] and slips.values() == [lenient, usual]
 }
 
 // A foundation was exchanged on slip S-1, and this is all that was saved before there was credit.
