@@ -12,6 +12,7 @@ import ./src/ledger
 import ./src/plan
 import ./src/policy
 import ./src/purchase
+import ./src/undo
 import ./src/work
 
 // The store's policy.
@@ -45,6 +46,8 @@ pub type Outcome = purchase.Outcome
 pub type Credit = ledger.Credit
 pub type Balance = purchase.Balance
 pub type Problem = history.Problem
+pub type Cancellation = history.Cancellation
+pub type Hindrance = undo.Hindrance
 
 // What's on the counter.
 pub type Visit = plan.Visit

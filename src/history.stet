@@ -5,6 +5,7 @@ import ./books { cents_out_of_pocket, cents_unclaimed, cents_unspent, credited_b
 import ./ledger { Credit, cents_of, cents_on, cents_on_all, is_drawn }
 import ./policy { Name, Reason, Remedy }
 import ./purchase { Balance, Money, Outcome, Purchase, Return, Sale, Unit }
+import ./undo { Hindrance }
 
 pub data UnitId { receipt: Text, index: Size }
 
@@ -20,8 +21,8 @@ pub type History {
   pub readonly credits: Map<Name, Credit>,
   slips: Map<Name, Terms>,
 }
-  // A unit that has come back stays that way, with the same record.
-  claim every method {
+  // A unit that has come back stays that way, with the same record, until its slip is cancelled.
+  claim every method except [cancel] {
     every id: UnitId {
       if (old self).has_returned(id) { @unit(id) == (old self).unit(id) }
     }
@@ -55,6 +56,7 @@ pub type Problem =
   | slip_listed_twice(Text)
   | slip_after_sale(Text)
   | slip_empty(Text)
+  | not_cancellable(slip: Text, why: Hindrance)
   | unit_not_held
   | credit_not_given
 
@@ -69,6 +71,7 @@ pub Problem is Shown {
       :slip_listed_twice(slip) => "slip {slip} is listed twice"
       :slip_after_sale(slip) => "slip {slip} is dated after the sale"
       :slip_empty(slip) => "slip {slip} has nothing left"
+      :not_cancellable(slip, why) => "slip {slip} can't be cancelled, as {why}"
       :unit_not_held => "a unit was never bought, or would be returned twice"
       :credit_not_given => "more credit is spent or left than was given"
     }
@@ -203,13 +206,7 @@ fn History.add(edit self, receipt: Name, take bought: Purchase) {
   claim if fails { identical(self, old self) }
 
   if @purchases.has(receipt) { fail Problem.receipt_repeated(receipt) }
-  spend = bought.spend()
-  for unit in bought.units {
-    if unit.minimum_spend() is some(minimum) and spend < minimum {
-      fail Problem.gift_not_earned(receipt, unit.product)
-    }
-  }
-
+  if bought.unearned_gift() is some(gift) { fail Problem.gift_not_earned(receipt, gift.product) }
   @purchases[receipt] = bought
 }
 
@@ -451,6 +448,48 @@ pub fn History.has_slip(self, slip: Str) -> Bool {
   }
 
   @purchases.any((_, bought) => bought.units.any(unit => unit.returned?.slip == slip))
+}
+
+// A cancelled return's refund total and exchange total.
+pub data Cancellation { take_back: Money, credit_withdrawn: Money }
+
+// Takes a whole return out, as if it had never been entered.
+pub fn History.cancel(edit self, slip: Name) -> Cancellation fails Problem {
+  if not @has_slip(slip) { fail Problem.slip_unknown(slip) }
+
+  totals = @totals_of(slip)
+  spent = totals.credit_withdrawn - @credit_left(slip)
+  if spent != 0 {
+    why: Hindrance = if @credits.has(slip) { :credit_spent(spent) } else { :settled_by_hand }
+    fail Problem.not_cancellable(slip, why)
+  }
+
+  // It works on a copy, since any of the purchases may refuse.
+  var purchases = copy @purchases
+  for receipt, edit bought in purchases {
+    bought = undo.without(bought, receipt, slip) catch why {
+      fail Problem.not_cancellable(slip, why)
+    }
+  }
+
+  @purchases = purchases
+  @credits.retain((name, _) => name != slip)
+  @slips.retain((name, _) => name != slip)
+  totals
+}
+
+fn History.totals_of(self, slip: Str) -> Cancellation {
+  var totals = Cancellation { take_back: 0, credit_withdrawn: 0 }
+  for _, bought in @purchases {
+    for unit in bought.units {
+      if unit.returned is some(past) and past.slip == slip {
+        totals.take_back += unit.money_back(past.outcome, past.reason)
+        totals.credit_withdrawn += unit.credit_earned(past.outcome, past.reason)
+      }
+    }
+  }
+
+  totals
 }
 
 data Saved {

@@ -84,6 +84,11 @@ test "an exchange that was saved before there was credit gives none" {
   expect past.add_sale(credit_sale("X", [one("concealer", 45)])) fails :slip_empty("S-1")
 }
 
+test "an exchange that was settled by hand can't be cancelled, as the customer has had its value" {
+  var past = History.from_json(`{"purchases":{` + exchanged_by_hand + "}}")
+  expect past.cancel("S-1") fails :not_cancellable("S-1", :settled_by_hand)
+}
+
 test "a saved history can't have spent an exchange that was settled by hand" {
   units = `[{"product":"concealer","paid":45,"role":"single","credit":0.01}]`
   saved =

@@ -152,6 +152,9 @@ pub spec fn cents_due(units: [Unit], credit: Money, at: Int) -> Int {
 
 pub fn Unit.money_part(self) -> Price { @paid - @credit }
 
+// Whether it came back on this slip.
+pub fn Unit.is_on(self, slip: Str) -> Bool { @returned?.slip == slip }
+
 // Something that cost nothing wasn't paid for with credit.
 pub fn Unit.is_all_credit(self) -> Bool { @credit > 0 and @credit == @paid }
 
@@ -197,6 +200,14 @@ pub fn Purchase.spend(self) -> Money {
   }
 
   spend
+}
+
+// The first gift that the customer has, and that the spending doesn't cover.
+pub fn Purchase.unearned_gift(self) -> read Unit? {
+  claim (result is none) == gifts_qualify(self)
+
+  spend = @spend()
+  @units.first_where(unit => unit.minimum_spend() is some(minimum) and spend < minimum)
 }
 
 // The positions of each set's pieces, by the set's number.

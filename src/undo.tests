@@ -1,0 +1,132 @@
+import ./counter
+import ./history { Cancellation, History, Problem }
+import ./plan { Visit }
+import ./policy { Item, Policy }
+import ./report
+import ./samples {
+  credit_sale, faulty, gift, history_of, one, opened, sale, sealed, set_of, visit_with,
+}
+
+fn visit_on(past: History, items: [Item], days_ago: Int) -> Visit {
+  Visit { ..visit_with(items, past.purchases.keys()), date: sale("any", days_ago).date }
+}
+
+// Accepts a return with every receipt shown, and gives its refund total and exchange total.
+fn enter(
+  edit past: History,
+  slip: Name,
+  items: [Item],
+  days_ago: Int = 0,
+  terms: Policy = Policy {},
+) -> (Money, Money) {
+  decision = counter.accept(terms, edit past, visit_on(past, items, days_ago), slip)
+  (decision.total(:refund), decision.total(:exchange))
+}
+
+fn quoted(past: History, items: [Item], days_ago: Int = 0) -> Text {
+  report.of_decision(items, counter.quote(Policy {}, past, visit_on(past, items, days_ago)))
+}
+
+fn cancelled(take_back: Money, credit_withdrawn: Money) -> Cancellation {
+  Cancellation { take_back, credit_withdrawn }
+}
+
+fn expect_refusal(take past: History, slip: Name, why: Str) {
+  before = past.to_json()
+  _ = past.cancel(slip) catch e {
+    expect "{e}" == "slip {slip} can't be cancelled, as {why}" and past.to_json() == before
+    return
+  }
+
+  panic("it was cancelled")
+}
+
+fn cream_and_tote() -> History {
+  history_of([sale("A", 5, [one("cream", 80)], gifts: [gift("tote", 75)])])
+}
+
+test "a cancelled exchange leaves no trace, and its slip can be used again" {
+  before = history_of([sale("A", 5, [one("cream", 48)])])
+  var past = copy before
+  expect enter(edit past, "S-1", [opened("cream")]) == (0, 48)
+  expect past.cancel("S-9") fails :slip_unknown("S-9")
+  expect past.cancel("S-1") == cancelled(0, 48)
+  expect past.to_json() == before.to_json()
+  expect past.cancel("S-1") fails :slip_unknown("S-1")
+  expect past.add_sale(credit_sale("X", [one("soap", 5)])) fails :slip_unknown("S-1")
+  expect enter(edit past, "S-1", [sealed("cream")]) == (48, 0)
+}
+
+test "a gift that was given back is held again, on its old terms" {
+  var past = cream_and_tote()
+  expect enter(edit past, "S-1", [sealed("cream"), sealed("tote")]) == (80, 0)
+  expect past.cancel("S-1") == cancelled(80, 0)
+  lines = quoted(past, [sealed("cream")]).lines().map(line => "{line.trim()}")
+  expect lines.has("For a refund, bring the free tote (sealed).")
+  expect lines.last() == "Refund 0.00, exchange 80.00"
+}
+
+test "an earlier return can be cancelled, and its item has its old windows" {
+  var past = history_of([sale("A", 5, [one("soap", 10), one("lipstick", 25)])])
+  expect enter(edit past, "S-1", [sealed("soap")], days_ago: 2) == (10, 0)
+  expect enter(edit past, "S-2", [opened("lipstick")]) == (0, 25)
+  expect past.cancel("S-1") == cancelled(10, 0)
+  expect report.of_history(past).lines() == [
+    "Receipt  Date        Product    Paid  Sold as  Status",
+    "A        2027-01-03  soap      10.00  single   kept",
+    "A        2027-01-03  lipstick  25.00  single   exchanged on 2027-01-08, slip S-2",
+    "Slip S-2 has 25.00 of credit left.",
+  ]
+  expect quoted(past, [sealed("soap")], days_ago: -25).ends_with("Refund 10.00, exchange 0.00\n")
+  expect quoted(past, [sealed("soap")], days_ago: -26).ends_with("Refund 0.00, exchange 10.00\n")
+}
+
+test "an item that credit paid for is held again with its credit part" {
+  var past = history_of([sale("A", 5, [one("foundation", 40)])])
+  expect enter(edit past, "S-1", [opened("foundation")]) == (0, 40)
+  past.add_sale(credit_sale("X", [one("concealer", 45)]))
+  expect enter(edit past, "S-2", [sealed("concealer")]) == (5, 40)
+
+  // The credit is unspent on S-2, but it's no longer S-1's to withdraw.
+  expect_refusal(past, "S-1", "40.00 of its credit has been spent")
+  expect past.cancel("S-2") == cancelled(5, 40)
+  expect report.of_history(past).ends_with("concealer   45.00   40.00  single   kept\n")
+  expect enter(edit past, "S-2", [faulty("concealer")]) == (45, 0)
+  expect past.cancel("S-2") == cancelled(45, 0)
+}
+
+test "a set is whole again once its piece's exchange is cancelled" {
+  var past = history_of([sale("A", 5, sets: [set_of(["cleanser", "serum"], 60)])])
+  expect enter(edit past, "S-1", [sealed("cleanser")]) == (0, 30)
+  expect past.cancel("S-1") == cancelled(0, 30)
+  expect quoted(past, [sealed("cleanser"), sealed("serum")])
+    .ends_with("Refund 60.00, exchange 0.00\n")
+}
+
+test "a slip can't be cancelled once a cent of it is spent, but can if a sale only listed it" {
+  var past = history_of([sale("A", 5, [one("cream", 48, 3)])])
+  for slip in ["S-1", "S-2", "S-3"] { expect enter(edit past, slip, [opened("cream")]) == (0, 48) }
+
+  past.add_sale(credit_sale("X", [one("soap", 0.01)], slips: ["S-2", "S-1"]))
+  expect_refusal(past, "S-2", "0.01 of its credit has been spent")
+  expect past.cancel("S-1") == cancelled(0, 48)
+  expect report.of_history(past)
+    .ends_with("kept\nSlip S-2 has 47.99 of credit left.\nSlip S-3 has 48.00 of credit left.\n")
+}
+
+test "a gift isn't held again if the spending that earned it has since been refunded" {
+  minimum: Money = each(50, 50.01)
+  var past = history_of([
+    sale("B", 5, [one("kohl", 5)]),
+    sale("A", 5, [one("cream", 50), one("soap", 30)], gifts: [gift("tote", minimum)]),
+  ])
+  expect enter(edit past, "S-1", [sealed("kohl"), sealed("cream"), sealed("tote")]) == (55, 0)
+  expect enter(edit past, "S-2", [sealed("soap")]) == (30, 0)
+  if minimum > 50 {
+    why = "the free tote from receipt A no longer qualifies, after another refund"
+    expect_refusal(past, "S-1", why)
+    expect past.cancel("S-2") == cancelled(30, 0)
+  }
+
+  expect past.cancel("S-1") == cancelled(55, 0)
+}
