@@ -467,7 +467,7 @@ pub fn History.cancel(edit self, slip: Name) -> Cancellation fails Problem {
   // It works on a copy, since any of the purchases may refuse.
   var purchases = copy @purchases
   for receipt, edit bought in purchases {
-    bought = undo.without(bought, receipt, slip) catch why {
+    bought = undo.without(bought, receipt, slip, @slips) catch why {
       fail Problem.not_cancellable(slip, why)
     }
   }

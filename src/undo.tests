@@ -1,10 +1,12 @@
+import json { Json }
 import ./counter
 import ./history { Cancellation, History, Problem }
 import ./plan { Visit }
 import ./policy { Item, Policy }
+import ./purchase { Return }
 import ./report
 import ./samples {
-  credit_sale, faulty, gift, history_of, one, opened, sale, sealed, set_of, visit_with,
+  credit_sale, faulty, gift, history_of, one, opened, sale, sealed, set_of, today, visit_with,
 }
 
 fn visit_on(past: History, items: [Item], days_ago: Int) -> Visit {
@@ -129,4 +131,93 @@ test "a gift isn't held again if the spending that earned it has since been refu
   }
 
   expect past.cancel("S-1") == cancelled(55, 0)
+}
+
+// The history as it would have been saved before there was cancelling.
+fn saved_earlier(past: History) -> History {
+  (rest, slips) = past.to_json().cut_text(",\n  \"slips\"")
+  History.from_json(if slips is none { rest } else { rest + "}" })
+}
+
+fn as_saved_by_either(past: History) -> History { each(past, saved_earlier(past)) }
+
+// The product of each gift, and the slip that it came back on.
+fn gifts_in(past: History) -> List<Text> {
+  past.purchases["A"].units
+    .filter(unit => unit.role is :gift(_))
+    .map(unit => if unit.returned is some(back) {
+      "{unit.product} {back.slip}"
+    } else {
+      unit.product
+    })
+}
+
+test "the replacement for a faulty gift is taken off" {
+  var past = cream_and_tote()
+  expect enter(edit past, "S-1", [faulty("tote")]) == (0, 0)
+  past = as_saved_by_either(past)
+  expect gifts_in(past) == ["tote S-1", "tote"]
+  expect past.cancel("S-1") == cancelled(0, 0)
+  expect past.to_json() == cream_and_tote().to_json()
+}
+
+test "a slip can't be cancelled while its replacement is on another" {
+  var past = cream_and_tote()
+  _ = enter(edit past, "S-1", [faulty("tote")])
+  items: List<Item> = each([faulty("tote")], [sealed("cream"), sealed("tote")])
+  _ = enter(edit past, "S-2", items, days_ago: each(0, 2))
+  past = as_saved_by_either(past)
+  expect_refusal(past, "S-1", "its replacement tote came back on slip S-2")
+  _ = past.cancel("S-2")
+  expect gifts_in(past) == ["tote S-1", "tote"]
+  _ = past.cancel("S-1")
+  expect past.to_json() == cream_and_tote().to_json()
+}
+
+fn with_gifts(products: [Str]) -> History {
+  history_of([sale("A", 5, [one("cream", 80)], gifts: products.map(product => gift(product, 75)))])
+}
+
+test "of several replacements, only the slip's own is taken off" {
+  var past = with_gifts(["tote", "tote", "pouch"])
+  _ = enter(edit past, "S-1", [faulty("pouch")])
+  _ = enter(edit past, "S-2", [faulty("tote")])
+  _ = enter(edit past, "S-3", [faulty("pouch"), faulty("tote")])
+  past = as_saved_by_either(past)
+  expect past.cancel("S-2") == cancelled(0, 0)
+  expect gifts_in(past) == ["tote", "tote S-3", "pouch S-1", "pouch S-3", "pouch", "tote"]
+}
+
+test "an exchange is told from one of an identical gift that was entered before it" {
+  var past = with_gifts(["tote", "tote"])
+  for slip in ["S-1", "S-2"] { _ = enter(edit past, slip, [faulty("tote")]) }
+  _ = past.cancel("S-1")
+  _ = enter(edit past, "S-1", [faulty("tote")])
+  _ = enter(edit past, "S-3", [faulty("tote")])
+  expect gifts_in(past) == ["tote S-1", "tote S-2", "tote S-3", "tote", "tote"]
+  expect_refusal(past, "S-2", "its replacement tote came back on slip S-3")
+  _ = past.cancel("S-1")
+  expect gifts_in(past) == ["tote", "tote S-2", "tote S-3", "tote"]
+}
+
+// All that was saved before gifts were replaced.
+data Oldest { purchases: Map<Name, Purchase> }
+Oldest is Json
+
+test "nothing is taken off for an exchange that was saved without a replacement" {
+  (products, count) = each(
+    (["tote"].list(), 1),
+    (["tote", "tote"].list(), 2),
+    (["tote", "tote", "tote"].list(), 2),
+    (["tote", "tote", "pouch"].list(), 1),
+  )
+  before = with_gifts(products)
+  var purchases = copy before.purchases
+  for edit unit in purchases["A"].units[1..=count] {
+    unit.returned = Return { slip: "S-1", date: today, reason: :faulty, outcome: :exchanged }
+  }
+
+  var past = History.from_json(json.encode(Oldest { purchases }))
+  expect past.cancel("S-1") == cancelled(0, 0)
+  expect past == before
 }
