@@ -43,5 +43,5 @@
 - A cancelled return is taken out whole, and leaves no trace. Its units are held on their old terms, its replacement gifts are taken off, and its credit is withdrawn.
 - A slip can't be cancelled if any of its credit has been spent, even on something that has since come back, or if its exchange was settled by hand before there was credit.
 - Nor can it while another return rests on it: one that took back its replacement gift, that refunded the spending for a gift that it gave back, or that got more than a broken set would because of its piece. The last goes by the policy that the other return was accepted under.
-- Returns that were saved before there was cancelling have no order or policy on record. Their identical gifts are taken to have been replaced in the order that they're listed. Their broken sets are taken to have been exchanged, unless the slip that's being cancelled also refunded an unwanted piece of that set.
+- Returns that were saved before there was cancelling have no order or policy on record. Their identical gifts are taken to have been replaced in the order that they're listed. Their broken sets are taken to have been exchanged, unless that set shows otherwise, by a piece that wasn't refunded or an unwanted one on the slip that's being cancelled.
 - If a gift's exchange was saved without a replacement, cancelling it takes none off, unless an identical gift of that sale can't be told from one.

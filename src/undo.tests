@@ -221,3 +221,55 @@ test "nothing is taken off for an exchange that was saved without a replacement"
   expect past.cancel("S-1") == cancelled(0, 0)
   expect past == before
 }
+
+fn with_sets() -> History {
+  history_of([
+    sale("A", 5, sets: [set_of(["cleanser", "serum"], 60), set_of(["soap", "toner"], 20)]),
+  ])
+}
+
+test "a slip can't be cancelled while another's refund needs its piece" {
+  var past = with_sets()
+  expect enter(edit past, "S-0", [faulty("soap")]) == (10, 0)
+  expect enter(edit past, "S-1", [faulty("cleanser")]) == (30, 0)
+  expect enter(edit past, "S-2", [sealed("serum")], days_ago: each(0, 2)) == (30, 0)
+  past = as_saved_by_either(past)
+  expect_refusal(past, "S-1", "the serum on slip S-2 needed the rest of its set")
+  for slip in ["S-0", "S-2", "S-1"] { _ = past.cancel(slip) }
+  expect past == with_sets()
+}
+
+test "nor while another's exchange does, where a broken set gets nothing" {
+  var past = with_sets()
+  _ = enter(edit past, "S-1", [faulty("cleanser")])
+  expect enter(edit past, "S-2", [opened("serum")], terms: Policy { broken_set: :nothing })
+    == (0, 30)
+  expect_refusal(past, "S-1", "the serum on slip S-2 needed the rest of its set")
+}
+
+test "either piece's slip can be cancelled if neither needed the other" {
+  lenient = Policy { broken_set: :refund }
+  (cleanser, serum, terms) = each(
+    (sealed("cleanser"), sealed("serum"), Policy {}),
+    (faulty("cleanser"), opened("serum"), Policy {}),
+    (faulty("cleanser"), faulty("serum"), Policy {}),
+    (sealed("cleanser"), sealed("serum"), lenient),
+    (opened("cleanser"), sealed("serum"), lenient),
+  )
+  var past = with_sets()
+  first = enter(edit past, "S-1", [cleanser], terms: terms)
+  second = enter(edit past, "S-2", [serum], terms: terms)
+  past = as_saved_by_either(past)
+  (slip, totals) = each(("S-1", first), ("S-2", second))
+  expect past.cancel(slip) == cancelled(totals.0, totals.1)
+}
+
+test "a faulty piece's slip can be cancelled beside one that was refunded as a broken set" {
+  var past = with_sets()
+  expect enter(edit past, "S-1", [sealed("serum")], terms: Policy { broken_set: :refund })
+    == (30, 0)
+  past = as_saved_by_either(past)
+  before = past.to_json()
+  expect enter(edit past, "S-2", [faulty("cleanser")]) == (30, 0)
+  expect past.cancel("S-2") == cancelled(30, 0) and past.to_json() == before
+}
