@@ -14,10 +14,11 @@ import ./report
 data Options { command: Command }
 
 type Command =
-  | buy(history: cli.File, sale: cli.File)              // record a sale
-  | quote(history: cli.File, visit: cli.File, Quote)    // decide a return, and change nothing
+  | buy(history: cli.File, sale: cli.File)  // record a sale
+  | quote(history: cli.File, visit: cli.File, Quote)  // decide a return, and change nothing
   | accept(history: cli.File, visit: cli.File, Accept)  // decide a return, and record it
-  | show(history: cli.File)                             // list what was bought and returned
+  | cancel(history: cli.File, Cancel)  // take out a return that was entered by mistake
+  | show(history: cli.File)  // list what was bought and returned
 
 data Quote {
   policy: cli.File?,  // the store's policy
@@ -25,12 +26,17 @@ data Quote {
 
 data Accept {
   policy: cli.File?,  // the store's policy
-  slip: Name,         // a name for this return, which can't be used again
+  slip: Name,         // a name for this return, which no other may have
+}
+
+data Cancel {
+  slip: Name,  // the name of the return
 }
 
 Options is cli.Cli { command as "COMMAND" }
 Quote is cli.Cli { policy as "--policy FILE" }
 Accept is cli.Cli { policy as "--policy FILE", slip as "--slip NAME" }
+Cancel is cli.Cli { slip as "--slip NAME" }
 
 type Failure = refused(Text) | bad_file(Text)
 
@@ -81,6 +87,19 @@ fn accept(file: cli.File, visit: Visit, terms: Policy, slip: Name) -> Text {
   output
 }
 
+// It looks for the slip inside the update, so that two tills can't both cancel it.
+fn cancel(file: cli.File, slip: Name) -> Text {
+  var output = ""
+  io.update(file.path(), saved => {
+    var past = parse_history(file, saved else fail io.error(file.path(), :missing))
+    totals = past.cancel(slip) catch e { fail Failure.refused("{e}") }
+    output = report.of_cancellation(slip, totals)
+    past.to_json().into_bytes()
+  })
+
+  output
+}
+
 // Returns what to print.
 fn run(command: Command) -> Text {
   match command {
@@ -90,6 +109,7 @@ fn run(command: Command) -> Text {
     :accept(file, visit, options) => {
       accept(file, read_json<Visit>(visit), read_policy(options.policy), options.slip)
     }
+    :cancel(file, options) => cancel(file, options.slip)
     :show(file) => report.of_history(read_history(file))
   }
 }

@@ -196,6 +196,49 @@ test "whatever fails, credit is spent along with its sale or not at all" with sc
   with_credit(() => check_all_or_nothing("buy ann exchange_sale.json", reads: ["show ann"]))
 }
 
+test "the mistake in the README is cancelled, and put right on the same slip" with scenarios {
+  with_customer(() => {
+    before = read_file("ann")
+    expect run_command("accept ann mistaken_visit.json --slip S-1").stdout
+      .ends_with("Refund 0.00, exchange 48.00\n")
+    expect run_command("cancel ann --slip S-1")
+      == printed("Cancelled S-1: take back 0.00, credit withdrawn 48.00")
+    expect read_file("ann") == before
+    expect run_command("buy ann exchange_sale.json")
+      == failed(1, "slip S-1 isn't in this customer's history")
+    expect run_command("accept ann corrected_visit.json --slip S-1").stdout
+      .ends_with("Refund 48.00, exchange 0.00\n")
+  })
+}
+
+test "a slip that can't be cancelled is named, and the history is left as it was" with scenarios {
+  with_credit(() => {
+    write_sale("X", `"S-1"`)
+    expect run_command("buy ann X").exit_code == 0
+    before = read_file("ann")
+    expect run_command("cancel ann --slip S-9")
+      == failed(1, "slip S-9 isn't in this customer's history")
+    expect run_command("cancel ann --slip S-1")
+      == failed(1, "slip S-1 can't be cancelled, as 30.00 of its credit has been spent")
+    expect run_command("cancel ann").exit_code == 2
+    expect run_command("cancel bob --slip S-1") == failed(2, "bob: no such file or folder")
+    expect read_file("ann") == before
+  })
+}
+
+test "a cancellation and another till act as if one went after the other" with scenarios {
+  other = each(
+    "cancel ann --slip S-1",
+    "buy ann exchange_sale.json",
+    "accept ann corrected_visit.json --slip S-1",
+  )
+  with_credit(() => check_concurrent("cancel ann --slip S-1", other, reads: ["show ann"]))
+}
+
+test "whatever fails, a return is cancelled whole or not at all" with scenarios {
+  with_credit(() => check_all_or_nothing("cancel ann --slip S-1", reads: ["show ann"]))
+}
+
 test "a return whose output is lost says that it was made" with scenarios {
   with_customer(() => {
     process = start_command("accept ann visit.json --slip S-1")

@@ -1,9 +1,9 @@
-// Words a decision, a payment or a history for the clerk.
+// Words a decision, a payment, a cancellation or a history for the clerk.
 import printf
 import unicode
 import ./advice { Extra, Suggestion }
 import ./counter { Decision, GiftCheck, Verdict }
-import ./history { History, Payment }
+import ./history { Cancellation, History, Payment }
 import ./policy { Condition, Item, Name, Remedy }
 import ./purchase { Role, Unit }
 
@@ -96,6 +96,11 @@ fn listed(phrases: [Text], conjunction: Str = "and") -> Text {
 pub fn of_payment(payment: Payment) -> Text {
   Payment { credit_used, to_pay, credit_left } = payment
   "Credit used {credit_used}, to pay {to_pay}, credit left {credit_left}\n"
+}
+
+pub fn of_cancellation(slip: Str, totals: Cancellation) -> Text {
+  Cancellation { take_back, credit_withdrawn } = totals
+  printable(["Cancelled {slip}: take back {take_back}, credit withdrawn {credit_withdrawn}"])
 }
 
 pub fn of_history(past: History) -> Text {

@@ -41,6 +41,22 @@ fn main() {
 END
 test "$(stet run src/exchange.stet)" = "40.00 40.00 40.00 0.00"
 
+cat > src/mistake.stet <<'END'
+import time { Date }
+import shop/returns { Cancellation, History, Item, Policy, Sale, SoldItem, Visit }
+
+fn main() {
+  date = Date { year: 2027, month: 1, day: 8 }
+  var past = History.new()
+  past.add_sale(Sale { receipt: "A", date, items: [SoldItem { product: "cream", price: 40 }] })
+  visit = Visit { date, items: [Item { product: "cream", condition: :opened, reason: :unwanted }] }
+  _ = returns.accept(Policy {}, edit past, visit, "S-1")
+  undone: Cancellation = past.cancel("S-1")
+  Console.print("{undone.take_back} {undone.credit_withdrawn} {past.has_slip("S-1")}")
+}
+END
+test "$(stet run src/mistake.stet)" = "0.00 40.00 false"
+
 for call in 'record("S-1", date, [])' 'replace_gifts([])'; do
   sed "s/^  var past = .*/&\\n  past.$call/" src/main.stet > src/misuse.stet
   if stet check src/misuse.stet > refusal 2>&1; then exit 1; fi

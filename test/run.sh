@@ -37,3 +37,20 @@ Credit used 15.00, to pay 0.00, credit left 25.00"
 test "$(cat paid.* | grep -c '^returns: slip S-1 has nothing left$')" = 17
 test "$(cat paid.* | grep -c '^exit 1$')" = 17
 test "$("$PROGRAM" show bea | grep -c soap)" = 3
+
+# Twenty tills race to cancel one exchange.
+"$PROGRAM" buy cat sale
+cp cat before
+"$PROGRAM" accept cat visit --slip S-1 > /dev/null
+
+tills=
+for number in $(seq 20); do
+  { "$PROGRAM" cancel cat --slip S-1 || echo "exit $?"; } > "cancelled.$number" 2>&1 &
+  tills="$tills $!"
+done
+for till in $tills; do wait "$till"; done
+
+test "$(cat cancelled.* | grep '^Cancelled')" = "Cancelled S-1: take back 0.00, credit withdrawn 40.00"
+test "$(cat cancelled.* | grep -c "^returns: slip S-1 isn't in this customer's history$")" = 19
+test "$(cat cancelled.* | grep -c '^exit 1$')" = 19
+cmp cat before
