@@ -1,13 +1,16 @@
 import json { Json }
+import random { Rng }
 import ./counter
 import ./history { Cancellation, History, Problem }
+import ./model
 import ./plan { Visit }
 import ./policy { Item, Policy }
-import ./purchase { Return }
+import ./purchase { Return, Sale }
 import ./report
 import ./samples {
   credit_sale, faulty, gift, history_of, one, opened, sale, sealed, set_of, today, visit_with,
 }
+import ./worlds
 
 fn visit_on(past: History, items: [Item], days_ago: Int) -> Visit {
   Visit { ..visit_with(items, past.purchases.keys()), date: sale("any", days_ago).date }
@@ -272,4 +275,116 @@ test "a faulty piece's slip can be cancelled beside one that was refunded as a b
   before = past.to_json()
   expect enter(edit past, "S-2", [faulty("cleanser")]) == (30, 0)
   expect past.cancel("S-2") == cancelled(30, 0) and past.to_json() == before
+}
+
+// What the till saw of each return as it was entered, so that it needn't work anything out later.
+data Seen { terms: Policy, totals: Cancellation }
+
+data Till {
+  past: History = History.new(),
+  returns: Map<Name, Seen> = Map(),
+  given_on: Map<Text, List<Name?>> = Map(),  // For each unit, the slip that added it.
+}
+
+fn Till.note_units(edit self, slip: Name?) {
+  for receipt, bought in @past.purchases {
+    @given_on.get_or_insert(receipt, []).grow_to(bought.units.size, slip)
+  }
+}
+
+// A sale that may spend credit, and may have twins of its gifts.
+fn Till.sell(edit self, edit rng: Rng, receipt: Name) {
+  usable = @past.credits.filter((_, credit) => credit.left > 0 and credit.date <= today).keys()
+  slips = usable.first_items(rng.below(2))
+  var sold = Sale { ..worlds.any_sales(edit rng, 1)[0], receipt, date: today, slips }
+  if rng.below(2) == 0 { sold.gifts = sold.gifts + sold.gifts }
+  _ = @past.add_sale(sold) catch :gift_not_earned(_, _) { return }
+  @note_units(none)
+}
+
+// Enters a return, and checks that cancelling it at once would leave the history as it was.
+fn Till.take_back(edit self, edit rng: Rng, terms: Policy, slip: Name) {
+  if @returns.has(slip) { return }
+  var visit = worlds.any_visit(edit rng, @past, 3)
+  for edit item in visit.items {
+    if rng.below(3) == 0 { item.reason = :faulty }
+  }
+
+  before = @past.to_json()
+  decision = counter.accept(terms, edit @past, visit, slip)
+  if decision.verdicts.all(verdict => verdict.matched is none) { return }
+  totals = cancelled(decision.total(:refund), decision.total(:exchange))
+  @returns[slip] = Seen { terms, totals }
+  @note_units(slip)
+
+  var undone = History.from_json(@past.to_json())
+  expect undone.cancel(slip) == totals and undone.to_json() == before
+}
+
+// The purchases without a return, or none if that would leave something wrong.
+fn Till.expected(self, slip: Name) -> Map<Name, Purchase>? {
+  if @past.credit_left(slip) != (try @returns.get(slip)).totals.credit_withdrawn { return none }
+  var purchases = copy @past.purchases
+  for receipt, edit bought in purchases {
+    for at, giver in reverse @given_on[receipt] {
+      if bought.units[at].returned?.slip == slip { bought.units[at].returned = none }
+      if giver == slip and bought.units.remove(at).returned is not none { return none }
+    }
+
+    if not model.gifts_are_earned(bought) { return none }
+    if not bought.units.all(unit => @suits_its_set(bought, unit)) { return none }
+  }
+
+  purchases
+}
+
+// Whether the policy of its day would give a piece the same, with its set as it is now.
+fn Till.suits_its_set(self, bought: Purchase, unit: Unit) -> Bool {
+  back = unit.returned else return true
+  if unit.role is not :piece(_) or back.reason is :faulty { return true }
+  broken_set = @returns[back.slip].terms.broken_set
+  broken_set is :refund
+    or (broken_set is :exchange and back.outcome is :exchanged)
+    or bought.units.all(other => other.role != unit.role or other.returned is not none)
+}
+
+fn Till.cancel(edit self, slip: Name) {
+  before = copy @past
+  totals: Cancellation? = @past.cancel(slip) catch _ { none }
+  purchases = Till { ..self, past: before }.expected(slip) else {
+    expect totals is none and @past.to_json() == before.to_json()
+    return
+  }
+
+  expect totals == @returns.swap_remove(slip)?.totals
+  expect @past.purchases.entry_list() == purchases.entry_list()
+  expect @past.credits.entry_list() == before.credits.entry_list().filter(each => each.key != slip)
+  expect History.from_json(@past.to_json()) == @past
+  for _, edit givers in @given_on { givers.retain(giver => giver != slip) }
+}
+
+test "among any sales and returns, a slip is cancelled just when that leaves nothing wrong" {
+  set_time_limit(120s)
+  var rng = random.new(each(0..1000)), till = Till {}
+  till.sell(edit rng, "R")
+  for step in 0..24 {
+    slip: Name = "S{rng.below(6)}"
+    match rng.below(16) {
+      0 => till.sell(edit rng, "R{step}")
+      1..=5 => till.cancel(slip)
+      else => till.take_back(edit rng, worlds.any_policy(edit rng), slip)
+    }
+  }
+}
+
+test "so is one that was saved under the default policy, before there was cancelling" {
+  set_time_limit(120s)
+  var rng = random.new(each(0..1000)), till = Till {}
+  till.sell(edit rng, "R")
+  for number in 0..6 { till.take_back(edit rng, Policy {}, "S{number}") }
+  till.past = saved_earlier(till.past)
+  for _ in 0..12 {
+    slip: Name = "S{rng.below(6)}"
+    if rng.below(3) == 0 { till.take_back(edit rng, Policy {}, slip) } else { till.cancel(slip) }
+  }
 }
