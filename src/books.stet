@@ -32,6 +32,26 @@ pub spec fn credited_by(past: History, entry: Entry) -> Int {
   cents_credited(unit, entry.outcome, entry.reason)
 }
 
+// The money that a unit's return paid, if it was on this slip.
+pub spec fn refunded_on(unit: Unit, slip: Str) -> Int {
+  past = unit.returned else return 0
+  if past.slip == slip { cents_refunded(unit, past.outcome, past.reason) } else { 0 }
+}
+
+// The credit that it gave.
+pub spec fn credited_on(unit: Unit, slip: Str) -> Int {
+  past = unit.returned else return 0
+  if past.slip == slip { cents_credited(unit, past.outcome, past.reason) } else { 0 }
+}
+
+pub spec fn refund_total(purchases: Map<Name, Purchase>, slip: Str) -> Int {
+  purchases.values().sum(bought => bought.units.sum(unit => refunded_on(unit, slip)))
+}
+
+pub spec fn exchange_total(purchases: Map<Name, Purchase>, slip: Str) -> Int {
+  purchases.values().sum(bought => bought.units.sum(unit => credited_on(unit, slip)))
+}
+
 // The money that went into a unit, less what came out of it.
 pub spec fn net_money(unit: Unit) -> Int {
   back = if unit.returned is some(past) {

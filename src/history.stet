@@ -1,7 +1,10 @@
 // One customer's purchases, and what has come back from them.
 import json { Json }
 import time { Date }
-import ./books { cents_out_of_pocket, cents_unclaimed, cents_unspent, credited_by, refunded_by }
+import ./books {
+  cents_out_of_pocket, cents_unclaimed, cents_unspent, credited_by, exchange_total, refund_total,
+  refunded_by,
+}
 import ./ledger { Credit, cents_of, cents_on, cents_on_all, is_drawn }
 import ./policy { Name, Reason, Remedy }
 import ./purchase { Balance, Money, Outcome, Purchase, Return, Sale, Unit }
@@ -455,6 +458,31 @@ pub data Cancellation { take_back: Money, credit_withdrawn: Money }
 
 // Takes a whole return out, as if it had never been entered.
 pub fn History.cancel(edit self, slip: Name) -> Cancellation fails Problem {
+  claim (fails :slip_unknown(_)) == not (old self).has_slip(slip)
+  claim if fails { identical(self, old self) }
+
+  // It can't happen twice, and the name is free again.
+  claim if succeeds { not @has_slip(slip) and not @credits.has(slip) }
+
+  // Every sale and every other return is as it was.
+  claim identical(@purchases.keys(), (old @purchases).keys())
+  claim if succeeds {
+    every receipt, bought in @purchases { undo.is_undone((old @purchases)[receipt], bought, slip) }
+  }
+
+  claim every other: Text {
+    other == slip or @credits.get(other) == (old @credits).get(other)
+  }
+
+  // The clerk takes back just what was paid out, and all the credit that was given is still there.
+  claim if succeeds {
+    result.take_back.units == refund_total(old @purchases, slip)
+      and result.credit_withdrawn.units == exchange_total(old @purchases, slip)
+      and result.credit_withdrawn.units == cents_of(old @credits, slip)
+      and cents_out_of_pocket(@purchases)
+        == cents_out_of_pocket(old @purchases) + result.take_back.units
+  }
+
   if not @has_slip(slip) { fail Problem.slip_unknown(slip) }
 
   totals = @totals_of(slip)
@@ -464,21 +492,19 @@ pub fn History.cancel(edit self, slip: Name) -> Cancellation fails Problem {
     fail Problem.not_cancellable(slip, why)
   }
 
-  // It works on a copy, since any of the purchases may refuse.
-  var purchases = copy @purchases
-  for receipt, edit bought in purchases {
-    bought = undo.without(bought, receipt, slip, @slips) catch why {
-      fail Problem.not_cancellable(slip, why)
-    }
+  @purchases = undo.all_without(@purchases, slip, @slips) catch why {
+    fail Problem.not_cancellable(slip, why)
   }
 
-  @purchases = purchases
   @credits.retain((name, _) => name != slip)
   @slips.retain((name, _) => name != slip)
   totals
 }
 
 fn History.totals_of(self, slip: Str) -> Cancellation {
+  claim result.take_back.units == refund_total(@purchases, slip)
+  claim result.credit_withdrawn.units == exchange_total(@purchases, slip)
+
   var totals = Cancellation { take_back: 0, credit_withdrawn: 0 }
   for _, bought in @purchases {
     for unit in bought.units {

@@ -1,5 +1,9 @@
-// Takes one return back out of a purchase.
-import ./history { Terms }
+// Takes one return back out of a customer's purchases.
+import ./books {
+  cents_out_of_pocket, cents_unspent, credited_on, exchange_total, net_credit, net_money,
+  refund_total, refunded_on,
+}
+import ./history { Terms, gifts_are_free }
 import ./policy { Name, Remedy }
 import ./purchase { Money, Price, Purchase, Unit }
 
@@ -25,9 +29,103 @@ pub Hindrance is Shown {
   }
 }
 
-// The purchase as it would be if the slip had never been entered.
-internal fn without(bought: Purchase, receipt: Str, slip: Name, slips: Map<Name, Terms>) -> Purchase
+// Whether the slip's units are held again, and each other unit is as it was, in the same order.
+// That leaves out how many are held of a gift that the slip exchanged.
+pub spec fn is_undone(before: Purchase, after: Purchase, slip: Str) -> Bool {
+  after.date == before.date
+    and after.units.filter(unit => not is_like_replacement(before.units, slip, unit))
+      == before.units
+        .map(unit => held_again(unit, slip))
+        .filter(unit => not is_like_replacement(before.units, slip, unit))
+}
+
+pub spec fn held_again(unit: Unit, slip: Str) -> Unit {
+  if unit.returned is some(past) and past.slip == slip {
+    Unit { ..unit, returned: none }
+  } else {
+    unit
+  }
+}
+
+spec fn is_like_replacement(units: [Unit], slip: Str, unit: Unit) -> Bool {
+  unit.returned is none and is_like_exchanged_gift(units, slip, unit)
+}
+
+spec fn is_like_exchanged_gift(units: [Unit], slip: Str, unit: Unit) -> Bool {
+  unit.role is :gift(_) and any gift in units {
+    gift.returned is some(past)
+      and past.slip == slip
+      and past.outcome is :exchanged
+      and gift.product == unit.product
+      and gift.role == unit.role
+  }
+}
+
+// The purchases as they would be if the slip had never been entered. It makes new ones, since any
+// of them may refuse.
+internal fn all_without(
+  purchases: Map<Name, Purchase>,
+  slip: Name,
+  slips: Map<Name, Terms>,
+) -> Map<Name, Purchase> fails Hindrance {
+  proved require every _, bought in purchases { gifts_are_free(bought) }
+  claim if succeeds { result.keys() == purchases.keys() }
+  claim if succeeds {
+    every receipt, bought in result {
+      is_undone(purchases[receipt], bought, slip) and is_sound_without(bought, slip)
+    }
+  }
+
+  claim if succeeds {
+    cents_out_of_pocket(result) == cents_out_of_pocket(purchases) + refund_total(purchases, slip)
+      and cents_unspent(result) == cents_unspent(purchases) - exchange_total(purchases, slip)
+  }
+
+  var undone = Map<Name, Purchase>()
+  for at in 0..purchases.size {
+    invariant undone.keys() == purchases.keys()[..at]
+    invariant every receipt, bought in undone {
+      purchases.has(receipt)
+        and is_undone(purchases[receipt], bought, slip)
+        and is_sound_without(bought, slip)
+    }
+
+    invariant cents_out_of_pocket(undone)
+      == purchases.values()[..at].sum(bought => bought.units.sum(unit => net_money(unit)))
+        + purchases.values()[..at].sum(bought => bought.units.sum(unit => refunded_on(unit, slip)))
+    invariant cents_unspent(undone)
+      == purchases.values()[..at].sum(bought => bought.units.sum(unit => net_credit(unit)))
+        - purchases.values()[..at].sum(bought => bought.units.sum(unit => credited_on(unit, slip)))
+
+    receipt = purchases.key_at(at)
+    undone[receipt] = without(purchases.value_at(at), receipt, slip, slips)
+  }
+
+  undone
+}
+
+spec fn is_sound_without(bought: Purchase, slip: Str) -> Bool {
+  gifts_are_free(bought)
+    and purchase.gifts_qualify(bought)
+    and every unit in bought.units { unit.returned?.slip != slip }
+}
+
+fn without(bought: Purchase, receipt: Str, slip: Name, slips: Map<Name, Terms>) -> Purchase
     fails Hindrance {
+  proved require gifts_are_free(bought)
+  claim if succeeds {
+    is_undone(bought, result, slip) and is_sound_without(result, slip)
+  }
+
+  claim if succeeds {
+    result.units.sum(unit => net_money(unit))
+        == bought.units.sum(unit => net_money(unit))
+          + bought.units.sum(unit => refunded_on(unit, slip))
+      and result.units.sum(unit => net_credit(unit))
+        == bought.units.sum(unit => net_credit(unit))
+          - bought.units.sum(unit => credited_on(unit, slip))
+  }
+
   check_sets(bought.units, slip, slips)
   taken_off = replacements(bought.units, slip, slips)
   var units = List<Unit>()
@@ -84,17 +182,24 @@ fn sets_refunded_broken(units: [Unit], slip: Name) -> Set<Size> {
 // The positions of the replacements that a slip gave. Each was added at the end of its purchase, so
 // the last of any identical gifts answer to their exchanges, in the order that those were entered.
 fn replacements(units: [Unit], slip: Name, slips: Map<Name, Terms>) -> Set<Int> {
-  last_on_slip = units.find_last_where(unit => unit.is_on(slip)) else return Set()
-  var gifts = Map<(Text, Price), List<Int>>()
-  for at, unit in units {
-    if unit.role is :gift(minimum) { gifts.get_or_insert((unit.product, minimum), []).push(at) }
+  claim every at in result {
+    0 <= at < units.size and is_like_exchanged_gift(units, slip, units[at])
   }
 
+  last_on_slip = units.find_last_where(unit => unit.is_on(slip)) else return Set()
   var found = List<Int>()
-  for _, alike in gifts {
+  for _, alike in identical_gifts(units) {
+    invariant every at in found {
+      0 <= at < units.size and is_like_exchanged_gift(units, slip, units[at])
+    }
+
     var exchanged = alike.filter(at => is_exchanged_gift(units[at]))
     exchanged.sort_by_int(at => turn_of(units[at], slips))
     for turn, replacement in alike.last_items(exchanged.size) {
+      invariant every at in found {
+        0 <= at < units.size and is_like_exchanged_gift(units, slip, units[at])
+      }
+
       if units[exchanged[turn]].is_on(slip) { found.push(replacement) }
     }
   }
@@ -102,6 +207,22 @@ fn replacements(units: [Unit], slip: Name, slips: Map<Name, Terms>) -> Set<Int> 
   // The oldest histories have exchanges with no replacement. What's found for one was in the sale.
   earliest = max(last_on_slip + 1, units.size - units.count(is_exchanged_gift))
   if found.all(at => at >= earliest) { Set.of(found) } else { Set() }
+}
+
+// The positions of the gifts, by product and minimum.
+fn identical_gifts(units: [Unit]) -> Map<(Text, Price), List<Int>> {
+  claim every kind, alike in result {
+    every at in alike {
+      0 <= at < units.size and units[at].product == kind.0 and units[at].role == :gift(kind.1)
+    }
+  }
+
+  var gifts = Map<(Text, Price), List<Int>>()
+  for at, unit in units {
+    if unit.role is :gift(minimum) { gifts.get_or_insert((unit.product, minimum), []).push(at) }
+  }
+
+  gifts
 }
 
 fn is_exchanged_gift(unit: Unit) -> Bool {
