@@ -474,6 +474,11 @@ pub fn History.cancel(edit self, slip: Name) -> Cancellation fails Problem {
     other == slip or @credits.get(other) == (old @credits).get(other)
   }
 
+  // No other return is left with more than its policy gave a broken set.
+  claim if succeeds {
+    every _, bought in old @purchases { undo.spares_other_pieces(bought.units, slip, old @slips) }
+  }
+
   // The clerk takes back just what was paid out, and all the credit that was given is still there.
   claim if succeeds {
     result.take_back.units == refund_total(old @purchases, slip)

@@ -3,9 +3,10 @@ import ./books {
   cents_out_of_pocket, cents_unspent, credited_on, exchange_total, net_credit, net_money,
   refund_total, refunded_on,
 }
+import ./fairness { leaves_open }
 import ./history { Terms, gifts_are_free }
 import ./policy { Name, Remedy }
-import ./purchase { Money, Price, Purchase, Unit }
+import ./purchase { Money, Price, Purchase, Return, Unit }
 
 // Why a slip that's in the history has to stay there.
 pub type Hindrance =
@@ -61,6 +62,21 @@ spec fn is_like_exchanged_gift(units: [Unit], slip: Str, unit: Unit) -> Bool {
   }
 }
 
+// Whether each unwanted piece that shares a set with one of the slip's could have had its remedy as
+// a broken set. It says nothing of a return that has no terms on record.
+internal spec fn spares_other_pieces(units: [Unit], slip: Str, slips: Map<Name, Terms>) -> Bool {
+  every unit in units {
+    if unit.role is :piece(_)
+        and unit.returned is some(Return { slip: other, reason: :unwanted, outcome, .. })
+        and other != slip
+        and outcome is not :given_back
+        and slips.get(other) is some(terms)
+        and not leaves_open(terms.broken_set, outcome) {
+      every piece in units { piece.role != unit.role or piece.returned?.slip != slip }
+    }
+  }
+}
+
 // The purchases as they would be if the slip had never been entered. It makes new ones, since any
 // of them may refuse.
 internal fn all_without(
@@ -70,6 +86,10 @@ internal fn all_without(
 ) -> Map<Name, Purchase> fails Hindrance {
   proved require every _, bought in purchases { gifts_are_free(bought) }
   claim if succeeds { result.keys() == purchases.keys() }
+  claim if succeeds {
+    every _, bought in purchases { spares_other_pieces(bought.units, slip, slips) }
+  }
+
   claim if succeeds {
     every receipt, bought in result {
       is_undone(purchases[receipt], bought, slip) and is_sound_without(bought, slip)
@@ -113,6 +133,7 @@ spec fn is_sound_without(bought: Purchase, slip: Str) -> Bool {
 fn without(bought: Purchase, receipt: Str, slip: Name, slips: Map<Name, Terms>) -> Purchase
     fails Hindrance {
   proved require gifts_are_free(bought)
+  claim if succeeds { spares_other_pieces(bought.units, slip, slips) }
   claim if succeeds {
     is_undone(bought, result, slip) and is_sound_without(result, slip)
   }
@@ -145,8 +166,14 @@ fn without(bought: Purchase, receipt: Str, slip: Name, slips: Map<Name, Terms>) 
 // Fails if a piece on another slip got more than a broken set would, and this slip has part of its
 // set.
 fn check_sets(units: [Unit], slip: Name, slips: Map<Name, Terms>) fails Hindrance {
+  claim if succeeds { spares_other_pieces(units, slip, slips) }
+
   var broken = Set<Size>()
-  for unit in units {
+  for at, unit in units {
+    invariant every done in units[..at] {
+      if done.role is :piece(set) and done.is_on(slip) { broken.has(set) }
+    }
+
     if unit.role is :piece(set) and unit.is_on(slip) { broken.add(set) }
   }
 
