@@ -1,6 +1,6 @@
 # Beauty Counter Returns
 
-A library, with a small command, that decides whether returned cosmetics earn a refund, an exchange or nothing. It matches the items to the most favorable purchases in the customer's history, applies the store's policy, checks any free gifts, and says what else the customer could bring for a better remedy, or would get from a dearer exchange. An exchange becomes credit, which pays for what the customer takes.
+A library, with a small command, that decides whether returned cosmetics earn a refund, an exchange or nothing. It matches the items to the most favorable purchases in the customer's history, applies the store's policy, checks any free gifts, and says what else the customer could bring for a better remedy, or would get from a dearer exchange. An exchange becomes credit, which pays for what the customer takes. A return that was entered by mistake can be cancelled.
 
 ## Try it
 
@@ -23,7 +23,7 @@ A quote changes nothing. She comes back with the rest, and the clerk records the
     tmp/main accept tmp/ann.json examples/second_visit.json --slip S-1
     tmp/main show tmp/ann.json
 
-Each customer has one history file, which the first `buy` creates. The command exits with 0 when it has an answer, even if that's "nothing"; 1 for a repeated receipt or slip, an unknown receipt, a slip that can't be spent, a gift that wasn't earned or a visit that's too hard; 2 for a bad file or command line; and 3 if the work was done but the output was lost.
+Each customer has one history file, which the first `buy` creates. The command exits with 0 when it has an answer, even if that's "nothing"; 1 for a repeated receipt or slip, an unknown receipt, a slip that can't be spent or cancelled, a gift that wasn't earned or a visit that's too hard; 2 for a bad file or command line; and 3 if the work was done but the output was lost.
 
 ## An exchange, from start to end
 
@@ -52,6 +52,36 @@ She gets her 7.00 back, and the 48.00 goes on slip S-2:
 Had credit paid for all of it, she could only have exchanged it. For a piece, that applies only if credit paid for its whole set.
 
 Exchanges that were saved before there was credit were settled by hand, and give none. Update every till together: an older program can read a history with credit, but treats it all as money, and drops the credit when it saves.
+
+## Putting a mistake right
+
+Bea has made the same purchase, and her night cream is faulty. The clerk enters it as unwanted, so the return ends "Refund 0.00, exchange 48.00":
+
+    tmp/main buy tmp/bea.json examples/sale.json
+    tmp/main accept tmp/bea.json examples/mistaken_visit.json --slip S-1
+
+Cancelling takes the whole return out, even days later, and even if others have followed it:
+
+    tmp/main cancel tmp/bea.json --slip S-1
+
+It prints the return's refund total and exchange total, so that the clerk can put the till right:
+
+    Cancelled S-1: take back 0.00, credit withdrawn 48.00
+
+The cream is held again, with its old windows, and the slip's name is free. The corrected return ends "Refund 48.00, exchange 0.00":
+
+    tmp/main accept tmp/bea.json examples/corrected_visit.json --slip S-1
+
+A slip is refused, and nothing changes, if:
+- It's unknown, or has been cancelled already.
+- Any of its credit has been spent, or its exchange was settled by hand before there was credit.
+- The replacement gift that it gave has come back on another slip.
+- It gave a gift back, and another refund has left too little spending for that gift.
+- Another slip's piece got more than a broken set would, because this slip had part of that set.
+
+In the last three cases, cancel the other slip first, and then enter both again. Part of a return can't be cancelled, and nor can a sale.
+
+A history now keeps the order of its returns, and what a broken set got under each one's policy. An older program drops those when it saves, and then the last case and the choice among identical gifts are worked out as NOTES.md says.
 
 ## What to enter
 
@@ -92,8 +122,11 @@ Add this folder to a project with `stet add DIR shop/returns`. The library uses 
     offer = returns.quote(Policy {}, past, visit)
     done = returns.accept(Policy {}, edit past, visit, "S-1")
     paid = past.add_sale(Sale { receipt: "R-101", date, items, slips: ["S-1"] })
+    undone = past.cancel("S-2")
 
 `add_sale` returns the `credit_used`, what's left `to_pay`, and the `credit_left` on the listed slips. `past.credit_left(slip)` is what one slip holds, and a unit's `credit` is the part of its price that credit paid.
+
+`cancel` returns the money to `take_back` and the `credit_withdrawn`, or fails with `slip_unknown` or `not_cancellable`. Taking off a replacement gift changes the `UnitId` of any later one in its purchase.
 
 A decision's `total(:refund)` is money, and its `total(:exchange)` is credit. It has a verdict for each item, with its `remedies()`, its whole `value`, the part of a refund that `stays_credit`, its `explanation`, `suggestions` and any `dearer_exchange`, and a check of each gift. A suggestion has the `conditions` for each of its products. `is_advice_cut_short` says that there were too many things to try, which can happen in a large visit, or to a customer who owns many sets. `to_json` and `History.from_json` save and load a history.
 
@@ -112,11 +145,13 @@ Twenty items against 10,000 purchases usually take about a second, and so do 1,0
 ## What's proved, checked and tested
 
 **Proved,** for calls that return:
-- A unit that's recorded as returned stays so, with the same record, and can't be recorded again.
-- `accept` gives just what a quote would. It records each unit that it takes with the slip, the date, the item's reason and the verdict's outcome, adds the replacement for each gift that's exchanged, adds the exchange total to that slip's credit, and changes nothing else. It fails just when the quote would, or a unit is already recorded with the slip, and then changes nothing. A quote fails only if a receipt is unknown or the visit is too hard.
+- A unit that's recorded as returned stays so, with the same record, and can't be recorded again, until its slip is cancelled.
+- `accept` gives just what a quote would. It records each unit that it takes with the slip, the date, the item's reason and the verdict's outcome, adds the replacement for each gift that's exchanged, adds the exchange total to that slip's credit, and changes no other unit or credit. It fails just when the quote would, or a unit is already recorded with the slip, and then changes nothing. A quote fails only if a receipt is unknown or the visit is too hard.
 - A sale is recorded unless its receipt is already there, one of its slips can't be spent, or its money doesn't earn one of its gifts. A sale that's refused changes nothing.
 - A sale uses as much credit as it can. It draws on its slips in order, touches no others, and pays for its units in order. The slips lose just what the units' credit parts gain, and no slip goes below zero. So within one history, no credit is spent twice or lost.
-- However many sales and returns there are, the money refunded and the credit that's left never add up to more than the money paid. A saved history is only opened if that's true of what it records.
+- A cancellation holds the slip's units again on their old terms, and leaves no unit or credit under its name. Every sale, every other return and every other slip's credit is as it was, except for how many are held of a gift that the slip exchanged. One that's refused changes nothing.
+- It reports the money and the credit that the slip's units were given, and only happens if all that credit is still on the slip. Every gift that's then held qualifies. No other return is left with more for a piece of the slip's sets than the terms on its record give a broken set.
+- However many sales, returns and cancellations there are, the money refunded and the credit that's left never add up to more than the money paid. A saved history is only opened if that's true of what it records.
 - A verdict's `remedies()` has a refund just when it's refunded, and an exchange when it's refunded or exchanged.
 - The prices of a sale's units add up to what the sale cost, and a gift's is 0. A decision's refund and exchange totals are the sums of its verdicts, with what stays credit moved from the first to the second.
 - Whether a faulty item was sealed, opened or used makes no difference to any part of a quote, or to whether it's refused as too hard.
@@ -138,4 +173,5 @@ Twenty items against 10,000 purchases usually take about a second, and so do 1,0
 - That a suggestion is made, that it asks for no needless thing unless the advice was cut short, and that it works for all the identical items that it's made to. One that involves several purchases at once may be missed.
 - Which units a sale becomes, and each piece's share of its set. That an exchanged gift has exactly one replacement.
 - That a slip's credit has its return's date, which refusal a bad slip gets, and that an exchange from before there was credit gives none.
-- The explanations, the gift checks that a decision lists, the saved file and the command, including clerks who work at the same time, tills that spend the same slip at once, crashes and power cuts.
+- That cancelling the return that was just entered leaves the history as it was, byte for byte. That just the slip's own replacement gifts are taken off, that a return's order and terms are recorded, and that no slip is refused needlessly, if its set's returns have their terms on record. Thousands of random series of sales, returns and cancellations are compared with a till that remembers each one, including series that began before there was cancelling. test/cancel.py tries the largest histories.
+- The explanations, the gift checks that a decision lists, the saved file and the command, including clerks who work at the same time, tills that spend or cancel the same slip at once, crashes and power cuts.
