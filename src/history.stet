@@ -503,6 +503,9 @@ pub fn History.cancel(edit self, slip: Name) -> Cancellation fails Problem {
 
   @credits.retain((name, _) => name != slip)
   @slips.retain((name, _) => name != slip)
+
+  // The ledger loses just what the units no longer give.
+  prove cents_on_all(@credits) == cents_on_all(old @credits) - totals.credit_withdrawn.units
   totals
 }
 

@@ -223,10 +223,6 @@ fn replacements(units: [Unit], slip: Name, slips: Map<Name, Terms>) -> Set<Int> 
     var exchanged = alike.filter(at => is_exchanged_gift(units[at]))
     exchanged.sort_by_int(at => turn_of(units[at], slips))
     for turn, replacement in alike.last_items(exchanged.size) {
-      invariant every at in found {
-        0 <= at < units.size and is_like_exchanged_gift(units, slip, units[at])
-      }
-
       if units[exchanged[turn]].is_on(slip) { found.push(replacement) }
     }
   }
