@@ -122,11 +122,10 @@ Add this folder to a project with `stet add DIR shop/returns`. The library uses 
     offer = returns.quote(Policy {}, past, visit)
     done = returns.accept(Policy {}, edit past, visit, "S-1")
     paid = past.add_sale(Sale { receipt: "R-101", date, items, slips: ["S-1"] })
-    undone = past.cancel("S-2")
 
 `add_sale` returns the `credit_used`, what's left `to_pay`, and the `credit_left` on the listed slips. `past.credit_left(slip)` is what one slip holds, and a unit's `credit` is the part of its price that credit paid.
 
-`cancel` returns the money to `take_back` and the `credit_withdrawn`, or fails with `slip_unknown` or `not_cancellable`. Taking off a replacement gift changes the `UnitId` of any later one in its purchase.
+`past.cancel(slip)` returns the money to `take_back` and the `credit_withdrawn`, or fails with `slip_unknown` or `not_cancellable`. Taking off a replacement gift changes the `UnitId` of any later one in its purchase.
 
 A decision's `total(:refund)` is money, and its `total(:exchange)` is credit. It has a verdict for each item, with its `remedies()`, its whole `value`, the part of a refund that `stays_credit`, its `explanation`, `suggestions` and any `dearer_exchange`, and a check of each gift. A suggestion has the `conditions` for each of its products. `is_advice_cut_short` says that there were too many things to try, which can happen in a large visit, or to a customer who owns many sets. `to_json` and `History.from_json` save and load a history.
 
@@ -149,7 +148,7 @@ Twenty items against 10,000 purchases usually take about a second, and so do 1,0
 - `accept` gives just what a quote would. It records each unit that it takes with the slip, the date, the item's reason and the verdict's outcome, adds the replacement for each gift that's exchanged, adds the exchange total to that slip's credit, and changes no other unit or credit. It fails just when the quote would, or a unit is already recorded with the slip, and then changes nothing. A quote fails only if a receipt is unknown or the visit is too hard.
 - A sale is recorded unless its receipt is already there, one of its slips can't be spent, or its money doesn't earn one of its gifts. A sale that's refused changes nothing.
 - A sale uses as much credit as it can. It draws on its slips in order, touches no others, and pays for its units in order. The slips lose just what the units' credit parts gain, and no slip goes below zero. So within one history, no credit is spent twice or lost.
-- A cancellation holds the slip's units again on their old terms, and leaves no unit or credit under its name. Every sale, every other return and every other slip's credit is as it was, except for how many are held of a gift that the slip exchanged. One that's refused changes nothing.
+- A cancellation holds the slip's units again on their old terms, and leaves no unit or credit under its name. Every sale, every other return and every other slip's credit is as it was. That leaves out how many are then held of a gift that the slip exchanged. One that's refused changes nothing.
 - It reports the money and the credit that the slip's units were given, and only happens if all that credit is still on the slip. Every gift that's then held qualifies. No other return is left with more for a piece of the slip's sets than the terms on its record give a broken set.
 - However many sales, returns and cancellations there are, the money refunded and the credit that's left never add up to more than the money paid. A saved history is only opened if that's true of what it records.
 - A verdict's `remedies()` has a refund just when it's refunded, and an exchange when it's refunded or exchanged.
