@@ -81,7 +81,7 @@ A slip is refused, and nothing changes, if:
 
 In the last three cases, cancel the other slip first, and then enter both again. Part of a return can't be cancelled, and nor can a sale.
 
-A history now keeps the order of its returns, and what a broken set got under each one's policy. An older program drops those when it saves, and then the last case and the choice among identical gifts are worked out as NOTES.md says.
+When pieces or gifts of one purchase come back on several slips, the history keeps the order of the later returns, and what a broken set got under each one's policy. The program from before there was cancelling refuses to open such a history, so update every till together. Any other history is saved as it was.
 
 ## What to enter
 
@@ -149,7 +149,7 @@ Twenty items against 10,000 purchases usually take about a second, and so do 1,0
 - A sale is recorded unless its receipt is already there, one of its slips can't be spent, or its money doesn't earn one of its gifts. A sale that's refused changes nothing.
 - A sale uses as much credit as it can. It draws on its slips in order, touches no others, and pays for its units in order. The slips lose just what the units' credit parts gain, and no slip goes below zero. So within one history, no credit is spent twice or lost.
 - A cancellation holds the slip's units again on their old terms, and leaves no unit or credit under its name. Every sale, every other return and every other slip's credit is as it was. That leaves out how many are then held of a gift that the slip exchanged. One that's refused changes nothing.
-- It reports the money and the credit that the slip's units were given, and only happens if all that credit is still on the slip. Every gift that's then held qualifies. No other return is left with more for a piece of the slip's sets than the terms on its record give a broken set.
+- It reports the money and the credit that the slip's units were given, and only happens if all that credit is still on the slip. Every gift that's then held qualifies. No other return is left with more for a piece of the slip's sets than the terms on its record give a broken set. That says nothing of returns from before there was cancelling, which have none.
 - However many sales, returns and cancellations there are, the money refunded and the credit that's left never add up to more than the money paid. A saved history is only opened if that's true of what it records.
 - A verdict's `remedies()` has a refund just when it's refunded, and an exchange when it's refunded or exchanged.
 - The prices of a sale's units add up to what the sale cost, and a gift's is 0. A decision's refund and exchange totals are the sums of its verdicts, with what stays credit moved from the first to the second.

@@ -16,9 +16,10 @@ pub data UnitId { receipt: Text, index: Size }
 internal data Terms { broken_set: Remedy }
 
 // `credits` has each slip that was given any, even once that's spent. So a slip that isn't there
-// gave none, or was settled by hand before there was credit. `slips` has the returns in the order
-// that they were entered, which their dates don't give. One that isn't there came before them all,
-// as it was saved before there was cancelling.
+// gave none, or was settled by hand before there was credit. `slips` has each return that took a
+// piece or a gift from a purchase after another had, in the order that they were entered. So one
+// that isn't there came before those that are, as did any that was saved before there was
+// cancelling.
 pub type History {
   pub readonly purchases: Map<Name, Purchase>,
   pub readonly credits: Map<Name, Credit>,
@@ -277,6 +278,7 @@ internal fn History.record(edit self, slip: Name, date: Date, entries: [Entry], 
     if is_repeated or not @holds(entry.unit) { fail Problem.unit_not_held }
   }
 
+  is_follower = @follows_another(entries)
   for at, entry in entries {
     invariant every done in entries[..at] {
       is_marked(old self, self, done.unit, Return {
@@ -302,7 +304,16 @@ internal fn History.record(edit self, slip: Name, date: Date, entries: [Entry], 
     @mark(slip, date, entry)
   }
 
-  if not entries.is_empty() { @slips[slip] = terms }
+  if is_follower { @slips[slip] = terms }
+}
+
+// Whether these entries take a piece or a gift from a purchase of which one has already come back.
+// No other return needs its terms saved, and an older program can't open a history that has any.
+fn History.follows_another(self, entries: [Entry]) -> Bool {
+  tied = entries.filter(entry => @unit(entry.unit)?.role != :single)
+  Set.of(tied.map(entry => entry.unit.receipt)).any(receipt => {
+    @purchases[receipt].units.any(unit => unit.role is not :single and unit.returned is not none)
+  })
 }
 
 fn History.mark(edit self, slip: Name, date: Date, entry: Entry) {

@@ -62,12 +62,18 @@ test "a slip holds what its units were exchanged for, and that's saved" {
   expect History.from_json(past.to_json()) == past
 }
 
-test "returns are saved in the order that they were entered, with their terms" {
-  var past = history_of([sale("A", 3, [one("cream", 40, 2)])])
+test "returns that follow another's piece are saved in the order entered, with their terms" {
+  var past =
+    history_of([sale("A", 3, [one("cream", 40, 2)], [set_of(["soap", "toner", "balm"], 30)])])
+  past.record("S6", today, [refund_of(0)], usual)
+  past.record("S5", today, [refund_of(2)], usual)
+  past.record("S4", today, [refund_of(1)], usual)
+  expect not past.to_json().contains("slips")
+
   lenient = Terms { broken_set: :refund }
-  past.record("S2", today, [refund_of(1)], lenient)
+  past.record("S2", today, [refund_of(4)], lenient)
   past.record("S3", today, [], usual)
-  past.record("S1", sale("A", 1).date, [refund_of(0)], usual)
+  past.record("S1", sale("A", 1).date, [refund_of(3)], usual)
   slips = History.from_json(past.to_json()).slips
   expect slips.keys() == ["S2", "S1"] and slips.values() == [lenient, usual]
 }

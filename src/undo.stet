@@ -183,8 +183,8 @@ fn check_sets(units: [Unit], slip: Name, slips: Map<Name, Terms>) fails Hindranc
     other = unit.returned else continue
     if not broken.has(set) or other.slip == slip or other.reason is :faulty { continue }
 
-    // A return with no terms on record is taken to have had the default. But it came before any
-    // that has them, so it can't have needed that one's piece.
+    // A return with no terms on record came before any that has them, so it didn't need that one's
+    // piece. If neither has any, both are from before there was cancelling, so assume the default.
     assumed: Remedy = if slips.has(slip) or excused.has(set) { :refund } else { :exchange }
     if other.outcome.remedy.beats(slips.get(other.slip)?.broken_set else assumed) {
       fail Hindrance.set_needed(unit.product, other.slip)
