@@ -143,34 +143,37 @@ Twenty items against 10,000 purchases usually take about a second, and so do 1,0
 
 ## What's proved, checked and tested
 
-**Proved,** for calls that return:
+The proofs are about the library's calls on one history, and say nothing of a call that panics. They don't show that a given visit is decided, or that a given slip can be cancelled. That those aren't refused needlessly is only tested.
+
+**Proved:**
 - A unit that's recorded as returned stays so, with the same record, and can't be recorded again, until its slip is cancelled.
 - `accept` gives just what a quote would. It records each unit that it takes with the slip, the date, the item's reason and the verdict's outcome, adds the replacement for each gift that's exchanged, adds the exchange total to that slip's credit, and changes no other unit or credit. It fails just when the quote would, or a unit is already recorded with the slip, and then changes nothing. A quote fails only if a receipt is unknown or the visit is too hard.
 - A sale is recorded unless its receipt is already there, one of its slips can't be spent, or its money doesn't earn one of its gifts. A sale that's refused changes nothing.
 - A sale uses as much credit as it can. It draws on its slips in order, touches no others, and pays for its units in order. The slips lose just what the units' credit parts gain, and no slip goes below zero. So within one history, no credit is spent twice or lost.
-- A cancellation holds the slip's units again on their old terms, and leaves no unit or credit under its name. Every sale, every other return and every other slip's credit is as it was. That leaves out how many are then held of a gift that the slip exchanged. One that's refused changes nothing.
-- It reports the money and the credit that the slip's units were given, and only happens if all that credit is still on the slip. Every gift that's then held qualifies. No other return is left with more for a piece of the slip's sets than the terms on its record give a broken set. That says nothing of returns from before there was cancelling, which have none.
+- After a cancellation, the customer holds the slip's units again on their old terms, and no unit or credit is left under its name. Every sale, every other return and every other slip's credit is as it was, with one gap: if the slip exchanged a gift, how many of that gift are then held is only tested. A cancellation that's refused changes nothing.
+- A cancellation reports the money and the credit that the slip gave, and only happens if all that credit is still on the slip. Every gift that's then held qualifies.
+- A slip isn't cancelled if an unwanted piece of the same set, on another slip, got more than a broken set would. That's proved where the history has the other return's `broken_set` setting. That it's saved whenever it's needed is only tested, and returns from before there was cancelling don't have it.
 - However many sales, returns and cancellations there are, the money refunded and the credit that's left never add up to more than the money paid. A saved history is only opened if that's true of what it records.
 - A verdict's `remedies()` has a refund just when it's refunded, and an exchange when it's refunded or exchanged.
 - The prices of a sale's units add up to what the sale cost, and a gift's is 0. A decision's refund and exchange totals are the sums of its verdicts, with what stays credit moved from the first to the second.
 - Whether a faulty item was sealed, opened or used makes no difference to any part of a quote, or to whether it's refused as too hard.
-- For an item with a given purchase, reporting a fault never allows less, and a refund may be taken as an exchange.
-- A customer who follows one suggestion, with its products sealed and the same items on the same day, gets its remedy for one more of the items that are identical to that one. They aren't refused as too hard. Each suggestion is tried before it's offered, and the proof is that the next quote agrees with that trial.
+- For the same item from the same purchase, the policy never allows less if it's reported as faulty. Wherever it allows a refund, it allows an exchange.
+- A customer who follows one suggestion that day, bringing the same items and its products sealed, gets its remedy and isn't refused as too hard. The remedy may go to an identical item that didn't have it, and faulty items count as identical whatever their condition. Nothing is promised for the other items. Each suggestion is tried before it's offered, and the proof is that the next quote agrees with that trial.
 - A customer who takes up one dearer exchange that day gets that value from that receipt, which is more than the refund's whole value. No other item gets a worse remedy, a lower value or less money, and they aren't refused as too hard. That's tried first in the same way.
 
 **Checked on every call.** The search isn't proved, so its plan is checked, and a plan that failed would end the call with a panic before anything was recorded. It's proved that a quote or a return that passes has all of these. src/fairness.stet states the policy for those proofs, apart from the code. `History.record` and `replace_gifts` skip the checks, so other projects can't see them, and package.stet lets only src/counter.stet call them.
 - Each item that's taken is a different unit, of the same product, that the customer had bought by then and still holds. It's valued at that unit's whole price. If it's refunded as unwanted, its credit part stays credit, and otherwise none does.
 - Its best remedy is one that the policy allows: the windows, its condition, its receipt and the rest of its set included. No gift is refunded, and nor is an unwanted item or set that credit paid for in full.
-- Each gift that the history shows the customer as holding still qualifies by the money that was spent, after any series of sales and returns. That includes the replacement for a faulty gift.
+- Each gift that the history shows the customer as holding still qualifies, after any series of sales and returns. It goes by the money that was paid, less what was refunded for unwanted items. That includes the replacement for a faulty gift.
 - A fault that's reported in time gets a remedy, if the customer holds a unit that no other item is taken to be. That's a refund if the unit was paid for, unless they prefer an exchange. The one exception is an item that's given back as a gift that no longer qualifies.
 
 **Only tested:**
 - That the customer gets the most favorable purchases, with each tie settled as NOTES.md says. That includes that an unwanted item isn't refused needlessly, and that the search's plan always passes the checks above. Thousands of small random histories, with varied policies, days and credit, are compared with a model that tries every plan. Larger ones have to do equally well when they're shuffled.
-- Which visits are too hard, and the bound on time and memory. test/any_visit.py draws visits of every shape and size, test/credit.py adds credit to them, and slow/any_visit.py draws more of both.
+- Which visits are too hard, and the bound on time and memory. REVIEWS.md has a visit that overruns it. test/any_visit.py draws visits of every shape and size, test/credit.py adds credit to them, and slow/any_visit.py draws more of both.
 - That a suggestion works, and isn't too hard, in the other conditions that it lists, and that they're the ones that the policy takes.
 - That each dearer exchange is mentioned, unless the advice was cut short.
 - That a suggestion is made, that it asks for no needless thing unless the advice was cut short, and that it works for all the identical items that it's made to. One that involves several purchases at once may be missed.
 - Which units a sale becomes, and each piece's share of its set. That an exchanged gift has exactly one replacement.
 - That a slip's credit has its return's date, which refusal a bad slip gets, and that an exchange from before there was credit gives none.
-- That cancelling the return that was just entered leaves the history as it was, byte for byte. That just the slip's own replacement gifts are taken off, that a return's order and terms are recorded, and that no slip is refused needlessly, if its set's returns have their terms on record. Thousands of random series of sales, returns and cancellations are compared with a till that remembers each one, including series that began before there was cancelling. test/cancel.py tries the largest histories.
+- That cancelling the return that was just entered leaves the history as it was, byte for byte. That just the slip's own replacement gifts are taken off, and that no slip is refused needlessly. Either can go wrong for returns from before there was cancelling, as NOTES.md says. That a return's order and `broken_set` setting are saved when they're needed. Thousands of random series of sales, returns and cancellations are compared with a till that remembers each one, including series that began before there was cancelling. test/cancel.py tries the largest histories.
 - The explanations, the gift checks that a decision lists, the saved file and the command, including clerks who work at the same time, tills that spend or cancel the same slip at once, crashes and power cuts.
