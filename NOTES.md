@@ -1,8 +1,7 @@
 # Notes
 
 ## Open questions for the owner
-- Should a slip be cancellable after its credit is spent, with the customer paying the difference? Today it's refused, by rules 4 and 7. Since a sale can't be cancelled, that mistake can never be put right.
-- Should a slip be cancellable when a later one needed its piece to make a set whole? Today it's refused, by rule 4, since the later piece would keep a remedy that a broken set doesn't get. The clerk has to cancel the later slip first, and enter both again.
+None.
 
 ## Rules that must always hold
 1. No purchased unit is ever returned twice.
@@ -16,6 +15,9 @@
 9. Cancelling the return that I've just entered leaves my history as it was before.
 10. Cancelling one slip leaves every other return and every sale as it was recorded.
 11. A cancellation happens whole and once, or changes nothing, even at two tills at once.
+12. If following a suggestion lowers the value of what I've brought, I'm told so first, with the right figures.
+13. I'm never asked to bring something needless, unless I'm told that the advice was cut short.
+14. Every visit within README.md's limits is decided or refused in about ten seconds.
 
 ## Other rules
 - An item that no purchase in the history explains gets nothing, even if it's faulty. A purchase that's dated after the visit explains nothing.
