@@ -4,6 +4,7 @@ import ./history { History }
 import ./plan { Visit }
 import ./policy { Policy }
 import ./purchase { Sale }
+import ./report
 import ./samples { gift, history_of, one, opened, sale, sealed, set_of, used, visit_with }
 import ./worlds
 
@@ -112,6 +113,53 @@ test "spares are asked for until one of them has to be the set's own piece" {
   bring: List<Extra> = [:piece("cream"), :spare("cream"), :spare("cream")]
   expect advice_on(sales, [used("tote")], ["A", "B"], terms)
     == [[Suggestion { bring, remedy: :exchange, conditions: each_in(bring, [:sealed, :used]) }]]
+}
+
+// The suggestions in a quote as they're printed, any word that they were cut short, and its totals.
+fn printed_advice(
+  sales: [Sale],
+  items: [Item],
+  receipts: [Name],
+  terms: Policy = Policy {},
+) -> List<Text> {
+  decision = counter.quote(terms, history_of(sales), visit_with(items, receipts))
+  report.of_decision(items, decision)
+    .lines()
+    .filter(
+      line => ["   For ", "   That ", "There ", "Refund "].any(start => line.starts_with(start))
+    )
+    .map(line => "{line}")
+}
+
+test "a suggestion that would lower the item's value says so" {
+  sales = [sale("A", 40, [one("cream", 80)]), sale("B", 5, sets: [set_of(["cream", "soap"], 20)])]
+  expect printed_advice(sales, [sealed("cream")], ["A", "B"]) == [
+    "   For a refund, bring the set's soap (sealed).",
+    "   That would lower the value of what's here from 80.00 to 10.00.",
+    "Refund 0.00, exchange 80.00",
+  ]
+}
+
+test "so does a receipt, unless its price is as high" {
+  dear = sale("B", 40, [one("cream", 90)])
+  expect printed_advice([sale("A", 5, [one("cream", 5)]), dear], [sealed("cream")], []) == [
+    "   For a refund, bring receipt A.",
+    "   That would lower the value of what's here from 90.00 to 5.00.",
+    "Refund 0.00, exchange 90.00",
+  ]
+  expect printed_advice([sale("A", 5, [one("cream", 90)]), dear], [sealed("cream")], [])
+    == ["   For a refund, bring receipt A.", "Refund 0.00, exchange 90.00"]
+}
+
+test "the value that would be lowered is that of all the items on the counter" {
+  sales = [sale("A", 5, [one("soap", 20)], [set_of(["soap", "mask"], 30)], [gift("tote", 40)])]
+  expect printed_advice(sales, [sealed("soap"), sealed("mask")], ["A"]) == [
+    "   For a refund, bring the free tote (sealed).",
+    "   That would lower the value of what's here from 35.00 to 30.00.",
+    "   For a refund, bring the free tote (sealed).",
+    "   That would lower the value of what's here from 35.00 to 30.00.",
+    "Refund 0.00, exchange 35.00",
+  ]
 }
 
 // How many items like this one are allowed the remedy, when the customer comes back with the
