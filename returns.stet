@@ -63,6 +63,7 @@ pub type Explanation = explain.Explanation
 pub type Obstacle = policy.Obstacle
 pub type Suggestion = advice.Suggestion
 pub type Extra = advice.Extra
+pub type LoweredValue = advice.LoweredValue
 pub type DearerExchange = exchanges.DearerExchange
 pub type GiftCheck = counter.GiftCheck
 pub type UnknownReceipt = counter.UnknownReceipt

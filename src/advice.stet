@@ -4,6 +4,7 @@ import ./conditions { Mixer, Promise }
 import ./history { UnitId }
 import ./plan { Case, Match, Plan, Visit }
 import ./policy { Condition, Facts, Item, Name, Remedy }
+import ./purchase { Money }
 import ./search
 import ./work { Work }
 
@@ -15,7 +16,12 @@ pub data Suggestion {
   bring: List<Extra>,
   remedy: Remedy,
   conditions: Map<Name, List<Condition>> = Map(),
+  lowers_value: LoweredValue? = none,
 }
+
+// What all the items on the counter are worth now, and once a suggestion is followed with its
+// products sealed. What's brought isn't counted.
+pub data LoweredValue { from: Money, to: Money }
 
 // The suggestions for each item, any one of which is enough. If some of it was too much work, then
 // one may be missing, or may ask for more than it needs.

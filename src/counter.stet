@@ -190,6 +190,34 @@ pub proof fn a_suggestion_earns_its_remedy(
     == advice.with_extras(judged(visit), suggestion.bring)
 }
 
+// A suggestion says that it lowers the value just when the next quote would give the same items
+// less in all, and its figures are those of the two quotes.
+pub proof fn a_suggestion_says_what_it_costs(
+  terms: Policy,
+  past: History,
+  visit: Visit,
+  at: Size,
+  suggestion: Suggestion,
+) {
+  require at < visit.items.size
+
+  claim if quote(terms, past, visit) returns first {
+    if first.verdicts[at].suggestions.has(suggestion) {
+      if quote(terms, past, advice.with_extras(visit, suggestion.bring)) returns second {
+        now = first.verdicts.sum(verdict => verdict.value.units)
+        then = second.verdicts[..visit.items.size].sum(verdict => verdict.value.units)
+        match suggestion.lowers_value {
+          some(lowered) => then < now and lowered.from.units == now and lowered.to.units == then
+          none => then >= now
+        }
+      }
+    }
+  }
+
+  prove judged(advice.with_extras(visit, suggestion.bring))
+    == advice.with_extras(judged(visit), suggestion.bring)
+}
+
 // A customer who takes up a dearer exchange that day gets it, at no cost to their other items, and
 // isn't refused as too hard.
 pub proof fn a_dearer_exchange_is_given(terms: Policy, past: History, visit: Visit, at: Size) {
