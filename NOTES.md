@@ -1,7 +1,7 @@
 # Notes
 
 ## Open questions for the owner
-None.
+- Should the line about a lower value cover products that come opened or used? Today it goes by sealed ones, as the ticket for rule 12 says. A suggestion that also lists other conditions earns its remedy in those, but the items may then be worth more or less than the quote said.
 
 ## Rules that must always hold
 1. No purchased unit is ever returned twice.

@@ -97,6 +97,13 @@ A sale may list `slips`, and draws on them in that order until it's paid for or 
 
 To follow a suggestion, add what it asks for after the other items. Each product may be in any of the conditions that are listed for it, as in "the set's serum (sealed or opened)".
 
+A refund can be worth less than the exchange that it replaces. If following a suggestion, with its products sealed, would lower the whole value of the items that are now on the counter, the quote says so:
+
+    1. cream (sealed, unwanted): exchange, 80.00
+       From receipt A. No refund, as it was bought too long ago.
+       For a refund, bring the set's soap (sealed).
+       That would lower the value of what's here from 80.00 to 10.00.
+
 **The policy** is a JSON object that's given by `--policy FILE`, with any of these settings:
 
 | Setting | Default | Meaning |
@@ -127,7 +134,7 @@ Add this folder to a project with `stet add DIR shop/returns`. The library uses 
 
 `past.cancel(slip)` returns the money to `take_back` and the `credit_withdrawn`, or fails with `slip_unknown` or `not_cancellable`. Taking off a replacement gift changes the `UnitId` of any later one in its purchase.
 
-A decision's `total(:refund)` is money, and its `total(:exchange)` is credit. It has a verdict for each item, with its `remedies()`, its whole `value`, the part of a refund that `stays_credit`, its `explanation`, `suggestions` and any `dearer_exchange`, and a check of each gift. A suggestion has the `conditions` for each of its products. `is_advice_cut_short` says that there were too many things to try, which can happen in a large visit, or to a customer who owns many sets. `to_json` and `History.from_json` save and load a history.
+A decision's `total(:refund)` is money, and its `total(:exchange)` is credit. It has a verdict for each item, with its `remedies()`, its whole `value`, the part of a refund that `stays_credit`, its `explanation`, `suggestions` and any `dearer_exchange`, and a check of each gift. A suggestion has the `conditions` for each of its products, and if it `lowers_value`, that has the figures `from` and `to`. `is_advice_cut_short` says that there were too many things to try, which can happen in a large visit, or to a customer who owns many sets. `to_json` and `History.from_json` save and load a history.
 
 ## Visits that are too hard
 
@@ -159,6 +166,7 @@ The proofs are about the library's calls on one history, and say nothing of a ca
 - Whether a faulty item was sealed, opened or used makes no difference to any part of a quote, or to whether it's refused as too hard.
 - For the same item from the same purchase, the policy never allows less if it's reported as faulty. Wherever it allows a refund, it allows an exchange.
 - A customer who follows one suggestion that day, bringing the same items and its products sealed, gets its remedy and isn't refused as too hard. The remedy may go to an identical item that didn't have it, and faulty items count as identical whatever their condition. Nothing is promised for the other items. Each suggestion is tried before it's offered, and the proof is that the next quote agrees with that trial.
+- A suggestion's `lowers_value` is set just when following it that day, with its products sealed, gives the items that are now on the counter a lower value in all. Its figures are what the two quotes give them. The line that's printed for it is only tested.
 - A customer who takes up one dearer exchange that day gets that value from that receipt, which is more than the refund's whole value. No other item gets a worse remedy, a lower value or less money, and they aren't refused as too hard. That's tried first in the same way.
 
 **Checked on every call.** The search isn't proved, so its plan is checked, and a plan that failed would end the call with a panic before anything was recorded. It's proved that a quote or a return that passes has all of these. src/fairness.stet states the policy for those proofs, apart from the code. `History.record` and `replace_gifts` skip the checks, so other projects can't see them, and package.stet lets only src/counter.stet call them.

@@ -1,6 +1,7 @@
 // Finds what else a customer could bring for a better remedy. Each suggestion is tried by deciding
 // the visit again with those things on the counter.
 import ./conditions { Mixer, Promise }
+import ./exchanges { cents_for }
 import ./history { UnitId }
 import ./plan { Case, Match, Plan, Visit }
 import ./policy { Condition, Facts, Item, Name, Remedy }
@@ -82,15 +83,40 @@ pub spec fn has_remedy(
   }
 }
 
+// Whether there's a warning just if the search gives the same items less once the extras are
+// brought, and it has both figures.
+pub spec fn is_warning_for(case: Case, plan: Plan, bring: [Extra], warning: LoweredValue?) -> Bool {
+  plan_with(case, bring) returns _
+    and plan_with(case, bring) returns next
+    and tells_of(warning, cents_here(case, plan.matches), cents_here(case, next.matches))
+}
+
+pub spec fn tells_of(warning: LoweredValue?, now: Int, then: Int) -> Bool {
+  match warning {
+    some(lowered) => then < now and lowered.from.units == now and lowered.to.units == then
+    none => then >= now
+  }
+}
+
+pub spec fn cents_here(case: Case, matches: [Match?]) -> Int {
+  matches.first_items(case.visit.items.size).sum(entry => cents_for(case.history, entry))
+}
+
 spec fn Adviser.is_truthful(self) -> Bool {
   every at, suggestions in @found {
-    every suggestion in suggestions { works(@case, @plan, at, suggestion) }
+    every suggestion in suggestions {
+      works(@case, @plan, at, suggestion)
+        and is_warning_for(@case, @plan, suggestion.bring, suggestion.lowers_value)
+    }
   }
 }
 
 pub fn advise(case: Case, plan: Plan, share: Work) -> Advice {
   claim every at, suggestions in result.suggestions {
-    every suggestion in suggestions { works(case, plan, at, suggestion) }
+    every suggestion in suggestions {
+      works(case, plan, at, suggestion)
+        and is_warning_for(case, plan, suggestion.bring, suggestion.lowers_value)
+    }
   }
 
   var adviser = Adviser {
@@ -209,8 +235,28 @@ fn Adviser.suggest(edit self, id: UnitId, at: Size, remedy: Remedy) -> Bool {
   bring = @extras_for(id, at, remedy) else return false
   @budgets.upkeep -= work.of(@found[at].size, 10.0)
   if @found[at].any(earlier => earlier.bring == bring) { return false }
-  @found[at].push(Suggestion { bring, remedy })
+
+  @budgets.upkeep -= work.of(@case.visit.items.size, 60.0)
+  @found[at].push(Suggestion { bring, remedy, lowers_value: @lowered_by(bring) })
   true
+}
+
+fn Adviser.lowered_by(self, bring: [Extra]) -> LoweredValue? {
+  claim is_warning_for(@case, @plan, bring, result)
+
+  next = @tried[bring] else panic("a suggestion has been tried")
+  from = @value_here(@plan)
+  to = @value_here(next)
+  if to < from { LoweredValue { from, to } } else { none }
+}
+
+// The whole value that a plan gives the items that are on the counter now.
+fn Adviser.value_here(self, plan: Plan) -> Money {
+  claim result.units == cents_here(@case, plan.matches)
+
+  var total: Money = 0
+  for at in 0..@case.visit.items.size { total += @case.value(plan, at) }
+  total
 }
 
 // A unit that explains an identical item is left to that item. Units with the same receipt and

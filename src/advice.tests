@@ -48,8 +48,12 @@ test "each receipt that would do is an alternative" {
     sale("B", 40, [one("soap", 9)]),
     sale("C", 1, [one("soap", 8)]),
   ]
-  expect advice_on(sales, [sealed("soap")])
-    == [[refund_for([:receipt("A")]), refund_for([:receipt("C")])]]
+  cheaper = Suggestion {
+    ..refund_for([:receipt("C")]),
+    lowers_value: LoweredValue { from: 9, to: 8 },
+  }
+
+  expect advice_on(sales, [sealed("soap")]) == [[refund_for([:receipt("A")]), cheaper]]
   expect advice_on(sales[..1], [sealed("soap"), sealed("soap")])
     == [[refund_for([:receipt("A")])], []]
 }

@@ -216,6 +216,33 @@ pub proof fn a_suggestion_says_what_it_costs(
 
   prove judged(advice.with_extras(visit, suggestion.bring))
     == advice.with_extras(judged(visit), suggestion.bring)
+
+  if advice.with_extras(visit, suggestion.bring) returns _
+      and advice.with_extras(visit, suggestion.bring) returns followed
+      and quote(terms, past, visit) returns _
+      and quote(terms, past, visit) returns first
+      and quote(terms, past, followed) returns _
+      and quote(terms, past, followed) returns second
+      and first.verdicts[at].suggestions.has(suggestion) {
+    case = Case { policy: terms, history: past, visit: judged(visit) }
+    values_add_up(case, visit.items, first)
+    values_add_up(case, followed.items, second)
+    prove first.verdicts[..visit.items.size] == first.verdicts
+    prove advice.tells_of(
+      suggestion.lowers_value,
+      advice.cents_here(case, matches_of(first)),
+      advice.cents_here(case, matches_of(second)),
+    )
+  }
+}
+
+// The values in a decision's first verdicts are the prices of the units that they take.
+proof fn values_add_up(case: Case, items: [Item], decision: Decision) {
+  require is_accounted_for(case.history, items, decision.verdicts)
+  require case.visit.items.size <= items.size
+
+  claim decision.verdicts[..case.visit.items.size].sum(verdict => verdict.value.units)
+    == advice.cents_here(case, matches_of(decision))
 }
 
 // A customer who takes up a dearer exchange that day gets it, at no cost to their other items, and
@@ -270,7 +297,10 @@ spec fn is_as_searched(case: Case, decision: Decision) -> Bool {
     and search.best_plan(case) returns best
     and matches_of(decision) == best.matches
     and every at, verdict in decision.verdicts {
-      every suggestion in verdict.suggestions { advice.works(case, best, at, suggestion) }
+      every suggestion in verdict.suggestions {
+        advice.works(case, best, at, suggestion)
+          and advice.is_warning_for(case, best, suggestion.bring, suggestion.lowers_value)
+      }
     }
     and every at, verdict in decision.verdicts {
       if verdict.dearer_exchange is some(offer) { exchanges.works(case, best, at, offer) }

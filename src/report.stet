@@ -19,7 +19,14 @@ pub fn of_decision(items: [Item], decision: Decision) -> Text {
       )
     }
 
-    for suggestion in verdict.suggestions { lines.push("   {advice_line(suggestion)}") }
+    for suggestion in verdict.suggestions {
+      lines.push("   {advice_line(suggestion)}")
+      if suggestion.lowers_value is some(lowered) {
+        lines.push(
+          "   That would lower the value of what's here from {lowered.from} to {lowered.to}."
+        )
+      }
+    }
   }
 
   if decision.is_advice_cut_short {
