@@ -3,7 +3,7 @@ import ./counter
 import ./history { History }
 import ./plan { Visit }
 import ./policy { Policy }
-import ./purchase { Sale }
+import ./purchase { Quantity, Sale, SoldSet }
 import ./report
 import ./samples { gift, history_of, one, opened, sale, sealed, set_of, used, visit_with }
 import ./worlds
@@ -163,6 +163,40 @@ test "the value that would be lowered is that of all the items on the counter" {
     "   For a refund, bring the free tote (sealed).",
     "   That would lower the value of what's here from 35.00 to 30.00.",
     "Refund 0.00, exchange 35.00",
+  ]
+}
+
+test "a gift that isn't needed isn't asked for, and nor is a spare for it" {
+  items = [one("soap", 20), one("cream", 80), one("serum", 60)]
+  sales = [sale("A", 5, items, gifts: [gift("cream", 75), gift("tote", 150)])]
+  expect printed_advice(sales, [sealed("soap")], ["A"])
+    == ["   For a refund, bring the free tote (sealed).", "Refund 0.00, exchange 20.00"]
+}
+
+test "one mask is asked for if it would do, though two or three wouldn't" {
+  sales = [
+    sale("A", 5, sets: [set_of(["toner", "mask", "mask"], 90)]),
+    sale("B", 10, sets: [set_of(["mask", "mask", "mask"], 90)]),
+  ]
+  items = [sealed("toner"), sealed("mask")]
+  expect advice_on(sales, items, ["A", "B"])[0] == [refund_for([:piece("mask")])]
+  expect printed_advice(sales, items + [sealed("mask")], ["A", "B"])
+    == ["Refund 90.00, exchange 0.00"]
+}
+
+fn doors(count: Int) -> List<Text> { List.filled_by(count, number => "door {number}") }
+
+fn calendar(quantity: Quantity = 1) -> SoldSet {
+  names = doors(24)
+  set_of(names.map(name => name[..]), 240, quantity)
+}
+
+test "a large set is asked for whole, though it has too many selections to try" {
+  sales = [sale("A", 5, sets: [calendar()], gifts: [gift("tote", 75)])]
+  pieces = doors(24)[1..].map(door => "the set's {door} (sealed)").join(", ")
+  expect printed_advice(sales, [sealed("door 0")], ["A"]) == [
+    "   For a refund, bring {pieces} and the free tote (sealed).",
+    "Refund 0.00, exchange 10.00",
   ]
 }
 
