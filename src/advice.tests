@@ -1,4 +1,4 @@
-import random
+import random { Rng }
 import ./counter
 import ./history { History }
 import ./plan { Visit }
@@ -305,5 +305,89 @@ test "a lone item gets a suggestion if bringing everything else would improve it
     }
 
     expect verdict.suggestions.any(advice => not remedy.beats(advice.remedy))
+  }
+}
+
+// An extra, whatever it's called in the suggestion.
+fn thing(extra: Extra) -> Extra {
+  if extra.product() is some(product) { :piece(product) } else { extra }
+}
+
+// Every way to pick some of these things, from none of them to all.
+fn every_selection(things: [Extra]) -> List<List<Extra>> {
+  var all: List<List<Extra>> = [[]]
+  for kind, copies in things.group_by(extra => thing(extra)) {
+    all = all.flat_map(
+      some_of => List.filled_by(copies.size + 1, count => some_of + List.filled(count, kind))
+    )
+  }
+
+  all
+}
+
+fn is_among(bring: [Extra], things: [Extra]) -> Bool {
+  bring.all(extra => {
+    bring.count(other => thing(other) == thing(extra))
+      <= things.count(other => other == thing(extra))
+  })
+}
+
+// How many more items like this one get the remedy from these things, beyond the others that were
+// told that they would.
+fn untold_gain(
+  case: Case,
+  verdicts: [counter.Verdict],
+  at: Size,
+  bring: [Extra],
+  remedy: Remedy,
+) -> Int {
+  items = case.visit.items
+  next = plan_with(case, bring)
+  var gain = 0
+  for other, verdict in verdicts {
+    if items[other] != items[at] { continue }
+    was_told = other != at and verdict.suggestions.any(theirs => {
+      not remedy.beats(theirs.remedy) and is_among(theirs.bring, bring)
+    })
+
+    if not remedy.beats(next.remedy(other)) { gain += 1 }
+    if not remedy.beats(verdict.best()) or was_told { gain -= 1 }
+  }
+
+  gain
+}
+
+// A visit whose faulty items are entered as they're judged, so that identical ones look it.
+fn any_judged_visit(edit rng: Rng, past: History, max_items: Int) -> Visit {
+  var visit = worlds.any_visit(edit rng, past, max_items)
+  for edit item in visit.items {
+    if item.reason is :faulty { item.condition = :sealed }
+  }
+
+  visit
+}
+
+test "no smaller selection of what a suggestion asks for would do" {
+  set_time_limit(120s)
+  var rng = random.new(each(0..3000))
+  terms = worlds.any_policy(edit rng)
+  past = if each(false, true) {
+    worlds.any_history(edit rng, has_credit: true)
+  } else {
+    worlds.any_tangle(edit rng, 3)
+  }
+
+  visit = any_judged_visit(edit rng, past, 4)
+  decision = counter.quote(terms, past, visit)
+  expect not decision.is_advice_cut_short
+
+  case = Case { policy: terms, history: past, visit }
+  for at, verdict in decision.verdicts {
+    for advice in verdict.suggestions {
+      for fewer in every_selection(advice.bring)
+          .filter(some_of => some_of.size < advice.bring.size) {
+        expect untold_gain(case, decision.verdicts, at, fewer, advice.remedy) <= 0
+      }
+    }
   }
 }

@@ -96,6 +96,35 @@ fn any_sale(edit rng: Rng, receipt: Str) -> Sale {
   sold
 }
 
+// Recent sales in which the same few products are items, pieces and gifts. So one more thing on the
+// counter often changes what the others are taken to be.
+pub fn any_tangle(edit rng: Rng, max_sales: Int) -> History {
+  var past = History.new()
+  for number in 0..=rng.below(max_sales) {
+    var sold = sale("R{number}", pick(edit rng, [5, 5, 5, 10, 40])), total = 0
+    for _ in 0..=1 + rng.below(2) {
+      price = 10 * (1 + rng.below(9))
+      total += price
+      names = List.filled_by(1 + rng.below(3), _ => pick(edit rng, products))
+      if names is [name] {
+        sold.items.push(one(name, Price(price)))
+      } else {
+        var set = set_of(names.map(name => name[..]), Price(price))
+        set.pieces[0].worth = pick(edit rng, [1, 2, 3])
+        sold.sets.push(set)
+      }
+    }
+
+    for _ in 0..rng.below(4) {
+      sold.gifts.push(gift(pick(edit rng, products + ["pouch"]), Price(total - rng.below(total))))
+    }
+
+    past.add_sale(sold)
+  }
+
+  past
+}
+
 // Mostly things that the customer bought, though perhaps more of them than were bought.
 pub fn any_visit(edit rng: Rng, past: History, max_items: Int) -> Visit {
   bought = past.purchases.values()
