@@ -7,6 +7,7 @@ import ./plan { Case, Match, Plan, Visit }
 import ./policy { Condition, Facts, Item, Name, Remedy }
 import ./purchase { Money }
 import ./search
+import ./selections { Goal, Selections, Things }
 import ./work { Work }
 
 // A product is sealed while suggestions are looked for. Its other conditions are tried afterward.
@@ -29,8 +30,15 @@ pub data LoweredValue { from: Money, to: Money }
 pub data Advice { suggestions: List<List<Suggestion>>, is_cut_short: Bool }
 
 // Each sort of trial has its own budget, so that the hard ones can't crowd the plain ones out. So
-// do listing the leads, and the upkeep of following them.
-data Budgets { receipts: Work, products: Work, spares: Work, leads: Work, upkeep: Work }
+// do listing the leads, the upkeep of following them, and going through selections.
+data Budgets {
+  receipts: Work,
+  products: Work,
+  spares: Work,
+  leads: Work,
+  upkeep: Work,
+  selections: Work,
+}
 
 // Items from one purchase ask the same questions, so the plans that were tried are kept. A trial
 // that was given up has none.
@@ -42,6 +50,7 @@ type Adviser {
   sets: Map<Name, Map<Size, List<Size>>>,  // By receipt.
   budgets: Budgets,
   tried: Map<List<Extra>, Plan?>,
+  essentials: Map<Telling, Things?>,
   found: List<List<Suggestion>>,
 }
   claim every extras, entry in @tried {
@@ -131,8 +140,10 @@ pub fn advise(case: Case, plan: Plan, share: Work) -> Advice {
       spares: share,
       leads: share / 2.0,
       upkeep: share,
+      selections: share / 3.0,
     },
     tried: Map(),
+    essentials: Map(),
     found: List.filled(case.visit.items.size, []),
   }
 
@@ -166,6 +177,7 @@ pub fn advise(case: Case, plan: Plan, share: Work) -> Advice {
   is_cut_short = adviser.tried.any((_, entry) => entry is none)
     or adviser.budgets.leads < 0.0
     or adviser.budgets.upkeep < 0.0
+    or adviser.budgets.selections < 0.0
   Advice { suggestions: adviser.found, is_cut_short }
 }
 
@@ -236,9 +248,19 @@ fn Adviser.suggest(edit self, id: UnitId, at: Size, remedy: Remedy) -> Bool {
   @budgets.upkeep -= work.of(@found[at].size, 10.0)
   if @found[at].any(earlier => earlier.bring == bring) { return false }
 
+  // More may be needed for an identical item's sake, but no item is told both that and less.
+  unequal = @found[at].filter(earlier => earlier.bring.size != bring.size)
+  @budgets.upkeep -= work.of(unequal.sum(earlier => earlier.bring.size + bring.size), 400.0)
+  if unequal.any(earlier => is_part_of(earlier.bring, bring)) { return false }
+  @found[at].retain(earlier => earlier.remedy != remedy or not is_part_of(bring, earlier.bring))
+
   @budgets.upkeep -= work.of(@case.visit.items.size, 60.0)
   @found[at].push(Suggestion { bring, remedy, lowers_value: @lowered_by(bring) })
   true
+}
+
+fn is_part_of(part: [Extra], whole: [Extra]) -> Bool {
+  part.size < whole.size and selections.has_enough(whole, part)
 }
 
 fn Adviser.lowered_by(self, bring: [Extra]) -> LoweredValue? {
@@ -411,7 +433,8 @@ fn count_at_home(case: Case) -> Map<Text, Int> {
   counts
 }
 
-// Leaves out extras until the remedy needs each one that's left.
+// Leaves out extras until no smaller selection would do. One at a time is quick, and is usually
+// enough.
 fn Adviser.trim(edit self, take extras: List<Extra>, at: Size, remedy: Remedy) -> List<Extra> {
   proved require works(@case, @plan, at, Suggestion { bring: extras, remedy })
   claim works(@case, @plan, at, Suggestion { bring: result, remedy })
@@ -424,8 +447,45 @@ fn Adviser.trim(edit self, take extras: List<Extra>, at: Size, remedy: Remedy) -
       if @earns(fewer, at, remedy) { extras = fewer }
     }
 
-    if extras.size == count { return extras }
+    if extras.size == count { break }
   }
+
+  // Two may each be needed only because of the other. A pair has had all its selections tried.
+  if extras.size <= 2 { return extras }
+  @fewest_of(extras, at, remedy) else extras
+}
+
+// The smallest selection of the extras that earns the remedy, if any does.
+fn Adviser.fewest_of(edit self, extras: [Extra], at: Size, remedy: Remedy) -> List<Extra>? {
+  claim if result is some(bring) { works(@case, @plan, at, Suggestion { bring, remedy }) }
+  claim @found == old @found
+
+  var choices = Selections.new(extras, try @essentials_in(extras, at, remedy))
+  while choices.next(edit @budgets.selections) is some(selection) {
+    @budgets.selections -= work.of(@case.visit.items.size, 20.0)
+    if not @tried.has(selection) {
+      @tried[selection] = plan_within(@case, selection, edit @budgets.selections)
+    }
+
+    if @earns(selection, at, remedy) { return selection }
+  }
+
+  none
+}
+
+fn Adviser.essentials_in(edit self, extras: [Extra], at: Size, remedy: Remedy) -> Things? {
+  cost = work.of(extras.size, 400.0) + work.of(@case.visit.items.size, 10.0)
+  if not work.afford(edit @budgets.selections, cost) { return none }
+
+  item = @case.visit.items[at]
+  key = Telling { item, bring: extras, remedy }
+  if not @essentials.has(key) {
+    goal = Goal { item, remedy, count: @count_reaching(@plan, at, remedy) + 1 }
+    ids = @in_time[item.product]
+    @essentials[key] = selections.essentials(@case, goal, ids, extras, edit @budgets.selections)
+  }
+
+  @essentials[key]
 }
 
 // Identical items can trade places, so this asks whether one more of them reaches the remedy than
@@ -461,7 +521,9 @@ fn Adviser.rivals(self, at: Size, remedy: Remedy) -> List<Size> {
 
 // Whether this promises at least the remedy to a customer who brings the extras.
 fn Suggestion.is_met_by(self, extras: [Extra], remedy: Remedy) -> Bool {
-  not remedy.beats(@remedy) and @bring.all(extra => extras.has(extra))
+  if remedy.beats(@remedy) or @bring.size > extras.size { return false }
+  if not @bring.all(extra => extras.has(extra)) { return false }
+  @bring == extras or selections.has_enough(extras, @bring)
 }
 
 // How many more items like this one reach the remedy if the customer brings the extras.
@@ -483,16 +545,7 @@ fn Adviser.gain(edit self, extras: [Extra], at: Size, remedy: Remedy) -> Int {
       @budgets.products
     }
 
-    trial = if budget > 0.0 {
-      search.best_plan_within(
-        Case { ..@case, visit: with_extras(@case.visit, extras) },
-        edit budget,
-      )
-    } else {
-      none
-    }
-
-    @tried[extras] = trial
+    @tried[extras] = plan_within(@case, extras, edit budget)
   }
 
   plan = @tried[extras] else return 0
@@ -514,6 +567,12 @@ fn Adviser.count_reaching(self, plan: Plan, at: Size, remedy: Remedy) -> Size {
 
 fn plan_with(case: Case, extras: [Extra]) -> Plan {
   search.best_plan(Case { ..case, visit: with_extras(case.visit, extras) })
+}
+
+// The same, or none if the trial is given up.
+fn plan_within(case: Case, extras: [Extra], edit budget: Work) -> Plan? {
+  if budget <= 0.0 { return none }
+  search.best_plan_within(Case { ..case, visit: with_extras(case.visit, extras) }, edit budget)
 }
 
 // The same visit, with the extras on the counter too.

@@ -184,6 +184,16 @@ test "one mask is asked for if it would do, though two or three wouldn't" {
     == ["Refund 90.00, exchange 0.00"]
 }
 
+test "one piece isn't taken to be promised to an identical item that was told to bring two" {
+  sets = [set_of(["soap", "toner"], 80), set_of(["toner", "soap", "toner"], 60)]
+  sales = [
+    sale("A", 5, [one("toner", 5)], sets),
+    sale("B", 5, sets: [set_of(["soap", "toner", "kohl"], 30)]),
+  ]
+  expect advice_on(sales, [sealed("soap"), sealed("soap")], ["A", "B"])[0]
+    == [refund_for([:piece("toner")])]
+}
+
 fn doors(count: Int) -> List<Text> { List.filled_by(count, number => "door {number}") }
 
 fn calendar(quantity: Quantity = 1) -> SoldSet {
@@ -198,6 +208,27 @@ test "a large set is asked for whole, though it has too many selections to try" 
     "   For a refund, bring {pieces} and the free tote (sealed).",
     "Refund 0.00, exchange 10.00",
   ]
+}
+
+test "so is a second large set, whether the first is whole, opened or on another receipt" {
+  first = doors(24).map(door => sealed(door))
+  (items, sales) = each(
+    (first, [sale("A", 5, sets: [calendar(2)])].list()),
+    (doors(24).map(door => opened(door)), [sale("A", 5, sets: [calendar(2)])].list()),
+    (first, [sale("A", 5, sets: [calendar()]), sale("B", 9, sets: [calendar()])].list()),
+  )
+  visit = visit_with(items + [sealed("door 0")], sales.map(sold => sold.receipt))
+  decision = counter.quote(Policy {}, history_of(sales), visit)
+  expect decision.verdicts[24].suggestions.map(advice => advice.bring.size) == [23]
+  expect not decision.is_advice_cut_short
+}
+
+test "advice is said to be cut short if a smaller selection might do, and couldn't be tried" {
+  past = history_of([sale("A", 5, doors(24)[1..].map(door => one(door, 300)), [calendar()])])
+  case = Case { policy: Policy {}, history: past, visit: visit_with([sealed("door 0")], ["A"]) }
+  advice = advise(case, search.best_plan(case), 100_000_000.0)
+  expect advice.suggestions[0].map(each => each.bring.size) == [46]
+  expect advice.is_cut_short
 }
 
 // How many items like this one are allowed the remedy, when the customer comes back with the
@@ -387,6 +418,9 @@ test "no smaller selection of what a suggestion asks for would do" {
       for fewer in every_selection(advice.bring)
           .filter(some_of => some_of.size < advice.bring.size) {
         expect untold_gain(case, decision.verdicts, at, fewer, advice.remedy) <= 0
+        expect not verdict.suggestions.any(
+          other => not advice.remedy.beats(other.remedy) and is_among(other.bring, fewer)
+        )
       }
     }
   }
