@@ -3,7 +3,7 @@ import ./counter
 import ./history { History }
 import ./plan { Visit }
 import ./policy { Policy }
-import ./purchase { Quantity, Sale, SoldSet }
+import ./purchase { Piece, Quantity, Sale, SoldSet }
 import ./report
 import ./samples { gift, history_of, one, opened, sale, sealed, set_of, used, visit_with }
 import ./worlds
@@ -229,6 +229,21 @@ test "advice is said to be cut short if a smaller selection might do, and couldn
   advice = advise(case, search.best_plan(case), 100_000_000.0)
   expect advice.suggestions[0].map(each => each.bring.size) == [46]
   expect advice.is_cut_short
+}
+
+test "a gift is suggested even if bringing the rest of the set would spoil the refund" {
+  pieces: List<Piece> = [
+    Piece { product: "cleanser", worth: 20 },
+    Piece { product: "serum", worth: 40 },
+  ]
+  gifts = [gift("pouch", 20), gift("tote", 60)]
+  sales = [sale("A", 5, sets: [SoldSet { price: 60, pieces }], gifts: gifts)]
+  items = [sealed("cleanser"), opened("pouch")]
+  terms = Policy { broken_set: :refund }
+  expect printed_advice(sales, items, ["A"], terms)
+    == ["   For a refund, bring the free tote (sealed).", "Refund 0.00, exchange 20.00"]
+  expect printed_advice(sales, items + [sealed("tote")], ["A"], terms)
+    == ["Refund 20.00, exchange 0.00"]
 }
 
 // How many items like this one are allowed the remedy, when the customer comes back with the
