@@ -3,7 +3,7 @@ import ./counter
 import ./history { History }
 import ./plan { Visit }
 import ./policy { Policy }
-import ./purchase { Piece, Quantity, Sale, SoldSet }
+import ./purchase { Piece, Quantity, Sale, SoldSet, Unit }
 import ./report
 import ./samples { gift, history_of, one, opened, sale, sealed, set_of, used, visit_with }
 import ./worlds
@@ -436,6 +436,71 @@ test "no smaller selection of what a suggestion asks for would do" {
         expect not verdict.suggestions.any(
           other => not advice.remedy.beats(other.remedy) and is_among(other.bring, fewer)
         )
+      }
+    }
+  }
+}
+
+// What a customer has at home that bears on one unit: its receipt, and all of each product that's
+// in its set or is one of its purchase's gifts.
+fn at_home_for(past: History, visit: Visit, receipt: Name, unit: Unit) -> List<Extra> {
+  own = past.purchases[receipt].units.filter(other => {
+    other.role is :gift(_) or (other.role is :piece(_) and other.role == unit.role)
+  })
+
+  var things = List<Extra>()
+  for bought in past.purchases.values().filter(each => each.date <= visit.date) {
+    for held in bought.units.filter(each => each.returned is none) {
+      if own.any(other => other.product == held.product) { things.push(:piece(held.product)) }
+    }
+  }
+
+  for item in visit.items {
+    if things.find(:piece(item.product)) is some(here) { _ = things.remove(here) }
+  }
+
+  if not visit.receipts.has(receipt) { things.push(:receipt(receipt)) }
+  things
+}
+
+test "a suggestion is made if any selection of a unit's receipt, set and gifts would earn more" {
+  set_time_limit(120s)
+  var rng = random.new(each(0..1500))
+  terms = Policy { ..worlds.any_policy(edit rng), broken_set: Remedy.all[rng.below(3)] }
+  past = if each(false, true) {
+    worlds.any_history(edit rng, has_credit: true)
+  } else {
+    worlds.any_tangle(edit rng, 2)
+  }
+
+  visit = any_judged_visit(edit rng, past, 3)
+  decision = counter.quote(terms, past, visit)
+  expect not decision.is_advice_cut_short
+
+  case = Case { policy: terms, history: past, visit }
+  for item in Set.of(visit.items) {
+    twins = List.filled_by(visit.items.size, at => at).filter(at => visit.items[at] == item)
+    for remedy in Remedy.all[1..] {
+      now = twins.count(at => decision.verdicts[at].remedies().has(remedy))
+      is_told = twins.any(
+        at => decision.verdicts[at].suggestions.any(told => not remedy.beats(told.remedy))
+      )
+      if is_told or now == twins.size { continue }
+
+      for receipt, bought in past.purchases {
+        for index, unit in bought.units {
+          id = UnitId { receipt, index }
+          is_used = twins.any(
+            at => decision.verdicts[at].remedies().has(remedy)
+              and decision.verdicts[at].matched?.unit == id
+          )
+          if unit.product != item.product or is_used { continue }
+          for bring in every_selection(at_home_for(past, visit, receipt, unit)) {
+            next = plan_with(case, bring)
+            helped = twins.filter(at => not remedy.beats(next.remedy(at)))
+            expect helped.size <= now or helped.all(at => next.matches[at]?.unit != id)
+          }
+        }
       }
     }
   }
