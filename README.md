@@ -180,7 +180,7 @@ The proofs are about the library's calls on one history, and say nothing of a ca
 - Which visits are too hard, and the bound on time and memory. REVIEWS.md has a visit that overruns it. test/any_visit.py draws visits of every shape and size, test/credit.py adds credit to them, and slow/any_visit.py draws more of both.
 - That a suggestion works, and isn't too hard, in the other conditions that it lists, and that they're the ones that the policy takes.
 - That each dearer exchange is mentioned, unless the advice was cut short.
-- That a suggestion is made, that no smaller selection of what it asks for would do unless the advice was cut short, and that it works for all the identical items that it's made to. One that involves several purchases at once may be missed.
+- That a suggestion is made whenever some of a unit's receipt, set and gifts would earn more, and that no smaller selection of what it asks for would do, unless the advice was cut short. That it works for all the identical items that it's made to. One that helps only by way of another item may be missed.
 - Which units a sale becomes, and each piece's share of its set. That an exchanged gift has exactly one replacement.
 - That a slip's credit has its return's date, which refusal a bad slip gets, and that an exchange from before there was credit gives none.
 - That cancelling the return that was just entered leaves the history as it was, byte for byte. That just the slip's own replacement gifts are taken off, and that no slip is refused needlessly. Either can go wrong for returns from before there was cancelling, as NOTES.md says. That a return's order and `broken_set` setting are saved when they're needed. Thousands of random series of sales, returns and cancellations are compared with a till that remembers each one, including series that began before there was cancelling. test/cancel.py tries the largest histories.

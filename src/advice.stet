@@ -50,7 +50,7 @@ type Adviser {
   sets: Map<Name, Map<Size, List<Size>>>,  // By receipt.
   budgets: Budgets,
   tried: Map<List<Extra>, Plan?>,
-  essentials: Map<Telling, Things?>,
+  essentials: Map<(Goal, List<Extra>), Things?>,
   found: List<List<Suggestion>>,
 }
   claim every extras, entry in @tried {
@@ -351,7 +351,9 @@ fn Adviser.extras_for(edit self, id: UnitId, at: Size, remedy: Remedy) -> List<E
     }
   }
 
-  none
+  // What an earlier stage added may be just what stands in the way.
+  if extras.size <= 1 { return none }
+  @fewest_of(extras, at, remedy)
 }
 
 // Spares are more of the same products. An item that's brought may be matched to a dearer purchase
@@ -460,7 +462,15 @@ fn Adviser.fewest_of(edit self, extras: [Extra], at: Size, remedy: Remedy) -> Li
   claim if result is some(bring) { works(@case, @plan, at, Suggestion { bring, remedy }) }
   claim @found == old @found
 
-  var choices = Selections.new(extras, try @essentials_in(extras, at, remedy))
+  var choices = Selections.new(extras, try @essentials_in(extras, at, remedy, 1))
+
+  // What every selection has may be promised to identical items, which leaves no unit for this one.
+  rivals = @rivals(at, remedy)
+  promised = try @count_promised(rivals, choices.smallest(), remedy)
+  if promised > 0 {
+    _ = try @essentials_in(@with_more(extras, extras, rivals.size), at, remedy, promised + 1)
+  }
+
   while choices.next(edit @budgets.selections) is some(selection) {
     @budgets.selections -= work.of(@case.visit.items.size, 20.0)
     if not @tried.has(selection) {
@@ -473,19 +483,23 @@ fn Adviser.fewest_of(edit self, extras: [Extra], at: Size, remedy: Remedy) -> Li
   none
 }
 
-fn Adviser.essentials_in(edit self, extras: [Extra], at: Size, remedy: Remedy) -> Things? {
-  cost = work.of(extras.size, 400.0) + work.of(@case.visit.items.size, 10.0)
+// What a selection of the extras has to have, for so many more items like this one to get the
+// remedy.
+fn Adviser.essentials_in(
+  edit self,
+  extras: [Extra],
+  at: Size,
+  remedy: Remedy,
+  more: Size,
+) -> Things? {
+  cost = work.of(extras.size, 800.0) + work.of(@case.visit.items.size, 20.0)
   if not work.afford(edit @budgets.selections, cost) { return none }
 
   item = @case.visit.items[at]
-  key = Telling { item, bring: extras, remedy }
-  if not @essentials.has(key) {
-    goal = Goal { item, remedy, count: @count_reaching(@plan, at, remedy) + 1 }
-    ids = @in_time[item.product]
-    @essentials[key] = selections.essentials(@case, goal, ids, extras, edit @budgets.selections)
-  }
-
-  @essentials[key]
+  goal = Goal { item, remedy, count: @count_reaching(@plan, at, remedy) + more }
+  @essentials.get_or_insert_by((goal, copy extras), () => {
+    selections.essentials(@case, goal, @in_time[item.product], extras, edit @budgets.selections)
+  })
 }
 
 // Identical items can trade places, so this asks whether one more of them reaches the remedy than
@@ -499,11 +513,15 @@ fn Adviser.earns(edit self, extras: [Extra], at: Size, remedy: Remedy) -> Bool {
   if gain <= 0 { return false }
 
   rivals = @rivals(at, remedy)
-  asked = rivals.sum(other => @found[other].sum(theirs => 4 + theirs.bring.size))
-  if not work.afford(edit @budgets.upkeep, work.of(asked * extras.size, 4.0)) { return false }
-
-  promised = rivals.count(other => @found[other].any(theirs => theirs.is_met_by(extras, remedy)))
+  promised = @count_promised(rivals, extras, remedy) else return false
   gain > promised or @gain(@with_more(extras, extras, rivals.size), at, remedy) > promised
+}
+
+// How many of the rivals were told that the extras would do. It's none if that's too much work.
+fn Adviser.count_promised(edit self, rivals: [Size], extras: [Extra], remedy: Remedy) -> Size? {
+  asked = rivals.sum(other => @found[other].sum(theirs => 4 + theirs.bring.size))
+  if not work.afford(edit @budgets.upkeep, work.of(asked * extras.size, 4.0)) { return none }
+  rivals.count(other => @found[other].any(theirs => theirs.is_met_by(extras, remedy)))
 }
 
 // The other items that are identical to this one, and don't have the remedy either.

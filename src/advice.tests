@@ -246,6 +246,14 @@ test "a gift is suggested even if bringing the rest of the set would spoil the r
     == ["Refund 20.00, exchange 0.00"]
 }
 
+test "advice isn't cut short for identical items that have only one set between them" {
+  sales = [sale("A", 5, sets: [calendar()]), sale("B", 99, sets: [calendar(2)])]
+  items = doors(24).map(door => sealed(door)) + [sealed("door 0")]
+  decision = counter.quote(Policy {}, history_of(sales), visit_with(items))
+  expect decision.verdicts[0].suggestions == [refund_for([:receipt("A")])]
+  expect decision.verdicts[24].suggestions.is_empty() and not decision.is_advice_cut_short
+}
+
 // How many items like this one are allowed the remedy, when the customer comes back with the
 // extras.
 fn count_allowed(

@@ -182,6 +182,13 @@ pub fn Selections.next(edit self, edit budget: Work) -> List<Extra>? {
     if added.count(other => other == at) < @optional[at].1 { @waiting.push_back(added + [at]) }
   }
 
+  @adding(added)
+}
+
+pub fn Selections.smallest(self) -> List<Extra> { @adding([]) }
+
+// Of several copies, those that were asked for first are kept.
+fn Selections.adding(self, added: [Size]) -> List<Extra> {
   var left = copy @essentials, selection = List<Extra>()
   for at in added { left.increment(@optional[at].0) }
   for extra in @extras {
