@@ -254,6 +254,17 @@ test "advice isn't cut short for identical items that have only one set between 
   expect decision.verdicts[24].suggestions.is_empty() and not decision.is_advice_cut_short
 }
 
+test "sets that list their pieces in different orders call for one suggestion" {
+  sales = [
+    sale("A", 5, sets: [set_of(["cream", "soap", "serum"], 60)]),
+    sale("B", 5, sets: [set_of(["serum", "soap", "cream"], 60)]),
+  ]
+  expect printed_advice(sales, [sealed("cream")], ["A", "B"]) == [
+    "   For a refund, bring the set's soap (sealed) and the set's serum (sealed).",
+    "Refund 0.00, exchange 20.00",
+  ]
+}
+
 // How many items like this one are allowed the remedy, when the customer comes back with the
 // extras.
 fn count_allowed(
