@@ -524,3 +524,14 @@ test "a suggestion is made if any selection of a unit's receipt, set and gifts w
     }
   }
 }
+
+test "no two of an item's suggestions differ only in order" {
+  set_time_limit(120s)
+  var rng = random.new(each(0..1000))
+  terms = worlds.any_policy(edit rng)
+  past = worlds.any_tangle(edit rng, 4)
+  for verdict in counter.quote(terms, past, worlds.any_visit(edit rng, past, 3)).verdicts {
+    asked = verdict.suggestions.map(advice => advice.bring.map(extra => "{extra}").sorted())
+    expect Set.of(asked).size == asked.size
+  }
+}
