@@ -37,6 +37,7 @@
 - A faulty gift is exchanged like for like. Its replacement is added to the same purchase, with the same minimum and windows. A history doesn't gain one for an exchange that was saved without it.
 - A set or a gift isn't given as a reason against a refund if the pieces or the gift are on the counter and fit to go back, unless they're being refunded otherwise or make up another whole set.
 - Suggestions are for a better kind of remedy, and not for a larger amount of the same kind. Each is about one item, so two items may each need their own copy of a missing piece. Identical items can trade places, and the same suggestion goes to only as many of them as it would help. They take turns at the alternatives. So a thing isn't needless if the rest would help only the identical items that were told to bring it. One that helps only by way of another item may be missed, as when it completes another set to free a unit.
+- Where an item's suggestions differ only in order, it gets only the first.
 - Each product in a suggestion lists the conditions in which the policy would take it for that remedy. If the suggestion might not work in every mix of those, or there are too many mixes to try, the product lists only "sealed". A gift lists those in which it would be taken back.
 - A refunded item is told what it would be worth as an exchange if, with it alone marked as preferring one, that's more than its whole value now and no other item gets a worse remedy, a lower value or less money. Giving back an unwanted gift doesn't count as worse. The line changes no remedy, total or record.
 - The search for advice stops after a fixed amount of work, which usually takes a few seconds. The decision then says so. Its remedies are still exact and its advice still works, but a suggestion or an exchange line may be missing, or a suggestion may ask for more than it needs.

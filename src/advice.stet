@@ -52,6 +52,7 @@ type Adviser {
   tried: Map<List<Extra>, Plan?>,
   essentials: Map<(Goal, List<Extra>), Things?>,
   found: List<List<Suggestion>>,
+  asked: Set<(Size, List<Extra>)>,  // What each item was told to bring, in one order.
 }
   claim every extras, entry in @tried {
     if entry is some(plan) {
@@ -145,6 +146,7 @@ pub fn advise(case: Case, plan: Plan, share: Work) -> Advice {
     tried: Map(),
     essentials: Map(),
     found: List.filled(case.visit.items.size, []),
+    asked: Set(),
   }
 
   for remedy in Remedy.all.reversed() {
@@ -181,7 +183,7 @@ pub fn advise(case: Case, plan: Plan, share: Work) -> Advice {
   Advice { suggestions: adviser.found, is_cut_short }
 }
 
-// Identical items that were told the same thing are given the same conditions.
+// Identical items that were told the same thing, in any order, are given the same conditions.
 data Telling { item: Item, bring: List<Extra>, remedy: Remedy }
 
 fn Adviser.add_conditions(edit self, budget: Work) {
@@ -197,16 +199,17 @@ fn Adviser.add_conditions(edit self, budget: Work) {
 }
 
 fn Adviser.find_conditions(self, budget: Work) -> Map<Telling, Map<Name, List<Condition>>> {
-  var told = Map<Telling, List<Size>>()
+  var told = Map<Telling, (List<Extra>, List<Size>)>()
   for at, suggestions in @found {
     for suggestion in suggestions {
-      told.get_or_insert(suggestion.told_to(@case.visit.items[at]), []).push(at)
+      told.get_or_insert(suggestion.told_to(@case.visit.items[at]), (suggestion.bring, [])).1
+        .push(at)
     }
   }
 
   var mixer = Mixer.new(@case, budget), listed = Map<Telling, Map<Name, List<Condition>>>()
-  for telling, positions in told {
-    Telling { item, bring, remedy } = telling
+  for telling, (bring, positions) in told {
+    Telling { item, remedy, .. } = telling
     wanted = @count_reaching(@plan, positions[0], remedy) + positions.size
     for_all = @with_more(copy bring, bring, positions.size - 1)
     listed[telling] = mixer.conditions_for(Promise { item, remedy, bring, wanted, for_all })
@@ -216,7 +219,7 @@ fn Adviser.find_conditions(self, budget: Work) -> Map<Telling, Map<Name, List<Co
 }
 
 fn Suggestion.told_to(self, item: Item) -> Telling {
-  Telling { item, bring: @bring, remedy: @remedy }
+  Telling { item, bring: in_one_order(@bring), remedy: @remedy }
 }
 
 // The units that could earn an item this remedy, if it doesn't have it already.
@@ -245,8 +248,9 @@ fn Adviser.suggest(edit self, id: UnitId, at: Size, remedy: Remedy) -> Bool {
   claim if (old self).is_truthful() { @is_truthful() }
 
   bring = @extras_for(id, at, remedy) else return false
-  @budgets.upkeep -= work.of(@found[at].size, 10.0)
-  if @found[at].any(earlier => earlier.bring == bring) { return false }
+  @budgets.upkeep -= work.of(@found[at].size, 10.0) + work.of(bring.size, 200.0)
+  asked = (at, in_one_order(bring))
+  if @asked.has(asked) { return false }
 
   // More may be needed for an identical item's sake, but no item is told both that and less.
   unequal = @found[at].filter(earlier => earlier.bring.size != bring.size)
@@ -255,6 +259,7 @@ fn Adviser.suggest(edit self, id: UnitId, at: Size, remedy: Remedy) -> Bool {
   @found[at].retain(earlier => earlier.remedy != remedy or not is_part_of(bring, earlier.bring))
 
   @budgets.upkeep -= work.of(@case.visit.items.size, 60.0)
+  @asked.add(asked)
   @found[at].push(Suggestion { bring, remedy, lowers_value: @lowered_by(bring) })
   true
 }
@@ -419,6 +424,16 @@ fn Adviser.with_more(self, take extras: List<Extra>, wanted: [Extra], copies: In
 
 pub fn Extra.product(self) -> Str? {
   if self is :piece(name) | :gift(name) | :spare(name) { name } else { none }
+}
+
+// Lists that differ only in order come out the same.
+fn in_one_order(extras: [Extra]) -> List<Extra> {
+  extras.sorted_by(extra => match extra {
+    :receipt(name) => (0, name[..])
+    :piece(name) => (1, name[..])
+    :gift(name) => (2, name[..])
+    :spare(name) => (3, name[..])
+  })
 }
 
 // How many more of each product the customer holds than they've brought.

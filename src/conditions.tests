@@ -116,6 +116,11 @@ fn policy_takes(terms: Policy, told: Suggestion, product: Name) -> List<Conditio
   conditions
 }
 
+fn is_reordering(a: Suggestion, b: Suggestion) -> Bool {
+  a.remedy == b.remedy
+    and a.bring.map(extra => "{extra}").sorted() == b.bring.map(extra => "{extra}").sorted()
+}
+
 // A copy of the products for each item that was told, as far as the customer has them at home.
 fn for_each_told(past: History, visit: Visit, products: [Name], told: Int) -> List<Name> {
   units =
@@ -166,7 +171,10 @@ test "a suggestion works in every mix that it lists, and lists all that the poli
       expect some_mixes(edit rng, products, told.conditions)
         .all(mix => count_allowed(terms, past, visit, item, told, mix) > now)
 
-      told_count = twins.count(other => verdicts[other].suggestions.has(told))
+      told_count = twins.count(other => {
+        verdicts[other].suggestions.any(theirs => is_reordering(theirs, told))
+      })
+
       if told_count > 1 {
         for_all = for_each_told(past, visit, products, told_count)
         if_sealed =
