@@ -32,11 +32,11 @@ TOO_HARD = (
 )
 
 
-def answer(*arguments):
+def answer(*arguments, seconds=20):
     """The lines of a decision, or None if it's too hard. Either has to come promptly, in 1 GB."""
     with open("stdout", "w+") as stdout, open("stderr", "w+") as stderr:
-        # This is processor time, with room for a machine that's half as fast.
-        limit = lambda: resource.setrlimit(resource.RLIMIT_CPU, (20, 20))
+        # This is processor time. The default has room for a machine that's half as fast.
+        limit = lambda: resource.setrlimit(resource.RLIMIT_CPU, (seconds, seconds))
         command = [os.environ["PROGRAM"], *arguments]
         child = subprocess.Popen(command, stdout=stdout, stderr=stderr, preexec_fn=limit)
         _, status, usage = os.wait4(child.pid, 0)

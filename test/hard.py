@@ -48,5 +48,12 @@ for receipt, days in [("A", 10), ("B", 5)]:
 one_of_each = [item(line["product"]) for line in prices]
 expect_exact_or_refused("twice", one_of_each, ["A", "B"], "Refund 846.00, exchange 227.00")
 
+# Each of ten thousand purchases has a gift at stake.
+units = [{"product": "cream", "paid": 80, "role": "single"}, {"product": "tote", "paid": 0, "role": {"gift": 75}}]
+purchases = {f"R{number}": {"date": days_ago(5), "units": units} for number in range(10_000)}
+both = visit([item("cream"), item("tote")], list(purchases))
+lines = answer("quote", save("totes", {"purchases": purchases}), both, seconds=10)
+assert lines is None or lines[-1] == "Refund 80.00, exchange 0.00", lines[-1]
+
 buy_kohl("small salon", 40, 420)
 assert answer("quote", "small salon", visit(mixed_kohl(10)))[-1] == "Refund 180.00, exchange 180.00"
