@@ -8,3 +8,5 @@ import crowds
 
 crowds.expect_answers(range(32, 400))
 crowds.expect_answers(range(32, 400), has_credit=True)
+crowds.expect_answers(range(24, 400), has_long_names=True)
+crowds.expect_answers(range(4, 60), is_habit=True)

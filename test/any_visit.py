@@ -4,6 +4,7 @@ import crowds
 from driver import answer
 
 crowds.expect_answers(range(32))
+crowds.expect_answers(range(4), is_habit=True)
 
 # Before any visit was refused, each of these took just under a second, and came to these totals.
 for seed, totals in [

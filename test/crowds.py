@@ -6,7 +6,7 @@ import random
 from driver import TODAY, answer, item, save
 
 # The largest history that README.md's bound covers.
-MAX_PURCHASES, MAX_UNITS = 10_000, 100_000
+MAX_PURCHASES, MAX_UNITS, MAX_NAME_BYTES = 10_000, 100_000, 50_000_000
 KINDS = list(itertools.product(["sealed", "opened", "used"], ["unwanted", "faulty"], [False, True]))
 
 
@@ -86,17 +86,52 @@ def any_policy(rng):
     return {name: rng.choice(["nothing", "exchange", "refund"]) for name in settings}
 
 
-def draw(seed, has_credit=False):
+def any_habit(rng):
+    """Thousands of purchases of one small basket, and a visit with some of it and every receipt."""
+    basket = [("cream", "single")] * rng.randint(0, 2) + [("tote", {"gift": 75})] * rng.randint(0, 2)
+    basket += [(f"piece {number}", {"piece": 1}) for number in range(rng.choice([2, 4, 0]))]
+    basket = [("cream", "single")] + basket
+    spread, purchases = rng.choice([0, 10]), {}
+    for number in range(rng.randint(1000, MAX_PURCHASES)):
+        price = 80 + rng.randint(0, spread)
+        units = [{"product": name, "paid": 0 if "gift" in role else price, "role": role} for name, role in basket]
+        purchases[f"R{number}"] = {"date": str(TODAY - datetime.timedelta(rng.randint(0, spread))), "units": units}
+
+    items = [item(name) for name, _ in rng.choice([basket, basket[1:], basket[:-1]])]
+    return purchases, {"date": str(TODAY), "receipts": list(purchases), "items": items}
+
+
+def lengthen(rng, purchases, visit):
+    """Pads the products' names, the receipts' or both, so that they differ only at the end."""
+    units = [unit for purchase in purchases.values() for unit in purchase["units"]]
+    longest = MAX_NAME_BYTES // (len(units) + len(visit["items"]))
+    length = rng.choice([200, longest, up_to(rng, longest)])
+    for_products, for_receipts = rng.choice([(length, 0), (0, length), (length, length)])
+    for thing in units + visit["items"]:
+        thing["product"] = thing["product"].rjust(for_products, "x")
+
+    visit["receipts"] = [receipt.rjust(for_receipts, "x") for receipt in visit["receipts"]]
+    return {receipt.rjust(for_receipts, "x"): purchase for receipt, purchase in purchases.items()}
+
+
+def draw(seed, has_credit=False, has_long_names=False, is_habit=False):
     """Saves a history, a visit and a policy, and returns the arguments that name them."""
     rng = random.Random(seed)
-    purchases = any_purchases(rng)
-    visit = save(f"visit {seed}", any_visit(rng, purchases))
-    policy = save(f"policy {seed}", any_policy(rng))
+    if is_habit:
+        purchases, visit = any_habit(rng)
+    else:
+        purchases = any_purchases(rng)
+        visit = any_visit(rng, purchases)
+
+    policy = save("policy", any_policy(rng))
     saved = {"credits": spend_credit(rng, purchases)} if has_credit else {}
-    return save(f"history {seed}", {"purchases": purchases, **saved}), visit, "--policy", policy
+    if has_long_names:
+        purchases = lengthen(rng, purchases, visit)
+
+    return save("history", {"purchases": purchases, **saved}), save("visit", visit), "--policy", policy
 
 
-def expect_answers(seeds, has_credit=False):
+def expect_answers(seeds, **kind):
     for seed in seeds:
-        lines = answer("accept", *draw(seed, has_credit), "--slip", "S-1")
+        lines = answer("accept", *draw(seed, **kind), "--slip", "S-1")
         assert lines is None or lines[-1].startswith("Refund "), seed

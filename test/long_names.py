@@ -1,6 +1,9 @@
 #!/usr/bin/env python3
 """Brings visits with long names to the built program, $PROGRAM, which has to answer promptly."""
+import crowds
 from driver import TODAY, answer, item, save
+
+crowds.expect_answers(range(24), has_long_names=True)
 
 # None of these was bought, though each is named almost like all that were.
 for length in [200, 600]:
