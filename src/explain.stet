@@ -16,6 +16,12 @@ pub fn explain(case: Case, plan: Plan) -> List<Explanation> {
   spares = spare_items(case, plan)
   taken = Set.of(plan.matches.filter_map(entry => entry?.unit))
   shown = Set.of(case.visit.receipts)
+  var refused = List<Name>()
+  for at, item in case.visit.items {
+    if plan.matches[at] is none { refused.push(item.product) }
+  }
+
+  units = case.units_of(refused)
   var refusals = Map<Item, Explanation>(), explanations = List<Explanation>()
   for at, entry in plan.matches {
     item = case.visit.items[at]
@@ -23,7 +29,10 @@ pub fn explain(case: Case, plan: Plan) -> List<Explanation> {
       if entry is some(matched) {
         explain_match(case, plan, item, matched, spares)
       } else {
-        refusals.get_or_insert_by(item, () => explain_refusal(case, plan, item, taken, shown))
+        refusals.get_or_insert_by(
+          item,
+          () => explain_refusal(case, plan, item, units[item.product], taken, shown),
+        )
       }
     )
   }
@@ -129,15 +138,15 @@ fn is_to_spare(case: Case, plan: Plan, at: Size) -> Bool {
       or case.facts(plan, matched.unit).rest_of_set is none | some(:nothing))
 }
 
-// Explains by the unit that came closest.
+// Explains by the one of its product's units that came closest.
 fn explain_refusal(
   case: Case,
   plan: Plan,
   item: Item,
+  units: [UnitId],
   taken: Set<UnitId>,
   shown: Set<Name>,
 ) -> Explanation {
-  units = case.units_of(item.product)
   if units.is_empty() { return :never_bought }
 
   free = units.filter(id => case.history.holds(id) and not taken.has(id))

@@ -93,12 +93,6 @@ pub fn History.unit(self, id: UnitId) -> read Unit? {
   (try @purchases.get(id.receipt)).units.get(id.index)
 }
 
-internal fn History.unit_count(self) -> Int {
-  var count = 0
-  for _, bought in @purchases { count += bought.units.size }
-  count
-}
-
 // Whether the customer bought this unit and hasn't returned it.
 pub fn History.holds(self, id: UnitId) -> Bool { @unit(id) is some(unit) and unit.returned is none }
 

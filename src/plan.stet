@@ -75,13 +75,16 @@ pub fn Case.money_back(self, plan: Plan, item: Size) -> Price {
   @unit(matched.unit).money_back(matched.outcome, @visit.items[item].reason)
 }
 
-// Every unit of a product that was bought by the day of the visit, even if it has come back.
-pub fn Case.units_of(self, product: Str) -> List<UnitId> {
-  var ids = List<UnitId>()
+// Every unit of these products that was bought by the day of the visit, even if it has come back.
+pub fn Case.units_of(self, products: [Name]) -> Map<Text, List<UnitId>> {
+  var ids = Map<Text, List<UnitId>>()
+  if products.is_empty() { return ids }
+
+  for product in products { ids[product] = [] }
   for receipt, bought in @history.purchases {
     if bought.date > @visit.date { continue }
     for index, unit in bought.units {
-      if unit.product == product { ids.push(UnitId { receipt, index }) }
+      if edit ids.get(unit.product) is some(found) { found.push(UnitId { receipt, index }) }
     }
   }
 
@@ -126,41 +129,44 @@ pub fn Case.honors_faults(self, plan: Plan) -> Bool {
   require plan.matches.size == @visit.items.size
   claim if result { honors_faults(@policy, @history, @visit, plan.matches) }
 
-  taken = Set.of(plan.matches.filter_map(entry => entry?.unit))
-  every at, item in @visit.items { item.reason is :unwanted or @honors_fault(plan, at, taken) }
+  // By product, the least that a faulty item gets, if another unit could do better for it.
+  var least = Map<Text, Remedy>()
+  for at, item in @visit.items {
+    if item.reason is :unwanted { continue }
+    if plan.matches[at] is some(matched) {
+      if matched.outcome is :refunded { continue }
+      if matched.outcome is :exchanged and item.prefers_exchange { continue }
+
+      :gift(minimum) = @unit(matched.unit).role else return false
+      if matched.outcome is :given_back {
+        if @spend_after(plan, matched.unit.receipt) >= minimum { return false }
+        continue
+      }
+    }
+
+    least[item.product] = policy.worse(plan.remedy(at), least.get(item.product) else :exchange)
+  }
+
+  least.is_empty() or not @has_better_to_spare(plan, least)
 }
 
-fn Case.honors_fault(self, plan: Plan, at: Size, taken: Set<UnitId>) -> Bool {
-  proved require every id in taken { plan.matches.any(entry => entry?.unit == id) }
-  claim if result and @visit.items[at].reason is :faulty {
-    honors_fault(@policy, @history, @visit, plan.matches, @visit.items[at], plan.matches[at])
-  }
-
-  item = @visit.items[at]
-  entry = plan.matches[at]
-  if entry is some(matched) {
-    if matched.outcome is :refunded { return true }
-    if matched.outcome is :exchanged and item.prefers_exchange { return true }
-    if matched.outcome is :given_back {
-      id = matched.unit
-      return @unit(id).role is :gift(minimum) and @spend_after(plan, id.receipt) < minimum
-    }
-  }
-
+// Whether a unit that the plan leaves would earn a fault more than its product's remedy here.
+fn Case.has_better_to_spare(self, plan: Plan, least: Map<Text, Remedy>) -> Bool {
+  taken = Set.of(plan.matches.filter_map(entry => entry?.unit))
   for receipt, bought in @history.purchases {
     if bought.date > @visit.date { continue }
     if time.days_between(bought.date, @visit.date) > @policy.faulty_days { continue }
     for index, unit in bought.units {
-      if unit.product != item.product or unit.returned is not none { continue }
+      remedy = least.get(unit.product) else continue
+      if unit.returned is not none { continue }
 
       // Any such unit would earn an exchange, and one that was paid for would earn a refund.
-      if entry is not none and unit.role is :gift(_) { continue }
-      id = UnitId { receipt, index }
-      if entry?.unit == id or not taken.has(id) { return false }
+      if remedy is :exchange and unit.role is :gift(_) { continue }
+      if not taken.has(UnitId { receipt, index }) { return true }
     }
   }
 
-  true
+  false
 }
 
 // Whether a purchase is within the last window. After that, a gift can still be given back.

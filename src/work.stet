@@ -36,12 +36,12 @@ pub fn after_search(case: Case, plan: Plan) -> Work {
   items = case.visit.items.size
   taken = plan.matches.count(entry => entry is not none)
   unrefunded = plan.matches.count(entry => entry?.outcome != :refunded)
-  history = 4 * case.history.purchases.size + case.history.unit_count()
+  largest = case.history.purchases.map((_, bought) => bought.units.size).max() else 0
   own_units =
     plan.matches.filter_map(entry => entry?.unit).sum(id => case.purchase(id.receipt).units.size)
   of(items * items, 5.0)
     + of(items * case.visit.receipts.size, 15.0)
     + of(taken * taken, 50.0)
-    + of(unrefunded * history, 8.0)
+    + of(unrefunded * largest, 8.0)
     + of(own_units, 25.0)
 }
