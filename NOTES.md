@@ -2,6 +2,7 @@
 
 ## Open questions for the owner
 - Should the line about a lower value cover products that come opened or used? Today it goes by sealed ones, as the ticket for rule 12 says. A suggestion that also lists other conditions earns its remedy in those, but the items may then be worth more or less than the quote said.
+- Should names have a longest length? Today they don't, so no program could keep rule 14 for every file. README.md now gives the sizes of file that it's kept for.
 
 ## Rules that must always hold
 1. No purchased unit is ever returned twice.
@@ -40,7 +41,7 @@
 - Where an item's suggestions differ only in order, it gets only the first.
 - Each product in a suggestion lists the conditions in which the policy would take it for that remedy. If the suggestion might not work in every mix of those, or there are too many mixes to try, the product lists only "sealed". A gift lists those in which it would be taken back.
 - A refunded item is told what it would be worth as an exchange if, with it alone marked as preferring one, that's more than its whole value now and no other item gets a worse remedy, a lower value or less money. Giving back an unwanted gift doesn't count as worse. The line changes no remedy, total or record.
-- The search for advice stops after a fixed amount of work, which usually takes a few seconds. The decision then says so. Its remedies are still exact and its advice still works, but a suggestion or an exchange line may be missing, or a suggestion may ask for more than it needs.
+- The search for advice stops after a fixed amount of work, which usually takes a few seconds, and is less if any product's or receipt's name has more than 24 bytes. The decision then says so. Its remedies are still exact and its advice still works, but a suggestion or an exchange line may be missing, or a suggestion may ask for more than it needs.
 - A saved history is refused if one of its gifts has a price, or is still held and doesn't qualify. It's also refused if a unit's credit part is more than its price, if a slip holds more than it was given, or if the credit that's spent and left comes to more than was given.
 - A slip's name can be used once for each customer, unless it's cancelled, so entering a return again can't pay twice. A return that takes nothing isn't recorded.
 - A cancelled return is taken out whole, and leaves no trace. Its units are held on their old terms, its replacement gifts are taken off, and its credit is withdrawn.

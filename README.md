@@ -134,17 +134,18 @@ Add this folder to a project with `stet add DIR shop/returns`. The library uses 
 
 `past.cancel(slip)` returns the money to `take_back` and the `credit_withdrawn`, or fails with `slip_unknown` or `not_cancellable`. Taking off a replacement gift changes the `UnitId` of any later one in its purchase.
 
-A decision's `total(:refund)` is money, and its `total(:exchange)` is credit. It has a verdict for each item, with its `remedies()`, its whole `value`, the part of a refund that `stays_credit`, its `explanation`, `suggestions` and any `dearer_exchange`, and a check of each gift. A suggestion has the `conditions` for each of its products, and if it `lowers_value`, that has the figures `from` and `to`. `is_advice_cut_short` says that there were too many things to try, which can happen in a large visit, or to a customer who owns many sets. `to_json` and `History.from_json` save and load a history.
+A decision's `total(:refund)` is money, and its `total(:exchange)` is credit. It has a verdict for each item, with its `remedies()`, its whole `value`, the part of a refund that `stays_credit`, its `explanation`, `suggestions` and any `dearer_exchange`, and a check of each gift. A suggestion has the `conditions` for each of its products, and if it `lowers_value`, that has the figures `from` and `to`. `is_advice_cut_short` says that there were too many things to try, which can happen in a large visit, to a customer who owns many sets, or sooner if some name is long. `to_json` and `History.from_json` save and load a history.
 
 ## Visits that are too hard
 
-Every visit ends in the exact decision or a refusal, within about ten seconds and 1 GB. That covers a history of up to 10,000 purchases and 100,000 units, and a visit of up to a million items. Beyond those, just reading the files can take more.
+Every visit ends in the exact decision or a refusal, within about ten seconds and 1 GB. That covers a history of up to 10,000 purchases and 100,000 units, and a visit of up to a million items. Names may be of any length, as long as the history stays under about 100 MB and the visit under 300 MB. Beyond those, just reading and saving the files can take more.
 
 The library refuses by failing with `TooHard`, and the command by exiting with 1. Nothing is recorded, and the slip stays unused. The visit can be entered in parts, but that may refund less. Work is counted and not timed, so a visit is refused on every machine or on none, and a quote and a return agree.
 
 A visit may be refused if:
 - **Gifts or sets tie many of its items together.** With a gift at stake, 72 of one product in four conditions are decided, and 80 are refused. So are 24 different products that are each on two receipts with gifts, though 18 are decided. Hundreds of pieces of identical sets can be too many as well.
 - **It's very large.** That takes thousands of items, or around a thousand if tens of thousands of purchased units have to be looked through for each.
+- **Its names are very long.** With names of 200 characters, a visit still needs thousands of items to be refused. Any visit is refused if the history's names come to about 130 MB, counting a receipt's once for each unit.
 
 Twenty items against 10,000 purchases usually take about a second, and so do 1,000 of one product in mixed conditions, if no gift or set is at stake.
 
@@ -177,7 +178,7 @@ The proofs are about the library's calls on one history, and say nothing of a ca
 
 **Only tested:**
 - That the customer gets the most favorable purchases, with each tie settled as NOTES.md says. That includes that an unwanted item isn't refused needlessly, and that the search's plan always passes the checks above. Thousands of small random histories, with varied policies, days and credit, are compared with a model that tries every plan. Larger ones have to do equally well when they're shuffled.
-- Which visits are too hard, and the bound on time and memory. REVIEWS.md has a visit that overruns it. test/any_visit.py draws visits of every shape and size, test/credit.py adds credit to them, and slow/any_visit.py draws more of both.
+- Which visits are too hard, and the bound on time and memory. test/any_visit.py draws visits of every shape and size, test/credit.py adds credit to them, test/long_names.py pads their names, and slow/any_visit.py draws more of each.
 - That a suggestion works, and isn't too hard, in the other conditions that it lists, and that they're the ones that the policy takes.
 - That each dearer exchange is mentioned, unless the advice was cut short.
 - That a suggestion is made whenever some of a unit's receipt, set and gifts would earn more, and that no smaller selection of what it asks for would do, unless the advice was cut short. That it works for all the identical items that it's made to. One that helps only by way of another item may be missed.

@@ -331,7 +331,7 @@ fn decide(terms: Policy, past: History, visit: Visit) -> Decision {
   if not case.honors_faults(best) { panic("the best plan leaves no fault without its remedy") }
 
   explanations = explain.explain(case, best)
-  share = work.share_for_advice(found.spent)
+  share = work.share_for_advice(case, found.spent)
   advised = advice.advise(case, best, share)
   dearer = exchanges.find(case, best, share / 2.0)
   Decision {

@@ -12,15 +12,16 @@ import ./piles { Ceilings, Choice, Pile, Taken }
 import ./plan { Case, Match, Plan }
 import ./score { Score }
 import ./ties { Tallies, Ties }
-import ./work { TooHard, Work, max_bytes, max_work }
+import ./work { LongNames, TooHard, Work, max_bytes, max_work }
 
 // The tied piles come first. Only they get ceilings, once it's known that there's room for them.
 type Puzzle {
   piles: List<Pile>,
   tied_count: Size,
   ties: Ties,
+  names: LongNames,
+  bytes_left: F64,
   ceilings: List<Ceilings> = [],
-  bytes_left: F64 = max_bytes,
   later: List<Score> = [],  // The most that the tied piles after each one can add.
 }
 
@@ -194,8 +195,16 @@ fn Search.continue_matching(edit self, pile: Size, take matching: Matching) {
 }
 
 fn Puzzle.new(case: Case, edit spent: Work) -> Puzzle {
+  names = LongNames.of(case)
   spent += work.of(case.visit.items.size, 800.0)
     + work.of(case.visit.receipts.size + case.history.purchases.size, 80.0)
+
+  // Just sorting these into piles could fill memory, so the first step is left to refuse them.
+  bytes_left = max_bytes - names.bytes()
+  if bytes_left < 0.0 or work.to_check(case) > max_work {
+    return Puzzle { piles: [], tied_count: 0, ties: Ties.new(), names, bytes_left: -1.0 }
+  }
+
   var by_product = piles.sort_items(case.visit.items), found_ties = Ties.new(), order = Set<Text>()
   shown = Set.of(case.visit.receipts)
   for receipt, bought in case.history.purchases {
@@ -220,7 +229,7 @@ fn Puzzle.new(case: Case, edit spent: Work) -> Puzzle {
   tied_count = order.size
   order.extend(by_product.keys())
   ordered = order.map(product => by_product.swap_remove(product) else panic("a product has a pile"))
-  Puzzle { piles: ordered, tied_count, ties: found_ties }
+  Puzzle { piles: ordered, tied_count, ties: found_ties, names, bytes_left }
 }
 
 fn Puzzle.work_for_ceilings(self) -> Work {
@@ -331,7 +340,7 @@ fn Search.found(self, case: Case) -> Found fails TooHard {
   }
 
   found = Plan { matches }
-  spent = @spent + work.after_search(case, found)
+  spent = @spent + work.after_search(case, found, @puzzle.names)
   if spent > max_work { fail TooHard {} }
   Found { plan: found, spent }
 }
