@@ -143,7 +143,7 @@ Every visit ends in the exact decision or a refusal, within about ten seconds an
 The library refuses by failing with `TooHard`, and the command by exiting with 1. Nothing is recorded, and the slip stays unused. The visit can be entered in parts, but that may refund less. Work is counted and not timed, so a visit is refused on every machine or on none, and a quote and a return agree.
 
 A visit may be refused if:
-- **Gifts or sets tie many of its items together.** With a gift at stake, 72 of one product in four conditions are decided, and 80 are refused. So are 24 different products that are each on two receipts with gifts, though 18 are decided. Hundreds of pieces of identical sets can be too many as well.
+- **Gifts or sets tie many of its items together.** With a gift at stake, 72 of one product in four conditions are decided, and 80 are refused. So are 24 different products that are each on two receipts with gifts, though 18 are decided. Hundreds of pieces of identical sets can be too many as well, and so can a few items that hundreds of purchases with gifts could explain.
 - **It's very large.** That takes thousands of items, or around a thousand if tens of thousands of purchased units have to be looked through for each.
 - **Its names are very long.** With names of 200 characters, a visit still needs thousands of items to be refused. Any visit is refused if the history's names come to about 130 MB, counting a receipt's once for each unit.
 

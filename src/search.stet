@@ -275,9 +275,11 @@ fn Puzzle.extend(
   tie = @ties.by_unit.get(candidate.id)
   ends_pile = step.candidate + 1 == pile.candidates.size
 
-  // Every route has the same tallies open. A map only hashes them once it has a few entries.
+  // Every route has the same tallies open. A map only hashes them once it has a few entries, and
+  // then it indexes those that it has.
   tallies = (routes.first() else return []).0.tallies
   work_to_compare = 80.0 + work.of(tallies.count(), 3.0)
+  work_to_index = work.of(tallies.count(), 40.0) + work.of(tallies.open_count(), 120.0)
   work_to_hash = 80.0 + work.of(tallies.count(), 25.0) + work.of(tallies.open_count(), 50.0)
   room = @bytes_left / (800.0 + F64(tallies.count()) * 32.0) - F64(routes.size)
   spent += work.of(routes.size * (candidate.choices.size + 1), 10.0 + F64(candidate.choices.size))
@@ -308,6 +310,7 @@ fn Puzzle.extend(
     }
   }
 
+  if reached.size > 8 { spent += work_to_index }
   reached.into_list()
 }
 
