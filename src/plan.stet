@@ -129,44 +129,93 @@ pub fn Case.honors_faults(self, plan: Plan) -> Bool {
   require plan.matches.size == @visit.items.size
   claim if result { honors_faults(@policy, @history, @visit, plan.matches) }
 
-  // By product, the least that a faulty item gets, if another unit could do better for it.
-  var least = Map<Text, Remedy>()
-  for at, item in @visit.items {
-    if item.reason is :unwanted { continue }
-    if plan.matches[at] is some(matched) {
-      if matched.outcome is :refunded { continue }
-      if matched.outcome is :exchanged and item.prefers_exchange { continue }
-
-      :gift(minimum) = @unit(matched.unit).role else return false
-      if matched.outcome is :given_back {
-        if @spend_after(plan, matched.unit.receipt) >= minimum { return false }
-        continue
-      }
-    }
-
-    least[item.product] = policy.worse(plan.remedy(at), least.get(item.product) else :exchange)
-  }
-
-  least.is_empty() or not @has_better_to_spare(plan, least)
+  spare = @spare_for_faults(plan)
+  every at, item in @visit.items { item.reason is :unwanted or @honors_fault(plan, at, spare) }
 }
 
-// Whether a unit that the plan leaves would earn a fault more than its product's remedy here.
-fn Case.has_better_to_spare(self, plan: Plan, least: Map<Text, Remedy>) -> Bool {
+// By product, the best remedy that a fault could get from a unit that the plan leaves. Any such
+// unit would earn an exchange, and one that was paid for would earn a refund.
+fn Case.spare_for_faults(self, plan: Plan) -> Map<Text, Remedy> {
+  claim has_every_spare(self, plan, result)
+
+  var spare = Map<Text, Remedy>()
+  for item in @visit.items {
+    if item.reason is :faulty { spare[item.product] = :nothing }
+  }
+
   taken = Set.of(plan.matches.filter_map(entry => entry?.unit))
   for receipt, bought in @history.purchases {
+    invariant every other, done in @history.purchases {
+      _rest.has(other) or has_spares_of(self, plan, spare, other, done)
+    }
+
     if bought.date > @visit.date { continue }
     if time.days_between(bought.date, @visit.date) > @policy.faulty_days { continue }
+    spec before = spare
     for index, unit in bought.units {
-      remedy = least.get(unit.product) else continue
-      if unit.returned is not none { continue }
+      invariant every done in 0..index { has_spare(plan, spare, receipt, done, bought.units[done]) }
+      invariant every product, best in spare {
+        before.get(product) is some(was) and not was.beats(best)
+      }
 
-      // Any such unit would earn an exchange, and one that was paid for would earn a refund.
-      if remedy is :exchange and unit.role is :gift(_) { continue }
-      if not taken.has(UnitId { receipt, index }) { return true }
+      edit best = spare.get(unit.product) else continue
+      if best is :refund or unit.returned is not none { continue }
+      if taken.has(UnitId { receipt, index }) { continue }
+      best = if unit.role is :gift(_) { :exchange } else { :refund }
     }
   }
 
-  false
+  spare
+}
+
+spec fn has_every_spare(case: Case, plan: Plan, spare: Map<Text, Remedy>) -> Bool {
+  every receipt, bought in case.history.purchases {
+    has_spares_of(case, plan, spare, receipt, bought)
+  }
+}
+
+spec fn has_spares_of(
+  case: Case,
+  plan: Plan,
+  spare: Map<Text, Remedy>,
+  receipt: Str,
+  bought: Purchase,
+) -> Bool {
+  bought.date > case.visit.date
+    or time.days_between(bought.date, case.visit.date) > case.policy.faulty_days
+    or every index, unit in bought.units { has_spare(plan, spare, receipt, index, unit) }
+}
+
+spec fn has_spare(
+  plan: Plan,
+  spare: Map<Text, Remedy>,
+  receipt: Str,
+  index: Int,
+  unit: Unit,
+) -> Bool {
+  best = spare.get(unit.product) else return true
+  unit.returned is not none
+    or fairness.is_taken(plan.matches, plan.matches.size, receipt, index)
+    or best is :refund
+    or (best is :exchange and unit.role is :gift(_))
+}
+
+fn Case.honors_fault(self, plan: Plan, at: Size, spare: Map<Text, Remedy>) -> Bool {
+  proved require has_every_spare(self, plan, spare)
+  claim if result and @visit.items[at].reason is :faulty {
+    honors_fault(@policy, @history, @visit, plan.matches, @visit.items[at], plan.matches[at])
+  }
+
+  item = @visit.items[at]
+  matched = plan.matches[at] else return spare[item.product] is :nothing
+  id = matched.unit
+  match matched.outcome {
+    :refunded => true
+    :exchanged => {
+      item.prefers_exchange or (@unit(id).role is :gift(_) and spare[item.product] is not :refund)
+    }
+    :given_back => @unit(id).role is :gift(minimum) and @spend_after(plan, id.receipt) < minimum
+  }
 }
 
 // Whether a purchase is within the last window. After that, a gift can still be given back.
