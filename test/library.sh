@@ -57,6 +57,23 @@ fn main() {
 END
 test "$(stet run src/mistake.stet)" = "0.00 40.00 false"
 
+cat > src/warning.stet <<'END'
+import time { Date }
+import shop/returns { History, Item, LoweredValue, Policy, Sale, SoldItem, Visit }
+
+fn main() {
+  date = Date { year: 2027, month: 1, day: 8 }
+  var past = History.new()
+  past.add_sale(Sale { receipt: "A", date, items: [SoldItem { product: "cream", price: 5 }] })
+  past.add_sale(Sale { receipt: "B", date, items: [SoldItem { product: "cream", price: 90 }] })
+  visit = Visit { date, items: [Item { product: "cream", condition: :sealed, reason: :unwanted }] }
+  told = returns.quote(Policy {}, past, visit).verdicts[0].suggestions
+  lowered: LoweredValue = told[0].lowers_value else return
+  Console.print("{lowered.from} {lowered.to} {told[1].lowers_value is none}")
+}
+END
+test "$(stet run src/warning.stet)" = "90.00 5.00 true"
+
 for call in 'record("S-1", date, [])' 'replace_gifts([])'; do
   sed "s/^  var past = .*/&\\n  past.$call/" src/main.stet > src/misuse.stet
   if stet check src/misuse.stet > refusal 2>&1; then exit 1; fi
