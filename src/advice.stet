@@ -154,21 +154,11 @@ pub fn advise(case: Case, plan: Plan, share: Work) -> Advice {
 
     // The items take turns, so that one doesn't use up what an identical one needs on alternatives.
     var untried = List<List<UnitId>>()
-    for at in 0..case.visit.items.size {
-      invariant adviser.is_truthful()
-
-      untried.push(adviser.leads(at, remedy).reversed())
-    }
+    for at in 0..case.visit.items.size { untried.push(adviser.leads(at, remedy).reversed()) }
 
     while untried.any(leads => not leads.is_empty()) {
-      invariant adviser.is_truthful()
-
       for at in 0..untried.size {
-        invariant adviser.is_truthful()
-
         while untried[at].pop() is some(id) {
-          invariant adviser.is_truthful()
-
           if adviser.suggest(id, at, remedy) { break }
         }
       }

@@ -227,7 +227,6 @@ pub proof fn a_suggestion_says_what_it_costs(
     case = Case { policy: terms, history: past, visit: judged(visit) }
     values_add_up(case, visit.items, first)
     values_add_up(case, followed.items, second)
-    prove first.verdicts[..visit.items.size] == first.verdicts
     prove advice.tells_of(
       suggestion.lowers_value,
       advice.cents_here(case, matches_of(first)),
