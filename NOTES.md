@@ -1,9 +1,5 @@
 # Notes
 
-## Open questions for the owner
-- Should the line about a lower value cover products that come opened or used? Today it goes by sealed ones, as the ticket for rule 12 says. A suggestion that also lists other conditions earns its remedy in those, but the items may then be worth more or less than the quote said.
-- Should names have a longest length? Today they don't, so no program could keep rule 14 for every file. README.md now gives the sizes of file that it's kept for.
-
 ## Rules that must always hold
 1. No purchased unit is ever returned twice.
 2. When several purchases could explain my items, I get the most favorable ones, or else a prompt refusal that changes nothing.
