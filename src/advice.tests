@@ -4,7 +4,7 @@ import ./history { History }
 import ./plan { Visit }
 import ./policy { Policy }
 import ./purchase { Piece, Quantity, Sale, SoldSet, Unit }
-import ./report
+import ./quotes { quoted }
 import ./samples { gift, history_of, one, opened, sale, sealed, set_of, used, visit_with }
 import ./worlds
 
@@ -119,16 +119,9 @@ test "spares are asked for until one of them has to be the set's own piece" {
     == [[Suggestion { bring, remedy: :exchange, conditions: each_in(bring, [:sealed, :used]) }]]
 }
 
-// The suggestions in a quote as they're printed, any word that they were cut short, and its totals.
-fn printed_advice(
-  sales: [Sale],
-  items: [Item],
-  receipts: [Name],
-  terms: Policy = Policy {},
-) -> List<Text> {
-  decision = counter.quote(terms, history_of(sales), visit_with(items, receipts))
-  report.of_decision(items, decision)
-    .lines()
+// The suggestions in a printed quote, any word that they were cut short, and its totals.
+fn advice_in(quote: Str) -> List<Text> {
+  quote.lines()
     .filter(
       line => ["   For ", "   That ", "There ", "Refund "].any(start => line.starts_with(start))
     )
@@ -137,7 +130,7 @@ fn printed_advice(
 
 test "a suggestion that would lower the item's value says so" {
   sales = [sale("A", 40, [one("cream", 80)]), sale("B", 5, sets: [set_of(["cream", "soap"], 20)])]
-  expect printed_advice(sales, [sealed("cream")], ["A", "B"]) == [
+  expect advice_in(quoted(history_of(sales), [sealed("cream")])) == [
     "   For a refund, bring the set's soap (sealed).",
     "   That would lower the value of what's here from 80.00 to 10.00.",
     "Refund 0.00, exchange 80.00",
@@ -146,18 +139,21 @@ test "a suggestion that would lower the item's value says so" {
 
 test "so does a receipt, unless its price is as high" {
   dear = sale("B", 40, [one("cream", 90)])
-  expect printed_advice([sale("A", 5, [one("cream", 5)]), dear], [sealed("cream")], []) == [
+  cheap = history_of([sale("A", 5, [one("cream", 5)]), dear])
+  expect advice_in(quoted(cheap, [sealed("cream")], has_receipts: false)) == [
     "   For a refund, bring receipt A.",
     "   That would lower the value of what's here from 90.00 to 5.00.",
     "Refund 0.00, exchange 90.00",
   ]
-  expect printed_advice([sale("A", 5, [one("cream", 90)]), dear], [sealed("cream")], [])
+
+  as_dear = history_of([sale("A", 5, [one("cream", 90)]), dear])
+  expect advice_in(quoted(as_dear, [sealed("cream")], has_receipts: false))
     == ["   For a refund, bring receipt A.", "Refund 0.00, exchange 90.00"]
 }
 
 test "the value that would be lowered is that of all the items on the counter" {
   sales = [sale("A", 5, [one("soap", 20)], [set_of(["soap", "mask"], 30)], [gift("tote", 40)])]
-  expect printed_advice(sales, [sealed("soap"), sealed("mask")], ["A"]) == [
+  expect advice_in(quoted(history_of(sales), [sealed("soap"), sealed("mask")])) == [
     "   For a refund, bring the free tote (sealed).",
     "   That would lower the value of what's here from 35.00 to 30.00.",
     "   For a refund, bring the free tote (sealed).",
@@ -169,7 +165,7 @@ test "the value that would be lowered is that of all the items on the counter" {
 test "a gift that isn't needed isn't asked for, and nor is a spare for it" {
   items = [one("soap", 20), one("cream", 80), one("serum", 60)]
   sales = [sale("A", 5, items, gifts: [gift("cream", 75), gift("tote", 150)])]
-  expect printed_advice(sales, [sealed("soap")], ["A"])
+  expect advice_in(quoted(history_of(sales), [sealed("soap")]))
     == ["   For a refund, bring the free tote (sealed).", "Refund 0.00, exchange 20.00"]
 }
 
@@ -180,7 +176,7 @@ test "one mask is asked for if it would do, though two or three wouldn't" {
   ]
   items = [sealed("toner"), sealed("mask")]
   expect advice_on(sales, items, ["A", "B"])[0] == [refund_for([:piece("mask")])]
-  expect printed_advice(sales, items + [sealed("mask")], ["A", "B"])
+  expect advice_in(quoted(history_of(sales), items + [sealed("mask")]))
     == ["Refund 90.00, exchange 0.00"]
 }
 
@@ -204,7 +200,7 @@ fn calendar(quantity: Quantity = 1) -> SoldSet {
 test "a large set is asked for whole, though it has too many selections to try" {
   sales = [sale("A", 5, sets: [calendar()], gifts: [gift("tote", 75)])]
   pieces = doors(24)[1..].map(door => "the set's {door} (sealed)").join(", ")
-  expect printed_advice(sales, [sealed("door 0")], ["A"]) == [
+  expect advice_in(quoted(history_of(sales), [sealed("door 0")])) == [
     "   For a refund, bring {pieces} and the free tote (sealed).",
     "Refund 0.00, exchange 10.00",
   ]
@@ -240,9 +236,9 @@ test "a gift is suggested even if bringing the rest of the set would spoil the r
   sales = [sale("A", 5, sets: [SoldSet { price: 60, pieces }], gifts: gifts)]
   items = [sealed("cleanser"), opened("pouch")]
   terms = Policy { broken_set: :refund }
-  expect printed_advice(sales, items, ["A"], terms)
+  expect advice_in(quoted(history_of(sales), items, terms))
     == ["   For a refund, bring the free tote (sealed).", "Refund 0.00, exchange 20.00"]
-  expect printed_advice(sales, items + [sealed("tote")], ["A"], terms)
+  expect advice_in(quoted(history_of(sales), items + [sealed("tote")], terms))
     == ["Refund 20.00, exchange 0.00"]
 }
 
@@ -259,7 +255,7 @@ test "sets that list their pieces in different orders call for one suggestion" {
     sale("A", 5, sets: [set_of(["cream", "soap", "serum"], 60)]),
     sale("B", 5, sets: [set_of(["serum", "soap", "cream"], 60)]),
   ]
-  expect printed_advice(sales, [sealed("cream")], ["A", "B"]) == [
+  expect advice_in(quoted(history_of(sales), [sealed("cream")])) == [
     "   For a refund, bring the set's soap (sealed) and the set's serum (sealed).",
     "Refund 0.00, exchange 20.00",
   ]

@@ -3,18 +3,9 @@ import ./advice { Suggestion }
 import ./counter
 import ./history { History }
 import ./policy { Policy }
-import ./purchase { Sale }
-import ./report
+import ./quotes { quoted }
 import ./samples { gift, history_of, one, opened, sale, sealed, set_of, visit_with }
 import ./worlds
-
-// The lines of a quote, when the customer has every receipt.
-fn quoted(sales: [Sale], items: [Item], terms: Policy = Policy {}) -> List<Text> {
-  visit = visit_with(items, sales.map(sold => sold.receipt))
-  report.of_decision(items, counter.quote(terms, history_of(sales), visit))
-    .lines()
-    .map(line => "{line.trim()}")
-}
 
 test "a missing piece may come in any condition that the policy would refund" {
   (terms, conditions) = each(
@@ -23,41 +14,43 @@ test "a missing piece may come in any condition that the policy would refund" {
     (Policy { used: :refund }, "sealed or used"),
     (Policy { opened: :refund, used: :refund }, "sealed, opened or used"),
   )
-  lines =
-    quoted([sale("A", 5, sets: [set_of(["cleanser", "serum"], 60)])], [sealed("cleanser")], terms)
+  past = history_of([sale("A", 5, sets: [set_of(["cleanser", "serum"], 60)])])
+  lines = quoted(past, [sealed("cleanser")], terms).lines()
   expect lines[0] == "1. cleanser (sealed, unwanted): exchange, 30.00"
-  expect lines[2] == "For a refund, bring the set's serum ({conditions})."
+  expect lines[2] == "   For a refund, bring the set's serum ({conditions})."
 }
 
 test "an opened piece will do for an exchange" {
-  sales = [sale("A", 40, sets: [set_of(["cleanser", "serum"], 60)])]
-  lines = quoted(sales, [sealed("cleanser")], Policy { broken_set: :nothing })
+  past = history_of([sale("A", 40, sets: [set_of(["cleanser", "serum"], 60)])])
+  lines = quoted(past, [sealed("cleanser")], Policy { broken_set: :nothing }).lines()
   expect lines[0] == "1. cleanser (sealed, unwanted): nothing"
-  expect lines[2] == "For an exchange, bring the set's serum (sealed or opened)."
+  expect lines[2] == "   For an exchange, bring the set's serum (sealed or opened)."
 }
 
 test "an opened gift will do where an opened item is refunded" {
-  sales = [sale("A", 5, [one("cream", 80)], gifts: [gift("tote", 50)])]
-  lines = quoted(sales, [sealed("cream")], Policy { opened: :refund })
+  past = history_of([sale("A", 5, [one("cream", 80)], gifts: [gift("tote", 50)])])
+  lines = quoted(past, [sealed("cream")], Policy { opened: :refund }).lines()
   expect lines[0] == "1. cream (sealed, unwanted): exchange, 80.00"
-  expect lines[2] == "For a refund, bring the free tote (sealed or opened)."
+  expect lines[2] == "   For a refund, bring the free tote (sealed or opened)."
 }
 
 test "every door of a calendar may be opened, though that's too many mixes to try" {
   doors = List.filled_by(24, number => "door {number}")
-  sales = [sale("A", 5, sets: [set_of(doors.map(door => door[..]), 48)])]
-  expect quoted(sales, [sealed("door 0")], Policy { opened: :refund })[2]
+  past = history_of([sale("A", 5, sets: [set_of(doors.map(door => door[..]), 48)])])
+  expect quoted(past, [sealed("door 0")], Policy { opened: :refund })
+      .lines()[2]
       .count("(sealed or opened)")
     == 23
-  expect quoted(sales, [opened("door 0")], Policy { broken_set: :nothing })[2]
+  expect quoted(past, [opened("door 0")], Policy { broken_set: :nothing })
+      .lines()[2]
       .count("(sealed or opened)")
     == 23
 }
 
 test "a dozen half sets are each told that an opened piece will do" {
-  sales = [sale("A", 5, sets: [set_of(["soap", "toner"], 30, 12)])]
-  lines = quoted(sales, List.filled(12, sealed("soap")), Policy { opened: :refund })
-  expect lines.count(line => line == "For a refund, bring the set's toner (sealed or opened).")
+  past = history_of([sale("A", 5, sets: [set_of(["soap", "toner"], 30, 12)])])
+  lines = quoted(past, List.filled(12, sealed("soap")), Policy { opened: :refund }).lines()
+  expect lines.count(line => line == "   For a refund, bring the set's toner (sealed or opened).")
     == 12
 }
 

@@ -7,9 +7,11 @@ import ./model
 import ./plan { Visit }
 import ./policy { Item, Name, Policy }
 import ./purchase { Money, Price, Sale }
+import ./quotes { quoted, totals_in, with_receipts }
 import ./report
 import ./samples {
-  credit_sale, faulty, gift, history_of, one, opened, sale, sealed, set_of, today, visit_with,
+  credit_sale, date_of, faulty, gift, history_of, one, opened, sale, sealed, set_of, today,
+  visit_with,
 }
 import ./worlds
 
@@ -72,7 +74,7 @@ test "a sale that's refused spends nothing" {
   (sold, problem) = each(
     (Sale { ..good, slips: ["S-1", "S-9"] }, Problem.slip_unknown("S-9")),
     (Sale { ..good, slips: ["S-1", "S-2", "S-1"] }, Problem.slip_listed_twice("S-1")),
-    (Sale { ..good, date: sale("X", 1).date }, Problem.slip_after_sale("S-2")),
+    (Sale { ..good, date: date_of(1) }, Problem.slip_after_sale("S-2")),
     (Sale { ..good, receipt: "A" }, Problem.receipt_repeated("A")),
     (Sale { ..good, gifts: [gift("tote", 0.01)] }, Problem.gift_not_earned("X", "tote")),
   )
@@ -100,32 +102,19 @@ test "a saved history is refused if it has spent more than it was given, or a un
   ) fails json.Error { .. }
 }
 
-fn with_receipts(past: History, items: [Item]) -> Visit { visit_with(items, past.purchases.keys()) }
-
-fn lines_for(past: History, visit: Visit, terms: Policy = Policy {}) -> List<Text> {
-  report.of_decision(visit.items, counter.quote(terms, past, visit))
-    .lines()
-    .map(line => "{line.trim()}")
-}
-
-// The lines of a quote, when the customer has every receipt.
-fn quoted(past: History, items: [Item], terms: Policy = Policy {}) -> List<Text> {
-  lines_for(past, with_receipts(past, items), terms)
-}
-
 test "an exchange or a fault gets the whole price, and a change of mind only the money part" {
   var past = after_exchange()
   expect report.of_payment(past.add_sale(credit_sale("X", [one("concealer", 45)])))
     == "Credit used 40.00, to pay 5.00, credit left 0.00\n"
-  expect quoted(past, [Item { ..faulty("concealer"), condition: :used }]) == [
+  expect quoted(past, [Item { ..faulty("concealer"), condition: :used }]).lines() == [
     "1. concealer (used, faulty): refund or exchange, 45.00",
-    "From receipt X.",
+    "   From receipt X.",
     "Refund 45.00, exchange 0.00",
   ]
-  expect quoted(past, [opened("concealer")]).last() == "Refund 0.00, exchange 45.00"
-  expect quoted(past, [sealed("concealer")]) == [
+  expect totals_in(quoted(past, [opened("concealer")])) == "Refund 0.00, exchange 45.00"
+  expect quoted(past, [sealed("concealer")]).lines() == [
     "1. concealer (sealed, unwanted): refund or exchange, 45.00, of which 40.00 stays credit",
-    "From receipt X.",
+    "   From receipt X.",
     "Refund 5.00, exchange 40.00",
   ]
 
@@ -140,7 +129,7 @@ test "of identical units, those with the most money in them are refunded first" 
     (2, "Refund 35.00, exchange 15.00"),
     (3, "Refund 35.00, exchange 40.00"),
   )
-  expect quoted(past, List.filled(count, sealed("lipstick"))).last() == totals
+  expect totals_in(quoted(past, List.filled(count, sealed("lipstick")))) == totals
 }
 
 test "a slip whose return only refunded money has nothing left" {
@@ -157,19 +146,20 @@ test "only money earns a gift" {
   expect past.credit_left("S-1") == 40
 
   past.add_sale(credit_sale("X", [one("cream", 80)], gifts: [gift("tote", 40)]))
-  expect quoted(past, [sealed("cream")]) == [
+  expect quoted(past, [sealed("cream")]).lines() == [
     "1. cream (sealed, unwanted): exchange, 80.00",
-    "From receipt X. No refund, as a free gift would no longer qualify.",
-    "For a refund, bring the free tote (sealed).",
+    "   From receipt X. No refund, as a free gift would no longer qualify.",
+    "   For a refund, bring the free tote (sealed).",
     "The free tote from receipt X still qualifies: it needs 40.00, and 40.00 counts.",
     "Refund 0.00, exchange 80.00",
   ]
-  expect quoted(past, [sealed("cream"), sealed("tote")]).last() == "Refund 40.00, exchange 40.00"
+  expect totals_in(quoted(past, [sealed("cream"), sealed("tote")]))
+    == "Refund 40.00, exchange 40.00"
 }
 
 test "a refund takes only its money part away from a gift" {
   sold = credit_sale("X", [one("cream", 45), one("soap", 30)], gifts: [gift("tote", 30)])
-  expect quoted(after_sales([sold]), [sealed("cream")]).last_items(2) == [
+  expect quoted(after_sales([sold]), [sealed("cream")]).lines().last_items(2) == [
     "The free tote from receipt X still qualifies: it needs 30.00, and 30.00 counts.",
     "Refund 5.00, exchange 40.00",
   ]
@@ -177,11 +167,11 @@ test "a refund takes only its money part away from a gift" {
 
 test "a piece that credit paid for is refunded for no money, along with the rest of its set" {
   past = after_sales([credit_sale("X", sets: [set_of(["cleanser", "serum"], 60)])])
-  expect quoted(past, [sealed("cleanser"), sealed("serum")]) == [
+  expect quoted(past, [sealed("cleanser"), sealed("serum")]).lines() == [
     "1. cleanser (sealed, unwanted): refund or exchange, 30.00, of which 30.00 stays credit",
-    "From receipt X.",
+    "   From receipt X.",
     "2. serum (sealed, unwanted): refund or exchange, 30.00, of which 10.00 stays credit",
-    "From receipt X.",
+    "   From receipt X.",
     "Refund 20.00, exchange 40.00",
   ]
 }
@@ -189,42 +179,42 @@ test "a piece that credit paid for is refunded for no money, along with the rest
 test "the most money comes before the largest value" {
   past =
     after_sales([credit_sale("X", [one("concealer", 45)]), sale("B", 5, [one("concealer", 30)])])
-  expect quoted(past, [sealed("concealer")]) == [
+  expect quoted(past, [sealed("concealer")]).lines() == [
     "1. concealer (sealed, unwanted): refund or exchange, 30.00",
-    "From receipt B.",
-    "As an exchange it would be worth 45.00, from receipt X.",
+    "   From receipt B.",
+    "   As an exchange it would be worth 45.00, from receipt X.",
     "Refund 30.00, exchange 0.00",
   ]
-  expect quoted(past, [faulty("concealer")])[1..]
-    == ["From receipt X.", "Refund 45.00, exchange 0.00"]
+  expect quoted(past, [faulty("concealer")]).lines()[1..]
+    == ["   From receipt X.", "Refund 45.00, exchange 0.00"]
 }
 
 test "an unwanted item that credit paid for in full is only exchanged" {
   past = after_sales([credit_sale("X", [one("lipstick", 25)])])
-  expect quoted(past, [sealed("lipstick")]) == [
+  expect quoted(past, [sealed("lipstick")]).lines() == [
     "1. lipstick (sealed, unwanted): exchange, 25.00",
-    "From receipt X. No refund, as it was paid for with credit.",
+    "   From receipt X. No refund, as it was paid for with credit.",
     "Refund 0.00, exchange 25.00",
   ]
-  expect lines_for(past, visit_with([sealed("lipstick")])) == [
+  expect quoted(past, [sealed("lipstick")], has_receipts: false).lines() == [
     "1. lipstick (sealed, unwanted): exchange, 25.00",
-    "From receipt X. No refund, as there's no receipt and it was paid for with credit.",
+    "   From receipt X. No refund, as there's no receipt and it was paid for with credit.",
     "Refund 0.00, exchange 25.00",
   ]
-  expect quoted(past, [faulty("lipstick")]).last() == "Refund 25.00, exchange 0.00"
+  expect totals_in(quoted(past, [faulty("lipstick")])) == "Refund 25.00, exchange 0.00"
 }
 
 test "so are the pieces of a set that credit paid for in full, whatever broken sets get" {
   past = after_sales([credit_sale("X", sets: [set_of(["cleanser", "serum"], 40)])])
   terms = Policy { broken_set: each(:nothing, :exchange, :refund) }
-  expect quoted(past, [sealed("cleanser"), sealed("serum")], terms) == [
+  expect quoted(past, [sealed("cleanser"), sealed("serum")], terms).lines() == [
     "1. cleanser (sealed, unwanted): exchange, 20.00",
-    "From receipt X. No refund, as it was paid for with credit.",
+    "   From receipt X. No refund, as it was paid for with credit.",
     "2. serum (sealed, unwanted): exchange, 20.00",
-    "From receipt X. No refund, as it was paid for with credit.",
+    "   From receipt X. No refund, as it was paid for with credit.",
     "Refund 0.00, exchange 40.00",
   ]
-  expect quoted(past, [sealed("cleanser"), faulty("serum")], terms).last()
+  expect totals_in(quoted(past, [sealed("cleanser"), faulty("serum")], terms))
     == "Refund 20.00, exchange 20.00"
 }
 
@@ -239,13 +229,16 @@ test "something that cost nothing wasn't paid for with credit, unless its set wa
 
 test "a receipt is suggested for the unit that took money, beside one that credit paid for" {
   past = after_sales([credit_sale("X", [one("lipstick", 25, each(2, 3))])])
-  expect lines_for(past, visit_with([sealed("lipstick")]))[2] == "For a refund, bring receipt X."
+  expect quoted(past, [sealed("lipstick")], has_receipts: false).lines()[2]
+    == "   For a refund, bring receipt X."
 }
 
 test "the rest of a set is suggested only if some such set took money" {
   for quantity in [1, 2] {
     past = after_sales([credit_sale("X", sets: [set_of(["cleanser", "serum"], 40, quantity)])])
-    expect quoted(past, [sealed("cleanser")]).has("For a refund, bring the set's serum (sealed).")
+    expect quoted(past, [sealed("cleanser")])
+        .lines()
+        .has("   For a refund, bring the set's serum (sealed).")
       == (quantity == 2)
   }
 }
@@ -254,19 +247,21 @@ test "of identical units, an exchange or a fault uses up the one that credit pai
   var past = after_sales([credit_sale("X", [one("lipstick", 25, 3)])])
   visit = with_receipts(past, [each(opened("lipstick"), faulty("lipstick"))])
   _ = counter.accept(Policy {}, edit past, visit, "S-2")
-  expect quoted(past, List.filled(2, sealed("lipstick"))).last() == "Refund 35.00, exchange 15.00"
+  expect totals_in(quoted(past, List.filled(2, sealed("lipstick"))))
+    == "Refund 35.00, exchange 15.00"
 }
 
 test "a tie goes to the oldest purchase, though a newer one was paid for with credit" {
   past = after_sales([credit_sale("X", [one("lipstick", 25)]), sale("B", 5, [one("lipstick", 25)])])
-  expect quoted(past, [each(opened("lipstick"), faulty("lipstick"))])[1]
-    .starts_with("From receipt B.")
+  expect quoted(past, [each(opened("lipstick"), faulty("lipstick"))])
+    .lines()[1]
+    .starts_with("   From receipt B.")
 }
 
 test "an exchange is only called dearer if it beats the whole value of the refund" {
   price: Price = each(45, 45.01)
   past = after_sales([credit_sale("X", [one("cream", 45)]), sale("B", 40, [one("cream", price)])])
-  expect quoted(past, [sealed("cream")]).any(line => line.starts_with("As an exchange"))
+  expect quoted(past, [sealed("cream")]).lines().any(line => line.starts_with("   As an exchange"))
     == (price > 45)
 }
 
@@ -277,11 +272,11 @@ test "a dearer exchange isn't offered if another item would get less money" {
     sale("B", 5, sets: [set_of(["cream", "soap"], 30)]),
     sale("C", 40, [one("cream", 48)]),
   ])
-  expect quoted(past, [sealed("cream"), sealed("soap")]) == [
+  expect quoted(past, [sealed("cream"), sealed("soap")]).lines() == [
     "1. cream (sealed, unwanted): refund or exchange, 15.00",
-    "From receipt B.",
+    "   From receipt B.",
     "2. soap (sealed, unwanted): refund or exchange, 15.00",
-    "From receipt B.",
+    "   From receipt B.",
     "Refund 30.00, exchange 0.00",
   ]
 }

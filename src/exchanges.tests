@@ -1,18 +1,12 @@
 import random
 import ./counter { Verdict }
 import ./policy { Item, Policy }
-import ./purchase { Sale }
-import ./report
+import ./quotes { quoted }
 import ./samples { faulty, history_of, one, sale, sealed, set_of, visit_with }
 import ./worlds
 
-fn quoted(sales: [Sale], items: [Item]) -> Text {
-  visit = visit_with(items, sales.map(sold => sold.receipt))
-  report.of_decision(items, counter.quote(Policy {}, history_of(sales), visit))
-}
-
-fn two_creams() -> List<Sale> {
-  [sale("A", 5, [one("cream", 30)]), sale("B", 40, [one("cream", 48)])]
+fn two_creams() -> History {
+  history_of([sale("A", 5, [one("cream", 30)]), sale("B", 40, [one("cream", 48)])])
 }
 
 test "a refunded item is told of a dearer exchange" {
@@ -37,13 +31,16 @@ test "an item isn't told of an exchange that another would pay for" {
 }
 
 test "a piece isn't told of an exchange that would cost the rest of its set a refund" {
-  sales = [sale("A", 5, sets: [set_of(["cream", "soap"], 30)]), sale("B", 40, [one("cream", 48)])]
-  expect not quoted(sales, [sealed("cream"), sealed("soap")]).contains("As an exchange")
-  expect quoted(sales, [sealed("cream"), faulty("soap")]).contains("As an exchange")
+  past = history_of([
+    sale("A", 5, sets: [set_of(["cream", "soap"], 30)]),
+    sale("B", 40, [one("cream", 48)]),
+  ])
+  expect not quoted(past, [sealed("cream"), sealed("soap")]).contains("As an exchange")
+  expect quoted(past, [sealed("cream"), faulty("soap")]).contains("As an exchange")
 }
 
 test "a return is recorded as the refund, whatever an exchange would be worth" {
-  var past = history_of(two_creams())
+  var past = two_creams()
   done = counter.accept(Policy {}, edit past, visit_with([sealed("cream")], ["A", "B"]), "S1")
   expect done.verdicts[0].dearer_exchange == (DearerExchange { value: 48, receipt: "B" })
   expect past.purchases["A"].units[0].returned?.outcome == :refunded
@@ -62,7 +59,7 @@ test "a bulk return at one price needs no trials" {
 }
 
 test "advice is said to be cut short if an exchange couldn't be tried" {
-  past = history_of(two_creams())
+  past = two_creams()
   case = Case { policy: Policy {}, history: past, visit: visit_with([sealed("cream")], ["A", "B"]) }
   expect find(case, search.best_plan(case), 0.0)
     == (Exchanges { offers: [none], is_cut_short: true })

@@ -1,5 +1,5 @@
 import ./report
-import ./samples { credit_sale, gift, history_of, one, sale, set_of, today }
+import ./samples { credit_sale, date_of, gift, history_of, one, sale, set_of, today }
 
 const usual = Terms { broken_set: :exchange }
 
@@ -73,7 +73,7 @@ test "returns that follow another's piece are saved in the order entered, with t
   lenient = Terms { broken_set: :refund }
   past.record("S2", today, [refund_of(4)], lenient)
   past.record("S3", today, [], usual)
-  past.record("S1", sale("A", 1).date, [refund_of(3)], usual)
+  past.record("S1", date_of(1), [refund_of(3)], usual)
   slips = History.from_json(past.to_json()).slips
   expect slips.keys() == ["S2", "S1"] and slips.values() == [lenient, usual]
 }

@@ -7,6 +7,10 @@ import ./purchase { Gift, Piece, Price, Quantity, Sale, SoldItem, SoldSet }
 
 pub const today = Date { year: 2027, month: 1, day: 8 }
 
+pub fn date_of(days_ago: Int) -> Date {
+  today.plus_days(-days_ago) else panic("the date is in range")
+}
+
 pub fn sale(
   receipt: Str,
   days_ago: Int,
@@ -14,8 +18,7 @@ pub fn sale(
   sets: [SoldSet] = [],
   gifts: [Gift] = [],
 ) -> Sale {
-  date = today.plus_days(-days_ago) else panic("the date is in range")
-  Sale { receipt, date, items, sets, gifts }
+  Sale { receipt, date: date_of(days_ago), items, sets, gifts }
 }
 
 // A sale of today's that lists slips.

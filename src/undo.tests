@@ -3,18 +3,12 @@ import random { Rng }
 import ./counter
 import ./history { Cancellation, History, Problem }
 import ./model
-import ./plan { Visit }
 import ./policy { Item, Policy }
 import ./purchase { Return, Sale }
+import ./quotes { quoted, with_receipts }
 import ./report
-import ./samples {
-  credit_sale, faulty, gift, history_of, one, opened, sale, sealed, set_of, today, visit_with,
-}
+import ./samples { credit_sale, faulty, gift, history_of, one, opened, sale, sealed, set_of, today }
 import ./worlds
-
-fn visit_on(past: History, items: [Item], days_ago: Int) -> Visit {
-  Visit { ..visit_with(items, past.purchases.keys()), date: sale("any", days_ago).date }
-}
 
 // Accepts a return with every receipt shown, and gives its refund total and exchange total.
 fn enter(
@@ -24,12 +18,8 @@ fn enter(
   days_ago: Int = 0,
   terms: Policy = Policy {},
 ) -> (Money, Money) {
-  decision = counter.accept(terms, edit past, visit_on(past, items, days_ago), slip)
+  decision = counter.accept(terms, edit past, with_receipts(past, items, days_ago), slip)
   (decision.total(:refund), decision.total(:exchange))
-}
-
-fn quoted(past: History, items: [Item], days_ago: Int = 0) -> Text {
-  report.of_decision(items, counter.quote(Policy {}, past, visit_on(past, items, days_ago)))
 }
 
 fn cancelled(take_back: Money, credit_withdrawn: Money) -> Cancellation {
@@ -66,8 +56,8 @@ test "a gift that was given back is held again, on its old terms" {
   var past = cream_and_tote()
   expect enter(edit past, "S-1", [sealed("cream"), sealed("tote")]) == (80, 0)
   expect past.cancel("S-1") == cancelled(80, 0)
-  lines = quoted(past, [sealed("cream")]).lines().map(line => "{line.trim()}")
-  expect lines.has("For a refund, bring the free tote (sealed).")
+  lines = quoted(past, [sealed("cream")]).lines()
+  expect lines.has("   For a refund, bring the free tote (sealed).")
   expect lines.last() == "Refund 0.00, exchange 80.00"
 }
 
