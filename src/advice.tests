@@ -1,10 +1,11 @@
-import random { Rng }
+import random
 import ./counter
 import ./history { History }
 import ./plan { Visit }
 import ./policy { Policy }
 import ./purchase { Piece, Quantity, Sale, SoldSet, Unit }
 import ./quotes { quoted }
+import ./revisits { at_home, count_allowed, repeated }
 import ./samples { gift, history_of, one, opened, sale, sealed, set_of, used, visit_with }
 import ./worlds
 
@@ -261,49 +262,6 @@ test "sets that list their pieces in different orders call for one suggestion" {
   ]
 }
 
-// How many items like this one are allowed the remedy, when the customer comes back with the
-// extras.
-fn count_allowed(
-  terms: Policy,
-  past: History,
-  take visit: Visit,
-  item: Item,
-  advice: Suggestion,
-) -> Int {
-  count = visit.items.size
-  for extra in advice.bring {
-    match extra {
-      :receipt(receipt) => visit.receipts.push(receipt)
-      :piece(product) | :gift(product) | :spare(product) => visit.items.push(sealed(product))
-    }
-  }
-
-  verdicts = counter.quote(terms, past, visit).verdicts
-  List
-    .filled_by(count, at => at)
-    .count(at => visit.items[at] == item and verdicts[at].remedies().has(advice.remedy))
-}
-
-// The suggestion, with this many copies of each product, or as many as the customer has at home.
-fn repeated(past: History, visit: Visit, advice: Suggestion, copies: Int) -> Suggestion {
-  units =
-    past.purchases.values().filter(each => each.date <= visit.date).flat_map(each => each.units)
-  var bring = List<Extra>(), products = visit.items.map(item => item.product)
-  for _ in 0..copies {
-    for extra in advice.bring {
-      if extra is :piece(product) | :gift(product) | :spare(product) {
-        held = units.count(unit => unit.product == product and unit.returned is none)
-        if products.count(other => other == product) >= held { continue }
-        products.push(product)
-      }
-
-      bring.push(extra)
-    }
-  }
-
-  Suggestion { ..advice, bring }
-}
-
 test "following a suggestion earns its remedy for all who were told, and needs each part" {
   set_time_limit(120s)
   var rng = random.new(each(0..3000))
@@ -314,6 +272,7 @@ test "following a suggestion earns its remedy for all who were told, and needs e
   decision = counter.quote(terms, past, visit)
   expect not decision.is_advice_cut_short
 
+  case = Case { policy: terms, history: past, visit }
   verdicts = decision.verdicts
   for at, verdict in verdicts {
     item = visit.items[at]
@@ -323,12 +282,13 @@ test "following a suggestion earns its remedy for all who were told, and needs e
       .map(other => verdicts[other])
     for advice in verdict.suggestions {
       expect advice.remedy.beats(verdict.best())
-      now = count_allowed(terms, past, visit, item, Suggestion { ..advice, bring: [] })
-      expect count_allowed(terms, past, visit, item, advice) > now
+      now = count_allowed(case, item, advice.remedy, [])
+      expect count_allowed(case, item, advice.remedy, advice.bring) > now
 
       told = 1 + twins.count(twin => twin.suggestions.has(advice))
       expect any copies in 1..=verdicts.size {
-        count_allowed(terms, past, visit, item, repeated(past, visit, advice, copies)) >= now + told
+        count_allowed(case, item, advice.remedy, repeated(past, visit, advice.bring, copies))
+          >= now + told
       }
 
       // With a part left out, it earns only what identical items were told that the rest would.
@@ -338,8 +298,7 @@ test "following a suggestion earns its remedy for all who were told, and needs e
           twin.suggestions.any(theirs => theirs.bring.all(extra => bring.has(extra)))
         })
 
-        expect count_allowed(terms, past, visit, item, Suggestion { ..advice, bring })
-          <= now + promised
+        expect count_allowed(case, item, advice.remedy, bring) <= now + promised
       }
     }
   }
@@ -359,12 +318,10 @@ test "a lone item gets a suggestion if bringing everything else would improve it
   }
 
   if everything.find(:piece(item.product)) is some(itself) { _ = everything.remove(itself) }
+  case = Case { policy: terms, history: past, visit }
   verdict = counter.quote(terms, past, visit).verdicts[0]
   for remedy in Remedy.all.filter(remedy => remedy.beats(verdict.best())) {
-    if count_allowed(terms, past, visit, item, Suggestion { bring: everything, remedy }) == 0 {
-      continue
-    }
-
+    if count_allowed(case, item, remedy, everything) == 0 { continue }
     expect verdict.suggestions.any(advice => not remedy.beats(advice.remedy))
   }
 }
@@ -418,16 +375,6 @@ fn untold_gain(
   gain
 }
 
-// A visit whose faulty items are entered as they're judged, so that identical ones look it.
-fn any_judged_visit(edit rng: Rng, past: History, max_items: Int) -> Visit {
-  var visit = worlds.any_visit(edit rng, past, max_items)
-  for edit item in visit.items {
-    if item.reason is :faulty { item.condition = :sealed }
-  }
-
-  visit
-}
-
 test "no smaller selection of what a suggestion asks for would do" {
   set_time_limit(120s)
   var rng = random.new(each(0..3000))
@@ -438,7 +385,7 @@ test "no smaller selection of what a suggestion asks for would do" {
     worlds.any_tangle(edit rng, 3)
   }
 
-  visit = any_judged_visit(edit rng, past, 4)
+  visit = worlds.any_judged_visit(edit rng, past, 4)
   decision = counter.quote(terms, past, visit)
   expect not decision.is_advice_cut_short
 
@@ -458,20 +405,14 @@ test "no smaller selection of what a suggestion asks for would do" {
 
 // What a customer has at home that bears on one unit: its receipt, and all of each product that's
 // in its set or is one of its purchase's gifts.
-fn at_home_for(past: History, visit: Visit, receipt: Name, unit: Unit) -> List<Extra> {
+fn bearing_on(past: History, visit: Visit, receipt: Name, unit: Unit) -> List<Extra> {
   own = past.purchases[receipt].units.filter(other => {
     other.role is :gift(_) or (other.role is :piece(_) and other.role == unit.role)
   })
 
   var things = List<Extra>()
-  for bought in past.purchases.values().filter(each => each.date <= visit.date) {
-    for held in bought.units.filter(each => each.returned is none) {
-      if own.any(other => other.product == held.product) { things.push(:piece(held.product)) }
-    }
-  }
-
-  for item in visit.items {
-    if things.find(:piece(item.product)) is some(here) { _ = things.remove(here) }
+  for product, count in at_home(past, visit) {
+    if own.any(other => other.product == product) { things.grow_by(count, :piece(product)) }
   }
 
   if not visit.receipts.has(receipt) { things.push(:receipt(receipt)) }
@@ -488,7 +429,7 @@ test "a suggestion is made if any selection of a unit's receipt, set and gifts w
     worlds.any_tangle(edit rng, 2)
   }
 
-  visit = any_judged_visit(edit rng, past, 3)
+  visit = worlds.any_judged_visit(edit rng, past, 3)
   decision = counter.quote(terms, past, visit)
   expect not decision.is_advice_cut_short
 
@@ -510,7 +451,7 @@ test "a suggestion is made if any selection of a unit's receipt, set and gifts w
               and decision.verdicts[at].matched?.unit == id
           )
           if unit.product != item.product or is_used { continue }
-          for bring in every_selection(at_home_for(past, visit, receipt, unit)) {
+          for bring in every_selection(bearing_on(past, visit, receipt, unit)) {
             next = plan_with(case, bring)
             helped = twins.filter(at => not remedy.beats(next.remedy(at)))
             expect helped.size <= now or helped.all(at => next.matches[at]?.unit != id)

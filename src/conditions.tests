@@ -1,10 +1,10 @@
 import random { Rng }
 import ./advice { Suggestion }
 import ./counter
-import ./history { History }
 import ./policy { Policy }
 import ./quotes { quoted }
-import ./samples { gift, history_of, one, opened, sale, sealed, set_of, visit_with }
+import ./revisits { count_allowed, products_in, repeated }
+import ./samples { gift, history_of, one, opened, sale, sealed, set_of }
 import ./worlds
 
 test "a missing piece may come in any condition that the policy would refund" {
@@ -54,28 +54,6 @@ test "a dozen half sets are each told that an opened piece will do" {
     == 12
 }
 
-// How many items like this one are allowed the remedy, when the customer comes back with the
-// suggestion's receipts and these items.
-fn count_allowed(
-  terms: Policy,
-  past: History,
-  take visit: Visit,
-  item: Item,
-  told: Suggestion,
-  brought: [Item],
-) -> Int {
-  count = visit.items.size
-  for extra in told.bring {
-    if extra is :receipt(receipt) { visit.receipts.push(receipt) }
-  }
-
-  visit.items.extend(brought)
-  next = search.best_plan(Case { policy: terms, history: past, visit })
-  List
-    .filled_by(count, at => at)
-    .count(at => visit.items[at] == item and not told.remedy.beats(next.remedy(at)))
-}
-
 // Every way to give each of these products one of its conditions, or a sample if they're too many.
 fn some_mixes(
   edit rng: Rng,
@@ -114,23 +92,6 @@ fn is_reordering(a: Suggestion, b: Suggestion) -> Bool {
     and a.bring.map(extra => "{extra}").sorted() == b.bring.map(extra => "{extra}").sorted()
 }
 
-// A copy of the products for each item that was told, as far as the customer has them at home.
-fn for_each_told(past: History, visit: Visit, products: [Name], told: Int) -> List<Name> {
-  units =
-    past.purchases.values().filter(each => each.date <= visit.date).flat_map(each => each.units)
-  var brought = List<Name>()
-  for _ in 0..told {
-    for product in products {
-      held = units.count(unit => unit.product == product and unit.returned is none)
-      in_hand = visit.items.count(item => item.product == product)
-        + brought.count(other => other == product)
-      if in_hand < held { brought.push(product) }
-    }
-  }
-
-  brought
-}
-
 test "a suggestion works in every mix that it lists, and lists all that the policy takes if that works" {
   set_time_limit(120s)
   var rng = random.new(each(0..3000))
@@ -142,15 +103,12 @@ test "a suggestion works in every mix that it lists, and lists all that the poli
   }
 
   past = worlds.any_history(edit rng, has_credit: each(false, true), max_sales: 4)
-  var visit = worlds.any_visit(edit rng, past, 4)
-  for edit item in visit.items {
-    if item.reason is :faulty { item.condition = :sealed }
-  }
-
+  visit = worlds.any_judged_visit(edit rng, past, 4)
+  case = Case { policy: terms, history: past, visit }
   verdicts = counter.quote(terms, past, visit).verdicts
   for at, item in visit.items {
     for told in verdicts[at].suggestions {
-      products: List<Name> = told.bring.filter_map(extra => extra.product()).map(product => product)
+      products = products_in(told.bring)
       takes = Map.of(products, product => (product, policy_takes(terms, told, product)))
       expect told.conditions.size == takes.size
       expect takes.all(
@@ -162,23 +120,22 @@ test "a suggestion works in every mix that it lists, and lists all that the poli
         List.filled_by(verdicts.size, other => other).filter(other => visit.items[other] == item)
       now = twins.count(other => verdicts[other].remedies().has(told.remedy))
       expect some_mixes(edit rng, products, told.conditions)
-        .all(mix => count_allowed(terms, past, visit, item, told, mix) > now)
+        .all(mix => count_allowed(case, item, told.remedy, told.bring, mix) > now)
 
       told_count = twins.count(other => {
         verdicts[other].suggestions.any(theirs => is_reordering(theirs, told))
       })
 
       if told_count > 1 {
-        for_all = for_each_told(past, visit, products, told_count)
-        if_sealed =
-          count_allowed(terms, past, visit, item, told, for_all.map(product => sealed(product)))
-        expect some_mixes(edit rng, for_all, told.conditions).all(
-          mix => count_allowed(terms, past, visit, item, told, mix)
+        for_all = repeated(past, visit, told.bring, told_count)
+        if_sealed = count_allowed(case, item, told.remedy, for_all)
+        expect some_mixes(edit rng, products_in(for_all), told.conditions).all(
+          mix => count_allowed(case, item, told.remedy, told.bring, mix)
             >= min(if_sealed, now + told_count)
         )
       } else if told.conditions != takes and products.size <= 3 {
         expect some_mixes(edit rng, products, takes)
-          .any(mix => count_allowed(terms, past, visit, item, told, mix) <= now)
+          .any(mix => count_allowed(case, item, told.remedy, told.bring, mix) <= now)
       }
     }
   }

@@ -146,3 +146,13 @@ pub fn any_visit(edit rng: Rng, past: History, max_items: Int) -> Visit {
   date = today.plus_days(pick(edit rng, delays)) else panic("the date is in range")
   Visit { date, receipts, items }
 }
+
+// A visit whose faulty items are entered as they're judged, so that identical ones look it.
+pub fn any_judged_visit(edit rng: Rng, past: History, max_items: Int) -> Visit {
+  var visit = any_visit(edit rng, past, max_items)
+  for edit item in visit.items {
+    if item.reason is :faulty { item.condition = :sealed }
+  }
+
+  visit
+}
