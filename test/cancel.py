@@ -2,16 +2,16 @@
 """Cancels returns in the largest histories, through the built program, $PROGRAM."""
 import json
 
-from driver import TODAY, answer, save
-
-
-def unit(product, paid, role, slip=None, outcome="exchanged"):
-    returned = {"slip": slip, "date": str(TODAY), "reason": "faulty", "outcome": outcome}
-    return {"product": product, "paid": paid, "role": role} | ({"returned": returned} if slip else {})
+from driver import answer, save
+from samples import purchase, returned, unit
 
 
 def history(receipts):
-    return {"purchases": {name: {"date": str(TODAY), "units": units} for name, units in receipts}}
+    return {"purchases": {name: purchase(units) for name, units in receipts}}
+
+
+def faulty_on(slip, outcome="exchanged"):
+    return returned(slip, "faulty", outcome) if slip else None
 
 
 def expect_cancelled(before, slip, totals, after):
@@ -22,7 +22,7 @@ def expect_cancelled(before, slip, totals, after):
 
 # One return has every piece of ten thousand sets, at the highest price.
 def sets(slip):
-    pieces = [unit(f"door {n}", 1_000_000_000, {"piece": 1}, slip, "refunded") for n in range(10)]
+    pieces = [unit(f"door {n}", 1_000_000_000, {"piece": 1}, faulty_on(slip, "refunded")) for n in range(10)]
     return history((f"R{number}", pieces) for number in range(10_000))
 
 
@@ -31,7 +31,7 @@ expect_cancelled(sets("S"), "S", "take back 100000000000000.00, credit withdrawn
 # One return had fifty thousand gifts replaced, which are all alike or all different.
 NOTHING = "take back 0.00, credit withdrawn 0.00"
 for kinds in [1, 50_000]:
-    gifts = lambda slip: [unit(f"tote {n % kinds}", 0, {"gift": 0}, slip) for n in range(50_000)]
+    gifts = lambda slip: [unit(f"tote {n % kinds}", 0, {"gift": 0}, faulty_on(slip)) for n in range(50_000)]
     replaced = history([("A", gifts("S") + gifts(None))])
     expect_cancelled(replaced, "S", NOTHING, history([("A", gifts(None))]))
 
@@ -39,7 +39,7 @@ for kinds in [1, 50_000]:
 # One gift has been replaced again and again.
 def chain(count):
     slips = [f"S-{number}" for number in range(count)]
-    totes = [unit("tote", 0, {"gift": 0}, slip) for slip in slips + [None]]
+    totes = [unit("tote", 0, {"gift": 0}, faulty_on(slip)) for slip in slips + [None]]
     return history([("A", totes)]) | {"slips": {slip: {"broken_set": "exchange"} for slip in slips}}
 
 

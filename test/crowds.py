@@ -1,13 +1,13 @@
 """Draws customers and visits of every shape, from a handful of items to tens of thousands."""
-import datetime
 import itertools
 import random
 
-from driver import TODAY, answer, item, save
+import samples
+from driver import answer, save
+from samples import KINDS, item
 
 # The largest history that README.md's bound covers.
 MAX_PURCHASES, MAX_UNITS, MAX_NAME_BYTES = 10_000, 100_000, 50_000_000
-KINDS = list(itertools.product(["sealed", "opened", "used"], ["unwanted", "faulty"], [False, True]))
 
 
 def up_to(rng, limit):
@@ -30,16 +30,15 @@ def any_purchases(rng):
             line = [(rng.choice(products), rng.randint(0, dearest)) for _ in range(size)]
             for _ in range(min(quantity, max(1, room // size))):
                 role = {"piece": next(sets)} if size > 1 else "single"
-                units += [{"product": name, "paid": cents / 100, "role": role} for name, cents in line]
+                units += [samples.unit(name, cents / 100, role) for name, cents in line]
 
         units = units[:max(1, room - gift_count)]
         spend = sum(round(unit["paid"] * 100) for unit in units)
         for _ in range(min(gift_count, room)):
             minimum = {"gift": int(spend * rng.choice([0.1, 0.6, 0.9, 1])) / 100}
-            units.append({"product": rng.choice(["tote", products[0]]), "paid": 0, "role": minimum})
+            units.append(samples.unit(rng.choice(["tote", products[0]]), 0, minimum))
 
-        date = TODAY - datetime.timedelta(rng.randint(0, oldest))
-        purchases[f"R{number}"] = {"date": str(date), "units": units}
+        purchases[f"R{number}"] = samples.purchase(units, rng.randint(0, oldest))
 
     return purchases
 
@@ -57,11 +56,9 @@ def spend_credit(rng, purchases):
             if "gift" in unit["role"]:
                 unit["role"] = {"gift": max(0, round(unit["role"]["gift"] * 100) - credit) / 100}
 
-    date = str(TODAY - datetime.timedelta(4000))
-    returned = {"slip": "S-0", "date": date, "reason": "unwanted", "outcome": "exchanged"}
-    voucher = {"product": "voucher", "paid": spent / 100, "role": "single", "returned": returned}
-    purchases["V"] = {"date": date, "units": [voucher]}
-    return {"S-0": {"date": date, "left": 0}}
+    voucher = samples.unit("voucher", spent / 100, returned=samples.returned("S-0", days_ago=4000))
+    purchases["V"] = samples.purchase([voucher], days_ago=4000)
+    return {"S-0": samples.credit(0, days_ago=4000)}
 
 
 def any_visit(rng, purchases):
@@ -77,8 +74,8 @@ def any_visit(rng, purchases):
     ])
     kinds = rng.choice([KINDS[:1], KINDS[:1] * 20 + KINDS, rng.sample(KINDS, up_to(rng, len(KINDS)))])
     drawn = zip(brought, rng.choices(kinds, k=len(brought)))
-    items = [item(name, state, why, prefers_exchange=swaps) for name, (state, why, swaps) in drawn]
-    return {"date": str(TODAY), "receipts": rng.choice([[], sources, receipts]), "items": items}
+    items = [item(name, *kind) for name, kind in drawn]
+    return samples.visit(items, rng.choice([[], sources, receipts]))
 
 
 def any_policy(rng):
@@ -94,11 +91,11 @@ def any_habit(rng):
     spread, purchases = rng.choice([0, 10]), {}
     for number in range(rng.randint(1000, MAX_PURCHASES)):
         price = 80 + rng.randint(0, spread)
-        units = [{"product": name, "paid": 0 if "gift" in role else price, "role": role} for name, role in basket]
-        purchases[f"R{number}"] = {"date": str(TODAY - datetime.timedelta(rng.randint(0, spread))), "units": units}
+        units = [samples.unit(name, 0 if "gift" in role else price, role) for name, role in basket]
+        purchases[f"R{number}"] = samples.purchase(units, rng.randint(0, spread))
 
     items = [item(name) for name, _ in rng.choice([basket, basket[1:], basket[:-1]])]
-    return purchases, {"date": str(TODAY), "receipts": list(purchases), "items": items}
+    return purchases, samples.visit(items, purchases)
 
 
 def lengthen(rng, purchases, visit):

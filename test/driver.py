@@ -1,11 +1,10 @@
 """Helps the scripts to run the built program, $PROGRAM."""
-import datetime
 import json
 import os
 import resource
 import subprocess
 
-TODAY = datetime.date(2027, 1, 8)
+from samples import sale, visit
 
 
 def save(name, value):
@@ -19,12 +18,12 @@ def run(*arguments):
     return subprocess.run(command, check=True, stdout=subprocess.PIPE, text=True, timeout=60).stdout
 
 
-def buy(history, **lines):
-    run("buy", history, save("sale", {"receipt": "R0", "date": str(TODAY), **lines}))
+def save_visit(items, receipts=()):
+    return save("visit", visit(items, receipts))
 
 
-def item(product, condition="sealed", reason="unwanted", **more):
-    return {"product": product, "condition": condition, "reason": reason, **more}
+def buy(history, **details):
+    run("buy", history, save("sale", sale(**details)))
 
 
 TOO_HARD = (

@@ -1,23 +1,18 @@
 #!/usr/bin/env python3
 """Quotes ordinary visits for customers who own many sets, with the built program, $PROGRAM."""
-import datetime
 import random
 
-from driver import TODAY, buy, item, run, save
+from driver import buy, run, save, save_visit
+from samples import MIXED_KOHL, gift, item, one, set_of
 
 
 def quote(history, items, receipts=(), **policy):
-    visit = save("visit", {"date": str(TODAY), "receipts": receipts, "items": items})
+    visit = save_visit(items, receipts)
     return run("quote", history, visit, "--policy", save("policy", policy)).splitlines()
 
 
 # The first two toners that came back would be refunded as the dearer ones.
-pieces = [{"product": name} for name in ["soap", "toner", "balm", "kohl"]]
-buy(
-    "favors",
-    items=[{"product": "toner", "price": 50, "quantity": 2}],
-    sets=[{"price": 20, "pieces": pieces, "quantity": 300}],
-)
+buy("favors", items=[one("toner", 50, 2)], sets=[set_of(["soap", "toner", "balm", "kohl"], 20, 300)])
 assert quote("favors", [item("soap")], ["R0"])[2:] == [
     "   For a refund, bring the set's toner (sealed), the set's balm (sealed),"
     " the set's kohl (sealed), another toner (sealed) and another toner (sealed).",
@@ -25,18 +20,12 @@ assert quote("favors", [item("soap")], ["R0"])[2:] == [
 ]
 
 # A thousand identical sets call for one suggestion, and not for a thousand tries at it.
-doors = [{"product": f"door {number}"} for number in range(100)]
-buy("calendars", sets=[{"price": 100, "pieces": doors, "quantity": 1000}])
+buy("calendars", sets=[set_of([f"door {number}" for number in range(100)], 100, 1000)])
 assert quote("calendars", [item("door 0")], ["R0"])[2].count("the set's door") == 99
 
 # With its receipt, the gift would tie all of these together, which is too much to try.
-buy(
-    "salon",
-    items=[{"product": "kohl", "price": 12, "quantity": 1000}],
-    gifts=[{"product": "tote", "minimum_spend": 11_000}],
-)
-mixed = [item("kohl"), item("kohl", "opened"), item("kohl", "used"), item("kohl", reason="faulty")]
-assert quote("salon", mixed * 100)[-3] == (
+buy("salon", items=[one("kohl", 12, 1000)], gifts=[gift("tote", 11_000)])
+assert quote("salon", MIXED_KOHL * 100)[-3] == (
     "There were too many things to try, so bringing something else may help too."
 )
 
@@ -47,16 +36,16 @@ def any_sales(rng):
     shelf = []
     for _ in range(3):
         names = rng.sample(list(prices), min(len(prices), rng.choice([2, 3, 4, 6, 12, 24])))
-        shelf.append({"price": rng.randrange(30, 150), "pieces": [{"product": n} for n in names]})
+        shelf.append(set_of(names, rng.randrange(30, 150)))
 
     for number in range(rng.choice([6, 12, 24])):
         names = rng.sample(list(prices), rng.randrange(4))
-        items = [{"product": n, "price": prices[n], "quantity": rng.choice([1, 1, 2])} for n in names]
+        items = [one(name, prices[name], rng.choice([1, 1, 2])) for name in names]
         sets = [{**rng.choice(shelf), "quantity": rng.choice([1, 1, 2, 3])}] * rng.randrange(2)
         spend = sum(line["price"] * line["quantity"] for line in items + sets)
-        gifts = [{"product": "tote", "minimum_spend": 75}] if spend >= 75 else []
-        date = TODAY - datetime.timedelta(rng.randrange(rng.choice([30, 90, 365])))
-        yield {"receipt": f"R{number}", "date": str(date), "items": items, "sets": sets, "gifts": gifts}
+        gifts = [gift("tote", 75)] if spend >= 75 else []
+        days_ago = rng.randrange(rng.choice([30, 90, 365]))
+        yield {"receipt": f"R{number}", "days_ago": days_ago, "items": items, "sets": sets, "gifts": gifts}
 
 
 # Each customer brings back some of two purchases, and has to get an answer.
