@@ -1,7 +1,8 @@
 #!/bin/sh
-# Twenty clerks race to refund three creams with the built program, $PROGRAM.
+# Races many runs of the built program, $PROGRAM, for one history.
 set -eu
 
+# Twenty clerks race to refund three creams.
 echo '{"receipt":"A","date":"2027-01-02","items":[{"product":"cream","price":40,"quantity":3}]}' > sale
 echo '{"date":"2027-01-08","items":[{"product":"cream","condition":"opened","reason":"faulty"}]}' > visit
 "$PROGRAM" buy ann sale
