@@ -4,6 +4,7 @@
 pub module
 
 import ./src/advice
+import ./src/advice/extras
 import ./src/counter
 import ./src/exchanges
 import ./src/explain
@@ -62,7 +63,7 @@ pub type Match = plan.Match
 pub type Explanation = explain.Explanation
 pub type Obstacle = policy.Obstacle
 pub type Suggestion = advice.Suggestion
-pub type Extra = advice.Extra
+pub type Extra = extras.Extra
 pub type LoweredValue = advice.LoweredValue
 pub type DearerExchange = exchanges.DearerExchange
 pub type GiftCheck = counter.GiftCheck

@@ -1,17 +1,15 @@
 // Finds what else a customer could bring for a better remedy. Each suggestion is tried by deciding
 // the visit again with those things on the counter.
-import ./conditions { Mixer, Promise }
+import ./advice/conditions { Mixer, Promise }
+import ./advice/extras { Extra, Things, has_enough, in_one_order, is_part_of, with_extras }
 import ./exchanges { cents_for }
 import ./history { UnitId }
-import ./plan { Case, Match, Plan, Visit }
+import ./plan { Case, Match, Plan }
 import ./policy { Condition, Facts, Item, Name, Remedy }
 import ./purchase { Money }
 import ./search
-import ./selections { Goal, Selections, Things }
+import ./advice/selections { Goal, Selections }
 import ./work { Work }
-
-// A product is sealed while suggestions are looked for. Its other conditions are tried afterward.
-pub type Extra = receipt(Name) | piece(Name) | gift(Name) | spare(Name)
 
 // Bringing all of these earns the remedy, with each product in any of its conditions.
 pub data Suggestion {
@@ -254,10 +252,6 @@ fn Adviser.suggest(edit self, id: UnitId, at: Size, remedy: Remedy) -> Bool {
   true
 }
 
-fn is_part_of(part: [Extra], whole: [Extra]) -> Bool {
-  part.size < whole.size and selections.has_enough(whole, part)
-}
-
 fn Adviser.lowered_by(self, bring: [Extra]) -> LoweredValue? {
   claim is_warning_for(@case, @plan, bring, result)
 
@@ -412,20 +406,6 @@ fn Adviser.with_more(self, take extras: List<Extra>, wanted: [Extra], copies: In
   extras
 }
 
-pub fn Extra.product(self) -> Str? {
-  if self is :piece(name) | :gift(name) | :spare(name) { name } else { none }
-}
-
-// Lists that differ only in order come out the same.
-fn in_one_order(extras: [Extra]) -> List<Extra> {
-  extras.sorted_by(extra => match extra {
-    :receipt(name) => (0, name[..])
-    :piece(name) => (1, name[..])
-    :gift(name) => (2, name[..])
-    :spare(name) => (3, name[..])
-  })
-}
-
 // How many more of each product the customer holds than they've brought.
 fn count_at_home(case: Case) -> Map<Text, Int> {
   var counts = Map<Text, Int>()
@@ -546,7 +526,7 @@ fn Adviser.rivals(self, at: Size, remedy: Remedy) -> List<Size> {
 fn Suggestion.is_met_by(self, extras: [Extra], remedy: Remedy) -> Bool {
   if remedy.beats(@remedy) or @bring.size > extras.size { return false }
   if not @bring.all(extra => extras.has(extra)) { return false }
-  @bring == extras or selections.has_enough(extras, @bring)
+  @bring == extras or has_enough(extras, @bring)
 }
 
 // How many more items like this one reach the remedy if the customer brings the extras.
@@ -596,22 +576,4 @@ fn plan_with(case: Case, extras: [Extra]) -> Plan {
 fn plan_within(case: Case, extras: [Extra], edit budget: Work) -> Plan? {
   if budget <= 0.0 { return none }
   search.best_plan_within(Case { ..case, visit: with_extras(case.visit, extras) }, edit budget)
-}
-
-// The same visit, with the extras on the counter too.
-pub fn with_extras(visit: Visit, extras: [Extra]) -> Visit {
-  Visit {
-    ..visit,
-    receipts: visit.receipts + extras.filter_map(receipt_in),
-    items: visit.items + extras.filter_map(item_in),
-  }
-}
-
-fn receipt_in(extra: Extra) -> Name? {
-  if extra is :receipt(receipt) { receipt } else { none }
-}
-
-fn item_in(extra: Extra) -> Item? {
-  :piece(product) | :gift(product) | :spare(product) = extra else return none
-  Item { product, condition: :sealed, reason: :unwanted }
 }

@@ -1,6 +1,7 @@
 // `quote` decides a visit, and `accept` also records it.
 import time
 import ./advice { Suggestion }
+import ./advice/extras { with_extras }
 import ./books { cents_out_of_pocket, cents_unclaimed, credited_by, refunded_by }
 import ./exchanges { DearerExchange }
 import ./explain { Explanation }
@@ -173,7 +174,7 @@ pub proof fn a_suggestion_earns_its_remedy(
 
   claim if quote(terms, past, visit) returns first {
     if first.verdicts[at].suggestions.has(suggestion) {
-      if quote(terms, past, advice.with_extras(visit, suggestion.bring)) returns second {
+      if quote(terms, past, with_extras(visit, suggestion.bring)) returns second {
         advice.count_with(items, matches_of(second), items[at], suggestion.remedy)
           > advice.count_with(items, matches_of(first), items[at], suggestion.remedy)
       }
@@ -182,12 +183,11 @@ pub proof fn a_suggestion_earns_its_remedy(
 
   claim if quote(terms, past, visit) returns first {
     if first.verdicts[at].suggestions.has(suggestion) {
-      quote(terms, past, advice.with_extras(visit, suggestion.bring)) never fails TooHard(_)
+      quote(terms, past, with_extras(visit, suggestion.bring)) never fails TooHard(_)
     }
   }
 
-  prove judged(advice.with_extras(visit, suggestion.bring))
-    == advice.with_extras(judged(visit), suggestion.bring)
+  prove judged(with_extras(visit, suggestion.bring)) == with_extras(judged(visit), suggestion.bring)
 }
 
 // A suggestion says that it lowers the value just when the next quote would give the same items
@@ -203,7 +203,7 @@ pub proof fn a_suggestion_says_what_it_costs(
 
   claim if quote(terms, past, visit) returns first {
     if first.verdicts[at].suggestions.has(suggestion) {
-      if quote(terms, past, advice.with_extras(visit, suggestion.bring)) returns second {
+      if quote(terms, past, with_extras(visit, suggestion.bring)) returns second {
         now = first.verdicts.sum(verdict => verdict.value.units)
         then = second.verdicts[..visit.items.size].sum(verdict => verdict.value.units)
         match suggestion.lowers_value {
@@ -214,11 +214,10 @@ pub proof fn a_suggestion_says_what_it_costs(
     }
   }
 
-  prove judged(advice.with_extras(visit, suggestion.bring))
-    == advice.with_extras(judged(visit), suggestion.bring)
+  prove judged(with_extras(visit, suggestion.bring)) == with_extras(judged(visit), suggestion.bring)
 
-  if advice.with_extras(visit, suggestion.bring) returns _
-      and advice.with_extras(visit, suggestion.bring) returns followed
+  if with_extras(visit, suggestion.bring) returns _
+      and with_extras(visit, suggestion.bring) returns followed
       and quote(terms, past, visit) returns _
       and quote(terms, past, visit) returns first
       and quote(terms, past, followed) returns _

@@ -1,6 +1,6 @@
 // Brings a customer back with more things, to see what they get. It keeps its own count of what's
 // at home, and shares only types with the code that makes suggestions.
-import ./advice { Extra }
+import ./advice/extras { Extra }
 import ./counter
 import ./history { History }
 import ./plan { Case, Plan, Visit }

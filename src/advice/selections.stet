@@ -1,35 +1,12 @@
 // Lists the selections of some extras that might earn an item a remedy, smallest first. Bringing
 // more can undo a remedy, so no selection can stand for another, and a large set has millions. But
 // the policy can't do without some of the things, and only selections that have those are listed.
-import ./advice { Extra }
-import ./history { UnitId }
-import ./plan { Case }
-import ./policy { Facts, Item, Name, Remedy }
-import ./purchase { Money, Price, Purchase }
-import ./work { Work }
-
-// At the counter, it makes no difference why a product was asked for.
-pub type Thing = receipt(Name) | product(Name)
-pub type Things = Map<Thing, Int>
-
-fn things_in(extras: [Extra]) -> Things {
-  var things = Map<Thing, Int>()
-  for extra in extras { things.increment(thing_of(extra)) }
-  things
-}
-
-fn thing_of(extra: Extra) -> Thing {
-  match extra {
-    :receipt(receipt) => :receipt(receipt)
-    :piece(product) | :gift(product) | :spare(product) => :product(product)
-  }
-}
-
-// Whether the extras have as many of each thing as are wanted.
-pub fn has_enough(extras: [Extra], wanted: [Extra]) -> Bool {
-  things = things_in(extras)
-  things_in(wanted).all((thing, count) => count <= count_of(things, thing))
-}
+import ./extras { Extra, Thing, Things, count_of, thing_of, things_in }
+import ../history { UnitId }
+import ../plan { Case }
+import ../policy { Facts, Item, Name, Remedy }
+import ../purchase { Money, Price, Purchase }
+import ../work { Work }
 
 // This many items like this one are to get the remedy.
 pub data Goal { item: Item, remedy: Remedy, count: Size }
@@ -79,8 +56,6 @@ pub fn essentials(
 
   least
 }
-
-fn count_of(things: Things, thing: Thing) -> Int { things.get(thing) else 0 }
 
 // The receipts that are shown, and the other items that are fit to get the remedy too. For a
 // refund, those are also the ones that are fit to go back as gifts.

@@ -1,11 +1,11 @@
 // Finds the conditions in which a suggestion's products may come. That the policy would take an
 // opened one isn't enough, since it may then be matched to some other purchase, or make the visit
 // too hard. So each mix of conditions is tried, and a product that's in doubt has to be sealed.
-import ./advice { Extra }
-import ./plan { Case, Plan, Visit }
-import ./policy { Condition, Item, Name, Remedy }
-import ./search
-import ./work { Work }
+import ./extras { Extra, with_extras }
+import ../plan { Case, Plan, Visit }
+import ../policy { Condition, Item, Name, Remedy }
+import ../search
+import ../work { Work }
 
 // A suggestion that was made to some identical items. `wanted` counts those, and the ones that have
 // the remedy already. If each needs its own copy of the products, they bring `for_all`.
@@ -159,7 +159,7 @@ fn Mixer.are_alike(edit self, trial: Trial, a: Mixes, b: Mixes) -> Bool {
 }
 
 fn Mixer.visit_with(self, trial: Trial, items: [Item]) -> Visit {
-  Visit { ..advice.with_extras(@case.visit, trial.bring), items: @case.visit.items + items }
+  Visit { ..with_extras(@case.visit, trial.bring), items: @case.visit.items + items }
 }
 
 // A mix has one way to bring each product. The count stops just past the most that are tried.
