@@ -91,7 +91,7 @@ fn dearest_unused(case: Case, plan: Plan) -> Map<Text, Money> {
   if plan.matches.all(entry => entry?.outcome != :refunded) { return dearest }
 
   by_product = piles.sort_items(case.visit.items)
-  taken = Set.of(plan.matches.filter_map(entry => entry?.unit))
+  taken = plan.units_taken()
   shown = Set.of(case.visit.receipts)
   for receipt, _ in case.history.purchases {
     for candidate in piles.candidates_in(

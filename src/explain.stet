@@ -14,7 +14,7 @@ pub fn explain(case: Case, plan: Plan) -> List<Explanation> {
   claim result.size == plan.matches.size
 
   spares = spare_items(case, plan)
-  taken = Set.of(plan.matches.filter_map(entry => entry?.unit))
+  taken = plan.units_taken()
   shown = Set.of(case.visit.receipts)
   var refused = List<Name>()
   for at, item in case.visit.items {

@@ -23,6 +23,8 @@ pub data Plan { matches: List<Match?> }
 
 pub fn Plan.remedy(self, item: Size) -> Remedy { @matches[item]?.outcome.remedy else :nothing }
 
+pub fn Plan.units_taken(self) -> Set<UnitId> { Set.of(@matches.filter_map(entry => entry?.unit)) }
+
 // The position of the item that's taken to be this unit.
 pub fn Plan.item_for(self, id: UnitId) -> Size? {
   @matches.find_where(entry => entry is some(matched) and matched.unit == id)
@@ -143,7 +145,7 @@ fn Case.spare_for_faults(self, plan: Plan) -> Map<Text, Remedy> {
     if item.reason is :faulty { spare[item.product] = :nothing }
   }
 
-  taken = Set.of(plan.matches.filter_map(entry => entry?.unit))
+  taken = plan.units_taken()
   for receipt, bought in @history.purchases {
     invariant every other, done in @history.purchases {
       _rest.has(other) or has_spares_of(self, plan, spare, other, done)
