@@ -218,17 +218,12 @@ fn Adviser.leads(edit self, at: Size, remedy: Remedy) -> List<UnitId> {
   if not remedy.beats(@plan.remedy(at)) { return [] }
   if not @case.policy.allows(remedy, item, Facts { age: 0, has_receipt: true }) { return [] }
   ids = @units_open_to(at)
-  ids.filter(id => {
-    facts = Facts { ..@case.facts_given(id, true), is_all_credit: @is_all_credit(id) }
-    @case.policy.allows(remedy, item, facts)
-  })
+  ids.filter(id => @case.policy.allows(remedy, item, @facts_at_best(id)))
 }
 
-// Nothing that's brought can earn such a unit a refund for a change of mind.
-fn Adviser.is_all_credit(self, id: UnitId) -> Bool {
-  unit = @case.unit(id)
-  if unit.role is not :piece(_) { return unit.is_all_credit() }
-  @case.purchase(id.receipt).is_all_credit(@set_of(id))
+// The facts about a unit if the customer brought all that bears on it.
+fn Adviser.facts_at_best(self, id: UnitId) -> Facts {
+  @case.facts_given(id, true, @case.purchase(id.receipt).is_all_credit(@set_of(id)))
 }
 
 // Returns whether this unit gave the item a new suggestion.
@@ -292,7 +287,12 @@ fn Adviser.units_open_to(edit self, at: Size) -> List<UnitId> {
   if not work.afford(edit @budgets.leads, cost) { return [] }
 
   ids.dedup_by(
-    id => (id.receipt, @case.unit(id).minimum_spend(), @rest_of_set(id), @is_all_credit(id))
+    id => (
+      id.receipt,
+      @case.unit(id).minimum_spend(),
+      @rest_of_set(id),
+      @facts_at_best(id).is_all_credit,
+    )
   )
   ids
 }

@@ -156,7 +156,8 @@ fn explain_refusal(
   }) else return :all_returned
 
   // Its set is blamed last, since what stops this piece may be all that stops the others.
-  own = case.policy.obstacles(:exchange, item, case.facts_alone(closest))
+  alone = case.facts_given(closest, shown.has(closest.receipt))
+  own = case.policy.obstacles(:exchange, item, alone)
   if not own.is_empty() { return :bought(closest.receipt, own) }
   :bought(closest.receipt, case.policy.obstacles(:exchange, item, case.facts(plan, closest)))
 }

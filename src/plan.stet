@@ -237,43 +237,37 @@ pub fn Case.permits(self, outcome: Outcome, item: Item, facts: Facts) -> Bool {
   }
 }
 
-// The facts about a unit if no set or gift stood in its way.
-pub fn Case.facts_alone(self, id: UnitId) -> Facts {
-  @facts_given(id, @visit.receipts.any(shown => shown == id.receipt))
-}
-
-// The same, without looking through what may be thousands of receipts.
-pub fn Case.facts_given(self, id: UnitId, has_receipt: Bool) -> Facts {
-  unit = @unit(id)
+// The facts about a unit if no gift and no other piece stood in its way.
+//
+// Credit counts against a piece only if it paid for the whole set. Looking through a purchase for
+// each of its pieces would be too slow, so the caller says whether it did. The search doesn't say,
+// and leaves it to `Ties.add_sets` to ask once for each set.
+pub fn Case.facts_given(
+  self,
+  id: UnitId,
+  has_receipt: Bool,
+  is_set_all_credit: Bool = false,
+) -> Facts {
+  bought = @purchase(id.receipt)
+  unit = bought.units[id.index]
   Facts {
-    age: time.days_between(@purchase(id.receipt).date, @visit.date),
+    age: time.days_between(bought.date, @visit.date),
     has_receipt,
     is_gift: unit.role is :gift(_),
-    is_all_credit: unit.role is :single and unit.is_all_credit(),
+    is_all_credit: if unit.role is :piece(_) { is_set_all_credit } else { unit.is_all_credit() },
   }
 }
 
 // The facts about a unit, given what the plan does with all the others.
 pub fn Case.facts(self, plan: Plan, id: UnitId) -> Facts {
+  claim result.is_all_credit == is_paid_by_credit(@purchase(id.receipt), @unit(id))
+
+  has_receipt = @visit.receipts.any(shown => shown == id.receipt)
   Facts {
-    ..@facts_alone(id),
+    ..@facts_given(id, has_receipt, @purchase(id.receipt).is_in_all_credit_set(id.index)),
     rest_of_set: @rest_of_set(plan, id),
     gift_needs_it: @gift_needs(plan, id),
-    is_all_credit: @is_all_credit(id),
   }
-}
-
-fn Case.is_all_credit(self, id: UnitId) -> Bool {
-  claim result == is_paid_by_credit(@purchase(id.receipt), @unit(id))
-
-  unit = @unit(id)
-  if unit.role is not :piece(_) { return unit.is_all_credit() }
-  if unit.credit < unit.paid { return false }
-
-  // A set may have many thousands of pieces, so they aren't copied out.
-  units = @purchase(id.receipt).units
-  units.any(other => other.credit > 0 and other.role == unit.role)
-    and units.all(other => other.credit == other.paid or other.role != unit.role)
 }
 
 fn Case.rest_of_set(self, plan: Plan, id: UnitId) -> Remedy? {

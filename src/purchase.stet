@@ -155,12 +155,33 @@ pub fn Unit.money_part(self) -> Price { @paid - @credit }
 // Whether it came back on this slip.
 pub fn Unit.is_on(self, slip: Str) -> Bool { @returned?.slip == slip }
 
-// Something that cost nothing wasn't paid for with credit.
-pub fn Unit.is_all_credit(self) -> Bool { @credit > 0 and @credit == @paid }
+// What paid for a unit. It's money if any money did, and nothing if the unit cost nothing.
+type Tender = nothing | credit | money
+
+fn Unit.tender(self) -> Tender {
+  if @credit < @paid { :money } else if @credit > 0 { :credit } else { :nothing }
+}
+
+// Whether credit, and no money, paid for some things that were sold together.
+fn are_all_credit<T>(things: [T], tender_of: fn(T) -> Tender) -> Bool {
+  things.all(thing => tender_of(thing) is not :money)
+    and things.any(thing => tender_of(thing) is :credit)
+}
+
+pub fn Unit.is_all_credit(self) -> Bool { @tender() is :credit }
 
 // The same for a whole set, by the positions of its pieces.
 pub fn Purchase.is_all_credit(self, pieces: [Size]) -> Bool {
-  pieces.all(at => @units[at].money_part() == 0) and pieces.any(at => @units[at].credit > 0)
+  are_all_credit(pieces, at => @units[at].tender())
+}
+
+// The same for the set that a unit is in, if any. That may have many thousands of pieces, so they
+// aren't listed first.
+internal fn Purchase.is_in_all_credit_set(self, index: Size) -> Bool {
+  own = @units[index]
+  own.role is :piece(_)
+    and own.tender() is not :money
+    and are_all_credit(@units, unit => if unit.role == own.role { unit.tender() } else { :nothing })
 }
 
 // Refunding a faulty item never costs the customer a gift, and an exchange leaves the money spent.
