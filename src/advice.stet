@@ -2,13 +2,15 @@
 // the visit again with those things on the counter.
 import ./advice/conditions { Mixer, Promise }
 import ./advice/extras { Extra, Things, has_enough, in_one_order, is_part_of, with_extras }
+import ./advice/home { Home }
+import ./advice/leads
+import ./advice/selections { Goal, Selections }
 import ./exchanges { cents_for }
 import ./history { UnitId }
 import ./plan { Case, Match, Plan }
-import ./policy { Condition, Facts, Item, Name, Remedy }
+import ./policy { Condition, Item, Name, Remedy }
 import ./purchase { Money }
 import ./search
-import ./advice/selections { Goal, Selections }
 import ./work { Work }
 
 // Bringing all of these earns the remedy, with each product in any of its conditions.
@@ -29,23 +31,14 @@ pub data Advice { suggestions: List<List<Suggestion>>, is_cut_short: Bool }
 
 // Each sort of trial has its own budget, so that the hard ones can't crowd the plain ones out. So
 // do listing the leads, the upkeep of following them, and going through selections.
-data Budgets {
-  receipts: Work,
-  products: Work,
-  spares: Work,
-  leads: Work,
-  upkeep: Work,
-  selections: Work,
-}
+data Budgets { receipts: Work, products: Work, spares: Work, upkeep: Work, selections: Work }
 
 // Items from one purchase ask the same questions, so the plans that were tried are kept. A trial
 // that was given up has none.
 type Adviser {
   case: Case,
   plan: read Plan,
-  at_home: Map<Text, Int>,
-  in_time: Map<Text, List<UnitId>>,
-  sets: Map<Name, Map<Size, List<Size>>>,  // By receipt.
+  home: Home,
   budgets: Budgets,
   tried: Map<List<Extra>, Plan?>,
   essentials: Map<(Goal, List<Extra>), Things?>,
@@ -130,14 +123,11 @@ pub fn advise(case: Case, plan: Plan, share: Work) -> Advice {
   var adviser = Adviser {
     case,
     plan,
-    at_home: count_at_home(case),
-    in_time: units_in_time(case),
-    sets: Map.of_pairs(case.history.purchases.map((receipt, bought) => (receipt, bought.sets()))),
+    home: Home.new(case),
     budgets: Budgets {
       receipts: share,
       products: share,
       spares: share,
-      leads: share / 2.0,
       upkeep: share,
       selections: share / 3.0,
     },
@@ -147,14 +137,17 @@ pub fn advise(case: Case, plan: Plan, share: Work) -> Advice {
     asked: Set(),
   }
 
+  var for_leads = share / 2.0
   for remedy in Remedy.all.reversed() {
     invariant adviser.is_truthful()
 
     // The items take turns, so that one doesn't use up what an identical one needs on alternatives.
     var untried = List<List<UnitId>>()
-    for at in 0..case.visit.items.size { untried.push(adviser.leads(at, remedy).reversed()) }
+    for at in 0..case.visit.items.size {
+      untried.push(leads.find(adviser.home, plan, at, remedy, edit for_leads).reversed())
+    }
 
-    while untried.any(leads => not leads.is_empty()) {
+    while untried.any(ids => not ids.is_empty()) {
       for at in 0..untried.size {
         while untried[at].pop() is some(id) {
           if adviser.suggest(id, at, remedy) { break }
@@ -165,7 +158,7 @@ pub fn advise(case: Case, plan: Plan, share: Work) -> Advice {
 
   adviser.add_conditions(share / 2.0)
   is_cut_short = adviser.tried.any((_, entry) => entry is none)
-    or adviser.budgets.leads < 0.0
+    or for_leads < 0.0
     or adviser.budgets.upkeep < 0.0
     or adviser.budgets.selections < 0.0
   Advice { suggestions: adviser.found, is_cut_short }
@@ -199,7 +192,7 @@ fn Adviser.find_conditions(self, budget: Work) -> Map<Telling, Map<Name, List<Co
   for telling, (bring, positions) in told {
     Telling { item, remedy, .. } = telling
     wanted = @count_reaching(@plan, positions[0], remedy) + positions.size
-    for_all = @with_more(copy bring, bring, positions.size - 1)
+    for_all = @home.with_more(copy bring, bring, positions.size - 1)
     listed[telling] = mixer.conditions_for(Promise { item, remedy, bring, wanted, for_all })
   }
 
@@ -208,22 +201,6 @@ fn Adviser.find_conditions(self, budget: Work) -> Map<Telling, Map<Name, List<Co
 
 fn Suggestion.told_to(self, item: Item) -> Telling {
   Telling { item, bring: in_one_order(@bring), remedy: @remedy }
-}
-
-// The units that could earn an item this remedy, if it doesn't have it already.
-fn Adviser.leads(edit self, at: Size, remedy: Remedy) -> List<UnitId> {
-  claim @found == old @found
-
-  item = @case.visit.items[at]
-  if not remedy.beats(@plan.remedy(at)) { return [] }
-  if not @case.policy.allows(remedy, item, Facts { age: 0, has_receipt: true }) { return [] }
-  ids = @units_open_to(at)
-  ids.filter(id => @case.policy.allows(remedy, item, @facts_at_best(id)))
-}
-
-// The facts about a unit if the customer brought all that bears on it.
-fn Adviser.facts_at_best(self, id: UnitId) -> Facts {
-  @case.facts_given(id, true, @case.purchase(id.receipt).is_all_credit(@set_of(id)))
 }
 
 // Returns whether this unit gave the item a new suggestion.
@@ -265,53 +242,6 @@ fn Adviser.value_here(self, plan: Plan) -> Money {
   total
 }
 
-// A unit that explains an identical item is left to that item. Units with the same receipt and
-// role, or from identical sets, call for the same extras, so one stands for them all. But one that
-// credit paid for can't stand for one that may be refunded.
-fn Adviser.units_open_to(edit self, at: Size) -> List<UnitId> {
-  if @budgets.leads < 0.0 { return [] }
-  items = @case.visit.items
-  held = @in_time.get(items[at].product) else return []
-  var spoken_for = Set<UnitId>()
-  for other, entry in @plan.matches {
-    if other != at and entry is some(matched) and items[other] == items[at] {
-      spoken_for.add(matched.unit)
-    }
-  }
-
-  var ids = held.filter(id => not spoken_for.has(id))
-  cost = work.of(items.size, 5.0)
-    + work.of(spoken_for.size + held.size, 60.0)
-    + work.of(ids.size, 400.0)
-    + work.of(ids.sum(id => @set_of(id).size), 50.0)
-  if not work.afford(edit @budgets.leads, cost) { return [] }
-
-  ids.dedup_by(
-    id => (
-      id.receipt,
-      @case.unit(id).minimum_spend(),
-      @rest_of_set(id),
-      @facts_at_best(id).is_all_credit,
-    )
-  )
-  ids
-}
-
-// By product, the units that the customer holds and could still get a remedy for.
-fn units_in_time(case: Case) -> Map<Text, List<UnitId>> {
-  var ids = Map<Text, List<UnitId>>()
-  for receipt, bought in case.history.purchases {
-    if not case.is_in_time(receipt) { continue }
-    for index, unit in bought.units {
-      if unit.returned is none {
-        ids.get_or_insert(unit.product, []).push(UnitId { receipt, index })
-      }
-    }
-  }
-
-  ids
-}
-
 // The extras that earn the remedy by way of one unit, if any do. They're added in stages, since
 // bringing more can make some other use of the item more favorable.
 fn Adviser.extras_for(edit self, id: UnitId, at: Size, remedy: Remedy) -> List<Extra>? {
@@ -332,7 +262,7 @@ fn Adviser.extras_for(edit self, id: UnitId, at: Size, remedy: Remedy) -> List<E
     var copies = 1
     loop {
       count = extras.size
-      extras = @with_more(extras, wanted, copies)
+      extras = @home.with_more(extras, wanted, copies)
       @budgets.upkeep -= work.of(extras.size + wanted.size, 100.0)
       if @earns(extras, at, remedy) { return @trim(extras, at, remedy) }
       if not are_spares or extras.size == count { break }
@@ -352,72 +282,12 @@ type Stage = receipt | rest_of_set | gifts | their_spares | own_spares
 fn Adviser.wanted_at(self, stage: Stage, id: UnitId) -> List<Extra> {
   match stage {
     :receipt => [:receipt(id.receipt)]
-    :rest_of_set => @rest_of_set(id).map(product => Extra.piece(product))
-    :gifts => @other_gifts(id).map(product => Extra.gift(product))
-    :their_spares => (@rest_of_set(id) + @other_gifts(id)).map(product => Extra.spare(product))
+    :rest_of_set => @home.rest_of_set(id).map(product => Extra.piece(product))
+    :gifts => @home.other_gifts(id).map(product => Extra.gift(product))
+    :their_spares =>
+      (@home.rest_of_set(id) + @home.other_gifts(id)).map(product => Extra.spare(product))
     :own_spares => [:spare(@case.unit(id).product)]
   }
-}
-
-// The positions of the pieces in a unit's set.
-fn Adviser.set_of(self, id: UnitId) -> [Size] {
-  :piece(set) = @case.unit(id).role else return []
-  @sets[id.receipt][set]
-}
-
-fn Adviser.rest_of_set(self, id: UnitId) -> List<Name> {
-  units = @case.purchase(id.receipt).units
-  @set_of(id)
-    .filter(index => index != id.index and units[index].returned is none)
-    .map(index => units[index].product)
-}
-
-fn Adviser.other_gifts(self, id: UnitId) -> List<Name> {
-  var products = List<Name>()
-  for index, unit in @case.purchase(id.receipt).units {
-    if index != id.index and unit.minimum_spend() is not none { products.push(unit.product) }
-  }
-
-  products
-}
-
-// Adds this many copies of each product that's wanted, as far as the customer has more of it at
-// home, and each receipt that's missing.
-fn Adviser.with_more(self, take extras: List<Extra>, wanted: [Extra], copies: Int) -> List<Extra> {
-  var counts = Map<Text, Int>()
-  for extra in extras {
-    if extra.product() is some(product) { counts.increment(product) }
-  }
-
-  for extra in wanted {
-    match extra {
-      :receipt(receipt) => if not @case.visit.receipts.has(receipt) { extras.push_unique(extra) }
-      :piece(product) | :gift(product) | :spare(product) => {
-        edit count = counts.get_or_insert(product, 0)
-        more = min(copies, @at_home[product] - count)
-        if more > 0 {
-          extras.grow_by(more, extra)
-          count += more
-        }
-      }
-    }
-  }
-
-  extras
-}
-
-// How many more of each product the customer holds than they've brought.
-fn count_at_home(case: Case) -> Map<Text, Int> {
-  var counts = Map<Text, Int>()
-  for _, bought in case.history.purchases {
-    if bought.date > case.visit.date { continue }
-    for unit in bought.units {
-      if unit.returned is none { counts.increment(unit.product) }
-    }
-  }
-
-  for item in case.visit.items { counts.get_or_insert(item.product, 0) -= 1 }
-  counts
 }
 
 // Leaves out extras until no smaller selection would do. One at a time is quick, and is usually
@@ -453,7 +323,7 @@ fn Adviser.fewest_of(edit self, extras: [Extra], at: Size, remedy: Remedy) -> Li
   rivals = @rivals(at, remedy)
   promised = try @count_promised(rivals, choices.smallest(), remedy)
   if promised > 0 {
-    _ = try @essentials_in(@with_more(extras, extras, rivals.size), at, remedy, promised + 1)
+    _ = try @essentials_in(@home.with_more(extras, extras, rivals.size), at, remedy, promised + 1)
   }
 
   while choices.next(edit @budgets.selections) is some(selection) {
@@ -483,7 +353,13 @@ fn Adviser.essentials_in(
   item = @case.visit.items[at]
   goal = Goal { item, remedy, count: @count_reaching(@plan, at, remedy) + more }
   @essentials.get_or_insert_by((goal, copy extras), () => {
-    selections.essentials(@case, goal, @in_time[item.product], extras, edit @budgets.selections)
+    selections.essentials(
+      @case,
+      goal,
+      @home.units_in_time(item.product),
+      extras,
+      edit @budgets.selections,
+    )
   })
 }
 
@@ -499,7 +375,7 @@ fn Adviser.earns(edit self, extras: [Extra], at: Size, remedy: Remedy) -> Bool {
 
   rivals = @rivals(at, remedy)
   promised = @count_promised(rivals, extras, remedy) else return false
-  gain > promised or @gain(@with_more(extras, extras, rivals.size), at, remedy) > promised
+  gain > promised or @gain(@home.with_more(extras, extras, rivals.size), at, remedy) > promised
 }
 
 // How many of the rivals were told that the extras would do. It's none if that's too much work.
