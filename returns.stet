@@ -3,8 +3,9 @@
 
 pub module
 
-import ./src/advice
 import ./src/advice/extras
+import ./src/advice/suggestions
+import ./src/advice/values
 import ./src/counter
 import ./src/exchanges
 import ./src/explain
@@ -62,9 +63,9 @@ pub type Verdict = counter.Verdict
 pub type Match = plan.Match
 pub type Explanation = explain.Explanation
 pub type Obstacle = policy.Obstacle
-pub type Suggestion = advice.Suggestion
+pub type Suggestion = suggestions.Suggestion
 pub type Extra = extras.Extra
-pub type LoweredValue = advice.LoweredValue
+pub type LoweredValue = values.LoweredValue
 pub type DearerExchange = exchanges.DearerExchange
 pub type GiftCheck = counter.GiftCheck
 pub type UnknownReceipt = counter.UnknownReceipt

@@ -1,29 +1,18 @@
 // Finds what else a customer could bring for a better remedy. Each suggestion is tried by deciding
 // the visit again with those things on the counter.
 import ./advice/conditions { Mixer, Promise }
-import ./advice/extras { Extra, Things, has_enough, in_one_order, is_part_of, with_extras }
+import ./advice/extras { Extra, Things, in_one_order, with_extras }
 import ./advice/home { Home }
 import ./advice/leads
+import ./advice/promises { count_with, is_warning_for, plan_with, works }
 import ./advice/selections { Goal, Selections }
-import ./exchanges { cents_for }
+import ./advice/suggestions { Suggestion, Told }
+import ./advice/values
 import ./history { UnitId }
-import ./plan { Case, Match, Plan }
+import ./plan { Case, Plan }
 import ./policy { Condition, Item, Name, Remedy }
-import ./purchase { Money }
 import ./search
 import ./work { Work }
-
-// Bringing all of these earns the remedy, with each product in any of its conditions.
-pub data Suggestion {
-  bring: List<Extra>,
-  remedy: Remedy,
-  conditions: Map<Name, List<Condition>> = Map(),
-  lowers_value: LoweredValue? = none,
-}
-
-// What all the items on the counter are worth now, and once a suggestion is followed with its
-// products sealed. What's brought isn't counted.
-pub data LoweredValue { from: Money, to: Money }
 
 // The suggestions for each item, any one of which is enough. If some of it was too much work, then
 // one may be missing, or may ask for more than it needs.
@@ -42,8 +31,7 @@ type Adviser {
   budgets: Budgets,
   tried: Map<List<Extra>, Plan?>,
   essentials: Map<(Goal, List<Extra>), Things?>,
-  found: List<List<Suggestion>>,
-  asked: Set<(Size, List<Extra>)>,  // What each item was told to bring, in one order.
+  told: Told,
 }
   claim every extras, entry in @tried {
     if entry is some(plan) {
@@ -54,57 +42,8 @@ type Adviser {
   }
   claim every method { identical(@case, old @case) and identical(@plan, old @plan) }
 
-// Whether the search gives the remedy to more items like this one once the extras are brought.
-pub spec fn works(case: Case, plan: Plan, at: Int, suggestion: Suggestion) -> Bool {
-  item = case.visit.items.get(at) else return false
-  Suggestion { bring, remedy, .. } = suggestion
-  plan_with(case, bring) returns _
-    and plan_with(case, bring) returns next
-    and count_with(case.visit.items, next.matches, item, remedy)
-      > count_with(case.visit.items, plan.matches, item, remedy)
-}
-
-// How many items like this one get at least the remedy.
-pub spec fn count_with(items: [Item], matches: [Match?], item: Item, remedy: Remedy) -> Int {
-  range_list(0, items.size).count(at => has_remedy(items, matches, item, remedy, at))
-}
-
-pub spec fn has_remedy(
-  items: [Item],
-  matches: [Match?],
-  item: Item,
-  remedy: Remedy,
-  at: Int,
-) -> Bool {
-  if not (0 <= at < items.size and at < matches.size and items[at] == item) { return false }
-  match remedy {
-    :refund => matches[at]?.outcome == :refunded
-    :exchange => matches[at]?.outcome is some(:refunded | :exchanged)
-    :nothing => true
-  }
-}
-
-// Whether there's a warning just if the search gives the same items less once the extras are
-// brought, and it has both figures.
-pub spec fn is_warning_for(case: Case, plan: Plan, bring: [Extra], warning: LoweredValue?) -> Bool {
-  plan_with(case, bring) returns _
-    and plan_with(case, bring) returns next
-    and tells_of(warning, cents_here(case, plan.matches), cents_here(case, next.matches))
-}
-
-pub spec fn tells_of(warning: LoweredValue?, now: Int, then: Int) -> Bool {
-  match warning {
-    some(lowered) => then < now and lowered.from.units == now and lowered.to.units == then
-    none => then >= now
-  }
-}
-
-pub spec fn cents_here(case: Case, matches: [Match?]) -> Int {
-  matches.first_items(case.visit.items.size).sum(entry => cents_for(case.history, entry))
-}
-
 spec fn Adviser.is_truthful(self) -> Bool {
-  every at, suggestions in @found {
+  every at, suggestions in @told.by_item {
     every suggestion in suggestions {
       works(@case, @plan, at, suggestion)
         and is_warning_for(@case, @plan, suggestion.bring, suggestion.lowers_value)
@@ -133,8 +72,7 @@ pub fn advise(case: Case, plan: Plan, share: Work) -> Advice {
     },
     tried: Map(),
     essentials: Map(),
-    found: List.filled(case.visit.items.size, []),
-    asked: Set(),
+    told: Told.new(case.visit.items.size),
   }
 
   var for_leads = share / 2.0
@@ -156,34 +94,33 @@ pub fn advise(case: Case, plan: Plan, share: Work) -> Advice {
     }
   }
 
-  adviser.add_conditions(share / 2.0)
   is_cut_short = adviser.tried.any((_, entry) => entry is none)
     or for_leads < 0.0
     or adviser.budgets.upkeep < 0.0
     or adviser.budgets.selections < 0.0
-  Advice { suggestions: adviser.found, is_cut_short }
+  Advice { suggestions: adviser.with_conditions(share / 2.0), is_cut_short }
 }
 
 // Identical items that were told the same thing, in any order, are given the same conditions.
 data Telling { item: Item, bring: List<Extra>, remedy: Remedy }
 
-fn Adviser.add_conditions(edit self, budget: Work) {
-  claim if (old self).is_truthful() { @is_truthful() }
-
+fn Adviser.with_conditions(self, budget: Work) -> List<List<Suggestion>> {
   listed = @find_conditions(budget)
-  for at in 0..@found.size {
-    for index in 0..@found[at].size {
-      edit suggestion = @found[at][index]
-      suggestion.conditions = listed[suggestion.told_to(@case.visit.items[at])]
+  var by_item = copy @told.by_item
+  for at, edit suggestions in by_item {
+    for edit suggestion in suggestions {
+      suggestion.conditions = listed[telling_of(suggestion, @case.visit.items[at])]
     }
   }
+
+  by_item
 }
 
 fn Adviser.find_conditions(self, budget: Work) -> Map<Telling, Map<Name, List<Condition>>> {
   var told = Map<Telling, (List<Extra>, List<Size>)>()
-  for at, suggestions in @found {
+  for at, suggestions in @told.by_item {
     for suggestion in suggestions {
-      told.get_or_insert(suggestion.told_to(@case.visit.items[at]), (suggestion.bring, [])).1
+      told.get_or_insert(telling_of(suggestion, @case.visit.items[at]), (suggestion.bring, [])).1
         .push(at)
     }
   }
@@ -199,8 +136,8 @@ fn Adviser.find_conditions(self, budget: Work) -> Map<Telling, Map<Name, List<Co
   listed
 }
 
-fn Suggestion.told_to(self, item: Item) -> Telling {
-  Telling { item, bring: in_one_order(@bring), remedy: @remedy }
+fn telling_of(suggestion: Suggestion, item: Item) -> Telling {
+  Telling { item, bring: in_one_order(suggestion.bring), remedy: suggestion.remedy }
 }
 
 // Returns whether this unit gave the item a new suggestion.
@@ -208,45 +145,19 @@ fn Adviser.suggest(edit self, id: UnitId, at: Size, remedy: Remedy) -> Bool {
   claim if (old self).is_truthful() { @is_truthful() }
 
   bring = @extras_for(id, at, remedy) else return false
-  @budgets.upkeep -= work.of(@found[at].size, 10.0) + work.of(bring.size, 200.0)
-  asked = (at, in_one_order(bring))
-  if @asked.has(asked) { return false }
-
-  // More may be needed for an identical item's sake, but no item is told both that and less.
-  unequal = @found[at].filter(earlier => earlier.bring.size != bring.size)
-  @budgets.upkeep -= work.of(unequal.sum(earlier => earlier.bring.size + bring.size), 400.0)
-  if unequal.any(earlier => is_part_of(earlier.bring, bring)) { return false }
-  @found[at].retain(earlier => earlier.remedy != remedy or not is_part_of(bring, earlier.bring))
+  if not @told.is_new(at, bring, edit @budgets.upkeep) { return false }
 
   @budgets.upkeep -= work.of(@case.visit.items.size, 60.0)
-  @asked.add(asked)
-  @found[at].push(Suggestion { bring, remedy, lowers_value: @lowered_by(bring) })
-  true
-}
-
-fn Adviser.lowered_by(self, bring: [Extra]) -> LoweredValue? {
-  claim is_warning_for(@case, @plan, bring, result)
-
   next = @tried[bring] else panic("a suggestion has been tried")
-  from = @value_here(@plan)
-  to = @value_here(next)
-  if to < from { LoweredValue { from, to } } else { none }
-}
-
-// The whole value that a plan gives the items that are on the counter now.
-fn Adviser.value_here(self, plan: Plan) -> Money {
-  claim result.units == cents_here(@case, plan.matches)
-
-  var total: Money = 0
-  for at in 0..@case.visit.items.size { total += @case.value(plan, at) }
-  total
+  @told.add(at, Suggestion { bring, remedy, lowers_value: values.lowered(@case, @plan, next) })
+  true
 }
 
 // The extras that earn the remedy by way of one unit, if any do. They're added in stages, since
 // bringing more can make some other use of the item more favorable.
 fn Adviser.extras_for(edit self, id: UnitId, at: Size, remedy: Remedy) -> List<Extra>? {
   claim if result is some(bring) { works(@case, @plan, at, Suggestion { bring, remedy }) }
-  claim @found == old @found
+  claim @told.by_item == (old self).told.by_item
 
   looked_at = @case.visit.receipts.size + 2 * @case.purchase(id.receipt).units.size
   if not work.afford(edit @budgets.upkeep, 1000.0 + work.of(looked_at, 4.0)) { return none }
@@ -315,13 +226,13 @@ fn Adviser.trim(edit self, take extras: List<Extra>, at: Size, remedy: Remedy) -
 // The smallest selection of the extras that earns the remedy, if any does.
 fn Adviser.fewest_of(edit self, extras: [Extra], at: Size, remedy: Remedy) -> List<Extra>? {
   claim if result is some(bring) { works(@case, @plan, at, Suggestion { bring, remedy }) }
-  claim @found == old @found
+  claim @told.by_item == (old self).told.by_item
 
   var choices = Selections.new(extras, try @essentials_in(extras, at, remedy, 1))
 
   // What every selection has may be promised to identical items, which leaves no unit for this one.
   rivals = @rivals(at, remedy)
-  promised = try @count_promised(rivals, choices.smallest(), remedy)
+  promised = try @told.count_promised(rivals, choices.smallest(), remedy, edit @budgets.upkeep)
   if promised > 0 {
     _ = try @essentials_in(@home.with_more(extras, extras, rivals.size), at, remedy, promised + 1)
   }
@@ -374,15 +285,8 @@ fn Adviser.earns(edit self, extras: [Extra], at: Size, remedy: Remedy) -> Bool {
   if gain <= 0 { return false }
 
   rivals = @rivals(at, remedy)
-  promised = @count_promised(rivals, extras, remedy) else return false
+  promised = @told.count_promised(rivals, extras, remedy, edit @budgets.upkeep) else return false
   gain > promised or @gain(@home.with_more(extras, extras, rivals.size), at, remedy) > promised
-}
-
-// How many of the rivals were told that the extras would do. It's none if that's too much work.
-fn Adviser.count_promised(edit self, rivals: [Size], extras: [Extra], remedy: Remedy) -> Size? {
-  asked = rivals.sum(other => @found[other].sum(theirs => 4 + theirs.bring.size))
-  if not work.afford(edit @budgets.upkeep, work.of(asked * extras.size, 4.0)) { return none }
-  rivals.count(other => @found[other].any(theirs => theirs.is_met_by(extras, remedy)))
 }
 
 // The other items that are identical to this one, and don't have the remedy either.
@@ -396,13 +300,6 @@ fn Adviser.rivals(self, at: Size, remedy: Remedy) -> List<Size> {
   }
 
   rivals
-}
-
-// Whether this promises at least the remedy to a customer who brings the extras.
-fn Suggestion.is_met_by(self, extras: [Extra], remedy: Remedy) -> Bool {
-  if remedy.beats(@remedy) or @bring.size > extras.size { return false }
-  if not @bring.all(extra => extras.has(extra)) { return false }
-  @bring == extras or has_enough(extras, @bring)
 }
 
 // How many more items like this one reach the remedy if the customer brings the extras.
@@ -442,10 +339,6 @@ fn Adviser.count_reaching(self, plan: Plan, at: Size, remedy: Remedy) -> Size {
   }
 
   count
-}
-
-fn plan_with(case: Case, extras: [Extra]) -> Plan {
-  search.best_plan(Case { ..case, visit: with_extras(case.visit, extras) })
 }
 
 // The same, or none if the trial is given up.

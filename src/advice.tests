@@ -1,4 +1,5 @@
 import random
+import ./advice/values { LoweredValue }
 import ./counter
 import ./history { History }
 import ./plan { Visit }

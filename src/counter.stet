@@ -1,7 +1,9 @@
 // `quote` decides a visit, and `accept` also records it.
 import time
-import ./advice { Suggestion }
+import ./advice
 import ./advice/extras { with_extras }
+import ./advice/promises
+import ./advice/suggestions { Suggestion }
 import ./books { cents_out_of_pocket, cents_unclaimed, credited_by, refunded_by }
 import ./exchanges { DearerExchange }
 import ./explain { Explanation }
@@ -175,8 +177,8 @@ pub proof fn a_suggestion_earns_its_remedy(
   claim if quote(terms, past, visit) returns first {
     if first.verdicts[at].suggestions.has(suggestion) {
       if quote(terms, past, with_extras(visit, suggestion.bring)) returns second {
-        advice.count_with(items, matches_of(second), items[at], suggestion.remedy)
-          > advice.count_with(items, matches_of(first), items[at], suggestion.remedy)
+        promises.count_with(items, matches_of(second), items[at], suggestion.remedy)
+          > promises.count_with(items, matches_of(first), items[at], suggestion.remedy)
       }
     }
   }
@@ -226,10 +228,10 @@ pub proof fn a_suggestion_says_what_it_costs(
     case = Case { policy: terms, history: past, visit: judged(visit) }
     values_add_up(case, visit.items, first)
     values_add_up(case, followed.items, second)
-    prove advice.tells_of(
+    prove promises.tells_of(
       suggestion.lowers_value,
-      advice.cents_here(case, matches_of(first)),
-      advice.cents_here(case, matches_of(second)),
+      promises.cents_here(case, matches_of(first)),
+      promises.cents_here(case, matches_of(second)),
     )
   }
 }
@@ -240,7 +242,7 @@ proof fn values_add_up(case: Case, items: [Item], decision: Decision) {
   require case.visit.items.size <= items.size
 
   claim decision.verdicts[..case.visit.items.size].sum(verdict => verdict.value.units)
-    == advice.cents_here(case, matches_of(decision))
+    == promises.cents_here(case, matches_of(decision))
 }
 
 // A customer who takes up a dearer exchange that day gets it, at no cost to their other items, and
@@ -296,8 +298,8 @@ spec fn is_as_searched(case: Case, decision: Decision) -> Bool {
     and matches_of(decision) == best.matches
     and every at, verdict in decision.verdicts {
       every suggestion in verdict.suggestions {
-        advice.works(case, best, at, suggestion)
-          and advice.is_warning_for(case, best, suggestion.bring, suggestion.lowers_value)
+        promises.works(case, best, at, suggestion)
+          and promises.is_warning_for(case, best, suggestion.bring, suggestion.lowers_value)
       }
     }
     and every at, verdict in decision.verdicts {

@@ -1,8 +1,8 @@
 // Words a decision, a payment, a cancellation or a history for the clerk.
 import printf
 import unicode
-import ./advice { Suggestion }
 import ./advice/extras { Extra }
+import ./advice/suggestions { Suggestion }
 import ./counter { Decision, GiftCheck, Verdict }
 import ./history { Cancellation, History, Payment }
 import ./policy { Condition, Item, Name, Remedy }

@@ -1,11 +1,11 @@
 import random { Rng }
-import ../advice { Suggestion }
 import ../counter
 import ../policy { Policy }
 import ../quotes { quoted }
 import ../revisits { count_allowed, products_in, repeated }
 import ../samples { gift, history_of, one, opened, sale, sealed, set_of }
 import ../worlds
+import ./suggestions { Suggestion }
 
 test "a missing piece may come in any condition that the policy would refund" {
   (terms, conditions) = each(
