@@ -1,45 +1,32 @@
 // Finds what else a customer could bring for a better remedy. Each suggestion is tried by deciding
 // the visit again with those things on the counter.
 import ./advice/conditions { Mixer, Promise }
-import ./advice/extras { Extra, Things, in_one_order, with_extras }
+import ./advice/extras { Extra, Things, in_one_order }
 import ./advice/home { Home }
 import ./advice/leads
-import ./advice/promises { count_with, is_warning_for, plan_with, works }
+import ./advice/promises { is_warning_for, works }
 import ./advice/selections { Goal, Selections }
 import ./advice/suggestions { Suggestion, Told }
+import ./advice/trials { Trials, count_reaching }
 import ./advice/values
 import ./history { UnitId }
 import ./plan { Case, Plan }
 import ./policy { Condition, Item, Name, Remedy }
-import ./search
 import ./work { Work }
 
 // The suggestions for each item, any one of which is enough. If some of it was too much work, then
 // one may be missing, or may ask for more than it needs.
 pub data Advice { suggestions: List<List<Suggestion>>, is_cut_short: Bool }
 
-// Each sort of trial has its own budget, so that the hard ones can't crowd the plain ones out. So
-// do listing the leads, the upkeep of following them, and going through selections.
-data Budgets { receipts: Work, products: Work, spares: Work, upkeep: Work, selections: Work }
-
-// Items from one purchase ask the same questions, so the plans that were tried are kept. A trial
-// that was given up has none.
 type Adviser {
   case: Case,
   plan: read Plan,
   home: Home,
-  budgets: Budgets,
-  tried: Map<List<Extra>, Plan?>,
+  trials: Trials,
+  for_selections: Work,
   essentials: Map<(Goal, List<Extra>), Things?>,
   told: Told,
 }
-  claim every extras, entry in @tried {
-    if entry is some(plan) {
-      plan_with(@case, extras) returns _
-        and plan_with(@case, extras) returns exact
-        and plan == exact
-    }
-  }
   claim every method { identical(@case, old @case) and identical(@plan, old @plan) }
 
 spec fn Adviser.is_truthful(self) -> Bool {
@@ -63,14 +50,8 @@ pub fn advise(case: Case, plan: Plan, share: Work) -> Advice {
     case,
     plan,
     home: Home.new(case),
-    budgets: Budgets {
-      receipts: share,
-      products: share,
-      spares: share,
-      upkeep: share,
-      selections: share / 3.0,
-    },
-    tried: Map(),
+    trials: Trials.new(case, plan, share),
+    for_selections: share / 3.0,
     essentials: Map(),
     told: Told.new(case.visit.items.size),
   }
@@ -94,10 +75,7 @@ pub fn advise(case: Case, plan: Plan, share: Work) -> Advice {
     }
   }
 
-  is_cut_short = adviser.tried.any((_, entry) => entry is none)
-    or for_leads < 0.0
-    or adviser.budgets.upkeep < 0.0
-    or adviser.budgets.selections < 0.0
+  is_cut_short = for_leads < 0.0 or adviser.trials.is_cut_short() or adviser.for_selections < 0.0
   Advice { suggestions: adviser.with_conditions(share / 2.0), is_cut_short }
 }
 
@@ -128,7 +106,7 @@ fn Adviser.find_conditions(self, budget: Work) -> Map<Telling, Map<Name, List<Co
   var mixer = Mixer.new(@case, budget), listed = Map<Telling, Map<Name, List<Condition>>>()
   for telling, (bring, positions) in told {
     Telling { item, remedy, .. } = telling
-    wanted = @count_reaching(@plan, positions[0], remedy) + positions.size
+    wanted = count_reaching(@case, @plan, positions[0], remedy) + positions.size
     for_all = @home.with_more(copy bring, bring, positions.size - 1)
     listed[telling] = mixer.conditions_for(Promise { item, remedy, bring, wanted, for_all })
   }
@@ -145,10 +123,10 @@ fn Adviser.suggest(edit self, id: UnitId, at: Size, remedy: Remedy) -> Bool {
   claim if (old self).is_truthful() { @is_truthful() }
 
   bring = @extras_for(id, at, remedy) else return false
-  if not @told.is_new(at, bring, edit @budgets.upkeep) { return false }
+  if not @told.is_new(at, bring, edit @trials.upkeep) { return false }
 
-  @budgets.upkeep -= work.of(@case.visit.items.size, 60.0)
-  next = @tried[bring] else panic("a suggestion has been tried")
+  @trials.upkeep -= work.of(@case.visit.items.size, 60.0)
+  next = @trials.plan_for(bring)
   @told.add(at, Suggestion { bring, remedy, lowers_value: values.lowered(@case, @plan, next) })
   true
 }
@@ -160,13 +138,13 @@ fn Adviser.extras_for(edit self, id: UnitId, at: Size, remedy: Remedy) -> List<E
   claim @told.by_item == (old self).told.by_item
 
   looked_at = @case.visit.receipts.size + 2 * @case.purchase(id.receipt).units.size
-  if not work.afford(edit @budgets.upkeep, 1000.0 + work.of(looked_at, 4.0)) { return none }
+  if not work.afford(edit @trials.upkeep, 1000.0 + work.of(looked_at, 4.0)) { return none }
 
   var extras = List<Extra>()
   for stage in Stage.all {
     // Spares are no use if the extras work already, and are just promised to other items.
     are_spares = stage is :their_spares | :own_spares
-    if are_spares and @gain(extras, at, remedy) > 0 { break }
+    if are_spares and @trials.gain(extras, at, remedy) > 0 { break }
 
     // A few spares are usually enough, and there may be thousands at home.
     wanted = @wanted_at(stage, id)
@@ -174,7 +152,7 @@ fn Adviser.extras_for(edit self, id: UnitId, at: Size, remedy: Remedy) -> List<E
     loop {
       count = extras.size
       extras = @home.with_more(extras, wanted, copies)
-      @budgets.upkeep -= work.of(extras.size + wanted.size, 100.0)
+      @trials.upkeep -= work.of(extras.size + wanted.size, 100.0)
       if @earns(extras, at, remedy) { return @trim(extras, at, remedy) }
       if not are_spares or extras.size == count { break }
       copies *= 2
@@ -210,7 +188,7 @@ fn Adviser.trim(edit self, take extras: List<Extra>, at: Size, remedy: Remedy) -
   loop {
     count = extras.size
     for index in reverse 0..count {
-      if @budgets.upkeep < 0.0 { return extras }
+      if @trials.upkeep < 0.0 { return extras }
       fewer = extras[..index] + extras[index + 1..]
       if @earns(fewer, at, remedy) { extras = fewer }
     }
@@ -232,17 +210,14 @@ fn Adviser.fewest_of(edit self, extras: [Extra], at: Size, remedy: Remedy) -> Li
 
   // What every selection has may be promised to identical items, which leaves no unit for this one.
   rivals = @rivals(at, remedy)
-  promised = try @told.count_promised(rivals, choices.smallest(), remedy, edit @budgets.upkeep)
+  promised = try @told.count_promised(rivals, choices.smallest(), remedy, edit @trials.upkeep)
   if promised > 0 {
     _ = try @essentials_in(@home.with_more(extras, extras, rivals.size), at, remedy, promised + 1)
   }
 
-  while choices.next(edit @budgets.selections) is some(selection) {
-    @budgets.selections -= work.of(@case.visit.items.size, 20.0)
-    if not @tried.has(selection) {
-      @tried[selection] = plan_within(@case, selection, edit @budgets.selections)
-    }
-
+  while choices.next(edit @for_selections) is some(selection) {
+    @for_selections -= work.of(@case.visit.items.size, 20.0)
+    @trials.try_within(selection, edit @for_selections)
     if @earns(selection, at, remedy) { return selection }
   }
 
@@ -259,17 +234,17 @@ fn Adviser.essentials_in(
   more: Size,
 ) -> Things? {
   cost = work.of(extras.size, 800.0) + work.of(@case.visit.items.size, 20.0)
-  if not work.afford(edit @budgets.selections, cost) { return none }
+  if not work.afford(edit @for_selections, cost) { return none }
 
   item = @case.visit.items[at]
-  goal = Goal { item, remedy, count: @count_reaching(@plan, at, remedy) + more }
+  goal = Goal { item, remedy, count: count_reaching(@case, @plan, at, remedy) + more }
   @essentials.get_or_insert_by((goal, copy extras), () => {
     selections.essentials(
       @case,
       goal,
       @home.units_in_time(item.product),
       extras,
-      edit @budgets.selections,
+      edit @for_selections,
     )
   })
 }
@@ -281,12 +256,13 @@ fn Adviser.earns(edit self, extras: [Extra], at: Size, remedy: Remedy) -> Bool {
     works(@case, @plan, at, Suggestion { bring: extras, remedy })
   }
 
-  gain = @gain(extras, at, remedy)
+  gain = @trials.gain(extras, at, remedy)
   if gain <= 0 { return false }
 
   rivals = @rivals(at, remedy)
-  promised = @told.count_promised(rivals, extras, remedy, edit @budgets.upkeep) else return false
-  gain > promised or @gain(@home.with_more(extras, extras, rivals.size), at, remedy) > promised
+  promised = @told.count_promised(rivals, extras, remedy, edit @trials.upkeep) else return false
+  gain > promised
+    or @trials.gain(@home.with_more(extras, extras, rivals.size), at, remedy) > promised
 }
 
 // The other items that are identical to this one, and don't have the remedy either.
@@ -300,49 +276,4 @@ fn Adviser.rivals(self, at: Size, remedy: Remedy) -> List<Size> {
   }
 
   rivals
-}
-
-// How many more items like this one reach the remedy if the customer brings the extras.
-fn Adviser.gain(edit self, extras: [Extra], at: Size, remedy: Remedy) -> Int {
-  claim if result > 0 {
-    works(@case, @plan, at, Suggestion { bring: extras, remedy })
-  }
-
-  if extras.is_empty() { return 0 }
-  cost = work.of(extras.size, 150.0) + work.of(@case.visit.items.size, 20.0)
-  if not work.afford(edit @budgets.upkeep, cost) { return 0 }
-
-  if not @tried.has(extras) {
-    edit budget = if extras.any(extra => extra is :spare(_)) {
-      @budgets.spares
-    } else if extras.all(extra => extra is :receipt(_)) {
-      @budgets.receipts
-    } else {
-      @budgets.products
-    }
-
-    @tried[extras] = plan_within(@case, extras, edit budget)
-  }
-
-  plan = @tried[extras] else return 0
-  @count_reaching(plan, at, remedy) - @count_reaching(@plan, at, remedy)
-}
-
-fn Adviser.count_reaching(self, plan: Plan, at: Size, remedy: Remedy) -> Size {
-  require at < @case.visit.items.size
-  claim result == count_with(@case.visit.items, plan.matches, @case.visit.items[at], remedy)
-
-  items = @case.visit.items
-  var count: Size = 0
-  for other, item in items {
-    if item == items[at] and not remedy.beats(plan.remedy(other)) { count += 1 }
-  }
-
-  count
-}
-
-// The same, or none if the trial is given up.
-fn plan_within(case: Case, extras: [Extra], edit budget: Work) -> Plan? {
-  if budget <= 0.0 { return none }
-  search.best_plan_within(Case { ..case, visit: with_extras(case.visit, extras) }, edit budget)
 }

@@ -1,4 +1,5 @@
 import random
+import ./advice/promises { plan_with }
 import ./advice/values { LoweredValue }
 import ./counter
 import ./history { History }
@@ -8,6 +9,7 @@ import ./purchase { Piece, Quantity, Sale, SoldSet, Unit }
 import ./quotes { quoted }
 import ./revisits { at_home, count_allowed, repeated }
 import ./samples { gift, history_of, one, opened, sale, sealed, set_of, used, visit_with }
+import ./search
 import ./worlds
 
 fn advice_on(
