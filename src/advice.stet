@@ -1,7 +1,7 @@
 // Finds what else a customer could bring for a better remedy. Each suggestion is tried by deciding
 // the visit again with those things on the counter.
-import ./advice/conditions { Mixer, Promise }
-import ./advice/extras { Extra, Things, in_one_order }
+import ./advice/conditions
+import ./advice/extras { Extra, Things }
 import ./advice/home { Home }
 import ./advice/leads
 import ./advice/promises { is_warning_for, works }
@@ -11,7 +11,7 @@ import ./advice/trials { Trials, count_reaching }
 import ./advice/values
 import ./history { UnitId }
 import ./plan { Case, Plan }
-import ./policy { Condition, Item, Name, Remedy }
+import ./policy { Remedy }
 import ./work { Work }
 
 // The suggestions for each item, any one of which is enough. If some of it was too much work, then
@@ -76,46 +76,8 @@ pub fn advise(case: Case, plan: Plan, share: Work) -> Advice {
   }
 
   is_cut_short = for_leads < 0.0 or adviser.trials.is_cut_short() or adviser.for_selections < 0.0
-  Advice { suggestions: adviser.with_conditions(share / 2.0), is_cut_short }
-}
-
-// Identical items that were told the same thing, in any order, are given the same conditions.
-data Telling { item: Item, bring: List<Extra>, remedy: Remedy }
-
-fn Adviser.with_conditions(self, budget: Work) -> List<List<Suggestion>> {
-  listed = @find_conditions(budget)
-  var by_item = copy @told.by_item
-  for at, edit suggestions in by_item {
-    for edit suggestion in suggestions {
-      suggestion.conditions = listed[telling_of(suggestion, @case.visit.items[at])]
-    }
-  }
-
-  by_item
-}
-
-fn Adviser.find_conditions(self, budget: Work) -> Map<Telling, Map<Name, List<Condition>>> {
-  var told = Map<Telling, (List<Extra>, List<Size>)>()
-  for at, suggestions in @told.by_item {
-    for suggestion in suggestions {
-      told.get_or_insert(telling_of(suggestion, @case.visit.items[at]), (suggestion.bring, [])).1
-        .push(at)
-    }
-  }
-
-  var mixer = Mixer.new(@case, budget), listed = Map<Telling, Map<Name, List<Condition>>>()
-  for telling, (bring, positions) in told {
-    Telling { item, remedy, .. } = telling
-    wanted = count_reaching(@case, @plan, positions[0], remedy) + positions.size
-    for_all = @home.with_more(copy bring, bring, positions.size - 1)
-    listed[telling] = mixer.conditions_for(Promise { item, remedy, bring, wanted, for_all })
-  }
-
-  listed
-}
-
-fn telling_of(suggestion: Suggestion, item: Item) -> Telling {
-  Telling { item, bring: in_one_order(suggestion.bring), remedy: suggestion.remedy }
+  suggestions = conditions.add_to(adviser.told.by_item, adviser.home, plan, share / 2.0)
+  Advice { suggestions, is_cut_short }
 }
 
 // Returns whether this unit gave the item a new suggestion.

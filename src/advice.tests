@@ -4,7 +4,7 @@ import ./advice/values { LoweredValue }
 import ./counter
 import ./history { History }
 import ./plan { Visit }
-import ./policy { Policy }
+import ./policy { Condition, Item, Name, Policy }
 import ./purchase { Piece, Quantity, Sale, SoldSet, Unit }
 import ./quotes { quoted }
 import ./revisits { at_home, count_allowed, repeated }

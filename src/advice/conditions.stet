@@ -1,21 +1,70 @@
 // Finds the conditions in which a suggestion's products may come. That the policy would take an
 // opened one isn't enough, since it may then be matched to some other purchase, or make the visit
 // too hard. So each mix of conditions is tried, and a product that's in doubt has to be sealed.
-import ./extras { Extra, with_extras }
 import ../plan { Case, Plan, Visit }
 import ../policy { Condition, Item, Name, Remedy }
 import ../search
 import ../work { Work }
+import ./extras { Extra, in_one_order, with_extras }
+import ./home { Home }
+import ./suggestions { Suggestion }
+import ./trials { count_reaching }
+
+// Each item's suggestions, with their conditions filled in.
+pub fn add_to(
+  take by_item: List<List<Suggestion>>,
+  home: Home,
+  plan: Plan,
+  budget: Work,
+) -> List<List<Suggestion>> {
+  listed = find_all(by_item, home, plan, budget)
+  for at, edit suggestions in by_item {
+    for edit suggestion in suggestions {
+      suggestion.conditions = listed[Telling.of(suggestion, home.case.visit.items[at])]
+    }
+  }
+
+  by_item
+}
+
+// The conditions that a suggestion lists, by product.
+type Listed = Map<Name, List<Condition>>
+
+// Identical items that were told the same thing, in any order, are given the same conditions.
+data Telling { item: Item, bring: List<Extra>, remedy: Remedy }
+
+fn Telling.of(suggestion: Suggestion, item: Item) -> Telling {
+  Telling { item, bring: in_one_order(suggestion.bring), remedy: suggestion.remedy }
+}
+
+fn find_all(
+  by_item: [List<Suggestion>],
+  home: Home,
+  plan: Plan,
+  budget: Work,
+) -> Map<Telling, Listed> {
+  var told = Map<Telling, (List<Extra>, List<Size>)>()
+  for at, suggestions in by_item {
+    for suggestion in suggestions {
+      telling = Telling.of(suggestion, home.case.visit.items[at])
+      told.get_or_insert(telling, (suggestion.bring, [])).1.push(at)
+    }
+  }
+
+  var mixer = Mixer.new(home.case, budget), listed = Map<Telling, Listed>()
+  for telling, (bring, positions) in told {
+    Telling { item, remedy, .. } = telling
+    wanted = count_reaching(home.case, plan, positions[0], remedy) + positions.size
+    for_all = home.with_more(copy bring, bring, positions.size - 1)
+    listed[telling] = mixer.conditions_for(Promise { item, remedy, bring, wanted, for_all })
+  }
+
+  listed
+}
 
 // A suggestion that was made to some identical items. `wanted` counts those, and the ones that have
 // the remedy already. If each needs its own copy of the products, they bring `for_all`.
-pub data Promise {
-  item: Item,
-  remedy: Remedy,
-  bring: List<Extra>,
-  wanted: Int,
-  for_all: List<Extra>,
-}
+data Promise { item: Item, remedy: Remedy, bring: List<Extra>, wanted: Int, for_all: List<Extra> }
 
 // These extras are brought for this remedy, and the `unsealed` products may come in any condition
 // that the policy would take.
@@ -25,15 +74,15 @@ data Trial { bring: List<Extra>, remedy: Remedy, unsealed: List<Name> }
 type Counts = Map<Item, Int>
 
 // Items from one purchase get the same suggestions, so what was tried is kept.
-pub type Mixer { case: Case, budget: Work, tried: Map<Trial, Counts> }
+type Mixer { case: Case, budget: Work, tried: Map<Trial, Counts> }
 
 // A trial with more mixes than this is given up at once, which leaves the budget for others.
 const max_mixes = 512
 
-pub fn Mixer.new(case: Case, budget: Work) -> Mixer { Mixer { case, budget, tried: Map() } }
+fn Mixer.new(case: Case, budget: Work) -> Mixer { Mixer { case, budget, tried: Map() } }
 
 // The conditions for each product that the promise asks for.
-pub fn Mixer.conditions_for(edit self, promise: Promise) -> Map<Name, List<Condition>> {
+fn Mixer.conditions_for(edit self, promise: Promise) -> Listed {
   var listed = takeable(@case, promise.bring, promise.remedy)
   var unsealed = listed.filter((_, conditions) => conditions.size > 1).keys()
   if not unsealed.is_empty() and not @keeps(promise, unsealed) {
@@ -51,7 +100,7 @@ pub fn Mixer.conditions_for(edit self, promise: Promise) -> Map<Name, List<Condi
 
 // The conditions in which the policy would take each product. A gift is only taken back in those
 // that it would refund.
-fn takeable(case: Case, bring: [Extra], remedy: Remedy) -> Map<Name, List<Condition>> {
+fn takeable(case: Case, bring: [Extra], remedy: Remedy) -> Listed {
   var listed = Map<Name, List<Condition>>()
   for extra in bring {
     product = extra.product() else continue
@@ -93,11 +142,8 @@ fn Mixer.try_each_mix(edit self, trial: Trial) -> Counts? {
   for number in 0..mixes.count {
     if @budget <= 0.0 { return none }
     next = Case { ..@case, visit: @visit_with(trial, mixes.items(number)) }
-    counts = count_reaching(
-      @case.visit.items,
-      try search.best_plan_within(next, edit @budget),
-      trial.remedy,
-    )
+    counts =
+      counts_in(@case.visit.items, try search.best_plan_within(next, edit @budget), trial.remedy)
     if edit least is some(so_far) {
       for item, edit count in so_far { count = min(count, counts.get(item) else 0) }
     } else {
@@ -108,7 +154,7 @@ fn Mixer.try_each_mix(edit self, trial: Trial) -> Counts? {
   least
 }
 
-fn count_reaching(items: [Item], plan: Plan, remedy: Remedy) -> Counts {
+fn counts_in(items: [Item], plan: Plan, remedy: Remedy) -> Counts {
   var counts = Map<Item, Int>()
   for at, item in items {
     if not remedy.beats(plan.remedy(at)) { counts.increment(item) }

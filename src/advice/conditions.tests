@@ -5,7 +5,6 @@ import ../quotes { quoted }
 import ../revisits { count_allowed, products_in, repeated }
 import ../samples { gift, history_of, one, opened, sale, sealed, set_of }
 import ../worlds
-import ./suggestions { Suggestion }
 
 test "a missing piece may come in any condition that the policy would refund" {
   (terms, conditions) = each(
