@@ -1,4 +1,5 @@
 import random
+import ./advice/extras { Extra }
 import ./advice/promises { plan_with }
 import ./advice/values { LoweredValue }
 import ./counter

@@ -12,6 +12,16 @@ pub fn plan_with(case: Case, extras: [Extra]) -> Plan {
   search.best_plan(Case { ..case, visit: with_extras(case.visit, extras) })
 }
 
+// Whether each item's suggestions work, and say when they'd lower the value.
+pub spec fn are_truthful(case: Case, plan: Plan, by_item: [List<Suggestion>]) -> Bool {
+  every at, suggestions in by_item {
+    every suggestion in suggestions {
+      works(case, plan, at, suggestion)
+        and is_warning_for(case, plan, suggestion.bring, suggestion.lowers_value)
+    }
+  }
+}
+
 // Whether the search gives the remedy to more items like this one once the extras are brought.
 pub spec fn works(case: Case, plan: Plan, at: Int, suggestion: Suggestion) -> Bool {
   item = case.visit.items.get(at) else return false

@@ -1,18 +1,22 @@
 // Works out whether following a suggestion would lower the value of what's on the counter.
 import ../plan { Case, Plan }
 import ../purchase { Money }
-import ./promises { cents_here, tells_of }
+import ../work
+import ./extras { Extra }
+import ./promises { cents_here, is_warning_for }
+import ./trials { Trials }
 
 // What all the items on the counter are worth now, and once a suggestion is followed with its
 // products sealed. What's brought isn't counted.
 pub data LoweredValue { from: Money, to: Money }
 
-// `next` is the plan once the suggestion is followed.
-pub fn lowered(case: Case, plan: Plan, next: Plan) -> LoweredValue? {
-  claim tells_of(result, cents_here(case, plan.matches), cents_here(case, next.matches))
+// The extras have to be ones that were found to help.
+pub fn lowered_by(bring: [Extra], edit trials: Trials) -> LoweredValue? {
+  claim is_warning_for(trials.case, trials.plan, bring, result)
 
-  from = value_here(case, plan)
-  to = value_here(case, next)
+  trials.upkeep -= work.of(trials.case.visit.items.size, 60.0)
+  from = value_here(trials.case, trials.plan)
+  to = value_here(trials.case, trials.plan_for(bring))
   if to < from { LoweredValue { from, to } } else { none }
 }
 
