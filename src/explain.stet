@@ -13,7 +13,7 @@ pub type Explanation =
 pub fn explain(case: Case, plan: Plan) -> List<Explanation> {
   claim result.size == plan.matches.size
 
-  spares = spare_items(case, plan)
+  helpers = find_helpers(case, plan)
   taken = plan.units_taken()
   shown = Set.of(case.visit.receipts)
   var refused = List<Name>()
@@ -27,7 +27,7 @@ pub fn explain(case: Case, plan: Plan) -> List<Explanation> {
     item = case.visit.items[at]
     explanations.push(
       if entry is some(matched) {
-        explain_match(case, plan, item, matched, spares)
+        explain_match(case, plan, item, matched, helpers)
       } else {
         refusals.get_or_insert_by(
           item,
@@ -45,13 +45,13 @@ fn explain_match(
   plan: Plan,
   item: Item,
   matched: Match,
-  spares: Spares,
+  helpers: Helpers,
 ) -> Explanation {
   id = matched.unit
   if matched.outcome is :refunded { return :bought(id.receipt, []) }
   if case.unit(id).role is :gift(_) { return :bought(id.receipt, [:free_gift]) }
 
-  facts = case.facts(with_companions(case, plan, id, spares), id)
+  facts = case.facts(with_companions(case, plan, id, helpers), id)
   obstacles = case.policy.obstacles(:refund, item, facts)
   if not obstacles.is_empty() { return :bought(id.receipt, obstacles) }
 
@@ -61,17 +61,17 @@ fn explain_match(
 
 // Supposes that a unit's set is refunded and its purchase's gifts go back, as far as what's on the
 // counter allows. Otherwise they'd be blamed whenever something else held the refund back.
-fn with_companions(case: Case, take plan: Plan, id: UnitId, spares: Spares) -> Plan {
+fn with_companions(case: Case, take plan: Plan, id: UnitId, helpers: Helpers) -> Plan {
   units = case.purchase(id.receipt).units
   (pieces, gifts) = companions(case, id)
-  var owners = plan.items_in(id.receipt, units.size), spares_seen = Map<Text, Size>()
+  var owners = plan.items_in(id.receipt, units.size), helpers_seen = Map<Text, Size>()
   var missing_pieces = pieces.count(index => owners[index] is none)
   for index in pieces + gifts {
     unit = units[index]
     var chosen = if owners[index] is some(own) and is_fit(case, own) { owners[index] } else { none }
-    while chosen is none and next_spare(spares, unit.product, edit spares_seen) is some(spare) {
+    while chosen is none and next_helper(helpers, unit.product, edit helpers_seen) is some(helper) {
       // By now it may have been used, or its set may be whole.
-      if plan.matches[spare] is some(held) and held.unit.receipt == id.receipt {
+      if plan.matches[helper] is some(held) and held.unit.receipt == id.receipt {
         is_in_set = not pieces.is_empty() and units[held.unit.index].role == units[id.index].role
         if held.unit == id or held.outcome is not :exchanged { continue }
         if is_in_set and missing_pieces == 0 { continue }
@@ -79,7 +79,7 @@ fn with_companions(case: Case, take plan: Plan, id: UnitId, spares: Spares) -> P
         owners[held.unit.index] = none
       }
 
-      chosen = spare
+      chosen = helper
     }
 
     item = chosen else continue
@@ -110,28 +110,28 @@ fn is_fit(case: Case, at: Size) -> Bool { case.policy.takes_gift_back(case.visit
 
 // By product, the items that could help a unit to its refund, without losing their own or breaking
 // up a set.
-type Spares = Map<Text, List<Size>>
+type Helpers = Map<Text, List<Size>>
 
-fn spare_items(case: Case, plan: Plan) -> Spares {
-  var spares = Map<Text, List<Size>>()
+fn find_helpers(case: Case, plan: Plan) -> Helpers {
+  var helpers = Map<Text, List<Size>>()
   for at, item in case.visit.items {
-    if is_fit(case, at) and is_to_spare(case, plan, at) {
-      spares.get_or_insert(item.product, []).push(at)
+    if is_fit(case, at) and is_free_to_help(case, plan, at) {
+      helpers.get_or_insert(item.product, []).push(at)
     }
   }
 
-  spares
+  helpers
 }
 
 // Each is looked at once, or a purchase with many gifts would take too long.
-fn next_spare(spares: Spares, product: Str, edit seen: Map<Text, Size>) -> Size? {
-  items = try spares.get(product)
+fn next_helper(helpers: Helpers, product: Str, edit seen: Map<Text, Size>) -> Size? {
+  items = try helpers.get(product)
   edit count = seen.get_or_insert(product, 0)
   count += 1
   items.get(count - 1)
 }
 
-fn is_to_spare(case: Case, plan: Plan, at: Size) -> Bool {
+fn is_free_to_help(case: Case, plan: Plan, at: Size) -> Bool {
   matched = plan.matches[at] else return true
   matched.outcome is :exchanged
     and (case.policy.broken_set is :refund

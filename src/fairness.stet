@@ -142,7 +142,7 @@ pub spec fn honors_faults(terms: Policy, past: History, visit: Visit, matches: [
   }
 }
 
-// No unit that was bought in time, and is either its own or to spare, would earn the item more. Or
+// No unit that was bought in time, and is either its own or left over, would earn the item more. Or
 // else it's a gift that has to go back, because it no longer qualifies.
 pub spec fn honors_fault(
   terms: Policy,

@@ -131,90 +131,94 @@ pub fn Case.honors_faults(self, plan: Plan) -> Bool {
   require plan.matches.size == @visit.items.size
   claim if result { honors_faults(@policy, @history, @visit, plan.matches) }
 
-  spare = @spare_for_faults(plan)
-  every at, item in @visit.items { item.reason is :unwanted or @honors_fault(plan, at, spare) }
+  left = @left_for_faults(plan)
+  every at, item in @visit.items { item.reason is :unwanted or @honors_fault(plan, at, left) }
 }
 
 // By product, the best remedy that a fault could get from a unit that the plan leaves. Any such
 // unit would earn an exchange, and one that was paid for would earn a refund.
-fn Case.spare_for_faults(self, plan: Plan) -> Map<Text, Remedy> {
-  claim has_every_spare(self, plan, result)
+fn Case.left_for_faults(self, plan: Plan) -> Map<Text, Remedy> {
+  claim covers_history(self, plan, result)
 
-  var spare = Map<Text, Remedy>()
+  var left = Map<Text, Remedy>()
   for item in @visit.items {
-    if item.reason is :faulty { spare[item.product] = :nothing }
+    if item.reason is :faulty { left[item.product] = :nothing }
   }
 
   taken = plan.units_taken()
   for receipt, bought in @history.purchases {
     invariant every other, done in @history.purchases {
-      _rest.has(other) or has_spares_of(self, plan, spare, other, done)
+      _rest.has(other) or covers_purchase(self, plan, left, other, done)
     }
 
     if bought.date > @visit.date { continue }
     if time.days_between(bought.date, @visit.date) > @policy.faulty_days { continue }
-    spec before = spare
+    spec before = left
     for index, unit in bought.units {
-      invariant every done in 0..index { has_spare(plan, spare, receipt, done, bought.units[done]) }
-      invariant every product, best in spare {
+      invariant every done in 0..index {
+        covers_unit(plan, left, receipt, done, bought.units[done])
+      }
+
+      invariant every product, best in left {
         before.get(product) is some(was) and not was.beats(best)
       }
 
-      edit best = spare.get(unit.product) else continue
+      edit best = left.get(unit.product) else continue
       if best is :refund or unit.returned is not none { continue }
       if taken.has(UnitId { receipt, index }) { continue }
       best = if unit.role is :gift(_) { :exchange } else { :refund }
     }
   }
 
-  spare
+  left
 }
 
-spec fn has_every_spare(case: Case, plan: Plan, spare: Map<Text, Remedy>) -> Bool {
+// Whether `left` has at least the remedy that each unit would earn a fault, if the plan leaves it.
+spec fn covers_history(case: Case, plan: Plan, left: Map<Text, Remedy>) -> Bool {
   every receipt, bought in case.history.purchases {
-    has_spares_of(case, plan, spare, receipt, bought)
+    covers_purchase(case, plan, left, receipt, bought)
   }
 }
 
-spec fn has_spares_of(
+spec fn covers_purchase(
   case: Case,
   plan: Plan,
-  spare: Map<Text, Remedy>,
+  left: Map<Text, Remedy>,
   receipt: Str,
   bought: Purchase,
 ) -> Bool {
   bought.date > case.visit.date
     or time.days_between(bought.date, case.visit.date) > case.policy.faulty_days
-    or every index, unit in bought.units { has_spare(plan, spare, receipt, index, unit) }
+    or every index, unit in bought.units { covers_unit(plan, left, receipt, index, unit) }
 }
 
-spec fn has_spare(
+spec fn covers_unit(
   plan: Plan,
-  spare: Map<Text, Remedy>,
+  left: Map<Text, Remedy>,
   receipt: Str,
   index: Int,
   unit: Unit,
 ) -> Bool {
-  best = spare.get(unit.product) else return true
+  best = left.get(unit.product) else return true
   unit.returned is not none
     or fairness.is_taken(plan.matches, plan.matches.size, receipt, index)
     or best is :refund
     or (best is :exchange and unit.role is :gift(_))
 }
 
-fn Case.honors_fault(self, plan: Plan, at: Size, spare: Map<Text, Remedy>) -> Bool {
-  proved require has_every_spare(self, plan, spare)
+fn Case.honors_fault(self, plan: Plan, at: Size, left: Map<Text, Remedy>) -> Bool {
+  proved require covers_history(self, plan, left)
   claim if result and @visit.items[at].reason is :faulty {
     honors_fault(@policy, @history, @visit, plan.matches, @visit.items[at], plan.matches[at])
   }
 
   item = @visit.items[at]
-  matched = plan.matches[at] else return spare[item.product] is :nothing
+  matched = plan.matches[at] else return left[item.product] is :nothing
   id = matched.unit
   match matched.outcome {
     :refunded => true
     :exchanged => {
-      item.prefers_exchange or (@unit(id).role is :gift(_) and spare[item.product] is not :refund)
+      item.prefers_exchange or (@unit(id).role is :gift(_) and left[item.product] is not :refund)
     }
     :given_back => @unit(id).role is :gift(minimum) and @spend_after(plan, id.receipt) < minimum
   }

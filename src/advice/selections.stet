@@ -27,16 +27,16 @@ pub fn essentials(
   offered = things_in(extras)
   faulty = Set.of(case.visit.items.filter(item => item.reason is :faulty).map(item => item.product))
   var ways = List<Needs>()
-  for same_sale in ids.chunks_by(id => id.receipt[..]) {
-    bought = case.purchase(same_sale[0].receipt)
+  for same_receipt in ids.chunks_by(id => id.receipt[..]) {
+    bought = case.purchase(same_receipt[0].receipt)
     if not work.afford(edit budget, 300.0 + work.of(bought.units.size, 50.0)) { return none }
 
-    sale = Sale.new(bought)
-    for id in same_sale {
-      looked_at = 2 + sale.set_of(id).size + sale.gifts.size + offered.size
+    outline = Outline.new(bought)
+    for id in same_receipt {
+      looked_at = 2 + outline.set_of(id).size + outline.gifts.size + offered.size
       if not work.afford(edit budget, work.of(looked_at, 250.0)) { return none }
 
-      needs = sale.needs(case, goal, id, faulty) else continue
+      needs = outline.needs(case, goal, id, faulty) else continue
       if needs.all.all((thing, n) => n <= count_of(here, thing) + count_of(offered, thing)) {
         ways.push(needs)
       }
@@ -77,25 +77,25 @@ fn on_counter(case: Case, goal: Goal) -> Things {
 data Needs { all: Things = Map(), unshared: Things = Map() }
 
 // What's worked out once for all the units of a purchase.
-type Sale {
+type Outline {
   bought: read Purchase,
   spend: Money,
   sets: Map<Size, List<Size>>,
   gifts: List<(Name, Price)>,
 }
 
-fn Sale.new(bought: Purchase) -> Sale {
+fn Outline.new(bought: Purchase) -> Outline {
   gifts = bought.units.filter_map(unit => (unit.product, try unit.minimum_spend()))
-  Sale { bought, spend: bought.spend(), sets: bought.sets(), gifts }
+  Outline { bought, spend: bought.spend(), sets: bought.sets(), gifts }
 }
 
-fn Sale.set_of(self, id: UnitId) -> [Size] {
+fn Outline.set_of(self, id: UnitId) -> [Size] {
   :piece(set) = @bought.units[id.index].role else return []
   @sets[set]
 }
 
 // It's none if nothing would be enough. `faulty` has the products that are reported as faulty.
-fn Sale.needs(self, case: Case, goal: Goal, id: UnitId, faulty: Set<Name>) -> Needs? {
+fn Outline.needs(self, case: Case, goal: Goal, id: UnitId, faulty: Set<Name>) -> Needs? {
   Goal { item, remedy, .. } = goal
   facts = case.facts_given(id, true)
   if not case.policy.allows(remedy, item, facts) { return none }
