@@ -38,7 +38,9 @@ type Pick { step: Step, choice: Choice, before: Frozen<Pick>? }
 // `spent` includes what the plan will take to check, explain and record.
 pub data Found { plan: Plan, spent: Work }
 
-pub fn run(case: Case) -> Found fails TooHard { finish(Search.new(case), case) }
+pub fn run(case: Case) -> Found fails TooHard {
+  finish(Search.new(case) else fail TooHard {}, case)
+}
 
 pub fn best_plan(case: Case) -> Plan fails TooHard { run(case).plan }
 
@@ -47,7 +49,11 @@ pub fn best_plan(case: Case) -> Plan fails TooHard { run(case).plan }
 pub fn best_plan_within(case: Case, edit budget: Work) -> Plan? {
   claim if result is some(found) { best_plan(case) returns _ and best_plan(case) == found }
 
-  var search = Search.new(case)
+  var search = Search.new(case) else {
+    budget -= work_to_size_up(case)
+    return none
+  }
+
   found: Plan? = (finish_within(edit search, case, budget).plan) catch _ { none }
   budget -= search.spent
   found
@@ -57,9 +63,9 @@ pub fn best_plan_within(case: Case, edit budget: Work) -> Plan? {
 // conditions of products that each has just one of.
 pub fn are_same_puzzle(a: Case, b: Case, edit budget: Work) -> Bool {
   var spent = 0.0
-  one = Puzzle.new(a, edit spent)
-  other = Puzzle.new(b, edit spent)
+  puzzles = (Puzzle.new(a, edit spent), Puzzle.new(b, edit spent))
   budget -= spent
+  (some(one), some(other)) = puzzles else return puzzles is (none, none)
   one.ties == other.ties
     and every at, pile in one.piles { pile.candidates == other.piles[at].candidates }
 }
@@ -111,9 +117,9 @@ type Sweep {
 
 const widening = 8
 
-fn Search.new(case: Case) -> Search {
+fn Search.new(case: Case) -> Search? {
   var spent = 0.0
-  puzzle = Puzzle.new(case, edit spent)
+  puzzle = try Puzzle.new(case, edit spent)
   Search { puzzle, spent }
 }
 
@@ -194,16 +200,18 @@ fn Search.continue_matching(edit self, pile: Size, take matching: Matching) {
   @start_matching(pile + 1)
 }
 
-fn Puzzle.new(case: Case, edit spent: Work) -> Puzzle {
-  names = LongNames.of(case)
-  spent += work.of(case.visit.items.size, 800.0)
+// What it takes to tell whether a visit is too large to start on.
+fn work_to_size_up(case: Case) -> Work {
+  work.of(case.visit.items.size, 800.0)
     + work.of(case.visit.receipts.size + case.history.purchases.size, 80.0)
+}
 
-  // Just sorting these into piles could fill memory, so the first step is left to refuse them.
+// It's none if the visit is so large that just sorting it into piles could fill memory.
+fn Puzzle.new(case: Case, edit spent: Work) -> Puzzle? {
+  spent += work_to_size_up(case)
+  names = LongNames.of(case)
   bytes_left = max_bytes - names.bytes()
-  if bytes_left < 0.0 or work.to_check(case) > max_work {
-    return Puzzle { piles: [], tied_count: 0, ties: Ties.new(), names, bytes_left: -1.0 }
-  }
+  if bytes_left < 0.0 or work.to_check(case) > max_work { return none }
 
   var by_product = piles.sort_items(case.visit.items), found_ties = Ties.new(), order = Set<Text>()
   shown = Set.of(case.visit.receipts)
@@ -274,15 +282,9 @@ fn Puzzle.extend(
   candidate = pile.candidates[step.candidate]
   tie = @ties.by_unit.get(candidate.id)
   ends_pile = step.candidate + 1 == pile.candidates.size
-
-  // Every route has the same tallies open. A map only hashes them once it has a few entries, and
-  // then it indexes those that it has.
-  tallies = (routes.first() else return []).0.tallies
-  work_to_compare = 80.0 + work.of(tallies.count(), 3.0)
-  work_to_index = work.of(tallies.count(), 40.0) + work.of(tallies.open_count(), 120.0)
-  work_to_hash = 80.0 + work.of(tallies.count(), 25.0) + work.of(tallies.open_count(), 50.0)
-  room = @bytes_left / (800.0 + F64(tallies.count()) * 32.0) - F64(routes.size)
-  spent += work.of(routes.size * (candidate.choices.size + 1), 10.0 + F64(candidate.choices.size))
+  if routes.is_empty() { return [] }
+  costs = StepCosts.of(routes, candidate.choices.size, @bytes_left)
+  spent += costs.weighing
 
   var reached = Map<Position, Route>()
   for (position, route) in routes {
@@ -299,19 +301,48 @@ fn Puzzle.extend(
       hope = total.plus(ceiling).plus(@later[step.pile])
       if hope <= to_beat { continue }
 
-      spent += if reached.size > 8 { work_to_hash } else { work_to_compare }
+      spent += costs.to_look_up(reached.size)
       var next = Position { ..position, taken: if ends_pile { 0 } else { taken } }
       if tie is some(tied) and not next.tallies.settle(tied, candidate.unit, choice) { continue }
 
       edit rival = reached.get_or_insert(next, Route {})
       if rival.hope >= hope { continue }
       rival = Route { score: total, hope, last: route.picks_with(step, choice) }
-      if F64(reached.size) > room { fail TooHard {} }
+      if F64(reached.size) > costs.room { fail TooHard {} }
     }
   }
 
-  if reached.size > 8 { spent += work_to_index }
+  spent += costs.to_index(reached.size)
   reached.into_list()
+}
+
+// The work of extending some routes by one candidate, and how many more routes memory has room for.
+data StepCosts { weighing: Work, comparing: Work, hashing: Work, indexing: Work, room: F64 }
+
+// Every route has the same tallies open, so the first stands for them all.
+fn StepCosts.of(routes: [(Position, Route)], choices: Size, bytes_left: F64) -> StepCosts {
+  tallies = routes[0].0.tallies
+  count = tallies.count()
+  open = tallies.open_count()
+  StepCosts {
+    weighing: work.of(routes.size * (choices + 1), 10.0 + F64(choices)),
+    comparing: 80.0 + work.of(count, 3.0),
+    hashing: 80.0 + work.of(count, 25.0) + work.of(open, 50.0),
+    indexing: work.of(count, 40.0) + work.of(open, 120.0),
+    room: bytes_left / (800.0 + F64(count) * 32.0) - F64(routes.size),
+  }
+}
+
+// A Map with no more than this many keys compares them one by one. Past that, it indexes those that
+// it has, and hashes each that it's asked for.
+const max_unindexed = 8
+
+fn StepCosts.to_look_up(self, reached: Size) -> Work {
+  if reached > max_unindexed { @hashing } else { @comparing }
+}
+
+fn StepCosts.to_index(self, reached: Size) -> Work {
+  if reached > max_unindexed { @indexing } else { 0.0 }
 }
 
 fn Route.picks_with(self, step: Step, choice: Choice?) -> Frozen<Pick>? {
