@@ -445,7 +445,7 @@ pub fn accept(terms: Policy, edit past: History, visit: Visit, slip: Name) -> De
   spec before = past
   decision = quote(terms, past, visit)
   entries = entries_for(visit.items, decision.verdicts)
-  past.record(slip, visit.date, entries, history.Terms { broken_set: terms.broken_set })
+  past.record(slip, visit.date, entries, terms.broken_set)
   prove if before.gifts_qualify() {
     past.gifts_qualify() and gift_proof.replacements_are_earned(before, past, matches_of(decision))
   } by {

@@ -12,18 +12,18 @@ import ./undo { Hindrance }
 
 pub data UnitId { receipt: Text, index: Size }
 
-// What a return was accepted under, as far as cancelling another one needs to know.
-internal data Terms { broken_set: Remedy }
+// A return that took a piece or a gift from a purchase after another had. It may rest on that one,
+// so cancelling needs to know what its policy gave a broken set.
+internal data FollowUp { broken_set: Remedy }
 
 // `credits` has each slip that was given any, even once that's spent. So a slip that isn't there
-// gave none, or was settled by hand before there was credit. `slips` has each return that took a
-// piece or a gift from a purchase after another had, in the order that they were entered. So one
-// that isn't there came before those that are, as did any that was saved before there was
-// cancelling.
+// gave none, or was settled by hand before there was credit. `follow_ups` are by slip too, in the
+// order that they were entered. Any other return came before the follow-ups in its purchases, as
+// did any that was saved before there was cancelling.
 pub type History {
   pub readonly purchases: Map<Name, Purchase>,
   pub readonly credits: Map<Name, Credit>,
-  slips: Map<Name, Terms>,
+  follow_ups: Map<Name, FollowUp>,
 }
   // A unit that has come back stays that way, with the same record, until its slip is cancelled.
   claim every method except [cancel] {
@@ -86,7 +86,7 @@ pub fn History.new() -> History {
   claim result.gifts_qualify()
   claim cents_unclaimed(result) == 0 and cents_out_of_pocket(result.purchases) == 0
 
-  History { purchases: Map(), credits: Map(), slips: Map() }
+  History { purchases: Map(), credits: Map(), follow_ups: Map() }
 }
 
 pub fn History.unit(self, id: UnitId) -> read Unit? {
@@ -227,7 +227,13 @@ pub spec fn is_marked(before: History, after: History, id: UnitId, record: Retur
 
 // Marks units as returned, and puts what they earn on the slip. It doesn't apply the policy, so
 // callers use `counter.accept`.
-internal fn History.record(edit self, slip: Name, date: Date, entries: [Entry], terms: Terms) {
+internal fn History.record(
+  edit self,
+  slip: Name,
+  date: Date,
+  entries: [Entry],
+  broken_set: Remedy,
+) {
   // It needs a new slip, and units that are held and named once.
   claim succeeds
     == (not (old self).has_slip(slip) and every at, entry in entries {
@@ -272,7 +278,7 @@ internal fn History.record(edit self, slip: Name, date: Date, entries: [Entry], 
     if is_repeated or not @holds(entry.unit) { fail Problem.unit_not_held }
   }
 
-  is_follower = @follows_another(entries)
+  is_follow_up = @follows_another(entries)
   for at, entry in entries {
     invariant every done in entries[..at] {
       is_marked(old self, self, done.unit, Return {
@@ -298,11 +304,12 @@ internal fn History.record(edit self, slip: Name, date: Date, entries: [Entry], 
     @mark(slip, date, entry)
   }
 
-  if is_follower { @slips[slip] = terms }
+  if is_follow_up { @follow_ups[slip] = FollowUp { broken_set } }
 }
 
 // Whether these entries take a piece or a gift from a purchase of which one has already come back.
-// No other return needs its terms saved, and an older program can't open a history that has any.
+// No other return needs to be kept as a follow-up, and an older program can't open a history that
+// has any.
 fn History.follows_another(self, entries: [Entry]) -> Bool {
   tied = entries.filter(entry => @unit(entry.unit)?.role != :single)
   Set.of(tied.map(entry => entry.unit.receipt)).any(receipt => {
@@ -481,7 +488,9 @@ pub fn History.cancel(edit self, slip: Name) -> Cancellation fails Problem {
 
   // No other return is left with more than its policy gave a broken set.
   claim if succeeds {
-    every _, bought in old @purchases { undo.spares_other_pieces(bought.units, slip, old @slips) }
+    every _, bought in old @purchases {
+      undo.no_piece_rests_on(bought.units, slip, old @follow_ups)
+    }
   }
 
   // The clerk takes back just what was paid out, and all the credit that was given is still there.
@@ -502,12 +511,12 @@ pub fn History.cancel(edit self, slip: Name) -> Cancellation fails Problem {
     fail Problem.not_cancellable(slip, why)
   }
 
-  @purchases = undo.all_without(@purchases, slip, @slips) catch why {
+  @purchases = undo.all_without(@purchases, slip, @follow_ups) catch why {
     fail Problem.not_cancellable(slip, why)
   }
 
   @credits.retain((name, _) => name != slip)
-  @slips.retain((name, _) => name != slip)
+  @follow_ups.retain((name, _) => name != slip)
 
   // The ledger loses just what the units no longer give.
   prove cents_on_all(@credits) == cents_on_all(old @credits) - totals.credit_withdrawn.units
@@ -534,23 +543,28 @@ fn History.totals_of(self, slip: Str) -> Cancellation {
 data Saved {
   purchases: Map<Name, Purchase>,
   credits: Map<Name, Credit> = Map(),
-  slips: Map<Name, Terms> = Map(),
+  follow_ups: Map<Name, FollowUp> = Map(),
 }
 
 Saved is Json {
   is_saved = true
   omits_defaults = true
+  follow_ups as "slips"
 }
 
 pub fn History.to_json(self) -> Text {
-  json.pretty(json.encode(Saved { purchases: @purchases, credits: @credits, slips: @slips })) + "\n"
+  json.pretty(json.encode(Saved {
+    purchases: @purchases,
+    credits: @credits,
+    follow_ups: @follow_ups,
+  })) + "\n"
 }
 
 pub fn History.from_json(source: [u8]) -> History fails Problem | json.Error {
   claim if succeeds { result.gifts_qualify() and cents_unclaimed(result) >= 0 }
 
-  Saved { purchases, credits, slips } = json.decode_saved<Saved>(source)
-  var history = History { purchases: Map(), credits, slips }
+  Saved { purchases, credits, follow_ups } = json.decode_saved<Saved>(source)
+  var history = History { purchases: Map(), credits, follow_ups }
   for receipt, bought in purchases {
     // No sale makes such a gift, and exchanging it would outrank a faulty item's refund of 0.00.
     if bought.units.first_where(unit => unit.role is :gift(_) and unit.paid > 0) is some(gift) {

@@ -1,7 +1,8 @@
 import ./report
 import ./samples { credit_sale, date_of, gift, history_of, one, sale, set_of, today }
 
-const usual = Terms { broken_set: :exchange }
+// What the default policy gives a broken set.
+const usual = Remedy.exchange
 
 fn refund_of(index: Size, receipt: Str = "A") -> Entry {
   Entry { unit: UnitId { receipt, index }, reason: :unwanted, outcome: :refunded }
@@ -62,7 +63,7 @@ test "a slip holds what its units were exchanged for, and that's saved" {
   expect History.from_json(past.to_json()) == past
 }
 
-test "returns that follow another's piece are saved in the order entered, with their terms" {
+test "returns that follow another's piece are saved in the order entered, with what a broken set got" {
   var past =
     history_of([sale("A", 3, [one("cream", 40, 2)], [set_of(["soap", "toner", "balm"], 30)])])
   past.record("S6", today, [refund_of(0)], usual)
@@ -70,12 +71,12 @@ test "returns that follow another's piece are saved in the order entered, with t
   past.record("S4", today, [refund_of(1)], usual)
   expect not past.to_json().contains("slips")
 
-  lenient = Terms { broken_set: :refund }
-  past.record("S2", today, [refund_of(4)], lenient)
+  past.record("S2", today, [refund_of(4)], :refund)
   past.record("S3", today, [], usual)
   past.record("S1", date_of(1), [refund_of(3)], usual)
-  slips = History.from_json(past.to_json()).slips
-  expect slips.keys() == ["S2", "S1"] and slips.values() == [lenient, usual]
+  follow_ups = History.from_json(past.to_json()).follow_ups
+  expect follow_ups.keys() == ["S2", "S1"]
+  expect follow_ups.values().map(later => later.broken_set) == [:refund, usual]
 }
 
 // A foundation was exchanged on slip S-1, and this is all that was saved before there was credit.

@@ -4,7 +4,7 @@ import ./books {
   refund_total, refunded_on,
 }
 import ./fairness { leaves_open }
-import ./history { Terms, gifts_are_free }
+import ./history { FollowUp, gifts_are_free }
 import ./policy { Name, Remedy }
 import ./purchase { Money, Price, Purchase, Return, Unit }
 
@@ -63,15 +63,19 @@ spec fn is_like_exchanged_gift(units: [Unit], slip: Str, unit: Unit) -> Bool {
 }
 
 // Whether each unwanted piece that shares a set with one of the slip's could have had its remedy as
-// a broken set. It says nothing of a return that has no terms on record.
-internal spec fn spares_other_pieces(units: [Unit], slip: Str, slips: Map<Name, Terms>) -> Bool {
+// a broken set. It says nothing of a return that isn't a follow-up.
+internal spec fn no_piece_rests_on(
+  units: [Unit],
+  slip: Str,
+  follow_ups: Map<Name, FollowUp>,
+) -> Bool {
   every unit in units {
     if unit.role is :piece(_)
         and unit.returned is some(Return { slip: other, reason: :unwanted, outcome, .. })
         and other != slip
         and outcome is not :given_back
-        and slips.get(other) is some(terms)
-        and not leaves_open(terms.broken_set, outcome) {
+        and follow_ups.get(other) is some(later)
+        and not leaves_open(later.broken_set, outcome) {
       every piece in units { piece.role != unit.role or piece.returned?.slip != slip }
     }
   }
@@ -82,12 +86,12 @@ internal spec fn spares_other_pieces(units: [Unit], slip: Str, slips: Map<Name, 
 internal fn all_without(
   purchases: Map<Name, Purchase>,
   slip: Name,
-  slips: Map<Name, Terms>,
+  follow_ups: Map<Name, FollowUp>,
 ) -> Map<Name, Purchase> fails Hindrance {
   proved require every _, bought in purchases { gifts_are_free(bought) }
   claim if succeeds { result.keys() == purchases.keys() }
   claim if succeeds {
-    every _, bought in purchases { spares_other_pieces(bought.units, slip, slips) }
+    every _, bought in purchases { no_piece_rests_on(bought.units, slip, follow_ups) }
   }
 
   claim if succeeds {
@@ -118,7 +122,7 @@ internal fn all_without(
         - purchases.values()[..at].sum(bought => bought.units.sum(unit => credited_on(unit, slip)))
 
     receipt = purchases.key_at(at)
-    undone[receipt] = without(purchases.value_at(at), receipt, slip, slips)
+    undone[receipt] = without(purchases.value_at(at), receipt, slip, follow_ups)
   }
 
   undone
@@ -130,10 +134,10 @@ spec fn is_sound_without(bought: Purchase, slip: Str) -> Bool {
     and every unit in bought.units { unit.returned?.slip != slip }
 }
 
-fn without(bought: Purchase, receipt: Str, slip: Name, slips: Map<Name, Terms>) -> Purchase
+fn without(bought: Purchase, receipt: Str, slip: Name, follow_ups: Map<Name, FollowUp>) -> Purchase
     fails Hindrance {
   proved require gifts_are_free(bought)
-  claim if succeeds { spares_other_pieces(bought.units, slip, slips) }
+  claim if succeeds { no_piece_rests_on(bought.units, slip, follow_ups) }
   claim if succeeds {
     is_undone(bought, result, slip) and is_sound_without(result, slip)
   }
@@ -147,8 +151,8 @@ fn without(bought: Purchase, receipt: Str, slip: Name, slips: Map<Name, Terms>) 
           - bought.units.sum(unit => credited_on(unit, slip))
   }
 
-  check_sets(bought.units, slip, slips)
-  taken_off = replacements(bought.units, slip, slips)
+  check_sets(bought.units, slip, follow_ups)
+  taken_off = replacements(bought.units, slip, follow_ups)
   var units = List<Unit>()
   for at, unit in bought.units {
     if not taken_off.has(at) {
@@ -165,8 +169,8 @@ fn without(bought: Purchase, receipt: Str, slip: Name, slips: Map<Name, Terms>) 
 
 // Fails if a piece on another slip got more than a broken set would, and this slip has part of its
 // set.
-fn check_sets(units: [Unit], slip: Name, slips: Map<Name, Terms>) fails Hindrance {
-  claim if succeeds { spares_other_pieces(units, slip, slips) }
+fn check_sets(units: [Unit], slip: Name, follow_ups: Map<Name, FollowUp>) fails Hindrance {
+  claim if succeeds { no_piece_rests_on(units, slip, follow_ups) }
 
   var broken = Set<Size>()
   for at, unit in units {
@@ -183,10 +187,10 @@ fn check_sets(units: [Unit], slip: Name, slips: Map<Name, Terms>) fails Hindranc
     other = unit.returned else continue
     if not broken.has(set) or other.slip == slip or other.reason is :faulty { continue }
 
-    // A return with no terms on record came before any that has them, so it didn't need that one's
-    // piece. If neither has any, both are from before there was cancelling, so assume the default.
-    assumed: Remedy = if slips.has(slip) or excused.has(set) { :refund } else { :exchange }
-    if other.outcome.remedy.beats(slips.get(other.slip)?.broken_set else assumed) {
+    // A return that isn't a follow-up came before any that is, so it didn't need that one's
+    // piece. If neither is one, both are from before there was cancelling, so assume the default.
+    assumed: Remedy = if follow_ups.has(slip) or excused.has(set) { :refund } else { :exchange }
+    if other.outcome.remedy.beats(follow_ups.get(other.slip)?.broken_set else assumed) {
       fail Hindrance.set_needed(unit.product, other.slip)
     }
   }
@@ -208,7 +212,7 @@ fn sets_refunded_broken(units: [Unit], slip: Name) -> Set<Size> {
 
 // The positions of the replacements that a slip gave. Each was added at the end of its purchase, so
 // the last of any identical gifts answer to their exchanges, in the order that those were entered.
-fn replacements(units: [Unit], slip: Name, slips: Map<Name, Terms>) -> Set<Int> {
+fn replacements(units: [Unit], slip: Name, follow_ups: Map<Name, FollowUp>) -> Set<Int> {
   claim every at in result {
     0 <= at < units.size and is_like_exchanged_gift(units, slip, units[at])
   }
@@ -221,7 +225,7 @@ fn replacements(units: [Unit], slip: Name, slips: Map<Name, Terms>) -> Set<Int> 
     }
 
     var exchanged = alike.filter(at => is_exchanged_gift(units[at]))
-    exchanged.sort_by_int(at => turn_of(units[at], slips))
+    exchanged.sort_by_int(at => turn_of(units[at], follow_ups))
     for turn, replacement in alike.last_items(exchanged.size) {
       if units[exchanged[turn]].is_on(slip) { found.push(replacement) }
     }
@@ -253,7 +257,7 @@ fn is_exchanged_gift(unit: Unit) -> Bool {
 }
 
 // When a unit's return was entered. Those with no order on record tie for first.
-fn turn_of(unit: Unit, slips: Map<Name, Terms>) -> Int {
+fn turn_of(unit: Unit, follow_ups: Map<Name, FollowUp>) -> Int {
   past = unit.returned else panic("the unit has come back")
-  slips.position(past.slip) else -1
+  follow_ups.position(past.slip) else -1
 }
