@@ -1,5 +1,6 @@
 // One customer's purchases, and what has come back from them.
-import json { Json }
+part history_file
+
 import time { Date }
 import ./books {
   cents_out_of_pocket, cents_unclaimed, cents_unspent, credited_by, exchange_total, refund_total,
@@ -538,85 +539,4 @@ fn History.totals_of(self, slip: Str) -> Cancellation {
   }
 
   totals
-}
-
-data Saved {
-  purchases: Map<Name, Purchase>,
-  credits: Map<Name, Credit> = Map(),
-  follow_ups: Map<Name, FollowUp> = Map(),
-}
-
-Saved is Json {
-  is_saved = true
-  omits_defaults = true
-  follow_ups as "slips"
-}
-
-pub fn History.to_json(self) -> Text {
-  json.pretty(json.encode(Saved {
-    purchases: @purchases,
-    credits: @credits,
-    follow_ups: @follow_ups,
-  })) + "\n"
-}
-
-pub fn History.from_json(source: [u8]) -> History fails Problem | json.Error {
-  claim if succeeds { result.gifts_qualify() and cents_unclaimed(result) >= 0 }
-
-  Saved { purchases, credits, follow_ups } = json.decode_saved<Saved>(source)
-  var history = History { purchases: Map(), credits, follow_ups }
-  for receipt, bought in purchases {
-    // No sale makes such a gift, and exchanging it would outrank a faulty item's refund of 0.00.
-    if bought.units.first_where(unit => unit.role is :gift(_) and unit.paid > 0) is some(gift) {
-      fail Problem.gift_not_free(receipt, gift.product)
-    }
-
-    history.add(receipt, bought)
-  }
-
-  if not history.was_given_its_credit() { fail Problem.credit_not_given }
-  history
-}
-
-fn History.was_given_its_credit(self) -> Bool {
-  claim if result { cents_unclaimed(self) >= 0 }
-
-  var given = Map<Text, Money>()
-  for _, bought in @purchases {
-    for unit in bought.units {
-      if unit.returned is some(past) and @credits.has(past.slip) {
-        given.get_or_insert(past.slip, 0) += unit.credit_earned(past.outcome, past.reason)
-      }
-    }
-  }
-
-  // Each slip is checked first, so that a huge one can't overflow the total.
-  @credits.all((slip, credit) => credit.left <= (given.get(slip) else 0))
-    and @credits.values().sum(credit => credit.left) <= @unspent()
-}
-
-// The credit that was put on slips, less what has been spent. Exchanges that were settled by hand
-// are left out.
-fn History.unspent(self) -> Money {
-  claim result.units <= cents_unspent(@purchases)
-
-  var unspent: Money = 0
-  for _, bought in @purchases { unspent += @unspent_in(bought) }
-  unspent
-}
-
-fn History.unspent_in(self, bought: Purchase) -> Money {
-  claim result.units <= bought.units.sum(unit => books.net_credit(unit))
-
-  var unspent: Money = 0
-  for at, unit in bought.units {
-    invariant unspent.units <= bought.units[..at].sum(done => books.net_credit(done))
-
-    unspent -= unit.credit
-    if unit.returned is some(past) and @credits.has(past.slip) {
-      unspent += unit.credit_earned(past.outcome, past.reason)
-    }
-  }
-
-  unspent
 }
