@@ -155,6 +155,10 @@ pub fn Unit.money_part(self) -> Price { @paid - @credit }
 // Whether it came back on this slip.
 pub fn Unit.is_on(self, slip: Str) -> Bool { @returned?.slip == slip }
 
+internal fn Unit.is_exchanged_gift(self) -> Bool {
+  @role is :gift(_) and @returned?.outcome == :exchanged
+}
+
 // What paid for a unit. It's money if any money did, and nothing if the unit cost nothing.
 type Tender = nothing | credit | money
 

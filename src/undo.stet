@@ -4,8 +4,9 @@ import ./books {
   refund_total, refunded_on,
 }
 import ./fairness { leaves_open }
+import ./guesses { SetGuesses }
 import ./history { FollowUp, gifts_are_free }
-import ./policy { Name, Remedy }
+import ./policy { Name }
 import ./purchase { Money, Price, Purchase, Return, Unit }
 
 // Why a slip that's in the history has to stay there.
@@ -152,7 +153,13 @@ fn without(bought: Purchase, receipt: Str, slip: Name, follow_ups: Map<Name, Fol
   }
 
   check_sets(bought.units, slip, follow_ups)
-  taken_off = replacements(bought.units, slip, follow_ups)
+  found = replacements(bought.units, slip, follow_ups)
+  taken_off = if guesses.any_was_sold(bought.units, slip, found) {
+    Set<Int>()
+  } else {
+    Set.of(found)
+  }
+
   var units = List<Unit>()
   for at, unit in bought.units {
     if not taken_off.has(at) {
@@ -181,59 +188,48 @@ fn check_sets(units: [Unit], slip: Name, follow_ups: Map<Name, FollowUp>) fails 
     if unit.role is :piece(set) and unit.is_on(slip) { broken.add(set) }
   }
 
-  excused = sets_refunded_broken(units, slip)
+  guessed = SetGuesses.new(units, slip)
   for unit in units {
     :piece(set) = unit.role else continue
     other = unit.returned else continue
     if not broken.has(set) or other.slip == slip or other.reason is :faulty { continue }
 
-    // A return that isn't a follow-up came before any that is, so it didn't need that one's
-    // piece. If neither is one, both are from before there was cancelling, so assume the default.
-    assumed: Remedy = if follow_ups.has(slip) or excused.has(set) { :refund } else { :exchange }
-    if other.outcome.remedy.beats(follow_ups.get(other.slip)?.broken_set else assumed) {
+    broken_set = if follow_ups.get(other.slip) is some(later) {
+      later.broken_set
+    } else if follow_ups.has(slip) {
+      continue  // The other return came first, so it didn't need this one's piece.
+    } else {
+      guessed.broken_set(set)  // Both were saved before there was cancelling.
+    }
+
+    if other.outcome.remedy.beats(broken_set) {
       fail Hindrance.set_needed(unit.product, other.slip)
     }
   }
 }
 
-// The sets of which another slip can only have refunded an unwanted piece because the policy
-// refunded broken sets. Under any other, that slip would have been the last, each piece would be
-// refunded, and those on this slip would be faulty.
-fn sets_refunded_broken(units: [Unit], slip: Name) -> Set<Size> {
-  var sets = Set<Size>()
-  for unit in units {
-    :piece(set) = unit.role else continue
-    is_change_of_mind = unit.is_on(slip) and unit.returned?.reason == :unwanted
-    if is_change_of_mind or unit.returned?.outcome != :refunded { sets.add(set) }
-  }
-
-  sets
-}
-
 // The positions of the replacements that a slip gave. Each was added at the end of its purchase, so
 // the last of any identical gifts answer to their exchanges, in the order that those were entered.
-fn replacements(units: [Unit], slip: Name, follow_ups: Map<Name, FollowUp>) -> Set<Int> {
+fn replacements(units: [Unit], slip: Name, follow_ups: Map<Name, FollowUp>) -> List<Int> {
   claim every at in result {
     0 <= at < units.size and is_like_exchanged_gift(units, slip, units[at])
   }
 
-  last_on_slip = units.find_last_where(unit => unit.is_on(slip)) else return Set()
+  if not units.any(unit => unit.is_on(slip)) { return [] }
   var found = List<Int>()
   for _, alike in identical_gifts(units) {
     invariant every at in found {
       0 <= at < units.size and is_like_exchanged_gift(units, slip, units[at])
     }
 
-    var exchanged = alike.filter(at => is_exchanged_gift(units[at]))
+    var exchanged = alike.filter(at => units[at].is_exchanged_gift())
     exchanged.sort_by_int(at => turn_of(units[at], follow_ups))
     for turn, replacement in alike.last_items(exchanged.size) {
       if units[exchanged[turn]].is_on(slip) { found.push(replacement) }
     }
   }
 
-  // The oldest histories have exchanges with no replacement. What's found for one was in the sale.
-  earliest = max(last_on_slip + 1, units.size - units.count(is_exchanged_gift))
-  if found.all(at => at >= earliest) { Set.of(found) } else { Set() }
+  found
 }
 
 // The positions of the gifts, by product and minimum.
@@ -252,11 +248,8 @@ fn identical_gifts(units: [Unit]) -> Map<(Text, Price), List<Int>> {
   gifts
 }
 
-fn is_exchanged_gift(unit: Unit) -> Bool {
-  unit.role is :gift(_) and unit.returned?.outcome == :exchanged
-}
-
-// When a unit's return was entered. Those with no order on record tie for first.
+// When a unit's return was entered. Those that aren't follow-ups tie for first, and keep the order
+// of their units.
 fn turn_of(unit: Unit, follow_ups: Map<Name, FollowUp>) -> Int {
   past = unit.returned else panic("the unit has come back")
   follow_ups.position(past.slip) else -1
