@@ -11,7 +11,12 @@ pub fn passes(purchases: Map<Name, Purchase>, credits: Map<Name, Credit>) -> Boo
   claim if result { cents_on_all(credits) <= cents_unspent(purchases) }
 
   var audit = Audit {}
-  for _, bought in purchases { audit.add(bought, credits) }
+  for at in 0..purchases.size {
+    invariant audit.unspent.units
+      <= purchases.values()[..at].sum(bought => bought.units.sum(unit => net_credit(unit)))
+
+    audit.add(purchases.value_at(at), credits)
+  }
 
   // Each slip is checked first, so that a huge one can't overflow the total.
   credits.all((slip, credit) => credit.left <= (audit.given.get(slip) else 0))

@@ -153,13 +153,7 @@ fn without(bought: Purchase, receipt: Str, slip: Name, follow_ups: Map<Name, Fol
   }
 
   check_sets(bought.units, slip, follow_ups)
-  found = replacements(bought.units, slip, follow_ups)
-  taken_off = if guesses.any_was_sold(bought.units, slip, found) {
-    Set<Int>()
-  } else {
-    Set.of(found)
-  }
-
+  taken_off = to_take_off(bought.units, slip, follow_ups)
   var units = List<Unit>()
   for at, unit in bought.units {
     if not taken_off.has(at) {
@@ -206,6 +200,16 @@ fn check_sets(units: [Unit], slip: Name, follow_ups: Map<Name, FollowUp>) fails 
       fail Hindrance.set_needed(unit.product, other.slip)
     }
   }
+}
+
+// The positions of the units that a slip added.
+fn to_take_off(units: [Unit], slip: Name, follow_ups: Map<Name, FollowUp>) -> Set<Int> {
+  claim every at in result {
+    0 <= at < units.size and is_like_exchanged_gift(units, slip, units[at])
+  }
+
+  found = replacements(units, slip, follow_ups)
+  if guesses.any_was_sold(units, slip, found) { Set() } else { Set.of(found) }
 }
 
 // The positions of the replacements that a slip gave. Each was added at the end of its purchase, so
