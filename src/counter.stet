@@ -218,11 +218,8 @@ pub proof fn a_suggestion_says_what_it_costs(
 
   prove judged(with_extras(visit, suggestion.bring)) == with_extras(judged(visit), suggestion.bring)
 
-  if with_extras(visit, suggestion.bring) returns _
-      and with_extras(visit, suggestion.bring) returns followed
-      and quote(terms, past, visit) returns _
+  if with_extras(visit, suggestion.bring) returns followed
       and quote(terms, past, visit) returns first
-      and quote(terms, past, followed) returns _
       and quote(terms, past, followed) returns second
       and first.verdicts[at].suggestions.has(suggestion) {
     case = Case { policy: terms, history: past, visit: judged(visit) }
@@ -293,8 +290,7 @@ spec fn matches_of(decision: Decision) -> [Match?] {
 
 // Whether a decision is the search's plan, with advice that the search has borne out.
 spec fn is_as_searched(case: Case, decision: Decision) -> Bool {
-  search.best_plan(case) returns _
-    and search.best_plan(case) returns best
+  search.plan_if_found(case) is some(best)
     and matches_of(decision) == best.matches
     and every at, verdict in decision.verdicts {
       every suggestion in verdict.suggestions {

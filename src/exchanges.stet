@@ -56,8 +56,7 @@ pub spec fn cents_in_money(past: History, item: Item, entry: Match?) -> Int {
 
 // Whether the search decides the marked visit, and keeps the offer.
 pub spec fn works(case: Case, plan: Plan, at: Size, offer: DearerExchange) -> Bool {
-  plan_preferring(case, at) returns _
-    and plan_preferring(case, at) returns next
+  plan_if_preferred(case, at) is some(next)
     and is_kept(case.history, case.visit.items, plan.matches, next.matches, at, offer)
 }
 
@@ -127,6 +126,13 @@ fn offer_in(case: Case, plan: Plan, next: Plan, at: Size) -> DearerExchange? {
   }
 
   DearerExchange { value, receipt: matched.unit.receipt }
+}
+
+// The plan that the search finds once the item is marked. It's none if the search fails, panics or
+// never ends.
+spec fn plan_if_preferred(case: Case, at: Size) -> Plan? {
+  if plan_preferring(case, at) returns next { return next }
+  none
 }
 
 fn plan_preferring(case: Case, at: Size) -> Plan {

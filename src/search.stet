@@ -44,10 +44,17 @@ pub fn run(case: Case) -> Found fails TooHard {
 
 pub fn best_plan(case: Case) -> Plan fails TooHard { run(case).plan }
 
+// The same for claims. It's none if the search fails, panics or never ends, so a claim that it's
+// `some` rules all of those out, which one about the call's result wouldn't.
+pub spec fn plan_if_found(case: Case) -> Plan? {
+  if best_plan(case) returns best { return best }
+  none
+}
+
 // The same, or none if it's too hard or would take more than the budget. The work that's done is
 // taken from that.
 pub fn best_plan_within(case: Case, edit budget: Work) -> Plan? {
-  claim if result is some(found) { best_plan(case) returns _ and best_plan(case) == found }
+  claim if result is some(found) { plan_if_found(case) == found }
 
   var search = Search.new(case) else {
     budget -= work_to_size_up(case)
@@ -77,6 +84,7 @@ fn finish(take search: Search, case: Case) -> Found fails TooHard {
 
 // It takes the same steps, so if it succeeds, the visit isn't too hard.
 fn finish_within(edit search: Search, case: Case, budget: Work) -> Found fails TooHard {
+  // Without `returns _`, this would leave it open that `finish` panics or never ends.
   claim if succeeds {
     finish(old search, case) returns _ and identical(finish(old search, case), result)
   }

@@ -12,6 +12,13 @@ pub fn plan_with(case: Case, extras: [Extra]) -> Plan {
   search.best_plan(Case { ..case, visit: with_extras(case.visit, extras) })
 }
 
+// The plan that the search finds once the extras are brought. It's none if the search fails, panics
+// or never ends.
+pub spec fn plan_if_brought(case: Case, extras: [Extra]) -> Plan? {
+  if plan_with(case, extras) returns next { return next }
+  none
+}
+
 // Whether each item's suggestions work, and say when they'd lower the value.
 pub spec fn are_truthful(case: Case, plan: Plan, by_item: [List<Suggestion>]) -> Bool {
   every at, suggestions in by_item {
@@ -26,8 +33,7 @@ pub spec fn are_truthful(case: Case, plan: Plan, by_item: [List<Suggestion>]) ->
 pub spec fn works(case: Case, plan: Plan, at: Int, suggestion: Suggestion) -> Bool {
   item = case.visit.items.get(at) else return false
   Suggestion { bring, remedy, .. } = suggestion
-  plan_with(case, bring) returns _
-    and plan_with(case, bring) returns next
+  plan_if_brought(case, bring) is some(next)
     and count_with(case.visit.items, next.matches, item, remedy)
       > count_with(case.visit.items, plan.matches, item, remedy)
 }
@@ -55,8 +61,7 @@ pub spec fn has_remedy(
 // Whether there's a warning just if the search gives the same items less once the extras are
 // brought, and it has both figures.
 pub spec fn is_warning_for(case: Case, plan: Plan, bring: [Extra], warning: LoweredValue?) -> Bool {
-  plan_with(case, bring) returns _
-    and plan_with(case, bring) returns next
+  plan_if_brought(case, bring) is some(next)
     and tells_of(warning, cents_here(case, plan.matches), cents_here(case, next.matches))
 }
 

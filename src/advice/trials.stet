@@ -4,7 +4,7 @@ import ../policy { Remedy }
 import ../search
 import ../work { Work }
 import ./extras { Extra, with_extras }
-import ./promises { count_with, plan_with, works }
+import ./promises { count_with, plan_if_brought, works }
 import ./suggestions { Suggestion }
 
 // Each sort of trial has its own budget, so that the hard ones can't crowd the plain ones out.
@@ -19,13 +19,7 @@ pub type Trials {
   budgets: Budgets,
   tried: Map<List<Extra>, Plan?>,
 }
-  claim every extras, entry in @tried {
-    if entry is some(plan) {
-      plan_with(@case, extras) returns _
-        and plan_with(@case, extras) returns exact
-        and plan == exact
-    }
-  }
+  claim every extras, entry in @tried { entry is none or entry == plan_if_brought(@case, extras) }
   claim every method { identical(@case, old @case) and identical(@plan, old @plan) }
 
 // Each budget gets the whole share.
