@@ -9,73 +9,72 @@ stet add "$library" shop/returns
 
 cat > src/main.stet <<'END'
 import time { Date }
-import shop/returns { History, Item, Policy, Sale, SoldItem, Visit }
-
-fn main() {
-  date = Date { year: 2027, month: 1, day: 8 }
-  var past = History.new()
-  past.add_sale(Sale { receipt: "A", date, items: [SoldItem { product: "cream", price: 40 }] })
-  visit = Visit { date, items: [Item { product: "cream", condition: :opened, reason: :faulty }] }
-  done = returns.accept(Policy {}, edit past, visit, "S-1")
-  again = returns.quote(Policy {}, History.from_json(past.to_json()), visit)
-  Console.print("{done.total(:refund)} {again.total(:refund)}")
+import shop/returns {
+  Cancellation, Condition, History, Item, LoweredValue, Payment, Policy, Price, Reason, Sale,
+  SoldItem, Visit,
 }
-END
-test "$(stet run src/main.stet)" = "40.00 0.00"
 
-cat > src/exchange.stet <<'END'
-import time { Date }
-import shop/returns { History, Item, Payment, Policy, Sale, SoldItem, Visit }
+const date = Date { year: 2027, month: 1, day: 8 }
 
-fn main() {
-  date = Date { year: 2027, month: 1, day: 8 }
-  items = [SoldItem { product: "cream", price: 40 }].list()
+fn creams(receipt: Str, prices: [Price]) -> Sale {
+  Sale { receipt, date, items: prices.map(price => SoldItem { product: "cream", price }) }
+}
+
+fn visit(condition: Condition, reason: Reason) -> Visit {
+  Visit { date, items: [Item { product: "cream", condition, reason }] }
+}
+
+fn with_cream(price: Price) -> History {
   var past = History.new()
-  past.add_sale(Sale { receipt: "A", date, items })
-  visit = Visit { date, items: [Item { product: "cream", condition: :opened, reason: :unwanted }] }
-  _ = returns.accept(Policy {}, edit past, visit, "S-1")
+  past.add_sale(creams("A", [price]))
+  past
+}
+
+fn refund() {
+  var past = with_cream(40)
+  done = returns.accept(Policy {}, edit past, visit(:opened, :faulty), "S-1")
+  again = returns.quote(Policy {}, History.from_json(past.to_json()), visit(:opened, :faulty))
+  Console.print("refund {done.total(:refund)} {again.total(:refund)}")
+}
+
+fn exchange() {
+  var past = with_cream(40)
+  _ = returns.accept(Policy {}, edit past, visit(:opened, :unwanted), "S-1")
   held = past.credit_left("S-1")
-  paid: Payment = past.add_sale(Sale { receipt: "X", date, items: items + items, slips: ["S-1"] })
-  Console.print("{held} {paid.credit_used} {paid.to_pay} {paid.credit_left}")
+  paid: Payment = past.add_sale(Sale { ..creams("X", [40, 40]), slips: ["S-1"] })
+  Console.print("exchange {held} {paid.credit_used} {paid.to_pay} {paid.credit_left}")
 }
-END
-test "$(stet run src/exchange.stet)" = "40.00 40.00 40.00 0.00"
 
-cat > src/mistake.stet <<'END'
-import time { Date }
-import shop/returns { Cancellation, History, Item, Policy, Sale, SoldItem, Visit }
-
-fn main() {
-  date = Date { year: 2027, month: 1, day: 8 }
-  var past = History.new()
-  past.add_sale(Sale { receipt: "A", date, items: [SoldItem { product: "cream", price: 40 }] })
-  visit = Visit { date, items: [Item { product: "cream", condition: :opened, reason: :unwanted }] }
-  _ = returns.accept(Policy {}, edit past, visit, "S-1")
+fn mistake() {
+  var past = with_cream(40)
+  _ = returns.accept(Policy {}, edit past, visit(:opened, :unwanted), "S-1")
   undone: Cancellation = past.cancel("S-1")
-  Console.print("{undone.take_back} {undone.credit_withdrawn} {past.has_slip("S-1")}")
+  Console.print("mistake {undone.take_back} {undone.credit_withdrawn} {past.has_slip("S-1")}")
 }
-END
-test "$(stet run src/mistake.stet)" = "0.00 40.00 false"
 
-cat > src/warning.stet <<'END'
-import time { Date }
-import shop/returns { History, Item, LoweredValue, Policy, Sale, SoldItem, Visit }
+fn warning() {
+  var past = with_cream(5)
+  past.add_sale(creams("B", [90]))
+  told = returns.quote(Policy {}, past, visit(:sealed, :unwanted)).verdicts[0].suggestions
+  lowered: LoweredValue = told[0].lowers_value else return
+  Console.print("warning {lowered.from} {lowered.to} {told[1].lowers_value is none}")
+}
 
 fn main() {
-  date = Date { year: 2027, month: 1, day: 8 }
-  var past = History.new()
-  past.add_sale(Sale { receipt: "A", date, items: [SoldItem { product: "cream", price: 5 }] })
-  past.add_sale(Sale { receipt: "B", date, items: [SoldItem { product: "cream", price: 90 }] })
-  visit = Visit { date, items: [Item { product: "cream", condition: :sealed, reason: :unwanted }] }
-  told = returns.quote(Policy {}, past, visit).verdicts[0].suggestions
-  lowered: LoweredValue = told[0].lowers_value else return
-  Console.print("{lowered.from} {lowered.to} {told[1].lowers_value is none}")
+  refund()
+  exchange()
+  mistake()
+  warning()
 }
 END
-test "$(stet run src/warning.stet)" = "90.00 5.00 true"
+test "$(stet run src/main.stet)" = "refund 40.00 0.00
+exchange 40.00 40.00 40.00 0.00
+mistake 0.00 40.00 false
+warning 90.00 5.00 true"
 
-for call in 'record("S-1", date, [])' 'replace_gifts([])'; do
-  sed "s/^  var past = .*/&\\n  past.$call/" src/main.stet > src/misuse.stet
+# Each of these calls would be right inside the library.
+for call in 'record("S-1", date, [], :exchange)' 'replace_gifts([])'; do
+  sed "s/^  var past = History.new()/&\\n  past.$call/" src/main.stet > src/misuse.stet
   if stet check src/misuse.stet > refusal 2>&1; then exit 1; fi
   grep -q "${call%%(*}.*internal" refusal
 done
