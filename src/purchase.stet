@@ -172,6 +172,7 @@ fn are_all_credit<T>(things: [T], tender_of: fn(T) -> Tender) -> Bool {
     and things.any(thing => tender_of(thing) is :credit)
 }
 
+// Something that cost nothing wasn't paid for with credit.
 pub fn Unit.is_all_credit(self) -> Bool { @tender() is :credit }
 
 // The same for a whole set, by the positions of its pieces.
